@@ -11,6 +11,10 @@ pub fn day_of(second: Second) -> Day { second / seconds_per_day }
 
 pub fn date_of(second: Second) -> time.Date { time.Date.from_day_number(day_of(second)) }
 
+pub fn month_end(day: Day) -> Day {
+  Day(time.Date.from_day_number(day).year_month().last_day().day_number())
+}
+
 // Reads an RFC 3339 timestamp or Unix seconds, and drops any fraction of a second.
 pub fn parse_time(text: Str) -> Second? {
   if time.parse(text) is some(moment) { return Second.of(moment.seconds()) }
@@ -32,4 +36,9 @@ test "every spelling of a second gives the same number" {
 
 test "other times are refused" {
   expect parse_time(each("", "2026-01-01", "1969-12-31T00:00:00Z", "1767225600000", "1.x")) is none
+}
+
+test "a month ends on its last day" {
+  expect month_end(each(0..31)) == 30
+  expect month_end(31) == 58
 }
