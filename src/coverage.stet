@@ -1,0 +1,64 @@
+// When a service has been observed.
+import ./calendar { Day, Second, day_of }
+
+pub data Span { first: Second, last: Second }
+
+// The first and last sample of each day that has any.
+pub type Coverage { pub readonly days: Map<Day, Span> = Map() }
+
+pub fn Coverage.new() -> Coverage { Coverage {} }
+
+pub fn Coverage.note(edit self, time: Second) {
+  claim every day: Day {
+    @days.has(day) == (day == day_of(time) or (old @days).has(day))
+  }
+
+  edit span = @days.get_or_insert(day_of(time), Span { first: time, last: time })
+  span = Span { first: min(span.first, time), last: max(span.last, time) }
+}
+
+// Two samples from day `since` on are at least `seconds` apart, and no date between them is
+// missing.
+pub spec fn Coverage.spans(self, since: Int, seconds: Int) -> Bool {
+  any from: Day {
+    any to: Day { since <= from and @is_stretch(from, to, seconds) }
+  }
+}
+
+spec fn Coverage.is_stretch(self, from: Day, to: Day, seconds: Int) -> Bool {
+  from <= to
+    and (every day: Day {
+      if from <= day <= to { @days.has(day) }
+    })
+    and @days.get(from) is some(start)
+    and @days.get(to) is some(end)
+    and end.last - start.first >= seconds
+}
+
+// Returns the most seconds that were observed with no date missing, among these days.
+pub fn Coverage.longest_stretch(self, since: Day, until: Day) -> Int {
+  claim result == 0 or @spans(since, result)
+
+  var longest = 0, start: Day? = none
+  for day in since..until + 1 {
+    invariant longest == 0 or @spans(since, longest)
+    invariant if start is some(from) {
+      since <= from < day and every seen: Day {
+        if from <= seen < day { @days.has(seen) }
+      }
+    }
+
+    span = @days.get(day) else {
+      start = none
+      continue
+    }
+
+    first_day: Day = start else day
+    start = first_day
+    seconds = span.last - @days[first_day].first
+    prove @is_stretch(first_day, day, seconds)
+    longest = max(longest, seconds)
+  }
+
+  longest
+}
