@@ -1,0 +1,120 @@
+// Counts each of a service's samples once.
+//
+// A day is open at first: it has histograms of its own, and remembers which samples are in them.
+// Two weeks later it's closed, which folds it into the fading histograms and forgets its samples.
+// A closed day can't tell a new sample from a repeated one, so it counts neither.
+import ./calendar { Day, Second, day_of, seconds_per_day }
+import ./coverage { Coverage }
+import ./histogram { Histogram, Level }
+import ./profile { Profile }
+import ./quantities { Resource }
+import ./samples { Sample }
+import ./seconds { SecondOfDay, SecondSet }
+
+const open_days = 14
+const usual_percentile = 95
+
+// A brief burst only slows a service down, so a processor peak is a day's 99th percentile. Memory
+// has to fit at every instant, so its peak is the highest sample.
+const cpu_peak_percentile = 99
+
+pub type Outcome = counted | repeated | too_late
+
+pub data Demand { usual: Level, peak: Level }
+
+data OpenDay {
+  seen: Map<Text, SecondSet> = Map(),  // by instance
+  memory: Histogram = Histogram.new(),
+  cpu: Histogram = Histogram.new(),
+}
+
+pub type Usage {
+  pub readonly coverage: Coverage = Coverage.new(),
+  open: Map<Day, OpenDay> = Map(),
+  memory: Profile = Profile.new(),
+  cpu: Profile = Profile.new(),
+}
+  claim every day, _ in @open { @coverage.days.has(day) }
+  // Once a sample is barred, it stays barred.
+  claim every method {
+    every instance: Text {
+      every time: Second {
+        if (old self).bars(instance, time) { @bars(instance, time) }
+      }
+    }
+  }
+
+pub fn Usage.new() -> Usage { Usage {} }
+
+fn second_of_day(time: Second) -> SecondOfDay { SecondOfDay(time % seconds_per_day) }
+
+// A sample from this instance at this time would not be counted.
+pub spec fn Usage.bars(self, instance: Str, time: Second) -> Bool {
+  if @open.get(day_of(time)) is some(day) {
+    day.seen.get(instance) is some(seconds) and seconds.has(second_of_day(time))
+  } else {
+    @coverage.days.has(day_of(time))
+  }
+}
+
+pub fn Usage.add(edit self, sample: Sample) -> Outcome {
+  claim (result == :counted) == not (old self).bars(sample.instance, sample.time)
+  claim @bars(sample.instance, sample.time)
+
+  // A sample that isn't counted changes no histogram.
+  claim if result != :counted {
+    identical(@open, old @open)
+      and identical(@cpu, old @cpu)
+      and identical(@memory.faded, old @memory.faded)
+  }
+
+  day = day_of(sample.time)
+
+  // A peak is the same however often it's noted, so it's taken even from a row that isn't counted.
+  @memory.note_peak(day, sample.memory.used)
+  if @coverage.days.has(day) and not @open.has(day) { return :too_late }
+
+  edit open = @open.get_or_insert_by(day, () => OpenDay {})
+  edit seen = open.seen.get_or_insert_by(sample.instance, () => SecondSet())
+  if not seen.add(second_of_day(sample.time)) { return :repeated }
+  open.memory.add(sample.memory.used)
+  open.cpu.add(sample.cpu.used)
+  @coverage.note(sample.time)
+  :counted
+}
+
+// Call this after the last file, so that the files of one run may come in any order.
+pub fn Usage.close_old_days(edit self, newest: Day) {
+  last_to_close = newest - open_days
+  @memory = @profile(:memory, last_to_close)
+  @cpu = @profile(:cpu, last_to_close)
+  @open.retain((day, _) => day > last_to_close)
+}
+
+// Returns the profile with the open days up to `last` folded in.
+fn Usage.profile(self, resource: Resource, last: Int) -> Profile {
+  var profile = match resource {
+    :memory => copy @memory
+    :cpu => copy @cpu
+  }
+
+  for day in @open.keys().sorted() {
+    if day > last { break }
+    open = @open[day]
+    match resource {
+      :memory => profile.fold(day, open.memory)
+      :cpu => {
+        profile.fold(day, open.cpu)
+        profile.note_peak(day, open.cpu.percentile(cpu_peak_percentile))
+      }
+    }
+  }
+
+  profile
+}
+
+// The peak is of the month that `since` is in, and of all later ones.
+pub fn Usage.demand(self, resource: Resource, since: Day) -> Demand {
+  profile = @profile(resource, Int.max_value())
+  Demand { usual: profile.faded.percentile(usual_percentile), peak: profile.peak_since(since) }
+}

@@ -1,0 +1,62 @@
+import ./helpers { day, hour, sample }
+
+test "a sample is known by its instance and its second" {
+  var usage = Usage()
+  expect usage.add(sample(60)) == :counted
+  expect usage.add(sample(60, cpu: (999, 1000))) == :repeated
+  expect usage.add(sample(60, instance: "b")) == :counted
+  expect usage.add(sample(59)) == :counted
+  expect usage.add(sample(60 + day)) == :counted
+  expect usage.demand(:cpu, 0) == Demand { usual: 100, peak: 100 }
+}
+
+test "a day closes after two weeks, but one that had no samples can still be filled in" {
+  var usage = Usage()
+  for time in [0, 2 * day] { _ = usage.add(sample(time)) }
+  usage.close_old_days(15)
+  expect usage.add(sample(hour)) == :too_late
+  expect usage.add(sample(day)) == :counted
+  expect usage.add(sample(2 * day + hour)) == :counted
+}
+
+test "a row that's too late still raises the memory peak" {
+  var usage = Usage()
+  _ = usage.add(sample(0))
+  usage.close_old_days(20)
+  expect usage.add(sample(hour, memory: (900, 1000))) == :too_late
+  expect usage.demand(:memory, 0) == Demand { usual: 100, peak: 900 }
+}
+
+test "one burst is a memory peak, but a processor peak has to last" {
+  var usage = Usage()
+  for minute in 0..1440 {
+    used = if minute == 0 { 960 } else if minute < 30 { 480 } else { 100 }
+    _ = usage.add(sample(minute * 60, memory: (used, 1000), cpu: (used, 1000)))
+  }
+
+  usage.close_old_days(each(0, 20))
+  expect usage.demand(:memory, 0) == Demand { usual: 100, peak: 960 }
+  expect usage.demand(:cpu, 0) == Demand { usual: 100, peak: 480 }
+}
+
+type Few = Int where 0 <= it <= 2
+type Step = add(week: Few, second: Few, is_second_instance: Bool) | close(week: Few)
+
+test "the histograms hold each counted sample once, whatever is repeated" (steps: List<Step>) {
+  var usage = Usage(), counted = List<(Int, Int, Bool)>()
+  for step in steps {
+    match step {
+      :close(week) => usage.close_old_days(week * 7 + open_days)
+      :add(week, second, is_second) => {
+        instance = if is_second { "b" } else { "a" }
+        if usage.add(sample(week * 7 * day + second, instance)) is not :counted { continue }
+        expect not counted.has((week, second, is_second))
+        counted.push((week, second, is_second))
+      }
+    }
+  }
+
+  newest = counted.map(entry => entry.0).max() else 0
+  weight = counted.sum(entry => 1.0 / F64(1 << (newest - entry.0)))
+  expect usage.profile(each(Resource.all), 100).faded.total() == weight
+}
