@@ -1,10 +1,13 @@
 // When a service has been observed.
+import bytes { Bytes }
 import ./calendar { Day, Second, day_of }
 
 pub data Span { first: Second, last: Second }
 
 // The first and last sample of each day that has any.
 pub type Coverage { pub readonly days: Map<Day, Span> = Map() }
+
+pub Coverage is Bytes
 
 pub fn Coverage.new() -> Coverage { Coverage {} }
 

@@ -1,4 +1,5 @@
 // How often each level of usage was seen. Buckets are at most 1/32 of their level wide.
+import bytes { Bytes }
 
 // Usage, or what a killed instance is taken to have needed, which may be more than any Amount.
 pub type Level = Int where 0 <= it <= 1 << 52
@@ -10,6 +11,8 @@ const negligible_share = 1e-9
 
 // Each key is the highest level in its bucket.
 pub type Histogram { weights: Map<Level, F64> = Map() }
+
+pub Histogram is Bytes
 
 pub fn Histogram.new() -> Histogram { Histogram {} }
 

@@ -1,4 +1,5 @@
 // What a service has used of one resource: a histogram that fades, and monthly peaks that don't.
+import bytes { Bytes }
 import ./calendar { Day, month_end }
 import ./histogram { Histogram, Level }
 
@@ -11,6 +12,8 @@ pub type Profile {
   // Each key is the last day of a month.
   pub readonly peaks: Map<Day, Level> = Map(),
 }
+
+pub Profile is Bytes
 
 pub fn Profile.new() -> Profile { Profile {} }
 

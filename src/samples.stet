@@ -54,22 +54,18 @@ pub fn Parser.new(now: Moment) -> Parser {
 // Passes on the sample that this line completes, if any.
 pub fn Parser.add_line(edit self, line: [u8], handle: fn(Sample)) {
   outcome = @rows.add_line(line)
-  @handle_outcome(outcome, handle)
+  if outcome is :invalid(kind) { fail @bad_row(kind) }
+  if @positions.is_empty() and not @rows.names.is_empty() { @find_columns() }
+  if outcome is :row { handle(@sample()) }
 }
 
-pub fn Parser.finish(edit self, handle: fn(Sample)) {
-  outcome = @rows.end()
-  @handle_outcome(outcome, handle)
+pub fn Parser.finish(edit self) {
+  if @rows.end() is :invalid(kind) { fail @bad_row(kind) }
   if @positions.is_empty() { fail BadLine { line: 1, reason: "there's no header" } }
 }
 
-fn Parser.handle_outcome(edit self, outcome: csv.LineResult, handle: fn(Sample)) {
-  if outcome is :invalid(kind) {
-    fail BadLine { line: @rows.error_line(), reason: "{kind.message()}" }
-  }
-
-  if @positions.is_empty() and not @rows.names.is_empty() { @find_columns() }
-  if outcome is :row { handle(@sample()) }
+fn Parser.bad_row(self, kind: csv.ErrorKind) -> BadLine {
+  BadLine { line: @rows.error_line(), reason: "{kind.message()}" }
 }
 
 fn Parser.find_columns(edit self) {

@@ -8,7 +8,7 @@ fn read(text: [u8]) -> List<Text> {
     parser.add_line(line, sample => found.push(describe(sample)))
   }
 
-  parser.finish(sample => found.push(describe(sample)))
+  parser.finish()
   found
 }
 

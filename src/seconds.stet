@@ -1,4 +1,5 @@
 // Remembers exactly which seconds of one day an instance has been counted at.
+import bytes { Bytes }
 import ./calendar { seconds_per_day }
 
 pub type SecondOfDay = u32 where it < seconds_per_day
@@ -27,6 +28,7 @@ pub fn SecondSet.add(edit self, second: SecondOfDay) -> Bool {
 
 // `count` seconds, each of which is `gap` after the one before. The first gap is from midnight.
 data Run { gap: SecondOfDay, count: u32 }
+pub Run is Bytes
 
 // A set is saved as runs, so a day of evenly spaced samples takes a few bytes.
 pub SecondSet is StandIn {

@@ -3,6 +3,7 @@
 // A day is open at first: it has histograms of its own, and remembers which samples are in them.
 // Two weeks later it's closed, which folds it into the fading histograms and forgets its samples.
 // A closed day can't tell a new sample from a repeated one, so it counts neither.
+import bytes { Bytes }
 import ./calendar { Day, Second, day_of, seconds_per_day }
 import ./coverage { Coverage }
 import ./histogram { Histogram, Level }
@@ -43,6 +44,8 @@ pub type Usage {
       }
     }
   }
+
+pub Usage is Bytes
 
 pub fn Usage.new() -> Usage { Usage {} }
 

@@ -1,0 +1,32 @@
+// The saved state: every service's record, as one value.
+import bytes { Bytes }
+import crc
+import ./samples { Sample }
+import ./service { Service }
+import ./usage { Outcome }
+
+pub type History { pub readonly services: Map<Text, Service> = Map() }
+
+History is Bytes { is_saved = true }
+
+pub fn History.new() -> History { History {} }
+
+pub fn History.add(edit self, sample: Sample) -> Outcome {
+  @services.get_or_insert_by(sample.service, () => Service()).add(sample)
+}
+
+pub fn History.compact(edit self) {
+  for _, edit service in @services { service.compact() }
+}
+
+// A checksum comes first, because one flipped bit could lower a size that's known to kill.
+pub fn History.encode(self) -> List<u8> {
+  body = bytes.encode(self)
+  concat([crc.crc32c(0, body).be_bytes(), body])
+}
+
+pub fn History.decode(saved: [u8]) -> History? {
+  checksum = try saved.be32(0)
+  if checksum != crc.crc32c(0, saved[4..]) { return none }
+  bytes.try_decode<History>(saved[4..])
+}
