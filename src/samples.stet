@@ -1,6 +1,7 @@
 // Reads samples from CSV, a line at a time.
 import csv
 import ./calendar { Second }
+import ./histogram { Level }
 import ./quantities { Amount, Resource }
 
 pub data Reading { used: Amount, reserved: Amount }
@@ -21,6 +22,22 @@ pub fn Sample.reading(self, resource: Resource) -> Reading {
     :memory => @memory
     :cpu => @cpu
   }
+}
+
+// An instance can use more than it reserves, if its node has room.
+pub fn Sample.memory_held(self) -> Amount { max(@memory.used, @memory.reserved) }
+
+// A killed instance wasn't seen at its highest, so it's taken to have needed a quarter more than it
+// held.
+pub fn Sample.memory_needed(self) -> Level {
+  claim if @was_killed {
+    result > @memory.used and result > @memory.reserved
+  } else {
+    result == @memory.used
+  }
+
+  if not @was_killed { return @memory.used }
+  @memory_held() + max(@memory_held().ceil_div(4), 1)
 }
 
 // Every column is required. If oom_killed weren't, a misspelled header would hide every kill.

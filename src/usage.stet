@@ -74,13 +74,13 @@ pub fn Usage.add(edit self, sample: Sample) -> Outcome {
   day = day_of(sample.time)
 
   // A peak is the same however often it's noted, so it's taken even from a row that isn't counted.
-  @memory.note_peak(day, sample.memory.used)
+  @memory.note_peak(day, sample.memory_needed())
   if @coverage.days.has(day) and not @open.has(day) { return :too_late }
 
   edit open = @open.get_or_insert_by(day, () => OpenDay {})
   edit seen = open.seen.get_or_insert_by(sample.instance, () => SecondSet())
   if not seen.add(second_of_day(sample.time)) { return :repeated }
-  open.memory.add(sample.memory.used)
+  open.memory.add(sample.memory_needed())
   open.cpu.add(sample.cpu.used)
   @coverage.note(sample.time)
   :counted
