@@ -1,6 +1,7 @@
 // All that's remembered about one service.
 import bytes { Bytes }
 import ./calendar { Second, day_of, seconds_per_day }
+import ./instances { Instances }
 import ./releases { Releases }
 import ./samples { Sample }
 import ./usage { Outcome, Usage }
@@ -9,6 +10,7 @@ pub type Service {
   pub readonly newest: Second = 0,  // The time of its newest sample.
   pub readonly usage: Usage = Usage.new(),
   pub readonly releases: Releases = Releases.new(),
+  pub readonly instances: Instances = Instances.new(),
 }
 
 pub Service is Bytes
@@ -18,6 +20,7 @@ pub fn Service.new() -> Service { Service {} }
 pub fn Service.add(edit self, sample: Sample) -> Outcome {
   @newest = max(@newest, sample.time)
   @releases.note(sample)
+  @instances.note(sample)
   @usage.add(sample)
 }
 
@@ -28,4 +31,5 @@ pub fn Service.recently(self) -> Int { @newest - seconds_per_day }
 pub fn Service.compact(edit self) {
   @usage.close_old_days(day_of(@newest))
   @releases.forget_before(@recently())
+  @instances.forget_before(@recently())
 }

@@ -1,0 +1,22 @@
+import ./helpers { hour, sample }
+
+test "an instance reserves what its newest sample says, in whichever order they came" {
+  var instances = Instances()
+  for time in each([1, 2, 3], [3, 2, 1], [2, 3, 3]) {
+    instances.note(sample(time * hour, memory: (0, time * 100), cpu: (0, time)))
+  }
+
+  expect instances.reservations(:memory, 3 * hour) == [300]
+  expect instances.reservations(:cpu, 4 * hour + 300) == [3]
+  expect instances.reservations(:cpu, 4 * hour + 301).is_empty()
+}
+
+test "an instance that was replaced isn't counted beside its replacement" {
+  var instances = Instances()
+  for minute in 0..30 {
+    name = if minute < 20 { "old" } else { "new" }
+    instances.note(sample(minute * 60, instance: name, memory: (0, 100 + minute)))
+  }
+
+  expect instances.reservations(:memory, 29 * 60) == [129]
+}
