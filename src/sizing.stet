@@ -1,0 +1,63 @@
+// The rule that chooses a size, from facts that other modules gather.
+import ./histogram { Level }
+import ./quantities { Amount }
+import ./usage { Demand }
+
+// Headroom, in percent.
+const usual_headroom = 25
+const peak_headroom = 10
+
+// A size is tight if usage is over this percentage of it. That leaves less room than the headroom
+// does, so a size that has just been advised isn't raised again for a small drift.
+const tight_percent = 95
+
+// A reduction has to free this percentage of the reservation to be worth a restart.
+const worthwhile_percent = 10
+
+pub type Step = Amount where it >= 1
+
+pub data Facts {
+  current: Amount,
+  demand: Demand,
+  // The largest size that is known to have been too small.
+  too_small: Amount? = none,
+  // A size to go back to, if the current one is too small.
+  fallback: Amount = 0,
+  may_reduce: Bool,
+}
+
+pub fn is_tight(used: Level, reserved: Amount) -> Bool { used * 100 > reserved * tight_percent }
+
+fn with_headroom(level: Level, percent: Int) -> Int { (level * (100 + percent)).ceil_div(100) }
+
+// Returns a size to change to, or none if the current one should stay.
+pub fn new_size(facts: Facts, step: Step) -> Int? {
+  claim if result is some(size) { size > 0 and size % step == 0 and size != facts.current }
+  claim if result is some(size) and facts.too_small is some(failed) { size > failed }
+  claim if result is some(size) {
+    size * 100 >= facts.demand.peak * 110 and size * 100 >= facts.demand.usual * 125
+  }
+
+  claim if result is some(size) and size < facts.current {
+    facts.may_reduce and size * 10 <= facts.current * 9
+  }
+
+  // Silence can't hide a size that has failed, or that a peak doesn't fit in.
+  claim if facts.demand.peak > facts.current
+      or (facts.too_small is some(failed) and facts.current <= failed) {
+    result is some(size) and size > facts.current
+  }
+
+  Facts { current, demand, .. } = facts
+  least = (facts.too_small else 0) + 1
+  needed =
+    max(with_headroom(demand.usual, usual_headroom), with_headroom(demand.peak, peak_headroom))
+  size = max(needed, least).round_up(step)
+  if facts.too_small is some(failed) and current <= failed {
+    return max(size, facts.fallback.round_up(step))
+  }
+
+  if is_tight(max(demand.usual, demand.peak), current) { return size }
+  if facts.may_reduce and (current - size) * 100 >= current * worthwhile_percent { return size }
+  none
+}
