@@ -8,6 +8,7 @@ pub type Releases {
   pub readonly last_seen: Map<Text, Second> = Map(),
   // These are kept for good, since any release may be rolled back to.
   pub readonly killed_at: Map<Text, Amount> = Map(),
+  pub readonly last_kill: Second? = none,
 }
   // No kill is ever forgotten.
   claim every method {
@@ -38,6 +39,7 @@ pub fn Releases.note(edit self, sample: Sample) {
   if sample.was_killed {
     edit killed_at = @killed_at.get_or_insert(sample.release, 0)
     killed_at = max(killed_at, sample.memory_held())
+    @last_kill = max(sample.time, @last_kill else 0)
   }
 }
 
