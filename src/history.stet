@@ -1,6 +1,7 @@
 // The saved state: every service's record, as one value.
 import bytes { Bytes }
 import crc
+import ./calendar { Second }
 import ./samples { Sample }
 import ./service { Service }
 import ./usage { Outcome }
@@ -14,6 +15,9 @@ pub fn History.new() -> History { History {} }
 pub fn History.add(edit self, sample: Sample) -> Outcome {
   @services.get_or_insert_by(sample.service, () => Service()).add(sample)
 }
+
+// The time of the newest sample of any service.
+pub fn History.newest(self) -> Second { @services.map((_, service) => service.newest).max() else 0 }
 
 pub fn History.compact(edit self) {
   for _, edit service in @services { service.compact() }
