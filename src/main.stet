@@ -2,8 +2,13 @@ import cli
 import error
 import io
 import system
+import ./assessment { CycleDays, Policy }
 import ./history { History }
+import ./plan { make_plan }
+import ./quantities { Resource }
+import ./report
 import ./samples { BadLine, Parser }
+import ./sizing { Step }
 import ./store
 import ./usage { Outcome }
 
@@ -17,8 +22,34 @@ Options is cli.Cli { state as "--state DIR", command as "COMMAND" }
 
 type Command =
   | fold(files: Files)  // add CSV files of samples to the history, or - for standard input
+  | advise(Advise)      // print a few worthwhile changes
 
 type Files = List<cli.FileOrDash> where it.size > 0
+
+data Advise {
+  top: Top = 5,                // list at most this many raises, and as many reductions
+  cycle: CycleDays = 31,       // the days in a business cycle
+  memory_step: Text = "64Mi",  // advise only multiples of this much memory
+  cpu_step: Text = "50m",      // advise only multiples of this much processor time
+}
+
+Advise is cli.Cli {
+  cycle as "--cycle DAYS", memory_step as "--memory-step SIZE", cpu_step as "--cpu-step CORES"
+}
+
+type Top = Size where it >= 1
+
+fn Advise.policy(self) -> Policy {
+  Policy {
+    cycle_days: @cycle,
+    memory_step: parse_step(:memory, @memory_step)
+      else fail cli.invalid("steady", "--memory-step must be whole bytes above 0, such as 64Mi"),
+    cpu_step: parse_step(:cpu, @cpu_step)
+      else fail cli.invalid("steady", "--cpu-step must be whole millicores above 0, such as 50m"),
+  }
+}
+
+fn parse_step(resource: Resource, text: Str) -> Step? { Step.of(try resource.parse_whole(text)) }
 
 data Tally { counted: Int = 0, repeated: Int = 0, too_late: Int = 0 }
 
@@ -67,17 +98,27 @@ fn fold(folder: Path, files: Files) -> Text {
   tally.summary()
 }
 
+fn advise(folder: Path, options: Advise) -> Text {
+  policy = options.policy()
+  history = store.load_existing(folder)
+  report.advice(history, make_plan(history, policy, options.top), policy)
+}
+
 fn run(options: Options) {
   folder: Path = options.state?.path() else "steady-state"
   output = match options.command {
     :fold(files) => fold(folder, files)
+    :advise(advise_options) => advise(folder, advise_options)
   }
 
   io.with_stdout(print => print(output))
 }
 
 fn main() -> u8 {
-  options = cli.read<Options>("steady") catch e { return cli.report(e) }
-  run(options) catch e { return io.report(1, "steady: {system.unquoted_line("{e}")}") }
+  run(cli.read<Options>("steady")) catch e {
+    if e is cli.Error(misuse) { return cli.report(misuse) }
+    return io.report(1, "steady: {system.unquoted_line("{e}")}")
+  }
+
   0
 }

@@ -91,3 +91,58 @@ test "whatever fails, a fold happens whole or not at all" with scenarios {
     check_all_or_nothing("fold late.csv")
   })
 }
+
+test "advice lists the changes, and the capacity that they move" with scenarios {
+  with_tool(() => {
+    write_file(
+      "more.csv",
+      header
+        + rows(0, 40, idle.replace(",a,", ",b,"))
+        + rows(38, 40, "new,a,v1,10Mi,1Gi,990m,1,")
+        + rows(39, 40, "cache,a,v7,500Mi,512Mi,10m,1,1")
+        + rows(0, 1, "gone,a,v1,1,1,1,1,"),
+    )
+    _ = run_command("fold early.csv late.csv more.csv")
+    expect run_command("advise") == CommandResult {
+      stdout: """
+        Advice for 4 services, from samples up to 2020-02-09
+
+        CHANGE  SERVICE  RESOURCE   FROM     TO  INSTANCES  WHY
+        raise   cache    memory    512Mi  832Mi          1  killed for lack of memory
+        raise   new      cpu           1  1250m          1  usually 992m, peak 992m
+        reduce  api      cpu           2   250m          2  usually 200m, peak 200m
+        reduce  api      memory      2Gi  512Mi          2  usually 400Mi, peak 400Mi
+
+        The reductions free 3Gi of memory and 3.5 CPU.
+        The raises take 320Mi of memory and 250m CPU.
+        No reduction yet for 2 services, until a full 31-day cycle has been observed.
+        No advice for 1 service with no samples in the last week.
+
+        """,
+    }
+  })
+}
+
+test "the steps, the cycle and the length of the list can be chosen" with scenarios {
+  with_tool(() => {
+    _ = run_command("fold early.csv")
+    expect run_command("advise").stdout.contains("No change is worth making.\n")
+    chosen = run_command("advise --cycle 1 --memory-step 300M --cpu-step 0.2").stdout
+    expect chosen.contains(" 600M ") and chosen.contains(" 400m ")
+    expect run_command("advise --cycle 1 --top 1").stdout
+      .contains("Not shown: 0 raises and 1 reduction.")
+  })
+}
+
+test "advice needs a history, and options that make sense" with scenarios {
+  with_tool(() => {
+    expect run_command("advise") == CommandResult {
+      exit_code: 1,
+      stderr: "steady: there's no history yet, so fold some samples first\n",
+    }
+
+    for option in ["--cycle 0", "--top 0", "--memory-step 0", "--cpu-step 1Gi", "--cpu-step 1.5m"] {
+      expect run_command("advise {option}").exit_code == 2
+    }
+  })
+}

@@ -3,7 +3,10 @@
 // Bytes, or thousandths of a core. The limit is a pebibyte, which leaves room for arithmetic.
 pub type Amount = Int where 0 <= it <= 1 << 50
 
-pub type Resource = memory | cpu
+pub table Resource | after_amount: Str {
+  memory           | "of memory"
+  cpu              | "CPU"
+}
 
 // Each suffix stands for `times / per` bytes or thousandths of a core.
 data Unit { suffix: Str, times: Int, per: Int = 1 }
@@ -40,14 +43,22 @@ fn Resource.unit(self, suffix: Str) -> Unit? {
 
 // Reads an amount such as 1.5Gi, 250m or 5e-05, and rounds it up to a whole byte or thousandth of a
 // core. It uses no floats, which would round 0.07 cores up to 71m.
-pub fn Resource.parse(self, text: Str) -> Amount? {
+pub fn Resource.parse(self, text: Str) -> Amount? { @parse_rounding(text, :up) }
+
+// Like `parse`, but refuses an amount that would have to be rounded.
+pub fn Resource.parse_whole(self, text: Str) -> Amount? {
+  amount = try @parse(text)
+  if @parse_rounding(text, :down) == amount { amount } else { none }
+}
+
+fn Resource.parse_rounding(self, text: Str, rounding: Round) -> Amount? {
   number_size = 1 + try text.bytes.find_last_where(c => c.is_digit())
   unit = try @unit(text[number_size..])
   (digits, exponent) = try parse_number(text.bytes[..number_size])
   var numerator = try digits.checked_mul(unit.times)
   for _ in 0..exponent { numerator = try numerator.checked_mul(10) }
-  for _ in exponent..0 { numerator = try numerator.div_round(10, :up) }
-  Amount.of(try Int.of(try numerator.div_round(unit.per, :up)))
+  for _ in exponent..0 { numerator = try numerator.div_round(10, rounding) }
+  Amount.of(try Int.of(try numerator.div_round(unit.per, rounding)))
 }
 
 // Returns a number's digits, and the power of ten to multiply them by.

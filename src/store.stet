@@ -9,6 +9,10 @@ pub fn load(folder: Path) -> History? {
   History.decode(saved) else fail error.other("the history is damaged, or is from a newer version")
 }
 
+pub fn load_existing(folder: Path) -> History {
+  load(folder) else fail error.other("there's no history yet, so fold some samples first")
+}
+
 pub fn save(folder: Path, history: History) { io.save("{folder}/history", history.encode()) }
 
 // Hold this from loading to saving, so that runs take turns.
