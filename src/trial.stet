@@ -1,0 +1,130 @@
+// Follows one piece of advice through the samples that come after it.
+import bytes { Bytes }
+import ./calendar { Day, Second, day_of, seconds_per_day }
+import ./quantities { Amount, Resource }
+import ./samples { Sample }
+import ./sizing { is_tight }
+
+// A day is starved if more than this percentage of its processor samples are tight.
+const starved_percent = 5
+
+// A reduction that's taken back sooner than this is assumed to have hurt in a way that the samples
+// don't show, such as latency.
+const undo_seconds = 31 * seconds_per_day
+
+// The first and last samples at a changed size, and the size at the last.
+pub data Applied { first: Second, last: Second, size: Amount }
+
+pub type Trouble = killed | starved | undone
+
+// The latest time at which there was trouble, and the largest size that had any.
+pub data Setback { trouble: Trouble, time: Second, size: Amount }
+
+// One day's processor samples at the changed size.
+data Strain { samples: Size = 0, tight: Size = 0, setback: Setback? = none }
+
+pub type Trial {
+  pub readonly resource: Resource,
+  // The time of the service's newest sample when the advice was given.
+  pub readonly given: Second,
+  pub readonly from: Amount,
+  pub readonly to: Int,
+  // The smallest size that was in place then. An instance that stays at it has changed nothing.
+  smallest: Amount,
+  pub readonly applied: Applied? = none,
+  last_unchanged: Second? = none,
+  kill: Setback? = none,
+  strain: Map<Day, Strain> = Map(),
+}
+
+pub Trial is Bytes
+
+pub fn Trial.new(
+  resource: Resource,
+  given: Second,
+  from: Amount,
+  to: Int,
+  smallest: Amount,
+) -> Trial {
+  Trial { resource, given, from, to, smallest }
+}
+
+pub fn Trial.is_reduction(self) -> Bool { @to < @from }
+
+// Operators round and hedge, so any move in the advised direction counts as following the advice.
+pub fn Trial.is_followed_by(self, sample: Sample) -> Bool {
+  reserved = sample.reading(@resource).reserved
+  is_moved = if @is_reduction() {
+    reserved <= @to or reserved < @smallest
+  } else {
+    reserved > @from
+  }
+
+  sample.time > @given and is_moved
+}
+
+// Samples may come in any order. `is_new` is false for one that may have been noted before.
+pub fn Trial.note(edit self, sample: Sample, is_new: Bool) {
+  if not @is_followed_by(sample) {
+    @last_unchanged = max(sample.time, @last_unchanged else 0)
+    return
+  }
+
+  time = sample.time
+  reading = sample.reading(@resource)
+  var applied = @applied else Applied { first: time, last: time, size: reading.reserved }
+  applied.first = min(applied.first, time)
+  if time > applied.last {
+    applied = Applied { ..applied, last: time, size: reading.reserved }
+  }
+
+  @applied = applied
+
+  match @resource {
+    :memory => if sample.was_killed {
+      @kill = merge(@kill, Setback { trouble: :killed, time, size: reading.reserved })
+    }
+    :cpu => if is_new {
+      edit strain = @strain.get_or_insert(day_of(time), Strain {})
+      strain.samples += 1
+      if is_tight(reading.used, reading.reserved) {
+        strain.tight += 1
+        strain.setback =
+          merge(strain.setback, Setback { trouble: :starved, time, size: reading.reserved })
+      }
+    }
+  }
+}
+
+fn merge(known: Setback?, found: Setback) -> Setback {
+  earlier = known else return found
+  Setback { ..found, time: max(earlier.time, found.time), size: max(earlier.size, found.size) }
+}
+
+fn Strain.is_starved(self) -> Bool { @tight * 100 > @samples * starved_percent }
+
+// Forgets the days that went well, once they can get no more samples.
+pub fn Trial.compact(edit self, last_closed_day: Int) {
+  @strain.retain((day, strain) => day > last_closed_day or strain.is_starved())
+}
+
+// Returns what went badly at the changed size, if anything did.
+pub fn Trial.setback(self) -> Setback? {
+  var found = @kill
+  for _, strain in @strain {
+    if strain.is_starved() and strain.setback is some(starved) { found = merge(found, starved) }
+  }
+
+  found else @undoing()
+}
+
+// Old and new sizes run side by side during a rollout, so the new one has to be gone for a day.
+fn Trial.undoing(self) -> Setback? {
+  applied = try @applied
+  is_gone = (try @last_unchanged) > applied.last + seconds_per_day
+  if not (@is_reduction() and is_gone and applied.last - applied.first < undo_seconds) {
+    return none
+  }
+
+  Setback { trouble: :undone, time: applied.last, size: applied.size }
+}

@@ -1,0 +1,54 @@
+import ./helpers { day, hour, sample }
+
+fn reduction(resource: Resource) -> Trial { Trial(resource, day, 1000, 500, 1000) }
+
+test "advice is applied once a later sample has moved its way" {
+  var trial = Trial(:memory, day, 1000, 500, smallest: 800)
+  trial.note(sample(day, memory: (100, 500)), true)
+  trial.note(sample(2 * day, memory: (100, 800)), true)
+  expect trial.applied is none
+
+  trial.note(sample(4 * day, memory: (100, 600)), true)
+  trial.note(sample(3 * day, memory: (100, 700)), true)
+  expect trial.applied == Applied { first: 3 * day, last: 4 * day, size: 600 }
+  expect trial.setback() is none
+}
+
+test "a kill is blamed on a reduction only at the reduced size, even in a repeated row" {
+  var trial = reduction(:memory)
+  trial.note(sample(2 * day, was_killed: true), true)
+  expect trial.setback() is none
+  trial.note(sample(3 * day, memory: (100, 500), was_killed: true), each(true, false))
+  expect trial.setback() == Setback { trouble: :killed, time: 3 * day, size: 500 }
+}
+
+test "a day is starved when over a twentieth of its samples are tight, each counted once" {
+  var trial = reduction(:cpu)
+  for minute in 0..19 {
+    trial.note(sample(2 * day + minute * 60, cpu: (475, 500)), true)
+  }
+
+  trial.note(sample(2 * day + hour, cpu: (476, 500)), true)
+  trial.note(sample(2 * day + hour, cpu: (476, 500)), false)
+  expect trial.setback() is none
+
+  trial.note(sample(2 * day + 2 * hour, cpu: (500, 500)), true)
+  trial.compact(100)
+  expect trial.setback() == Setback { trouble: :starved, time: 2 * day + 2 * hour, size: 500 }
+}
+
+test "a reduction that's taken back has gone badly, but a rollout hasn't" {
+  var trial = reduction(:memory)
+  trial.note(sample(2 * day, memory: (100, 500)), true)
+  trial.note(sample(3 * day), true)
+  expect trial.setback() is none
+  trial.note(sample(3 * day + 1), true)
+  expect trial.setback() == Setback { trouble: :undone, time: 2 * day, size: 500 }
+}
+
+test "a reduction that lasted a month isn't blamed when the size goes up again" {
+  var trial = reduction(:memory)
+  for time in [2 * day, 33 * day] { trial.note(sample(time, memory: (100, 500)), true) }
+  trial.note(sample(40 * day), true)
+  expect trial.setback() is none
+}
