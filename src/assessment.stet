@@ -1,8 +1,9 @@
 // Gathers the facts about one resource of one service, and asks the sizing rule about them.
-import ./calendar { Day, day_of, seconds_per_day }
+import ./calendar { Day, Second, day_of, seconds_per_day }
 import ./quantities { Amount, Resource }
 import ./service { Service }
 import ./sizing { Facts, Step, new_size }
+import ./trial { Trial }
 import ./usage { Demand }
 
 // Peaks count for this much longer than a cycle, so that even a short cycle sees two month ends.
@@ -22,13 +23,14 @@ pub fn Policy.step(self, resource: Resource) -> Step {
 pub fn Policy.cycle_seconds(self) -> Int { @cycle_days * seconds_per_day }
 
 // Why no reduction may be offered yet.
-pub type Hold = observing(days: Int) | recent_kill
+pub type Hold = observing(days: Int) | recent_kill | recent_setback | on_trial
 
 pub data Assessment {
   reservations: List<Amount>,  // one for each running instance
   current: Amount,
   demand: Demand,
   fatal_size: Amount?,
+  failed_reduction: Amount?,  // the largest size at which a reduction went badly
   hold: Hold?,
   new_size: Int?,
 }
@@ -51,6 +53,7 @@ pub spec fn is_safe(
     and to % (if resource is :memory { policy.memory_step } else { policy.cpu_step }) == 0
     and (to >= from or has_seen_cycle(service, policy.cycle_days))
     and (resource is :cpu or not kills_a_recent_release(service, to))
+    and service.trials.all(trial => not is_repeated_by(trial, resource, to))
 }
 
 spec fn has_seen_cycle(service: Service, days: Int) -> Bool {
@@ -66,6 +69,45 @@ spec fn kills_a_recent_release(service: Service, size: Int) -> Bool {
   }
 }
 
+spec fn is_repeated_by(trial: Trial, resource: Resource, size: Int) -> Bool {
+  trial.resource == resource
+    and trial.to < trial.from
+    and trial.setback() is some(setback)
+    and size <= setback.size
+}
+
+fn is_within_cycle(service: Service, time: Second, policy: Policy) -> Bool {
+  service.newest - time < policy.cycle_seconds()
+}
+
+fn failed_reduction(service: Service, resource: Resource) -> Amount? {
+  claim every trial in service.trials { not is_repeated_by(trial, resource, (result else -1) + 1) }
+
+  var largest: Amount? = none
+  for trial in service.trials {
+    if trial.resource == resource and trial.is_reduction() and trial.setback() is some(setback) {
+      largest = max(setback.size, largest else 0)
+    }
+  }
+
+  largest
+}
+
+// The size before a reduction that has just gone badly is the nearest one that's known to work.
+fn fallback(service: Service, resource: Resource, current: Amount, policy: Policy) -> Amount {
+  sizes = service.trials.filter_map(trial => {
+    setback = try trial.setback()
+    is_current = current <= setback.size and is_within_cycle(service, setback.time, policy)
+    if trial.resource == resource and trial.is_reduction() and is_current {
+      trial.from
+    } else {
+      none
+    }
+  })
+
+  sizes.max() else 0
+}
+
 fn find_hold(service: Service, resource: Resource, policy: Policy) -> Hold? {
   claim if result is none { has_seen_cycle(service, policy.cycle_days) }
 
@@ -73,9 +115,22 @@ fn find_hold(service: Service, resource: Resource, policy: Policy) -> Hold? {
   observed = service.usage.coverage.longest_stretch(since, day_of(service.newest))
   if observed < policy.cycle_seconds() { return :observing(observed / seconds_per_day) }
 
+  trials = service.trials.filter(trial => trial.resource == resource)
+  if trials.any(
+    trial => trial.setback() is some(setback) and is_within_cycle(service, setback.time, policy)
+  ) {
+    return :recent_setback
+  }
+
   // What a killed instance needed is a guess, until the work that killed it has come round again.
   if resource is :memory and service.releases.last_kill is some(time) {
-    if service.newest - time < policy.cycle_seconds() { return :recent_kill }
+    if is_within_cycle(service, time, policy) { return :recent_kill }
+  }
+
+  if trials.any(
+    trial => trial.applied is some(applied) and is_within_cycle(service, applied.first, policy)
+  ) {
+    return :on_trial
   }
 
   none
@@ -89,7 +144,7 @@ pub fn assess(service: Service, resource: Resource, policy: Policy) -> Assessmen
   // So a size above the current one is a reduction for no running instance.
   claim result.reservations.all(reserved => reserved <= result.current)
 
-  reservations = service.instances.reservations(resource, service.newest)
+  reservations = service.reservations(resource)
   current = reservations.max() else panic("the newest sample's instance is running")
   demand = service.usage.demand(resource, lookback_start(service, policy))
   fatal_size = if resource is :memory {
@@ -99,12 +154,21 @@ pub fn assess(service: Service, resource: Resource, policy: Policy) -> Assessmen
   }
 
   hold = find_hold(service, resource, policy)
-  facts = Facts { current, demand, too_small: fatal_size, may_reduce: hold is none }
+  failed = failed_reduction(service, resource)
+  facts = Facts {
+    current,
+    demand,
+    too_small: if failed is some(size) { max(size, fatal_size else 0) } else { fatal_size },
+    fallback: fallback(service, resource, current, policy),
+    may_reduce: hold is none,
+  }
+
   Assessment {
     reservations,
     current,
     demand,
     fatal_size,
+    failed_reduction: failed,
     hold,
     new_size: new_size(facts, policy.step(resource)),
   }

@@ -3,8 +3,11 @@ import ./helpers { day, hour, sample }
 const policy = Policy { cycle_days: 31, memory_step: 10, cpu_step: 50 }
 
 // Adds an idle sample every six hours, at both ends too.
-fn Service.idle(edit self, from: Int, to: Int, release: Str = "v1") {
-  for time in from..=to by 6 * hour { _ = @add(sample(time, release: release)) }
+fn Service.idle(edit self, from: Int, to: Int, release: Str = "v1", reserved: Amount = 1000) {
+  for time in from..=to by 6 * hour {
+    _ = @add(sample(time, release: release, memory: (100, reserved), cpu: (100, reserved)))
+  }
+
   @compact()
 }
 
@@ -52,13 +55,13 @@ test "a kill limits its own release for good, and others only while it's a month
   var service = Service()
   _ = service.add(sample(0, memory: (500, 500), was_killed: true))
   service.idle(hour, 400 * day)
-  expect assess(service, :memory, policy).new_size == 510
+  expect assess(service, :memory, policy).new_size == 630
   service.idle(400 * day, 402 * day, release: "v2")
   expect assess(service, :memory, policy).new_size == 130
 
   // A canary brings the old release back, beside the new one.
   _ = service.add(sample(402 * day - hour, instance: "canary", release: "v1"))
-  expect assess(service, :memory, policy).new_size == 510
+  expect assess(service, :memory, policy).new_size == 630
 }
 
 test "a monthly peak outlasts its faded day" {
@@ -70,4 +73,57 @@ test "a monthly peak outlasts its faded day" {
   expect assess(service, :cpu, policy).new_size == 450
   service.idle(123 * day, 124 * day)
   expect assess(service, :memory, policy).new_size == 130
+}
+
+// Returns a service that was told on day 31 to go from 1000 to 200, and did.
+fn reduced(resource: Resource) -> Service {
+  var service = Service()
+  service.idle(0, 31 * day)
+  service.remember_advice(resource, 1000, 200)
+  service.idle(32 * day, 33 * day, reserved: 200)
+  service
+}
+
+test "a change has to last a cycle before the next reduction" {
+  var service = reduced(:cpu)
+  service.idle(33 * day, 63 * day - 1, reserved: 200)
+  expect assess(service, :cpu, policy).hold == :on_trial
+  service.idle(63 * day, 63 * day, reserved: 200)
+  expect assess(service, :cpu, policy).new_size == 150
+}
+
+test "a reduction that went badly is undone, and isn't tried again for a year, by any release" {
+  resource = each(Resource.all)
+  var service = reduced(resource)
+  _ = service.add(sample(33 * day + hour, memory: (200, 200), cpu: (200, 200), was_killed: true))
+  expect assess(service, resource, policy).new_size == 1000
+
+  service.remember_advice(resource, 200, 1000)
+  service.idle(34 * day, 64 * day, release: "v2")
+  expect assess(service, resource, policy).hold == :recent_setback
+  service.idle(64 * day, 398 * day, release: "v2")
+  expect assess(service, resource, policy).new_size == 250
+  service.idle(398 * day, 399 * day, release: "v2")
+  expect assess(service, resource, policy).new_size == if resource is :memory { 130 } else { 150 }
+}
+
+test "a reduction that the operator took back isn't offered again" {
+  var service = reduced(:memory)
+  service.idle(34 * day, 40 * day)
+  expect assess(service, :memory, policy).new_size is none
+  service.idle(40 * day, 70 * day)
+  expect assess(service, :memory, policy).new_size == 250
+}
+
+test "advice that's waiting keeps its date if it's repeated, and is replaced if it changes" {
+  var service = Service()
+  for (time, size) in [(0, 500), (day, 500)] {
+    service.idle(time, time)
+    service.remember_advice(:memory, 1000, size)
+  }
+
+  expect service.trials.map(trial => (trial.given, trial.to)) == [(0, 500)]
+  service.remember_advice(:memory, 1000, 600)
+  service.remember_advice(:memory, 1000, 2000)
+  expect service.trials.map(trial => (trial.given, trial.to)) == [(day, 600), (day, 2000)]
 }

@@ -2,6 +2,7 @@
 import bytes { Bytes }
 import crc
 import ./calendar { Second }
+import ./quantities { Amount, Resource }
 import ./samples { Sample }
 import ./service { Service }
 import ./usage { Outcome }
@@ -14,6 +15,11 @@ pub fn History.new() -> History { History {} }
 
 pub fn History.add(edit self, sample: Sample) -> Outcome {
   @services.get_or_insert_by(sample.service, () => Service()).add(sample)
+}
+
+pub fn History.remember_advice(edit self, name: Str, resource: Resource, from: Amount, to: Int) {
+  edit service = @services.get(name) else panic("advice is for a known service")
+  service.remember_advice(resource, from, to)
 }
 
 // The time of the newest sample of any service.

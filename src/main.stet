@@ -22,7 +22,7 @@ Options is cli.Cli { state as "--state DIR", command as "COMMAND" }
 
 type Command =
   | fold(files: Files)  // add CSV files of samples to the history, or - for standard input
-  | advise(Advise)      // print a few worthwhile changes
+  | advise(Advise)      // print a few worthwhile changes, and remember them
 
 type Files = List<cli.FileOrDash> where it.size > 0
 
@@ -31,6 +31,7 @@ data Advise {
   cycle: CycleDays = 31,       // the days in a business cycle
   memory_step: Text = "64Mi",  // advise only multiples of this much memory
   cpu_step: Text = "50m",      // advise only multiples of this much processor time
+  dry_run: Bool,               // don't remember this advice
 }
 
 Advise is cli.Cli {
@@ -98,10 +99,23 @@ fn fold(folder: Path, files: Files) -> Text {
   tally.summary()
 }
 
+// Saves before anything is printed, so that nobody follows advice that isn't being watched.
 fn advise(folder: Path, options: Advise) -> Text {
+  claim if options.dry_run { store.save never called }
+
   policy = options.policy()
-  history = store.load_existing(folder)
-  report.advice(history, make_plan(history, policy, options.top), policy)
+  _lock = store.lock(folder)
+  var history = store.load_existing(folder)
+  plan = make_plan(history, policy, options.top)
+  text = report.advice(history, plan, policy)
+  if options.dry_run { return text }
+
+  for change in plan.changes {
+    history.remember_advice(change.service, change.resource, change.from, change.to)
+  }
+
+  store.save(folder, history)
+  text
 }
 
 fn run(options: Options) {

@@ -81,14 +81,23 @@ test "a damaged history is refused and left alone" (position: u16, is_cut: Bool)
   })
 }
 
-test "two folds at once act as if one ran after the other" with scenarios {
-  with_tool(() => check_concurrent("fold early.csv", "fold late.csv"))
+table Writer | arguments: Str {
+  fold_early | "fold early.csv"
+  fold_late  | "fold late.csv"
+  advise     | "advise --cycle 1"
 }
 
-test "whatever fails, a fold happens whole or not at all" with scenarios {
+test "two commands at once act as if one ran after the other" with scenarios {
+  with_tool(() => {
+    _ = run_command("fold -", input: header + rows(3, 5, idle))
+    check_concurrent(each(Writer.all).arguments, each(Writer.all).arguments)
+  })
+}
+
+test "whatever fails, a command happens whole or not at all" with scenarios {
   with_tool(() => {
     _ = run_command("fold early.csv")
-    check_all_or_nothing("fold late.csv")
+    check_all_or_nothing(each(Writer.fold_late, Writer.advise).arguments)
   })
 }
 

@@ -12,7 +12,7 @@ const absent_seconds = 7 * seconds_per_day
 const bytes_per_millicore = (4 << 30) / 1000
 
 // The most urgent comes first.
-pub type Reason = killed | tight | oversized
+pub type Reason = killed | setback | tight | oversized
 
 pub data Change {
   service: Text,
@@ -79,7 +79,6 @@ pub fn make_plan(history: History, policy: Policy, top: Size) -> Plan {
 
 fn describe(service: Str, resource: Resource, size: Int, assessed: Assessment) -> Change {
   Assessment { reservations, current, demand, .. } = assessed
-  was_killed = assessed.fatal_size is some(fatal) and current <= fatal
   Change {
     service,
     resource,
@@ -87,9 +86,16 @@ fn describe(service: Str, resource: Resource, size: Int, assessed: Assessment) -
     to: size,
     instances: reservations.size,
     freed: reservations.sum(reserved => i128(reserved) - size),
-    reason: if size < current { :oversized } else if was_killed { :killed } else { :tight },
+    reason: reason_for(size, assessed),
     demand,
   }
+}
+
+fn reason_for(size: Int, assessed: Assessment) -> Reason {
+  if size < assessed.current { return :oversized }
+  if assessed.fatal_size is some(fatal) and assessed.current <= fatal { return :killed }
+  if assessed.failed_reduction is some(failed) and assessed.current <= failed { return :setback }
+  :tight
 }
 
 // The capacity that the change moves, in bytes of memory or their worth in processor time.

@@ -36,6 +36,7 @@ fn why(change: Change) -> Text {
   Change { resource, demand, .. } = change
   match change.reason {
     :killed => "killed for lack of memory"
+    :setback => "an earlier reduction went badly"
     :tight | :oversized =>
       "usually {resource.rounded(demand.usual)}, peak {resource.rounded(demand.peak)}"
   }

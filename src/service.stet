@@ -2,15 +2,21 @@
 import bytes { Bytes }
 import ./calendar { Second, day_of, seconds_per_day }
 import ./instances { Instances }
+import ./quantities { Amount, Resource }
 import ./releases { Releases }
 import ./samples { Sample }
-import ./usage { Outcome, Usage }
+import ./trial { Trial }
+import ./usage { Outcome, Usage, last_closed_day }
+
+// How long advice is remembered after it was given, or after it last went badly.
+const trial_memory_seconds = 365 * seconds_per_day
 
 pub type Service {
   pub readonly newest: Second = 0,  // The time of its newest sample.
   pub readonly usage: Usage = Usage.new(),
   pub readonly releases: Releases = Releases.new(),
-  pub readonly instances: Instances = Instances.new(),
+  instances: Instances = Instances.new(),
+  pub readonly trials: List<Trial> = [],  // oldest first
 }
 
 pub Service is Bytes
@@ -21,7 +27,43 @@ pub fn Service.add(edit self, sample: Sample) -> Outcome {
   @newest = max(@newest, sample.time)
   @releases.note(sample)
   @instances.note(sample)
-  @usage.add(sample)
+  outcome = @usage.add(sample)
+  for resource in Resource.all {
+    note_in_trials(edit @trials, resource, sample, outcome is :counted)
+  }
+
+  outcome
+}
+
+// A sample belongs to the newest advice that it follows, so older advice doesn't see it.
+fn note_in_trials(edit trials: List<Trial>, resource: Resource, sample: Sample, is_new: Bool) {
+  for edit trial in reverse trials {
+    if trial.resource != resource { continue }
+    trial.note(sample, is_new)
+    if trial.is_followed_by(sample) { return }
+  }
+}
+
+// New advice replaces any in the same direction that hasn't been applied. Advice that's only
+// repeated keeps its date.
+pub fn Service.remember_advice(edit self, resource: Resource, from: Amount, to: Int) {
+  pending = @trials.find_where(
+    trial => trial.resource == resource
+      and trial.applied is none
+      and trial.is_reduction() == (to < from)
+  )
+  if pending is some(at) {
+    if @trials[at].from == from and @trials[at].to == to { return }
+    _ = @trials.remove(at)
+  }
+
+  smallest = @reservations(resource).min() else panic("the newest sample's instance is running")
+  @trials.push(Trial(resource, @newest, from, to, smallest))
+}
+
+// Returns what each running instance reserves.
+pub fn Service.reservations(self, resource: Resource) -> List<Amount> {
+  @instances.reservations(resource, @newest)
 }
 
 // A release that has been seen since this time may still be running, as a canary for example.
@@ -32,4 +74,7 @@ pub fn Service.compact(edit self) {
   @usage.close_old_days(day_of(@newest))
   @releases.forget_before(@recently())
   @instances.forget_before(@recently())
+  oldest = @newest - trial_memory_seconds
+  @trials.retain(trial => (trial.setback()?.time else trial.given) >= oldest)
+  for edit trial in @trials { trial.compact(last_closed_day(day_of(@newest))) }
 }

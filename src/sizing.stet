@@ -6,6 +6,7 @@ import ./usage { Demand }
 // Headroom, in percent.
 const usual_headroom = 25
 const peak_headroom = 10
+const failure_headroom = 25  // so that a failure isn't just tried again one step higher
 
 // A size is tight if usage is over this percentage of it. That leaves less room than the headroom
 // does, so a size that has just been advised isn't raised again for a small drift.
@@ -49,7 +50,7 @@ pub fn new_size(facts: Facts, step: Step) -> Int? {
   }
 
   Facts { current, demand, .. } = facts
-  least = (facts.too_small else 0) + 1
+  least = max(with_headroom(facts.too_small else 0, failure_headroom), 1)
   needed =
     max(with_headroom(demand.usual, usual_headroom), with_headroom(demand.peak, peak_headroom))
   size = max(needed, least).round_up(step)

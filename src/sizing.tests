@@ -24,8 +24,8 @@ test "a size is raised when it's tight, and not just to reach a step" {
 }
 
 test "a size that failed is left behind, however little is used" {
-  expect new_size(Facts { ..facts(2000, usual: 1, peak: 1), too_small: 512 }, 64) == 576
-  expect new_size(Facts { ..facts(512, usual: 1, peak: 1), too_small: 512 }, 64) == 576
+  expect new_size(Facts { ..facts(2000, usual: 1, peak: 1), too_small: 512 }, 64) == 640
+  expect new_size(Facts { ..facts(512, usual: 1, peak: 1), too_small: 512 }, 64) == 640
   expect new_size(Facts { ..facts(512, usual: 1, peak: 1), too_small: 512, fallback: 1000 }, 64)
     == 1024
   expect new_size(Facts { ..facts(576, usual: 1, peak: 1), too_small: 512, fallback: 1000 }, 64)

@@ -86,9 +86,11 @@ pub fn Usage.add(edit self, sample: Sample) -> Outcome {
   :counted
 }
 
+pub fn last_closed_day(newest: Day) -> Int { newest - open_days }
+
 // Call this after the last file, so that the files of one run may come in any order.
 pub fn Usage.close_old_days(edit self, newest: Day) {
-  last_to_close = newest - open_days
+  last_to_close = last_closed_day(newest)
   @memory = @profile(:memory, last_to_close)
   @cpu = @profile(:cpu, last_to_close)
   @open.retain((day, _) => day > last_to_close)
