@@ -107,7 +107,7 @@ fn advise(folder: Path, options: Advise) -> Text {
   _lock = store.lock(folder)
   var history = store.load_existing(folder)
   plan = make_plan(history, policy, options.top)
-  text = report.advice(history, plan, policy)
+  text = report.advice(history, plan, policy, options.top)
   if options.dry_run { return text }
 
   for change in plan.changes {

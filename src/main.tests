@@ -155,3 +155,90 @@ test "advice needs a history, and options that make sense" with scenarios {
     }
   })
 }
+
+fn fold_rows(text: Str) {
+  expect run_command("fold -", input: header + text).exit_code == 0
+}
+
+// Returns the part of the advice that's about earlier advice.
+fn earlier_advice(options: Str = "") -> Text {
+  copy run_command("advise {options}").stdout.cut_text("Earlier advice: ").1 else ""
+}
+
+test "advice is followed from being given to going badly" with scenarios {
+  with_tool(() => {
+    fold_rows(rows(0, 40, idle))
+    expect earlier_advice() == "" and earlier_advice() == ""
+    fold_rows(rows(40, 43, "api,a,v1,400Mi,512Mi,200m,2,"))
+    expect earlier_advice() == """
+      1 on trial, 1 not applied
+
+      ADVISED     SERVICE  RESOURCE  FROM     TO  RESULT
+      2020-02-09  api      memory     2Gi  512Mi  fine for 2 of 31 days
+      2020-02-09  api      cpu          2   250m  not applied yet
+
+      """
+
+    fold_rows(
+      rows(43, 44, "api,a,v1,400Mi,512Mi,200m,300m,true")
+        + rows(44, 75, "api,a,v1,400Mi,512Mi,200m,300m,")
+    )
+    expect run_command("advise").stdout == """
+      Advice for 1 service, from samples up to 2020-03-15
+
+      CHANGE  SERVICE  RESOURCE   FROM     TO  INSTANCES  WHY
+      raise   api      memory    512Mi  704Mi          1  killed for lack of memory
+      reduce  api      cpu        300m   250m          1  usually 200m, peak 200m
+
+      The reductions free 50m CPU.
+      The raises take 192Mi of memory.
+
+      Earlier advice: 1 went badly, 1 held
+
+      ADVISED     SERVICE  RESOURCE  FROM     TO  RESULT
+      2020-02-09  api      memory     2Gi  512Mi  went badly: killed at 512Mi on 2020-02-13
+      2020-02-09  api      cpu          2   250m  held for a full cycle at 300m
+
+      """
+  })
+}
+
+test "advice that a kill has made unsafe is withdrawn" with scenarios {
+  with_tool(() => {
+    fold_rows(rows(0, 40, idle))
+    _ = earlier_advice()
+    fold_rows(rows(40, 41, idle + "true"))
+    expect earlier_advice().contains("2Gi  512Mi  not applied, and no longer advised\n")
+  })
+}
+
+test "a starved processor goes back to the size that worked" with scenarios {
+  with_tool(() => {
+    fold_rows(rows(0, 40, idle))
+    _ = earlier_advice()
+    fold_rows(rows(40, 41, "api,a,v1,400Mi,2Gi,250m,250m,"))
+    output = run_command("advise").stdout
+    expect output.contains("250m      2          1  an earlier reduction went badly\n")
+    expect output.contains("went badly: starved at 250m on 2020-02-10\n")
+  })
+}
+
+test "a dry run prints the same advice, and remembers none of it" with scenarios {
+  with_tool(() => {
+    fold_rows(rows(0, 40, idle))
+    before = saved()
+    dry = run_command("advise --dry-run")
+    expect saved() == before
+    expect run_command("advise") == dry
+    expect saved() != before
+  })
+}
+
+test "advice for a service that has gone isn't reported for ever" with scenarios {
+  with_tool(() => {
+    fold_rows(rows(0, 40, idle))
+    _ = earlier_advice()
+    fold_rows(rows(40, 41, idle) + rows(50, 51, idle.replace("api", "web")))
+    expect earlier_advice() == ""
+  })
+}

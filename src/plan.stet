@@ -1,12 +1,8 @@
 // Picks the few changes that matter most, across all services.
 import ./assessment { Assessment, Policy, assess, is_safe }
-import ./calendar { seconds_per_day }
 import ./history { History }
 import ./quantities { Amount, Resource }
 import ./usage { Demand }
-
-// A service with no sample for this long, while others have them, is taken to be gone.
-const absent_seconds = 7 * seconds_per_day
 
 // For ranking, a core is worth about four gibibytes, as on a general-purpose node.
 const bytes_per_millicore = (4 << 30) / 1000
@@ -50,7 +46,7 @@ pub fn make_plan(history: History, policy: Policy, top: Size) -> Plan {
   for name, service in history.services {
     invariant found.all(change => is_safe_change(history, change, policy))
 
-    if newest - service.newest > absent_seconds {
+    if service.is_gone(newest) {
       absent += 1
       continue
     }

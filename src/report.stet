@@ -5,11 +5,17 @@ import ./calendar { date_of }
 import ./history { History }
 import ./plan { Change, Plan }
 import ./quantities { Resource }
+import ./results
 
-pub fn advice(history: History, plan: Plan, policy: Policy) -> Text {
+pub fn advice(history: History, plan: Plan, policy: Policy, top: Size) -> Text {
   services = history.services.size.with_noun("service", "services")
   heading = "Advice for {services}, from samples up to {date_of(history.newest())}\n"
-  [heading, changes_table(plan.changes), totals(plan, policy)]
+  [
+    heading,
+    changes_table(plan.changes),
+    totals(plan, policy),
+    results.summary(history, policy, top),
+  ]
     .filter(part => not part.is_empty())
     .join("\n")
 }

@@ -69,6 +69,9 @@ pub fn Service.reservations(self, resource: Resource) -> List<Amount> {
 // A release that has been seen since this time may still be running, as a canary for example.
 pub fn Service.recently(self) -> Int { @newest - seconds_per_day }
 
+// `now` is the time of the newest sample of any service.
+pub fn Service.is_gone(self, now: Second) -> Bool { now - @newest > 7 * seconds_per_day }
+
 // Forgets the detail that's no longer needed, which keeps the saved history small.
 pub fn Service.compact(edit self) {
   @usage.close_old_days(day_of(@newest))

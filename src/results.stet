@@ -1,0 +1,129 @@
+// Says how earlier advice has turned out.
+import unicode
+import ./assessment { Policy, assess }
+import ./calendar { Second, date_of, seconds_per_day }
+import ./history { History }
+import ./service { Service }
+import ./trial { Setback, Trial }
+
+type Status = went_badly(Setback) | held | on_trial(days: Int) | changed_again | waiting | withdrawn
+
+// In the order in which they're counted.
+table Group     | words: Str {
+  went_badly    | "went badly"
+  held          | "held"
+  on_trial      | "on trial"
+  changed_again | "changed again"
+  not_applied   | "not applied"
+}
+
+pub type Result { service: Text, trial: Trial, status: Status }
+
+fn status_of(trial: Trial, service: Service, policy: Policy) -> Status {
+  if trial.setback() is some(setback) { return :went_badly(setback) }
+  applied = trial.applied else {
+    // Old advice may have become unsafe, so it only stands if it would be given again now.
+    return if assess(service, trial.resource, policy).new_size == trial.to {
+      :waiting
+    } else {
+      :withdrawn
+    }
+  }
+
+  lasted = applied.last - applied.first
+  if lasted >= policy.cycle_seconds() { return :held }
+  if applied.last < service.recently() {
+    :changed_again
+  } else {
+    :on_trial(lasted / seconds_per_day)
+  }
+}
+
+// Advice that no sample has followed yet has no result.
+pub fn of_service(name: Str, service: Service, policy: Policy) -> List<Result> {
+  service.trials
+    .filter(trial => trial.given < service.newest)
+    .map(trial => Result { service: name, trial, status: status_of(trial, service, policy) })
+}
+
+// Returns the tally of all remembered advice, and the `top` results that are most in need of
+// reading.
+pub fn summary(history: History, policy: Policy, top: Size) -> Text {
+  newest = history.newest()
+  var results = List<Result>()
+  for name, service in history.services {
+    if not service.is_gone(newest) { results.append(of_service(name, service, policy)) }
+  }
+
+  if results.is_empty() { return "" }
+
+  cycle_start = newest - policy.cycle_seconds()
+  results.sort_by(result => {
+    is_fresh_setback = result.status is :went_badly(setback) and setback.time > cycle_start
+    (not is_fresh_setback, result.trial.applied is none, -result.last_news(), result.service[..])
+  })
+
+  "Earlier advice: {tally(results)}\n\n{as_table(results.first_items(top), policy)}"
+}
+
+fn Result.last_news(self) -> Second {
+  if @status is :went_badly(setback) {
+    setback.time
+  } else {
+    @trial.applied?.first else @trial.given
+  }
+}
+
+fn Result.group(self) -> Group {
+  match @status {
+    :went_badly(_) => :went_badly
+    :held => :held
+    :on_trial(_) => :on_trial
+    :changed_again => :changed_again
+    :waiting | :withdrawn => :not_applied
+  }
+}
+
+fn tally(results: [Result]) -> Text {
+  Group.all
+    .filter_map(group => {
+      count = results.count(result => result.group() == group)
+      if count > 0 { "{count} {group.words}" } else { none }
+    })
+    .join(", ")
+}
+
+pub fn as_table(results: [Result], policy: Policy) -> Text {
+  var rows: List<List<Text>> = [["ADVISED", "SERVICE", "RESOURCE", "FROM", "TO", "RESULT"]]
+  for result in results {
+    trial = result.trial
+    rows.push([
+      "{date_of(trial.given)}",
+      result.service,
+      trial.resource.name,
+      trial.resource.exact(trial.from),
+      trial.resource.exact(trial.to),
+      result.words(policy),
+    ])
+  }
+
+  unicode.format_table(rows, [:left, :left, :left, :right, :right])
+}
+
+fn Result.words(self, policy: Policy) -> Text {
+  resource = @trial.resource
+  at_other_size = if @trial.applied is some(applied) and applied.size != @trial.to {
+    " at {resource.exact(applied.size)}"
+  } else {
+    ""
+  }
+
+  match @status {
+    :went_badly(setback) => "went badly: {setback.trouble.name} at {resource.exact(setback.size)} on {date_of(setback.time)}"
+    :held => "held for a full cycle{at_other_size}"
+    :on_trial(days) => "fine for {days} of {policy.cycle_days} days{at_other_size}"
+    :changed_again => "applied, and then changed again"
+    :waiting => "not applied yet"
+    :withdrawn => "not applied, and no longer advised"
+  }
+}
