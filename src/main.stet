@@ -3,6 +3,7 @@ import error
 import io
 import system
 import ./assessment { CycleDays, Policy }
+import ./explanation { explain }
 import ./history { History }
 import ./plan { make_plan }
 import ./quantities { Resource }
@@ -21,26 +22,30 @@ data Options {
 Options is cli.Cli { state as "--state DIR", command as "COMMAND" }
 
 type Command =
-  | fold(files: Files)  // add CSV files of samples to the history, or - for standard input
-  | advise(Advise)      // print a few worthwhile changes, and remember them
+  | fold(files: Files)           // add CSV files of samples to the history, or - for standard input
+  | advise(Listing, Sizing)      // print a few worthwhile changes, and remember them
+  | show(service: Text, Sizing)  // explain one service's advice
 
 type Files = List<cli.FileOrDash> where it.size > 0
 
-data Advise {
-  top: Top = 5,                // list at most this many raises, and as many reductions
+data Listing {
+  top: Top = 5,   // list at most this many raises, reductions and earlier results
+  dry_run: Bool,  // don't remember this advice
+}
+
+type Top = Int where it >= 1
+
+data Sizing {
   cycle: CycleDays = 31,       // the days in a business cycle
   memory_step: Text = "64Mi",  // advise only multiples of this much memory
   cpu_step: Text = "50m",      // advise only multiples of this much processor time
-  dry_run: Bool,               // don't remember this advice
 }
 
-Advise is cli.Cli {
+Sizing is cli.Cli {
   cycle as "--cycle DAYS", memory_step as "--memory-step SIZE", cpu_step as "--cpu-step CORES"
 }
 
-type Top = Size where it >= 1
-
-fn Advise.policy(self) -> Policy {
+fn Sizing.policy(self) -> Policy {
   Policy {
     cycle_days: @cycle,
     memory_step: parse_step(:memory, @memory_step)
@@ -100,10 +105,9 @@ fn fold(folder: Path, files: Files) -> Text {
 }
 
 // Saves before anything is printed, so that nobody follows advice that isn't being watched.
-fn advise(folder: Path, options: Advise) -> Text {
+fn advise(folder: Path, options: Listing, policy: Policy) -> Text {
   claim if options.dry_run { store.save never called }
 
-  policy = options.policy()
   _lock = store.lock(folder)
   var history = store.load_existing(folder)
   plan = make_plan(history, policy, options.top)
@@ -118,11 +122,18 @@ fn advise(folder: Path, options: Advise) -> Text {
   text
 }
 
+fn show(folder: Path, name: Str, policy: Policy) -> Text {
+  history = store.load_existing(folder)
+  service = history.services.get(name) else fail error.other("there's no service named {name}")
+  explain(name, service, policy)
+}
+
 fn run(options: Options) {
   folder: Path = options.state?.path() else "steady-state"
   output = match options.command {
     :fold(files) => fold(folder, files)
-    :advise(advise_options) => advise(folder, advise_options)
+    :advise(listing, sizing) => advise(folder, listing, sizing.policy())
+    :show(name, sizing) => show(folder, name, sizing.policy())
   }
 
   io.with_stdout(print => print(output))

@@ -242,3 +242,36 @@ test "advice for a service that has gone isn't reported for ever" with scenarios
     expect earlier_advice() == ""
   })
 }
+
+test "show explains one service" with scenarios {
+  with_tool(() => {
+    fold_rows(rows(0, 40, idle))
+    _ = earlier_advice()
+    fold_rows(rows(40, 41, "api,a,v2,400Mi,512Mi,200m,250m,1"))
+    expect run_command("show api") == CommandResult {
+      stdout: """
+        api: 1 instance, from samples up to 2020-02-10
+
+        RESOURCE  RESERVED  USUALLY   PEAK  ADVICE
+        memory       512Mi    640Mi  640Mi  raise to 2Gi
+        cpu           250m     200m   200m  keep: changed less than a cycle ago
+
+        MONTH    MEMORY PEAK  CPU PEAK
+        2020-01        400Mi      200m
+        2020-02        640Mi      200m
+
+        RELEASE  KILLED AT
+        v2           512Mi
+
+        ADVISED     SERVICE  RESOURCE  FROM     TO  RESULT
+        2020-02-09  api      cpu          2   250m  fine for 0 of 31 days
+        2020-02-09  api      memory     2Gi  512Mi  went badly: killed at 512Mi on 2020-02-10
+
+        """,
+    }
+
+    expect run_command("show api --cycle 90").stdout.contains("keep: observed for 40 of 90 days\n")
+    expect run_command("show web")
+      == CommandResult { exit_code: 1, stderr: "steady: there's no service named web\n" }
+  })
+}

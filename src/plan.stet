@@ -38,7 +38,7 @@ pub spec fn is_safe_change(history: History, change: Change, policy: Policy) -> 
 }
 
 // Lists up to `top` raises and `top` reductions, so that neither kind can crowd out the other.
-pub fn make_plan(history: History, policy: Policy, top: Size) -> Plan {
+pub fn make_plan(history: History, policy: Policy, top: Int) -> Plan {
   claim result.changes.all(change => is_safe_change(history, change, policy))
 
   newest = history.newest()

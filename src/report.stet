@@ -7,7 +7,7 @@ import ./plan { Change, Plan }
 import ./quantities { Resource }
 import ./results
 
-pub fn advice(history: History, plan: Plan, policy: Policy, top: Size) -> Text {
+pub fn advice(history: History, plan: Plan, policy: Policy, top: Int) -> Text {
   services = history.services.size.with_noun("service", "services")
   heading = "Advice for {services}, from samples up to {date_of(history.newest())}\n"
   [

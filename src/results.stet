@@ -48,7 +48,7 @@ pub fn of_service(name: Str, service: Service, policy: Policy) -> List<Result> {
 
 // Returns the tally of all remembered advice, and the `top` results that are most in need of
 // reading.
-pub fn summary(history: History, policy: Policy, top: Size) -> Text {
+pub fn summary(history: History, policy: Policy, top: Int) -> Text {
   newest = history.newest()
   var results = List<Result>()
   for name, service in history.services {

@@ -118,6 +118,11 @@ fn Usage.profile(self, resource: Resource, last: Int) -> Profile {
   profile
 }
 
+// Each key is the last day of a month.
+pub fn Usage.monthly_peaks(self, resource: Resource) -> Map<Day, Level> {
+  @profile(resource, Int.max_value()).peaks
+}
+
 // The peak is of the month that `since` is in, and of all later ones.
 pub fn Usage.demand(self, resource: Resource, since: Day) -> Demand {
   profile = @profile(resource, Int.max_value())
