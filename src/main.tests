@@ -3,6 +3,7 @@ import server/scenarios {
   CommandResult, check_all_or_nothing, check_concurrent, read_file_bytes, run_command, write_file,
 }
 import ./helpers { day, hour }
+import ./model { Model, Row }
 
 const header =
   "time,service,instance,release,memory_used,memory_reserved,cpu_used,cpu_reserved,oom_killed\n"
@@ -273,5 +274,101 @@ test "show explains one service" with scenarios {
     expect run_command("show api --cycle 90").stdout.contains("keep: observed for 40 of 90 days\n")
     expect run_command("show web")
       == CommandResult { exit_code: 1, stderr: "steady: there's no service named web\n" }
+  })
+}
+
+// The levels are each the top of a bucket, even after a kill, so the model needs no buckets.
+table Used | amount: Int {
+  low      | 96
+  middle   | 256
+  high     | 512
+}
+
+table Reserved | amount: Int {
+  small        | 256
+  medium       | 512
+  large        | 2048
+}
+
+table Start | day: Int {
+  first     | 0
+  second    | 20
+  third     | 33
+  fourth    | 52
+  last      | 137
+}
+
+table Length | days: Int {
+  one        | 1
+  week       | 8
+  short      | 31
+  long       | 32
+}
+
+table Grain | step: Int {
+  fine      | 7
+  coarse    | 64
+}
+
+// Some days on which one instance behaved in the same way. A kill is on the first of them.
+data Period {
+  start: Start,
+  length: Length,
+  is_second_instance: Bool,
+  is_second_release: Bool,
+  used: Used,
+  reserved: Reserved,
+  has_kill: Bool,
+}
+
+type Run = List<Period> where 1 <= it.size <= 3
+type Runs = List<Run> where 1 <= it.size <= 4
+
+fn Period.rows(self) -> List<Row> {
+  List.filled_by(@length.days, offset => Row {
+    day: new_year / day + @start.day + offset,
+    instance: if @is_second_instance { "b" } else { "a" },
+    release: if @is_second_release { "v2" } else { "v1" },
+    used: @used.amount,
+    reserved: @reserved.amount,
+    was_killed: @has_kill and offset == 0,
+  })
+}
+
+fn as_csv(row: Row) -> Text {
+  "{row.day * day + 12 * hour},api,{row.instance},{row.release},{row.used},{row.reserved},"
+    + "{row.used}m,{row.reserved}m,{row.was_killed}\n"
+}
+
+// Returns the TO column of the resource's row.
+fn advised(output: Str, resource: Resource) -> Int? {
+  line = try output.lines().first_where(line => line.words().get(2) == resource.name)
+  resource.parse(line.words().get(4) else panic("a row has a TO column"))
+    else panic("TO is an amount")
+}
+
+test "overlapping and unordered files give the model's counts and advice" (
+  runs: Runs,
+  cycle: Length,
+  grain: Grain,
+) with scenarios {
+  set_time_limit(120s)
+  with_tool(() => {
+    var model = Model()
+    for run in runs {
+      given = run.flat_map(period => period.rows())
+      counted_before = model.counted.size
+      model.fold(given)
+      expect run_command("fold -", input: header + given.map(row => as_csv(row)).join("")).stdout
+        .starts_with("Counted {model.counted.size - counted_before} sample")
+
+      output = run_command(
+        "advise --dry-run --cycle {cycle.days} --memory-step {grain.step} --cpu-step {grain.step}m"
+      ).stdout
+      for resource in Resource.all {
+        expect advised(output, resource)
+          == model.advice(resource is :memory, cycle.days, grain.step)
+      }
+    }
   })
 }
