@@ -70,11 +70,11 @@ fn Tally.add(edit self, outcome: Outcome) {
 fn Tally.summary(self) -> Text {
   var text = "Counted {@counted.with_noun("sample", "samples")}.\n"
   if @repeated > 0 {
-    text += "Skipped {@repeated} that had been counted already.\n"
+    text += "Skipped {@repeated.with_commas()} that had been counted already.\n"
   }
 
   if @too_late > 0 {
-    text += "Skipped {@too_late} from days that were folded in and closed.\n"
+    text += "Skipped {@too_late.with_commas()} from days that were folded in and closed.\n"
   }
 
   text

@@ -1,0 +1,35 @@
+#!/bin/sh
+# Folds two million samples: 100 services with 2 instances each, every 5 minutes for 35 days.
+set -eu
+
+# Prints the samples from one day up to another. Each service has a memory peak on January 31.
+samples() {
+  awk -v from="$1" -v to="$2" 'BEGIN {
+    print "time,service,instance,release,memory_used,memory_reserved,cpu_used,cpu_reserved,oom_killed"
+    for (tick = from * 288; tick < to * 288; tick++)
+      for (service = 0; service < 100; service++)
+        for (instance = 0; instance < 2; instance++) {
+          memory = tick == 30 * 288 ? 900 : 300 + tick * 7 % 100
+          printf "%d,s%d,i%d,v1,%dMi,%dMi,%dm,1,\n",
+            1767225600 + tick * 300, service, instance, memory, 2048 + service, 700 + tick * 13 % 100
+        }
+  }'
+}
+
+expect_text() {
+  grep -qF -- "$1" out || { echo "expected '$1', but got: $(cat out)"; exit 1; }
+}
+
+samples 0 30 | "$PROGRAM" fold - > out
+expect_text "Counted 1,728,000 samples."
+"$PROGRAM" advise > out
+expect_text "No reduction yet for 100 services"
+
+samples 28 35 | "$PROGRAM" fold - > out
+expect_text "Counted 288,000 samples."
+expect_text "Skipped 115,200 that had been counted already."
+"$PROGRAM" advise > out
+expect_text "reduce  s99      memory    2147Mi  1Gi          2"
+expect_text "The reductions free 10.95Gi of memory."
+
+test "$(wc -c < steady-state/history)" -lt 1000000
