@@ -8,12 +8,23 @@ import ./service { Service }
 import ./usage { Outcome }
 
 pub type History { pub readonly services: Map<Text, Service> = Map() }
+  // Nothing that's done to a history forgets a kill, or lets a sample be counted again.
+  claim every method {
+    every name, before in old @services {
+      @services.get(name) is some(after) and after.remembers(before)
+    }
+  }
 
 History is Bytes { is_saved = true }
 
 pub fn History.new() -> History { History {} }
 
 pub fn History.add(edit self, sample: Sample) -> Outcome {
+  claim @services.get(sample.service) is some(service) and service.knows(sample)
+  claim (result == :counted)
+    == not ((old @services).get(sample.service) is some(before)
+      and before.usage.bars(sample.instance, sample.time))
+
   @services.get_or_insert_by(sample.service, () => Service()).add(sample)
 }
 

@@ -18,10 +18,30 @@ pub type Service {
   instances: Instances = Instances.new(),
   pub readonly trials: List<Trial> = [],  // oldest first
 }
+  claim every method { @remembers(old self) }
 
 pub Service is Bytes
 
 pub fn Service.new() -> Service { Service {} }
+
+pub spec fn Service.remembers(self, before: Service) -> Bool {
+  (every release: Text {
+    every size: Int {
+      if before.releases.is_fatal(release, size) { @releases.is_fatal(release, size) }
+    }
+  })
+    and every instance: Text {
+      every time: Second {
+        if before.usage.bars(instance, time) { @usage.bars(instance, time) }
+      }
+    }
+}
+
+// The sample can't be counted again, and if it was a kill, its size is known to be fatal.
+pub spec fn Service.knows(self, sample: Sample) -> Bool {
+  @usage.bars(sample.instance, sample.time)
+    and (not sample.was_killed or @releases.is_fatal(sample.release, sample.memory.reserved))
+}
 
 pub fn Service.add(edit self, sample: Sample) -> Outcome {
   @newest = max(@newest, sample.time)
