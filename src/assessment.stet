@@ -27,7 +27,7 @@ pub type Hold = observing(days: Int) | recent_kill | recent_setback | on_trial
 
 pub data Assessment {
   reservations: List<Amount>,  // one for each running instance
-  current: Amount,
+  current: Amount,             // the smallest of those for a raise, and otherwise the largest
   demand: Demand,
   fatal_size: Amount?,
   failed_reduction: Amount?,  // the largest size at which a reduction went badly
@@ -42,16 +42,11 @@ fn lookback_start(service: Service, policy: Policy) -> Day {
 }
 
 // The rules that any advice has to keep, in the spec's terms.
-pub spec fn is_safe(
-  service: Service,
-  resource: Resource,
-  from: Int,
-  to: Int,
-  policy: Policy,
-) -> Bool {
+pub spec fn is_safe(service: Service, resource: Resource, to: Int, policy: Policy) -> Bool {
   to > 0
     and to % (if resource is :memory { policy.memory_step } else { policy.cpu_step }) == 0
-    and (to >= from or has_seen_cycle(service, policy.cycle_days))
+    and (service.reservations(resource).all(reserved => reserved <= to)
+      or has_seen_cycle(service, policy.cycle_days))
     and (resource is :cpu or not kills_a_recent_release(service, to))
     and service.trials.all(trial => not is_repeated_by(trial, resource, to))
 }
@@ -137,15 +132,11 @@ fn find_hold(service: Service, resource: Resource, policy: Policy) -> Hold? {
 }
 
 pub fn assess(service: Service, resource: Resource, policy: Policy) -> Assessment {
-  claim if result.new_size is some(size) {
-    is_safe(service, resource, result.current, size, policy)
-  }
-
-  // So a size above the current one is a reduction for no running instance.
-  claim result.reservations.all(reserved => reserved <= result.current)
+  claim if result.new_size is some(size) { is_safe(service, resource, size, policy) }
 
   reservations = service.reservations(resource)
-  current = reservations.max() else panic("the newest sample's instance is running")
+  smallest = reservations.min() else panic("the newest sample's instance is running")
+  largest = reservations.max() else panic("the newest sample's instance is running")
   demand = service.usage.demand(resource, lookback_start(service, policy))
   fatal_size = if resource is :memory {
     service.releases.fatal_size(service.recently())
@@ -156,11 +147,20 @@ pub fn assess(service: Service, resource: Resource, policy: Policy) -> Assessmen
   hold = find_hold(service, resource, policy)
   failed = failed_reduction(service, resource)
   facts = Facts {
-    current,
+    current: smallest,
     demand,
     too_small: if failed is some(size) { max(size, fatal_size else 0) } else { fatal_size },
-    fallback: fallback(service, resource, current, policy),
-    may_reduce: hold is none,
+    fallback: fallback(service, resource, smallest, policy),
+    may_reduce: false,
+  }
+
+  // Sizes differ during a rollout, which may have stalled because the smallest is being killed. So
+  // that one decides whether to raise, and a raise reduces none of the others.
+  step = policy.step(resource)
+  (current, size) = if new_size(facts, step) is some(raised) {
+    (smallest, some(max(raised, largest.round_up(step))))
+  } else {
+    (largest, new_size(Facts { ..facts, current: largest, may_reduce: hold is none }, step))
   }
 
   Assessment {
@@ -170,6 +170,6 @@ pub fn assess(service: Service, resource: Resource, policy: Policy) -> Assessmen
     fatal_size,
     failed_reduction: failed,
     hold,
-    new_size: new_size(facts, policy.step(resource)),
+    new_size: size,
   }
 }

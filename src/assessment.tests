@@ -127,3 +127,16 @@ test "advice that's waiting keeps its date if it's repeated, and is replaced if 
   service.remember_advice(:memory, 1000, 2000)
   expect service.trials.map(trial => (trial.given, trial.to)) == [(day, 600), (day, 2000)]
 }
+
+test "a stalled rollout's small instance is raised, and its large one isn't reduced" {
+  var service = Service()
+  for time in [0, hour] {
+    _ = service.add(sample(time, instance: "old", memory: (100, 995)))
+    _ = service.add(sample(time, instance: "new", memory: (100, 200), was_killed: true))
+    assessed = assess(service, :memory, policy)
+    expect (assessed.current, assessed.new_size) == (200, some(1000))
+    service.remember_advice(:memory, 200, 1000)
+  }
+
+  expect service.trials.size == 1
+}

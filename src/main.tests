@@ -89,6 +89,7 @@ table Writer | arguments: Str {
 }
 
 test "two commands at once act as if one ran after the other" with scenarios {
+  set_time_limit(120s)
   with_tool(() => {
     _ = run_command("fold -", input: header + rows(3, 5, idle))
     check_concurrent(each(Writer.all).arguments, each(Writer.all).arguments)

@@ -68,7 +68,8 @@ fn Model.has_seen(self, cycle: Int) -> Bool {
 // Returns the size to change to, if there is one.
 pub fn Model.advice(self, is_memory: Bool, cycle: Int, step: Int) -> Int? {
   today = @today()
-  current = @current()
+  smallest = @reservations().min() else panic("some instance is running")
+  largest = @reservations().max() else panic("some instance is running")
   kills = @rows.filter(row => is_memory and row.was_killed)
   fatal = kills
       .filter(kill => @rows.any(row => row.release == kill.release and row.day >= today - 1))
@@ -81,23 +82,25 @@ pub fn Model.advice(self, is_memory: Bool, cycle: Int, step: Int) -> Int? {
   var size = step
   while size * 100 < max(max(usual, fatal) * 125, peak * 110) { size += step }
 
-  if current <= fatal or max(usual, peak) * 100 > current * 95 { return size }
+  if smallest <= fatal or max(usual, peak) * 100 > smallest * 95 {
+    while size < largest { size += step }
+    return size
+  }
+
   may_reduce = @has_seen(cycle) and kills.all(kill => today - kill.day >= cycle)
-  if may_reduce and size * 10 <= current * 9 { size } else { none }
+  if may_reduce and size * 10 <= largest * 9 { size } else { none }
 }
 
 // An instance is running if its next sample isn't overdue, and it has been seen in the last day.
-fn Model.current(self) -> Int {
+fn Model.reservations(self) -> List<Int> {
   today = @today()
-  var largest = 0
+  var sizes = List<Int>()
   for name in Set.of(@rows.map(row => row.instance)) {
     own = @rows.filter(row => row.instance == name)
     newest = own.min_by(row => -row.day) else panic("it has a row")
     has_pace = own.any(row => row.day < newest.day)
-    if newest.day == today or (newest.day == today - 1 and has_pace) {
-      largest = max(largest, newest.reserved)
-    }
+    if newest.day == today or (newest.day == today - 1 and has_pace) { sizes.push(newest.reserved) }
   }
 
-  largest
+  sizes
 }

@@ -34,7 +34,7 @@ pub data Plan {
 
 pub spec fn is_safe_change(history: History, change: Change, policy: Policy) -> Bool {
   history.services.get(change.service) is some(service)
-    and is_safe(service, change.resource, change.from, change.to, policy)
+    and is_safe(service, change.resource, change.to, policy)
 }
 
 // Lists up to `top` raises and `top` reductions, so that neither kind can crowd out the other.

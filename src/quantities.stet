@@ -95,6 +95,12 @@ pub fn Resource.exact(self, amount: Int) -> Text {
 
 // Writes a measurement or a total for people to read.
 pub fn Resource.rounded(self, amount: i128) -> Text {
+  // A reduction can take capacity, if most instances are still at a smaller size.
+  sign = if amount < 0 { "-" } else { "" }
+  sign + @rounded_magnitude(amount.abs())
+}
+
+fn Resource.rounded_magnitude(self, amount: i128) -> Text {
   match self {
     :cpu => if amount < 1000 { "{amount}m" } else { in_units(amount, 1000) }
     :memory => {

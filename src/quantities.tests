@@ -41,5 +41,6 @@ test "amounts are written in the largest unit that suits them" {
   expect Resource.memory.rounded(1536 << 20) == "1.5Gi"
   expect Resource.memory.rounded(500_000_000) == "477Mi"
   expect Resource.memory.rounded(100 << 20) == "100Mi"
+  expect Resource.memory.rounded(-(1 << 30)) == "-1Gi"
   expect Resource.cpu.rounded(1250) == "1.25"
 }

@@ -67,6 +67,11 @@ fn note_in_trials(edit trials: List<Trial>, resource: Resource, sample: Sample, 
 // New advice replaces any in the same direction that hasn't been applied. Advice that's only
 // repeated keeps its date.
 pub fn Service.remember_advice(edit self, resource: Resource, from: Amount, to: Int) {
+  // While sizes are mixed, a raise counts as applied and may still be advised again.
+  if @trials.last_where(trial => trial.resource == resource) is some(last) {
+    if to > from and last.from == from and last.to == to { return }
+  }
+
   pending = @trials.find_where(
     trial => trial.resource == resource
       and trial.applied is none
