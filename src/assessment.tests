@@ -37,7 +37,7 @@ test "a cycle with a day missing, or one from long ago, doesn't count" {
 test "a kill is answered at once, with more than the instance held" {
   var service = Service()
   _ = service.add(sample(0, was_killed: true))
-  expect assess(service, :memory, policy).new_size == 1600
+  expect assess(service, :memory, policy).new_size == 1570
   expect assess(service, :cpu, policy).new_size is none
 }
 

@@ -76,8 +76,8 @@ pub fn Model.advice(self, is_memory: Bool, cycle: Int, step: Int) -> Int? {
       .map(kill => held(kill))
       .max()
     else 0
-  usual = @usual(is_memory)
   peak = @peak(is_memory, cycle)
+  usual = min(@usual(is_memory), peak)
 
   var size = step
   while size * 100 < max(max(usual, fatal) * 125, peak * 110) { size += step }

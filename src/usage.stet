@@ -126,5 +126,8 @@ pub fn Usage.monthly_peaks(self, resource: Resource) -> Map<Day, Level> {
 // The peak is of the month that `since` is in, and of all later ones.
 pub fn Usage.demand(self, resource: Resource, since: Day) -> Demand {
   profile = @profile(resource, Int.max_value())
-  Demand { usual: profile.faded.percentile(usual_percentile), peak: profile.peak_since(since) }
+  peak = profile.peak_since(since)
+
+  // Buckets round up, which could otherwise put the usual level above the peak.
+  Demand { usual: min(profile.faded.percentile(usual_percentile), peak), peak }
 }

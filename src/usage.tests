@@ -42,7 +42,7 @@ test "one burst is a memory peak, but a processor peak has to last" {
 test "a killed instance needed a quarter more than it held" {
   var usage = Usage()
   _ = usage.add(sample(0, memory: each((100, 800), (800, 100)), was_killed: true))
-  expect usage.demand(:memory, 0) == Demand { usual: 1008, peak: 1000 }
+  expect usage.demand(:memory, 0) == Demand { usual: 1000, peak: 1000 }
 }
 
 type Few = Int where 0 <= it <= 2
