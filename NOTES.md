@@ -8,12 +8,36 @@
   weekends is never reduced. One sample is enough for a date, so hours may be missing.
 - **Does a new release start the cycle again?** No. A service that's released every week would
   never be reduced.
+- **How long is a peak kept, and a bad reduction?** A monthly peak counts for a cycle and 62 days
+  more, so a yearly peak needs `--cycle 366`. A bad reduction counts for a year.
+- **Is a reservation also the limit?** The spec has one size. An instance that's killed while using
+  more than it reserved is taken to have been killed at what it used.
 
 ## Rules that must always hold
 1. I'm never told to use a memory size at or below one that killed the same release.
 2. I'm offered no reduction until a full business cycle has been observed.
 3. No sample is counted twice, however my files overlap.
 4. Every size that I'm told to use is a whole multiple of the allowed step.
-5. A monthly peak still fits in the size that I'm told to use, though its day has faded.
-6. I'm not told to repeat a reduction that went badly.
+5. A recent monthly peak still fits in the size that I'm told to use, though its day has faded.
+6. I'm not told to repeat a reduction that went badly in the last year.
 7. A run that fails, crashes or meets another run never leaves my history damaged or half changed.
+
+## Other rules
+- Days are UTC. Ages are measured from the newest sample and not from the clock, so old files give
+  the advice that they would have given at the time.
+- A sample that's more than a day ahead of the clock is refused, as is an amount above 2^50 bytes or
+  millicores, a row over 1 MiB, and a name that's empty or has control characters or outer spaces.
+- Amounts are rounded up to a byte or a millicore. A step that would need rounding is refused.
+- If two rows disagree about one sample, the first is counted, but a kill or a memory peak in either
+  is kept.
+- An instance is running until its next sample is 5 minutes overdue, going by its last two, or until
+  it has been silent for a day. Freed capacity is added up over the running instances.
+- If running instances differ in size, the smallest decides a raise, which goes at least as high as
+  the largest. The largest decides a reduction.
+- A service that's over a week behind the newest sample is left out of `advise`, but is remembered.
+- Raises after a kill are listed first, then those after a bad reduction, and then changes by the
+  capacity that they move, with a core worth 4Gi.
+- Only the changes that are printed are remembered. Any later move in the advised direction counts
+  as applying one. New advice replaces unapplied advice in the same direction.
+- A reduction that wasn't advised isn't followed, though a kill after it counts like any other.
+- Advice is forgotten a year after it was given or last went badly. Kills are never forgotten.
