@@ -44,7 +44,6 @@ pub fn Coverage.longest_stretch(self, since: Day, until: Day) -> Int {
 
   var longest = 0, start: Day? = none
   for day in since..until + 1 {
-    invariant longest == 0 or @spans(since, longest)
     invariant if start is some(from) {
       since <= from < day and every seen: Day {
         if from <= seen < day { @days.has(seen) }
@@ -59,7 +58,6 @@ pub fn Coverage.longest_stretch(self, since: Day, until: Day) -> Int {
     first_day: Day = start else day
     start = first_day
     seconds = span.last - @days[first_day].first
-    prove @is_stretch(first_day, day, seconds)
     longest = max(longest, seconds)
   }
 

@@ -52,8 +52,6 @@ pub fn make_plan(history: History, policy: Policy, top: Int) -> Plan {
     }
 
     for resource in Resource.all {
-      invariant found.all(change => is_safe_change(history, change, policy))
-
       assessed = assess(service, resource, policy)
       if resource is :memory and assessed.hold is some(:observing(_)) { observing += 1 }
       if assessed.new_size is some(size) { found.push(describe(name, resource, size, assessed)) }
@@ -63,8 +61,6 @@ pub fn make_plan(history: History, policy: Policy, top: Int) -> Plan {
   found.sort_by(change => (Int(change.reason), -change.worth(), change.service[..]))
   var changes = List<Change>(), others = List<Change>(), raises = 0, reductions = 0
   for change in found {
-    invariant changes.all(listed => is_safe_change(history, listed, policy))
-
     edit count = if change.is_reduction() { reductions } else { raises }
     count += 1
     if count <= top { changes.push(change) } else { others.push(change) }

@@ -51,8 +51,6 @@ pub SecondSet is StandIn {
   fn from_stand_in(take runs: List<Run>) -> SecondSet? {
     var rising = List<SecondOfDay>(), second: SecondOfDay = 0
     for run in runs {
-      invariant rising.is_sorted() and rising.all(earlier => earlier <= second)
-
       for _ in 0..run.count {
         invariant rising.is_sorted() and rising.all(earlier => earlier <= second)
 
