@@ -77,7 +77,7 @@ later runs skip its rows, apart from their kills and memory peaks. So fold a bac
 ## What's proved, and what's tested
 Proved, for every history and every choice of options:
 - Each change that's picked is a multiple of the step. A memory size is above every remembered kill
-  of the releases seen in the service's last day of samples.
+  of the releases seen in the service's last day of samples. Telling which those are is only tested.
 - No running instance is told to shrink unless its service's samples span a cycle with no date
   missing. Recording each day's first and last sample, and telling which instances are running, are
   only tested.
