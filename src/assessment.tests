@@ -115,6 +115,14 @@ test "a reduction that the operator took back isn't offered again" {
   expect assess(service, :memory, policy).new_size == 250
 }
 
+test "a reduction that was taken back is remembered when the size is cut again without advice" {
+  resource = each(Resource.all)
+  var service = reduced(resource)
+  service.idle(34 * day, 70 * day)
+  service.idle(71 * day, 72 * day, reserved: 900)
+  expect assess(service, resource, policy).new_size == 250
+}
+
 test "advice that's waiting keeps its date if it's repeated, and is replaced if it changes" {
   var service = Service()
   for (time, size) in [(0, 500), (day, 500)] {

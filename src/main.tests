@@ -82,6 +82,23 @@ test "a damaged history is refused and left alone" (position: u16, is_cut: Bool)
   })
 }
 
+// On day 40 both reductions were applied and the instance was killed. On day 41 they were undone.
+const first_layout: [u8] = embed "golden/first_layout.history"
+
+test "a history in the first layout keeps its samples, kills and bad reductions" with scenarios {
+  with_tool(() => {
+    _ = run_command("fold early.csv")
+    write_file("steady-state/history", first_layout)
+    expect run_command("fold -", input: header + rows(43, 45, "api,a,v1,400Mi,2Gi,200m,1,")).stdout
+      == "Counted 4 samples.\nSkipped 4 that had been counted already.\n"
+
+    shown = run_command("show api").stdout
+    expect shown.contains("v1           512Mi\n")
+    expect shown.contains("went badly: killed at 512Mi on 2020-02-10\n")
+    expect shown.contains("went badly: undone at 250m on 2020-02-10\n")
+  })
+}
+
 table Writer | arguments: Str {
   fold_early | "fold early.csv"
   fold_late  | "fold late.csv"

@@ -2,15 +2,12 @@
 import bytes { Bytes }
 import ./calendar { Day, Second, day_of, seconds_per_day }
 import ./quantities { Amount, Resource }
+import ./rollout { Rollout }
 import ./samples { Sample }
 import ./sizing { is_tight }
 
 // A day is starved if more than this percentage of its processor samples are tight.
 const starved_percent = 5
-
-// A reduction that's taken back sooner than this is assumed to have hurt in a way that the samples
-// don't show, such as latency.
-const undo_seconds = 31 * seconds_per_day
 
 // The first and last samples at a changed size, and the size at the last.
 pub data Applied { first: Second, last: Second, size: Amount }
@@ -32,12 +29,46 @@ pub type Trial {
   // The smallest size that was in place then. An instance that stays at it has changed nothing.
   smallest: Amount,
   pub readonly applied: Applied? = none,
+  rollout: Rollout = Rollout.new(),
+  kill: Setback? = none,
+  strain: Map<Day, Strain> = Map(),
+}
+
+pub Trial is Bytes {
+  version = 2
+
+  fn upgrade(take old: TrialV1) -> Trial {
+    TrialV1 { resource, given, from, to, smallest, applied, last_unchanged, kill, strain } =
+      take old
+    var rollout = Rollout()
+    if to < from and applied is some(known) {
+      rollout.note_reduced(known.first, known.size)
+      rollout.note_reduced(known.last, known.size)
+      if last_unchanged is some(time) and time > known.last {
+        // No reduced size was seen in between, so a take-back dates from a day after the last one.
+        rollout.note_unchanged(min(time, known.last + seconds_per_day + 1))
+        rollout.note_unchanged(time)
+      }
+    }
+
+    Trial { resource, given, from, to, smallest, applied, rollout, kill, strain }
+  }
+}
+
+// Older histories have one last sample at an unchanged size, and not one for each date.
+data TrialV1 {
+  resource: Resource,
+  given: Second,
+  from: Amount,
+  to: Int,
+  smallest: Amount,
+  applied: Applied? = none,
   last_unchanged: Second? = none,
   kill: Setback? = none,
   strain: Map<Day, Strain> = Map(),
 }
 
-pub Trial is Bytes
+pub TrialV1 is Bytes
 
 pub fn Trial.new(
   resource: Resource,
@@ -65,10 +96,8 @@ pub fn Trial.is_followed_by(self, sample: Sample) -> Bool {
 
 // Samples may come in any order. `is_new` is false for one that may have been noted before.
 pub fn Trial.note(edit self, sample: Sample, is_new: Bool) {
-  if not @is_followed_by(sample) {
-    @last_unchanged = max(sample.time, @last_unchanged else 0)
-    return
-  }
+  @note_size(sample)
+  if not @is_followed_by(sample) { return }
 
   time = sample.time
   reading = sample.reading(@resource)
@@ -96,6 +125,15 @@ pub fn Trial.note(edit self, sample: Sample, is_new: Bool) {
   }
 }
 
+fn Trial.note_size(edit self, sample: Sample) {
+  if not @is_reduction() or sample.time <= @given { return }
+  if @is_followed_by(sample) {
+    @rollout.note_reduced(sample.time, sample.reading(@resource).reserved)
+  } else {
+    @rollout.note_unchanged(sample.time)
+  }
+}
+
 fn merge(known: Setback?, found: Setback) -> Setback {
   earlier = known else return found
   Setback { ..found, time: max(earlier.time, found.time), size: max(earlier.size, found.size) }
@@ -115,16 +153,14 @@ pub fn Trial.setback(self) -> Setback? {
     if strain.is_starved() and strain.setback is some(starved) { found = merge(found, starved) }
   }
 
-  found else @undoing()
-}
-
-// Old and new sizes run side by side during a rollout, so the new one has to be gone for a day.
-fn Trial.undoing(self) -> Setback? {
-  applied = try @applied
-  is_gone = (try @last_unchanged) > applied.last + seconds_per_day
-  if not (@is_reduction() and is_gone and applied.last - applied.first < undo_seconds) {
-    return none
+  // Taking back a size that was killed or starved is the answer to that trouble, and not more of
+  // it.
+  troubled_size = found?.size else -1
+  for last in @rollout.take_backs() {
+    if last.size > troubled_size {
+      found = merge(found, Setback { trouble: :undone, time: last.time, size: last.size })
+    }
   }
 
-  Setback { trouble: :undone, time: applied.last, size: applied.size }
+  found
 }

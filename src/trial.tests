@@ -52,3 +52,11 @@ test "a reduction that lasted a month isn't blamed when the size goes up again" 
   trial.note(sample(40 * day), true)
   expect trial.setback() is none
 }
+
+test "a size that was taken back isn't hidden by a kill at a smaller one" {
+  var trial = reduction(:memory)
+  trial.note(sample(2 * day, memory: (100, 500)), true)
+  trial.note(sample(4 * day), true)
+  trial.note(sample(5 * day, memory: (100, 200), was_killed: true), true)
+  expect trial.setback()?.size == 500
+}
