@@ -123,6 +123,22 @@ test "a reduction that was taken back is remembered when the size is cut again w
   expect assess(service, resource, policy).new_size == 250
 }
 
+test "a reduction that's taken back after a raise was advised isn't offered again" {
+  resource = each(Resource.all)
+  var service = reduced(resource)
+  service.remember_advice(resource, 200, 300)
+  service.idle(34 * day, 170 * day)
+  expect assess(service, resource, policy).new_size == 250
+}
+
+test "a reduction that was adjusted and then lasted isn't blamed when the size goes back up" {
+  var service = reduced(:cpu)
+  service.remember_advice(:cpu, 200, 300)
+  service.idle(34 * day, 70 * day, reserved: 300)
+  service.idle(71 * day, 80 * day)
+  expect assess(service, :cpu, policy).new_size == 150
+}
+
 test "advice that's waiting keeps its date if it's repeated, and is replaced if it changes" {
   var service = Service()
   for (time, size) in [(0, 500), (day, 500)] {

@@ -55,12 +55,18 @@ pub fn Service.add(edit self, sample: Sample) -> Outcome {
   outcome
 }
 
-// A sample belongs to the newest advice that it follows, so older advice doesn't see it.
+// A sample belongs to the newest advice that it follows, so older advice isn't blamed for its
+// trouble. Older advice still sees its size, which may take a reduction back.
 fn note_in_trials(edit trials: List<Trial>, resource: Resource, sample: Sample, is_new: Bool) {
+  var is_claimed = false
   for edit trial in reverse trials {
     if trial.resource != resource { continue }
-    trial.note(sample, is_new)
-    if trial.is_followed_by(sample) { return }
+    if is_claimed {
+      trial.note_size(sample)
+    } else {
+      trial.note(sample, is_new)
+      is_claimed = trial.is_followed_by(sample)
+    }
   }
 }
 

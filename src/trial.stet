@@ -125,7 +125,7 @@ pub fn Trial.note(edit self, sample: Sample, is_new: Bool) {
   }
 }
 
-fn Trial.note_size(edit self, sample: Sample) {
+pub fn Trial.note_size(edit self, sample: Sample) {
   if not @is_reduction() or sample.time <= @given { return }
   if @is_followed_by(sample) {
     @rollout.note_reduced(sample.time, sample.reading(@resource).reserved)
