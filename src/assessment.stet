@@ -128,6 +128,11 @@ fn find_hold(service: Service, resource: Resource, policy: Policy) -> Hold? {
     return :on_trial
   }
 
+  reservations = service.reservations(resource)
+  if trials.any(trial => trial.is_being_taken_back(reservations, service.newest)) {
+    return :on_trial
+  }
+
   none
 }
 

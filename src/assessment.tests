@@ -139,6 +139,19 @@ test "a reduction that was adjusted and then lasted isn't blamed when the size g
   expect assess(service, :cpu, policy).new_size == 150
 }
 
+test "a reduction isn't offered again in the day that it takes to be sure of a take-back" {
+  resource = each(Resource.all)
+  var service = reduced(resource)
+  service.idle(33 * day, 62 * day + 18 * hour, reserved: 200)
+  for time in 63 * day..64 * day by 6 * hour {
+    service.idle(time, time)
+    expect assess(service, resource, policy).hold == :on_trial
+  }
+
+  service.idle(64 * day, 64 * day)
+  expect assess(service, resource, policy).hold == :recent_setback
+}
+
 test "advice that's waiting keeps its date if it's repeated, and is replaced if it changes" {
   var service = Service()
   for (time, size) in [(0, 500), (day, 500)] {

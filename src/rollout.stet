@@ -50,6 +50,12 @@ fn Rollout.is_early(self, time: Second) -> Bool {
   @first_reduced is some(first) and time - first < undo_seconds
 }
 
+// The reduced size was seen at this time or later, and hadn't lasted long enough to be trusted.
+pub fn Rollout.is_unsettled_since(self, since: Int) -> Bool {
+  @settled is none
+    and @days.any((_, last) => last.reduced is some(reduced) and reduced.time >= since)
+}
+
 // Returns the last sample at a reduced size before each take-back. Old and new sizes run side by
 // side during a rollout, so the new one has to be gone for a day.
 pub fn Rollout.take_backs(self) -> List<Sighting> {

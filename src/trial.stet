@@ -83,15 +83,18 @@ pub fn Trial.new(
 pub fn Trial.is_reduction(self) -> Bool { @to < @from }
 
 // Operators round and hedge, so any move in the advised direction counts as following the advice.
-pub fn Trial.is_followed_by(self, sample: Sample) -> Bool {
-  reserved = sample.reading(@resource).reserved
-  is_moved = if @is_reduction() {
-    reserved <= @to or reserved < @smallest
-  } else {
-    reserved > @from
-  }
+fn Trial.is_move(self, reserved: Amount) -> Bool {
+  if @is_reduction() { reserved <= @to or reserved < @smallest } else { reserved > @from }
+}
 
-  sample.time > @given and is_moved
+pub fn Trial.is_followed_by(self, sample: Sample) -> Bool {
+  sample.time > @given and @is_move(sample.reading(@resource).reserved)
+}
+
+// No instance runs at the reduced size any more, but it takes a day to call that a take-back.
+pub fn Trial.is_being_taken_back(self, reservations: [Amount], now: Second) -> Bool {
+  not reservations.any(reserved => @is_move(reserved))
+    and @rollout.is_unsettled_since(now - seconds_per_day)
 }
 
 // Samples may come in any order. `is_new` is false for one that may have been noted before.
