@@ -40,4 +40,4 @@
 - Only the changes that are printed are remembered. Any later move in the advised direction counts
   as applying one. New advice replaces unapplied advice in the same direction.
 - A reduction that wasn't advised isn't followed, though a kill after it counts like any other.
-- Advice is forgotten a year after it was given or last went badly. Kills are never forgotten.
+- Advice is forgotten a year after it was given, was applied or last went badly. Kills are never forgotten.

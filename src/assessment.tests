@@ -152,6 +152,16 @@ test "a reduction isn't offered again in the day that it takes to be sure of a t
   expect assess(service, resource, policy).hold == :recent_setback
 }
 
+test "advice that waited almost a year is still watched after it's applied" {
+  var service = Service()
+  service.idle(0, 31 * day)
+  service.remember_advice(:cpu, 1000, 200)
+  service.idle(31 * day, 390 * day)
+  service.idle(391 * day, 400 * day, reserved: 200)
+  service.idle(401 * day, 440 * day)
+  expect assess(service, :cpu, policy).new_size == 250
+}
+
 test "advice that's waiting keeps its date if it's repeated, and is replaced if it changes" {
   var service = Service()
   for (time, size) in [(0, 500), (day, 500)] {

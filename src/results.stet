@@ -1,7 +1,7 @@
 // Says how earlier advice has turned out.
 import unicode
 import ./assessment { Policy, assess }
-import ./calendar { Second, date_of, seconds_per_day }
+import ./calendar { date_of, seconds_per_day }
 import ./history { History }
 import ./service { Service }
 import ./trial { Setback, Trial }
@@ -60,18 +60,15 @@ pub fn summary(history: History, policy: Policy, top: Int) -> Text {
   cycle_start = newest - policy.cycle_seconds()
   results.sort_by(result => {
     is_fresh_setback = result.status is :went_badly(setback) and setback.time > cycle_start
-    (not is_fresh_setback, result.trial.applied is none, -result.last_news(), result.service[..])
+    (
+      not is_fresh_setback,
+      result.trial.applied is none,
+      -result.trial.last_news(),
+      result.service[..],
+    )
   })
 
   "Earlier advice: {tally(results)}\n\n{as_table(results.first_items(top), policy)}"
-}
-
-fn Result.last_news(self) -> Second {
-  if @status is :went_badly(setback) {
-    setback.time
-  } else {
-    @trial.applied?.first else @trial.given
-  }
 }
 
 fn Result.group(self) -> Group {

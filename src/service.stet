@@ -8,7 +8,7 @@ import ./samples { Sample }
 import ./trial { Trial }
 import ./usage { Outcome, Usage, last_closed_day }
 
-// How long advice is remembered after it was given, or after it last went badly.
+// How long advice is remembered after it was given, was applied or last went badly.
 const trial_memory_seconds = 365 * seconds_per_day
 
 pub type Service {
@@ -109,6 +109,6 @@ pub fn Service.compact(edit self) {
   @releases.forget_before(@recently())
   @instances.forget_before(@recently())
   oldest = @newest - trial_memory_seconds
-  @trials.retain(trial => (trial.setback()?.time else trial.given) >= oldest)
+  @trials.retain(trial => trial.last_news() >= oldest)
   for edit trial in @trials { trial.compact(last_closed_day(day_of(@newest))) }
 }

@@ -149,6 +149,9 @@ pub fn Trial.compact(edit self, last_closed_day: Int) {
   @strain.retain((day, strain) => day > last_closed_day or strain.is_starved())
 }
 
+// When the advice last went badly, or else when it was applied, or else when it was given.
+pub fn Trial.last_news(self) -> Second { @setback()?.time else @applied?.first else @given }
+
 // Returns what went badly at the changed size, if anything did.
 pub fn Trial.setback(self) -> Setback? {
   var found = @kill
