@@ -175,6 +175,18 @@ test "advice that's waiting keeps its date if it's repeated, and is replaced if 
   expect service.trials.map(trial => (trial.given, trial.to)) == [(day, 600), (day, 2000)]
 }
 
+test "advice that's repeated once the sizes have evened out is judged against the new ones" {
+  var service = Service()
+  _ = service.add(sample(0, instance: "old", cpu: (100, 400)))
+  for time in [0, 2 * day] {
+    service.idle(time, time)
+    service.remember_advice(:cpu, 1000, 200)
+  }
+
+  _ = service.add(sample(3 * day, cpu: (400, 400)))
+  expect assess(service, :cpu, policy).failed_reduction == 400
+}
+
 test "a stalled rollout's small instance is raised, and its large one isn't reduced" {
   var service = Service()
   for time in [0, hour] {

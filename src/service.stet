@@ -71,24 +71,25 @@ fn note_in_trials(edit trials: List<Trial>, resource: Resource, sample: Sample, 
 }
 
 // New advice replaces any in the same direction that hasn't been applied. Advice that's only
-// repeated keeps its date.
+// repeated keeps its date, unless the smallest size that it's judged against has changed.
 pub fn Service.remember_advice(edit self, resource: Resource, from: Amount, to: Int) {
   // While sizes are mixed, a raise counts as applied and may still be advised again.
   if @trials.last_where(trial => trial.resource == resource) is some(last) {
     if to > from and last.from == from and last.to == to { return }
   }
 
+  smallest = @reservations(resource).min() else panic("the newest sample's instance is running")
   pending = @trials.find_where(
     trial => trial.resource == resource
       and trial.applied is none
       and trial.is_reduction() == (to < from)
   )
   if pending is some(at) {
-    if @trials[at].from == from and @trials[at].to == to { return }
+    waiting = @trials[at]
+    if (waiting.from, waiting.to, waiting.smallest) == (from, to, smallest) { return }
     _ = @trials.remove(at)
   }
 
-  smallest = @reservations(resource).min() else panic("the newest sample's instance is running")
   @trials.push(Trial(resource, @newest, from, to, smallest))
 }
 

@@ -27,7 +27,7 @@ pub type Trial {
   pub readonly from: Amount,
   pub readonly to: Int,
   // The smallest size that was in place then. An instance that stays at it has changed nothing.
-  smallest: Amount,
+  pub readonly smallest: Amount,
   pub readonly applied: Applied? = none,
   rollout: Rollout = Rollout.new(),
   kill: Setback? = none,
