@@ -149,8 +149,11 @@ pub fn Trial.compact(edit self, last_closed_day: Int) {
   @strain.retain((day, strain) => day > last_closed_day or strain.is_starved())
 }
 
-// When the advice last went badly, or else when it was applied, or else when it was given.
-pub fn Trial.last_news(self) -> Second { @setback()?.time else @applied?.first else @given }
+// When the advice last went badly or was taken back, or else when it was applied or given.
+pub fn Trial.last_news(self) -> Second {
+  setback = @setback() else return @applied?.first else @given
+  max(setback.time, @rollout.take_backs().last()?.time else 0)
+}
 
 // Returns what went badly at the changed size, if anything did.
 pub fn Trial.setback(self) -> Setback? {

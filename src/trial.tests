@@ -60,3 +60,12 @@ test "a size that was taken back isn't hidden by a kill at a smaller one" {
   trial.note(sample(5 * day, memory: (100, 200), was_killed: true), true)
   expect trial.setback()?.size == 500
 }
+
+test "a size that's taken back after a kill is reported as killed, and dates from the take-back" {
+  var trial = reduction(:memory)
+  trial.note(sample(2 * day, memory: (100, 500), was_killed: true), true)
+  trial.note(sample(9 * day, memory: (100, 500)), true)
+  trial.note(sample(11 * day), true)
+  expect trial.setback() == Setback { trouble: :killed, time: 2 * day, size: 500 }
+  expect trial.last_news() == 9 * day
+}
