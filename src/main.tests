@@ -3,7 +3,7 @@ import server/scenarios {
   CommandResult, check_all_or_nothing, check_concurrent, read_file_bytes, run_command, write_file,
 }
 import ./helpers { day, hour }
-import ./model { Model, Row }
+import ./model { Model, Row, Use, Verdict }
 
 const header =
   "time,service,instance,release,memory_used,memory_reserved,cpu_used,cpu_reserved,oom_killed\n"
@@ -295,7 +295,6 @@ test "show explains one service" with scenarios {
   })
 }
 
-// The levels are each the top of a bucket, even after a kill, so the model needs no buckets.
 table Used | amount: Int {
   low      | 96
   middle   | 256
@@ -344,18 +343,18 @@ type Runs = List<Run> where 1 <= it.size <= 4
 
 fn Period.rows(self) -> List<Row> {
   List.filled_by(@length.days, offset => Row {
-    day: new_year / day + @start.day + offset,
+    time: new_year + (@start.day + offset) * day + 12 * hour,
     instance: if @is_second_instance { "b" } else { "a" },
     release: if @is_second_release { "v2" } else { "v1" },
-    used: @used.amount,
-    reserved: @reserved.amount,
+    memory: Use { used: @used.amount, reserved: @reserved.amount },
+    cpu: Use { used: @used.amount, reserved: @reserved.amount },
     was_killed: @has_kill and offset == 0,
   })
 }
 
-fn as_csv(row: Row) -> Text {
-  "{row.day * day + 12 * hour},api,{row.instance},{row.release},{row.used},{row.reserved},"
-    + "{row.used}m,{row.reserved}m,{row.was_killed}\n"
+fn as_csv(row: Row, service: Str = "api") -> Text {
+  "{row.time},{service},{row.instance},{row.release},{row.memory.used},{row.memory.reserved},"
+    + "{row.cpu.used}m,{row.cpu.reserved}m,{row.was_killed}\n"
 }
 
 // Returns the TO column of the resource's row.
@@ -385,8 +384,174 @@ test "overlapping and unordered files give the model's counts and advice" (
       ).stdout
       for resource in Resource.all {
         expect advised(output, resource)
-          == model.advice(resource is :memory, cycle.days, grain.step)
+          == model.verdict(resource is :memory, cycle.days, grain.step).to
       }
+    }
+  })
+}
+
+// The quickest has 108 samples a day, so that a day's 99th percentile isn't its highest sample.
+table Pace | seconds: Int {
+  daily    | day
+  hours    | 6 * hour
+  minutes  | 800
+}
+
+// How many samples use all of the reserved processor time, on a stint's first day.
+table Spikes | count: Int {
+  quiet      | 0
+  one        | 1
+  two        | 2
+  many       | 7
+}
+
+// What one instance did during a shift.
+data Stint {
+  is_second_service: Bool,
+  is_second_instance: Bool,
+  is_second_release: Bool,
+  pace: Pace,
+  stops_at_noon: Bool,
+  memory_used: Used,
+  cpu_used: Used,
+  memory_size: Reserved,
+  cpu_size: Reserved,
+  spikes: Spikes,
+  has_kill: Bool,
+}
+
+// Where a shift starts, in days after the newest date so far.
+table Offset | days: Int {
+  next       | 1
+  overlap    | 0
+  gap        | 3
+  late       | -20
+}
+
+// The samples of one fold.
+data Shift { offset: Offset, length: Length, stints: Stints }
+type Stints = List<Stint> where 1 <= it.size <= 3
+type Shifts = List<Shift> where 1 <= it.size <= 8
+
+fn Stint.service(self) -> Text {
+  if @is_second_service { "web" } else { "api" }
+}
+
+// Only the first and last days keep the stint's pace, which keeps the model quick.
+fn Stint.rows(self, first_day: Int, days: Int) -> List<Row> {
+  memory = Use { used: @memory_used.amount + 3, reserved: @memory_size.amount }
+  cpu = Use { used: @cpu_used.amount - 5, reserved: @cpu_size.amount }
+  var found = List<Row>()
+  for offset in 0..days {
+    is_last = offset == days - 1
+    seconds = if offset == 0 or is_last { @pace.seconds } else { day }
+    for second in 0..(if is_last and @stops_at_noon { day / 2 } else { day }) by seconds {
+      is_spike = offset == 0 and found.size < @spikes.count
+      found.push(Row {
+        time: new_year
+          + (first_day + offset) * day
+          + second
+          + if @is_second_instance { 7 } else { 0 },
+        instance: if @is_second_instance { "b" } else { "a" },
+        release: if @is_second_release { "v2" } else { "v1" },
+        memory,
+        cpu: if is_spike { Use { ..cpu, used: cpu.reserved } } else { cpu },
+        was_killed: @has_kill and found.is_empty(),
+      })
+    }
+  }
+
+  found
+}
+
+// Returns the lines that begin with one of these words, with single spaces between their columns.
+fn lines_of(output: Str, first_words: [Str]) -> List<Text> {
+  output.lines()
+    .filter(line => first_words.any(word => line.starts_with("{word} ")))
+    .map(line => line.words().list().join(" "))
+}
+
+fn Verdict.shown(self, resource: Resource) -> Text {
+  words = if @to is some(to) {
+    "{if to < @from { "reduce" } else { "raise" }} to {resource.exact(to)}"
+  } else {
+    "keep: {@hold else "no change is worth making"}"
+  }
+
+  levels = "{resource.rounded(@usual)} {resource.rounded(@peak)}"
+  "{resource.name} {resource.exact(@from)} {levels} {words}"
+}
+
+// One change that the model expects to be listed.
+data Listed { resource: Resource, is_reduction: Bool, columns: Text, freed: Int }
+
+fn Verdict.listed(self, service: Str, resource: Resource) -> Listed? {
+  to = try @to
+  sizes = "{resource.exact(@from)} {resource.exact(to)} {@reservations.size}"
+  Listed {
+    resource,
+    is_reduction: to < @from,
+    columns: "{if to < @from { "reduce" } else { "raise" }} {service} {resource.name} {sizes}",
+    freed: @reservations.sum() - to * @reservations.size,
+  }
+}
+
+fn expect_listed(output: Str, expected: [Listed]) {
+  changes = lines_of(output, ["raise", "reduce"])
+  expect changes.map(line => line.words().list()[..6].join(" ")).sorted()
+    == expected.map(change => copy change.columns).sorted()
+
+  var totals = List<Text>()
+  for (is_reduction, words, sign) in [(true, "reductions free", 1), (false, "raises take", -1)] {
+    parts = Resource.all.filter_map(resource => {
+      own = expected.filter(each => each.resource == resource and each.is_reduction == is_reduction)
+      if own.is_empty() { return none }
+      "{resource.rounded(sign * own.sum(change => change.freed))} {resource.after_amount}"
+    })
+
+    if not parts.is_empty() { totals.push("The {words} {parts.join(" and ")}.") }
+  }
+
+  expect lines_of(output, ["The"]) == totals
+}
+
+test "instances with their own paces and sizes give the model's levels, holds and totals" (
+  shifts: Shifts,
+  cycle: Length,
+  grain: Grain,
+) with scenarios {
+  set_time_limit(120s)
+  options = "--cycle {cycle.days} --memory-step {grain.step} --cpu-step {grain.step + 1}m"
+  with_tool(() => {
+    var models = Map<Text, Model>(), today = 0
+    for shift in shifts {
+      first_day = today + shift.offset.days
+      today = max(today, first_day + shift.length.days - 1)
+      var input = "", given = Map<Text, List<Row>>()
+      for stint in shift.stints {
+        for row in stint.rows(first_day, shift.length.days) {
+          input += as_csv(row, stint.service())
+          given.get_or_insert(stint.service(), []).push(row)
+        }
+      }
+
+      fold_rows(input)
+      for name, own in given { models.get_or_insert(name, Model()).fold(own) }
+
+      newest = models.map((_, model) => model.newest()).max() else 0
+      var expected = List<Listed>()
+      for name, model in models {
+        shown = run_command("show {name} {options}").stdout
+        for resource in Resource.all {
+          verdict = model.verdict(resource is :memory, cycle.days, grain.step + Int(resource))
+          expect lines_of(shown, [resource.name]) == [verdict.shown(resource)]
+          if newest - model.newest() <= 7 * day and verdict.listed(name, resource) is some(change) {
+            expected.push(change)
+          }
+        }
+      }
+
+      expect_listed(run_command("advise --dry-run {options}").stdout, expected)
     }
   })
 }
