@@ -405,6 +405,18 @@ table Spikes | count: Int {
   many       | 7
 }
 
+// What an instance reserves. Until there's advice, it has the original size.
+type Choice = original | advised | hedged | halved
+
+fn Choice.size(self, advised: Int?) -> Int {
+  match self {
+    :original => 2048
+    :advised => advised else 2048
+    :hedged => (advised else 2048) + 100
+    :halved => (advised else 2048) / 2
+  }
+}
+
 // What one instance did during a shift.
 data Stint {
   is_second_service: Bool,
@@ -414,8 +426,8 @@ data Stint {
   stops_at_noon: Bool,
   memory_used: Used,
   cpu_used: Used,
-  memory_size: Reserved,
-  cpu_size: Reserved,
+  memory_size: Choice,
+  cpu_size: Choice,
   spikes: Spikes,
   has_kill: Bool,
 }
@@ -428,8 +440,8 @@ table Offset | days: Int {
   late       | -20
 }
 
-// The samples of one fold.
-data Shift { offset: Offset, length: Length, stints: Stints }
+// The samples of one fold, and the advice that's asked for after it.
+data Shift { offset: Offset, length: Length, stints: Stints, is_dry_run: Bool }
 type Stints = List<Stint> where 1 <= it.size <= 3
 type Shifts = List<Shift> where 1 <= it.size <= 8
 
@@ -438,9 +450,17 @@ fn Stint.service(self) -> Text {
 }
 
 // Only the first and last days keep the stint's pace, which keeps the model quick.
-fn Stint.rows(self, first_day: Int, days: Int) -> List<Row> {
-  memory = Use { used: @memory_used.amount + 3, reserved: @memory_size.amount }
-  cpu = Use { used: @cpu_used.amount - 5, reserved: @cpu_size.amount }
+fn Stint.rows(self, first_day: Int, days: Int, advised: Map<(Text, Resource), Int>) -> List<Row> {
+  memory = Use {
+    used: @memory_used.amount + 3,
+    reserved: @memory_size.size(advised.get((@service(), :memory))),
+  }
+
+  cpu = Use {
+    used: @cpu_used.amount - 5,
+    reserved: @cpu_size.size(advised.get((@service(), :cpu))),
+  }
+
   var found = List<Row>()
   for offset in 0..days {
     is_last = offset == days - 1
@@ -485,8 +505,7 @@ fn Verdict.shown(self, resource: Resource) -> Text {
 // One change that the model expects to be listed.
 data Listed { resource: Resource, is_reduction: Bool, columns: Text, freed: Int }
 
-fn Verdict.listed(self, service: Str, resource: Resource) -> Listed? {
-  to = try @to
+fn Verdict.listed(self, service: Str, resource: Resource, to: Int) -> Listed {
   sizes = "{resource.exact(@from)} {resource.exact(to)} {@reservations.size}"
   Listed {
     resource,
@@ -515,7 +534,7 @@ fn expect_listed(output: Str, expected: [Listed]) {
   expect lines_of(output, ["The"]) == totals
 }
 
-test "instances with their own paces and sizes give the model's levels, holds and totals" (
+test "instances that follow advice in their own ways give the model's levels, holds and totals" (
   shifts: Shifts,
   cycle: Length,
   grain: Grain,
@@ -523,13 +542,13 @@ test "instances with their own paces and sizes give the model's levels, holds an
   set_time_limit(120s)
   options = "--cycle {cycle.days} --memory-step {grain.step} --cpu-step {grain.step + 1}m"
   with_tool(() => {
-    var models = Map<Text, Model>(), today = 0
+    var models = Map<Text, Model>(), advised = Map<(Text, Resource), Int>(), today = 0
     for shift in shifts {
       first_day = today + shift.offset.days
       today = max(today, first_day + shift.length.days - 1)
       var input = "", given = Map<Text, List<Row>>()
       for stint in shift.stints {
-        for row in stint.rows(first_day, shift.length.days) {
+        for row in stint.rows(first_day, shift.length.days, advised) {
           input += as_csv(row, stint.service())
           given.get_or_insert(stint.service(), []).push(row)
         }
@@ -540,18 +559,21 @@ test "instances with their own paces and sizes give the model's levels, holds an
 
       newest = models.map((_, model) => model.newest()).max() else 0
       var expected = List<Listed>()
-      for name, model in models {
+      for name, edit model in models {
         shown = run_command("show {name} {options}").stdout
         for resource in Resource.all {
           verdict = model.verdict(resource is :memory, cycle.days, grain.step + Int(resource))
           expect lines_of(shown, [resource.name]) == [verdict.shown(resource)]
-          if newest - model.newest() <= 7 * day and verdict.listed(name, resource) is some(change) {
-            expected.push(change)
-          }
+          if newest - model.newest() > 7 * day { continue }
+          to = verdict.to else continue
+          expected.push(verdict.listed(name, resource, to))
+          advised[(name, resource)] = to
+          if not shift.is_dry_run { model.remember(resource is :memory, verdict.from, to) }
         }
       }
 
-      expect_listed(run_command("advise --dry-run {options}").stdout, expected)
+      dry_run = if shift.is_dry_run { " --dry-run" } else { "" }
+      expect_listed(run_command("advise {options}{dry_run}").stdout, expected)
     }
   })
 }

@@ -1,5 +1,5 @@
 // A slow model of one service under README.md's rules. It keeps every sample, and calls none of the
-// program's code. It covers a history with no earlier advice.
+// program's code. It never forgets advice, so it covers up to a year of that.
 import time
 
 const day = 86_400
@@ -27,6 +27,7 @@ pub type Model {
   closed_dates: Set<Int> = Set(),
   // The rows of each instance that hasn't been forgotten.
   by_instance: Map<Text, List<Row>> = Map(),
+  advice: List<Advice> = [],  // oldest first
 }
 
 pub fn Model.new() -> Model { Model {} }
@@ -41,6 +42,13 @@ pub fn Model.fold(edit self, rows: [Row]) {
     is_new = not @closed_dates.has(row.date()) and not seen.has((row.time, row.instance))
     _ = seen.add((row.time, row.instance))
     if is_new { @counted.push(row) }
+    for is_memory in [true, false] {
+      newest_followed =
+        @advice.find_last_where(advice => advice.is_memory == is_memory and advice.is_followed_by(row))
+      at = newest_followed else continue
+      @advice[at].rows.push(row)
+      if is_new { @advice[at].counted.push(row) }
+    }
   }
 
   newest = @newest()
@@ -119,13 +127,105 @@ fn Model.fatal_size(self) -> Int? {
   @rows.filter(row => row.was_killed and recent.has(row.release)).map(row => row.held()).max()
 }
 
+data Advice {
+  is_memory: Bool,
+  given: Int,
+  from: Int,
+  to: Int,
+  smallest: Int,
+  // The rows that follow this advice and no newer one.
+  rows: List<Row> = [],
+  counted: List<Row> = [],
+}
+
+fn Advice.is_reduction(self) -> Bool { @to < @from }
+
+fn Advice.is_move(self, size: Int) -> Bool {
+  if @is_reduction() { size <= @to or size < @smallest } else { size > @from }
+}
+
+fn Advice.is_followed_by(self, row: Row) -> Bool {
+  row.time > @given and @is_move(row.of(@is_memory).reserved)
+}
+
+pub fn Model.remember(edit self, is_memory: Bool, from: Int, to: Int) {
+  smallest = @reservations(is_memory).min() else panic("some instance is running")
+  new = Advice { is_memory, given: @newest(), from, to, smallest }
+  last = @advice.last_where(advice => advice.is_memory == is_memory)
+  if to > from and last?.from == from and last?.to == to { return }
+  if @advice.any(advice => Advice { ..advice, given: new.given } == new) { return }
+  @advice.retain(
+    advice => advice.is_memory != is_memory
+      or advice.is_reduction() != new.is_reduction()
+      or not advice.rows.is_empty()
+  )
+  @advice.push(new)
+}
+
+// The rows that were killed, or that were tight on a starved day.
+fn Advice.troubled_rows(self) -> List<Row> {
+  if @is_memory { return @rows.filter(row => row.was_killed) }
+  var found = List<Row>()
+  for _, rows in @counted.group_by(row => row.date()) {
+    tight = rows.filter(row => row.cpu.used * 100 > row.cpu.reserved * 95)
+    if tight.size * 20 > rows.size { found.append(tight) }
+  }
+
+  found
+}
+
+// The time and size of each row at a reduced size, in order.
+fn Model.reduced(self, advice: Advice) -> List<(Int, Int)> {
+  @rows
+    .filter(row => advice.is_reduction() and advice.is_followed_by(row))
+    .map(row => (row.time, row.of(advice.is_memory).reserved))
+    .sorted()
+}
+
+data Setback { time: Int, size: Int }
+
+fn Model.setback(self, advice: Advice) -> Setback? {
+  var bad = advice.troubled_rows().map(row => (row.time, row.of(advice.is_memory).reserved))
+  troubled_size = bad.map(((_, size)) => size).max() else -1
+  reduced = @reduced(advice)
+  for at, (time, size) in reduced {
+    next_date = (reduced.get(at + 1)?.0 else Int.max_value()) / day
+    if next_date <= time / day + 1 or time - reduced[0].0 >= 31 * day { continue }
+    is_gone = @rows.any(row => row.time > time + day and row.date() < next_date)
+    if is_gone and size > troubled_size { bad.push((time, size)) }
+  }
+
+  Setback {
+    time: try bad.map(((time, _)) => time).max(),
+    size: try bad.map(((_, size)) => size).max(),
+  }
+}
+
+fn Model.is_being_taken_back(self, advice: Advice) -> Bool {
+  reduced = @reduced(advice)
+  (last, _) = reduced.last() else return false
+  last - reduced[0].0 < 31 * day
+    and last >= @newest() - day
+    and not @reservations(advice.is_memory).any(size => advice.is_move(size))
+}
+
 // Says why no reduction is offered, in the words that `show` uses.
 fn Model.hold(self, is_memory: Bool, cycle: Int) -> Text? {
   observed = @observed(cycle) / day
   if observed < cycle { return "observed for {observed} of {cycle} days" }
   cycle_start = @newest() - cycle * day
+  own = @advice.filter(advice => advice.is_memory == is_memory)
+  if own.any(advice => @setback(advice) is some(setback) and setback.time > cycle_start) {
+    return "a change went badly less than a cycle ago"
+  }
+
   if is_memory and @rows.any(row => row.was_killed and row.time > cycle_start) {
     return "killed less than a cycle ago"
+  }
+
+  for advice in own {
+    is_fresh = advice.rows.map(row => row.time).min() is some(first) and first > cycle_start
+    if is_fresh or @is_being_taken_back(advice) { return "changed less than a cycle ago" }
   }
 
   none
@@ -144,7 +244,16 @@ pub fn Model.verdict(self, is_memory: Bool, cycle: Int, step: Int) -> Verdict {
   reservations = @reservations(is_memory)
   smallest = reservations.min() else panic("some instance is running")
   largest = reservations.max() else panic("some instance is running")
-  failed = if is_memory { @fatal_size() else -1 } else { -1 }
+  var failed = if is_memory { @fatal_size() else -1 } else { -1 }, size_before = 0
+  for advice in @advice {
+    if advice.is_memory != is_memory or not advice.is_reduction() { continue }
+    setback = @setback(advice) else continue
+    failed = max(failed, setback.size)
+    if smallest <= setback.size and @newest() - setback.time < cycle * day {
+      size_before = max(size_before, advice.from)
+    }
+  }
+
   peak = @peak(is_memory, cycle)
   usual = min(@usual(is_memory), peak)
   hold = @hold(is_memory, cycle)
@@ -154,7 +263,7 @@ pub fn Model.verdict(self, is_memory: Bool, cycle: Int, step: Int) -> Verdict {
   while size * 100 < max(max(usual, failed) * 125, peak * 110) { size += step }
 
   if smallest <= failed or peak * 100 > smallest * 95 {
-    while size < largest { size += step }
+    while size < max(largest, size_before) { size += step }
     return Verdict { ..keep, from: smallest, to: size }
   }
 
