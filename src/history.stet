@@ -8,10 +8,20 @@ import ./service { Service }
 import ./usage { Outcome }
 
 pub type History { pub readonly services: Map<Text, Service> = Map() }
-  // Nothing that's done to a history forgets a kill, or lets a sample be counted again.
+  // Nothing that's done to a history forgets a kill or a recent release, or lets a sample be
+  // counted again.
   claim every method {
     every name, before in old @services {
       @services.get(name) is some(after) and after.remembers(before)
+    }
+  }
+
+  // Only a sample can add to the times that have been seen.
+  claim every method except [add] {
+    every name: Text {
+      every time: Second {
+        if @cites(name, time) { (old self).cites(name, time) }
+      }
     }
   }
 
@@ -19,8 +29,25 @@ History is Bytes { is_saved = true }
 
 pub fn History.new() -> History { History {} }
 
+pub spec fn History.knows(self, sample: Sample) -> Bool {
+  @services.get(sample.service) is some(service) and service.knows(sample)
+}
+
+// The history speaks of a sample of this service at this time.
+pub spec fn History.cites(self, name: Str, time: Second) -> Bool {
+  @services.get(name) is some(service) and service.newest == time
+}
+
 pub fn History.add(edit self, sample: Sample) -> Outcome {
-  claim @services.get(sample.service) is some(service) and service.knows(sample)
+  claim @knows(sample)
+  claim every name: Text {
+    every time: Second {
+      if @cites(name, time) {
+        (old self).cites(name, time) or (name == sample.service and time == sample.time)
+      }
+    }
+  }
+
   claim (result == :counted)
     == not ((old @services).get(sample.service) is some(before)
       and before.usage.bars(sample.instance, sample.time))

@@ -43,8 +43,9 @@ pub fn Model.fold(edit self, rows: [Row]) {
     _ = seen.add((row.time, row.instance))
     if is_new { @counted.push(row) }
     for is_memory in [true, false] {
-      newest_followed =
-        @advice.find_last_where(advice => advice.is_memory == is_memory and advice.is_followed_by(row))
+      newest_followed = @advice.find_last_where(
+        advice => advice.is_memory == is_memory and advice.is_followed_by(row)
+      )
       at = newest_followed else continue
       @advice[at].rows.push(row)
       if is_new { @advice[at].counted.push(row) }

@@ -30,17 +30,32 @@ pub spec fn Service.remembers(self, before: Service) -> Bool {
       if before.releases.is_fatal(release, size) { @releases.is_fatal(release, size) }
     }
   })
-    and every instance: Text {
+    and (every instance: Text {
       every time: Second {
         if before.usage.bars(instance, time) { @usage.bars(instance, time) }
+      }
+    })
+    and every release: Text {
+      every time: Second {
+        if before.accounts_for(release, time) { @accounts_for(release, time) }
       }
     }
 }
 
-// The sample can't be counted again, and if it was a kill, its size is known to be fatal.
+// A sample of this release at this time is over a day old, or else the release is a recent one.
+pub spec fn Service.accounts_for(self, release: Str, time: Second) -> Bool {
+  time <= @newest
+    and (time < @newest - 86_400
+      or (@releases.last_seen.get(release) is some(seen) and seen >= time))
+}
+
+// The sample can't be counted again, and if it was a kill, its sizes are known to be fatal.
 pub spec fn Service.knows(self, sample: Sample) -> Bool {
   @usage.bars(sample.instance, sample.time)
-    and (not sample.was_killed or @releases.is_fatal(sample.release, sample.memory.reserved))
+    and @accounts_for(sample.release, sample.time)
+    and (not sample.was_killed
+      or (@releases.is_fatal(sample.release, sample.memory.reserved)
+        and @releases.is_fatal(sample.release, sample.memory.used)))
 }
 
 pub fn Service.add(edit self, sample: Sample) -> Outcome {
