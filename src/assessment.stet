@@ -138,6 +138,8 @@ fn find_hold(service: Service, resource: Resource, policy: Policy) -> Hold? {
 
 pub fn assess(service: Service, resource: Resource, policy: Policy) -> Assessment {
   claim if result.new_size is some(size) { is_safe(service, resource, size, policy) }
+  claim result.reservations == service.reservations(resource)
+  claim result.reservations.has(result.current)
 
   reservations = service.reservations(resource)
   smallest = reservations.min() else panic("the newest sample's instance is running")

@@ -11,7 +11,23 @@ pub Coverage is Bytes
 
 pub fn Coverage.new() -> Coverage { Coverage {} }
 
+// This time is recorded as the day's first or last.
+pub spec fn Coverage.cites(self, day: Day, time: Second) -> Bool {
+  @days.get(day) is some(span) and (span.first == time or span.last == time)
+}
+
 pub fn Coverage.note(edit self, time: Second) {
+  claim @days.get(day_of(time)) is some(span) and span.first <= time <= span.last
+
+  // No time is made up, or put on another day.
+  claim every day: Day {
+    every cited: Second {
+      if @cites(day, cited) {
+        (old self).cites(day, cited) or (cited == time and day == day_of(time))
+      }
+    }
+  }
+
   claim every day: Day {
     @days.has(day) == (day == day_of(time) or (old @days).has(day))
   }
@@ -28,7 +44,7 @@ pub spec fn Coverage.spans(self, since: Int, seconds: Int) -> Bool {
   }
 }
 
-spec fn Coverage.is_stretch(self, from: Day, to: Day, seconds: Int) -> Bool {
+pub spec fn Coverage.is_stretch(self, from: Day, to: Day, seconds: Int) -> Bool {
   from <= to
     and (every day: Day {
       if from <= day <= to { @days.has(day) }

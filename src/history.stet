@@ -1,7 +1,7 @@
 // The saved state: every service's record, as one value.
 import bytes { Bytes }
 import crc
-import ./calendar { Second }
+import ./calendar { Day, Second, day_of }
 import ./quantities { Amount, Resource }
 import ./samples { Sample }
 import ./service { Service }
@@ -19,8 +19,10 @@ pub type History { pub readonly services: Map<Text, Service> = Map() }
   // Only a sample can add to the times that have been seen.
   claim every method except [add] {
     every name: Text {
-      every time: Second {
-        if @cites(name, time) { (old self).cites(name, time) }
+      every day: Day {
+        every time: Second {
+          if @cites(name, day, time) { (old self).cites(name, day, time) }
+        }
       }
     }
   }
@@ -33,17 +35,21 @@ pub spec fn History.knows(self, sample: Sample) -> Bool {
   @services.get(sample.service) is some(service) and service.knows(sample)
 }
 
-// The history speaks of a sample of this service at this time.
-pub spec fn History.cites(self, name: Str, time: Second) -> Bool {
-  @services.get(name) is some(service) and service.newest == time
+// The history says that this service has a sample on this day, at this time.
+pub spec fn History.cites(self, name: Str, day: Day, time: Second) -> Bool {
+  @services.get(name) is some(service)
+    and (service.usage.coverage.cites(day, time)
+      or (time == service.newest and day == day_of(time)))
 }
 
 pub fn History.add(edit self, sample: Sample) -> Outcome {
   claim @knows(sample)
   claim every name: Text {
-    every time: Second {
-      if @cites(name, time) {
-        (old self).cites(name, time) or (name == sample.service and time == sample.time)
+    every day: Day {
+      every time: Second {
+        if @cites(name, day, time) and not (old self).cites(name, day, time) {
+          name == sample.service and time == sample.time and day == day_of(time)
+        }
       }
     }
   }

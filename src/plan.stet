@@ -34,6 +34,7 @@ pub data Plan {
 
 pub spec fn is_safe_change(history: History, change: Change, policy: Policy) -> Bool {
   history.services.get(change.service) is some(service)
+    and service.reservations(change.resource).has(change.from)
     and is_safe(service, change.resource, change.to, policy)
 }
 

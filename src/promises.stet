@@ -2,10 +2,12 @@
 //
 // The program never calls this. It does the same things to a History, in an order that depends on
 // the commands that are run, and these claims hold for every order.
+part proofs/promises
+
 import ./assessment { Policy }
-import ./calendar { Second }
+import ./calendar { Day, Second }
 import ./history { History }
-import ./plan { Change, make_plan }
+import ./plan { Change, is_safe_change, make_plan }
 import ./quantities { Amount, Resource }
 import ./samples { Sample }
 
@@ -14,8 +16,23 @@ pub type Event = add(Sample) | compact | remember(service: Str, Resource, from: 
 
 pub fn advice_after(events: [Event], policy: Policy, top: Int) -> List<Change> {
   claim every change in result { avoids_kills(events, change) }
+  claim every change in result {
+    change.to >= change.from or observed_for(events, change.service, policy.cycle_days)
+  }
 
-  make_plan(replay(events), policy, top).changes
+  history = replay(events)
+  changes = make_plan(history, policy, top).changes
+  prove every change in changes { avoids_kills(events, change) } by {
+    kills_are_avoided(events, history, change, policy)
+  }
+
+  prove every change in changes {
+    change.to >= change.from or observed_for(events, change.service, policy.cycle_days)
+  } by {
+    cycle_was_observed(events, history, change, policy)
+  }
+
+  changes
 }
 
 // Rule 1. The size is above all that a killed instance used or reserved, if its release has a
@@ -33,6 +50,30 @@ spec fn avoids_kills(events: [Event], change: Change) -> Bool {
         change.to > kill.memory.reserved and change.to > kill.memory.used
       }
     }
+  }
+}
+
+// Rule 2. Two of the service's samples are this many days apart, every date between them has one
+// too, and the first is at most 62 dates older than the last cycle.
+spec fn observed_for(events: [Event], service: Str, days: Int) -> Bool {
+  any first: Second {
+    any last: Second { is_cycle(events, service, days, first, last) }
+  }
+}
+
+spec fn is_cycle(events: [Event], service: Str, days: Int, first: Second, last: Second) -> Bool {
+  last - first >= days * 86_400
+    and has_sample_at(events, service, first)
+    and has_sample_at(events, service, last)
+    and has_none_after(events, service, (first / 86_400 + days + 62 + 1) * 86_400 - 1)
+    and every date: Day {
+      if first / 86_400 <= date <= last / 86_400 { has_sample_on(events, service, date) }
+    }
+}
+
+spec fn has_sample_on(events: [Event], service: Str, date: Day) -> Bool {
+  any event in events {
+    event is :add(sample) and sample.service == service and sample.time / 86_400 == date
   }
 }
 
@@ -54,8 +95,12 @@ spec fn reflects(history: History, events: [Event]) -> Bool {
     if event is :add(sample) { history.knows(sample) }
   })
     and every name: Text {
-      every time: Second {
-        if history.cites(name, time) { has_sample_at(events, name, time) }
+      every day: Day {
+        every time: Second {
+          if history.cites(name, day, time) {
+            has_sample_at(events, name, time) and day == time / 86_400
+          }
+        }
       }
     }
 }
