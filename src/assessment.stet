@@ -1,5 +1,5 @@
 // Gathers the facts about one resource of one service, and asks the sizing rule about them.
-import ./calendar { Day, Second, day_of, seconds_per_day }
+import ./calendar { Day, Second, day_of, month_end, seconds_per_day }
 import ./quantities { Amount, Resource }
 import ./service { Service }
 import ./sizing { Facts, Step, new_size }
@@ -48,6 +48,7 @@ pub spec fn is_safe(service: Service, resource: Resource, to: Int, policy: Polic
     and (service.reservations(resource).all(reserved => reserved <= to)
       or has_seen_cycle(service, policy.cycle_days))
     and (resource is :cpu or not kills_a_recent_release(service, to))
+    and has_room_for_peaks(service, resource, to, policy.cycle_days)
     and service.trials.all(trial => not is_repeated_by(trial, resource, to))
 }
 
@@ -62,6 +63,25 @@ spec fn kills_a_recent_release(service: Service, size: Int) -> Bool {
   any release, seen in service.releases.last_seen {
     seen >= service.newest - 86_400 and service.releases.is_fatal(release, size)
   }
+}
+
+spec fn has_room_for_peaks(service: Service, resource: Resource, size: Int, days: Int) -> Bool {
+  every day: Day {
+    every level: Int {
+      if is_recent_peak(service, resource, day, level, days) { size * 100 >= level * 110 }
+    }
+  }
+}
+
+spec fn is_recent_peak(
+  service: Service,
+  resource: Resource,
+  day: Day,
+  level: Int,
+  days: Int,
+) -> Bool {
+  month_end(day) >= service.newest / 86_400 - days - 62
+    and service.usage.reaches(resource, day, level)
 }
 
 spec fn is_repeated_by(trial: Trial, resource: Resource, size: Int) -> Bool {

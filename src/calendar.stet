@@ -12,6 +12,10 @@ pub fn day_of(second: Second) -> Day { second / seconds_per_day }
 pub fn date_of(second: Second) -> time.Date { time.Date.from_day_number(day_of(second)) }
 
 pub fn month_end(day: Day) -> Day {
+  claim day <= result <= day + 30
+  claim time.Date.from_day_number(result).month == time.Date.from_day_number(day).month
+  claim result == 2_932_896 or time.Date.from_day_number(result + 1).day == 1
+
   Day(time.Date.from_day_number(day).year_month().last_day().day_number())
 }
 

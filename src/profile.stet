@@ -12,10 +12,21 @@ pub type Profile {
   // Each key is the last day of a month.
   pub readonly peaks: Map<Day, Level> = Map(),
 }
+  // No peak ever falls.
+  claim every method { @keeps_peaks_of(old self) }
 
 pub Profile is Bytes
 
 pub fn Profile.new() -> Profile { Profile {} }
+
+// The peak of this day's month is at least this level.
+pub spec fn Profile.reaches(self, day: Day, level: Int) -> Bool {
+  @peaks.get(month_end(day)) is some(peak) and level <= peak
+}
+
+pub spec fn Profile.keeps_peaks_of(self, before: Profile) -> Bool {
+  every end, peak in before.peaks { @peaks.get(end) is some(now) and peak <= now }
+}
 
 fn weight_at_age(days: Int) -> F64 { 0.5.pow(F64(days) / half_life_days) }
 
@@ -31,6 +42,8 @@ pub fn Profile.fold(edit self, day: Day, samples: Histogram) {
 }
 
 pub fn Profile.note_peak(edit self, day: Day, level: Level) {
+  claim @reaches(day, level)
+
   edit peak = @peaks.get_or_insert(month_end(day), 0)
   peak = max(peak, level)
 }

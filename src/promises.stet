@@ -5,7 +5,7 @@
 part proofs/promises
 
 import ./assessment { Policy }
-import ./calendar { Day, Second }
+import ./calendar { Day, Second, month_end }
 import ./history { History }
 import ./plan { Change, is_safe_change, make_plan }
 import ./quantities { Amount, Resource }
@@ -20,6 +20,8 @@ pub fn advice_after(events: [Event], policy: Policy, top: Int) -> List<Change> {
     change.to >= change.from or observed_for(events, change.service, policy.cycle_days)
   }
 
+  claim every change in result { fits_memory_peaks(events, change, policy.cycle_days) }
+
   history = replay(events)
   changes = make_plan(history, policy, top).changes
   prove every change in changes { avoids_kills(events, change) } by {
@@ -30,6 +32,10 @@ pub fn advice_after(events: [Event], policy: Policy, top: Int) -> List<Change> {
     change.to >= change.from or observed_for(events, change.service, policy.cycle_days)
   } by {
     cycle_was_observed(events, history, change, policy)
+  }
+
+  prove every change in changes { fits_memory_peaks(events, change, policy.cycle_days) } by {
+    peaks_fit(events, history, change, policy)
   }
 
   changes
@@ -65,10 +71,28 @@ spec fn is_cycle(events: [Event], service: Str, days: Int, first: Second, last: 
   last - first >= days * 86_400
     and has_sample_at(events, service, first)
     and has_sample_at(events, service, last)
-    and has_none_after(events, service, (first / 86_400 + days + 62 + 1) * 86_400 - 1)
+    and is_recent(events, service, first / 86_400, days)
     and every date: Day {
       if first / 86_400 <= date <= last / 86_400 { has_sample_on(events, service, date) }
     }
+}
+
+// Rule 5. The size is a tenth above every sample of the months that reach into the last cycle and
+// the 62 days before it, and above what a killed instance reserved.
+spec fn fits_memory_peaks(events: [Event], change: Change, days: Int) -> Bool {
+  change.resource is :cpu or every event in events {
+    if event is :add(sample)
+        and sample.service == change.service
+        and is_recent(events, change.service, month_end(sample.time / 86_400), days) {
+      change.to * 10 >= sample.memory.used * 11
+        and (not sample.was_killed or change.to * 10 > sample.memory.reserved * 11)
+    }
+  }
+}
+
+// The service's newest sample is at most a cycle and 62 days after this date.
+spec fn is_recent(events: [Event], service: Str, date: Int, days: Int) -> Bool {
+  has_none_after(events, service, (date + days + 62 + 1) * 86_400 - 1)
 }
 
 spec fn has_sample_on(events: [Event], service: Str, date: Day) -> Bool {

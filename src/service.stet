@@ -1,6 +1,6 @@
 // All that's remembered about one service.
 import bytes { Bytes }
-import ./calendar { Second, day_of, seconds_per_day }
+import ./calendar { Day, Second, day_of, seconds_per_day }
 import ./instances { Instances }
 import ./quantities { Amount, Resource }
 import ./releases { Releases }
@@ -35,6 +35,11 @@ pub spec fn Service.remembers(self, before: Service) -> Bool {
         if before.usage.bars(instance, time) { @usage.bars(instance, time) }
       }
     })
+    and (every day: Day {
+      every level: Int {
+        if before.usage.reaches(:memory, day, level) { @usage.reaches(:memory, day, level) }
+      }
+    })
     and every release: Text {
       every time: Second {
         if before.accounts_for(release, time) { @accounts_for(release, time) }
@@ -49,9 +54,11 @@ pub spec fn Service.accounts_for(self, release: Str, time: Second) -> Bool {
       or (@releases.last_seen.get(release) is some(seen) and seen >= time))
 }
 
-// The sample can't be counted again, and if it was a kill, its sizes are known to be fatal.
+// The sample can't be counted again, its memory is in its month's peak, and if it was a kill, its
+// sizes are known to be fatal.
 pub spec fn Service.knows(self, sample: Sample) -> Bool {
   @usage.bars(sample.instance, sample.time)
+    and @usage.reaches(:memory, day_of(sample.time), sample.memory_needed())
     and @accounts_for(sample.release, sample.time)
     and (not sample.was_killed
       or (@releases.is_fatal(sample.release, sample.memory.reserved)

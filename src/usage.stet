@@ -4,7 +4,7 @@
 // Two weeks later it's closed, which folds it into the fading histograms and forgets its samples.
 // A closed day can't tell a new sample from a repeated one, so it counts neither.
 import bytes { Bytes }
-import ./calendar { Day, Second, day_of, seconds_per_day }
+import ./calendar { Day, Second, day_of, month_end, seconds_per_day }
 import ./coverage { Coverage }
 import ./histogram { Histogram, Level }
 import ./profile { Profile }
@@ -45,6 +45,15 @@ pub type Usage {
     }
   }
 
+  // No memory peak is ever lost.
+  claim every method {
+    every day: Day {
+      every level: Int {
+        if (old self).reaches(:memory, day, level) { @reaches(:memory, day, level) }
+      }
+    }
+  }
+
 pub Usage is Bytes
 
 pub fn Usage.new() -> Usage { Usage {} }
@@ -60,9 +69,28 @@ pub spec fn Usage.bars(self, instance: Str, time: Second) -> Bool {
   }
 }
 
+// The peak of this day's month is at least this level.
+pub spec fn Usage.reaches(self, resource: Resource, day: Day, level: Int) -> Bool {
+  match resource {
+    :memory => @memory.reaches(day, level)
+    :cpu => @cpu.reaches(day, level)
+      or (@open.get(day) is some(open) and level <= open.cpu.percentile(99))
+  }
+}
+
 pub fn Usage.add(edit self, sample: Sample) -> Outcome {
   claim (result == :counted) == not (old self).bars(sample.instance, sample.time)
   claim @bars(sample.instance, sample.time)
+  claim @reaches(:memory, day_of(sample.time), sample.memory_needed())
+
+  // A sample can move its own day's percentile, and no other's.
+  claim every day: Day {
+    every level: Int {
+      if day != day_of(sample.time) and (old self).reaches(:cpu, day, level) {
+        @reaches(:cpu, day, level)
+      }
+    }
+  }
 
   // A sample that isn't counted changes no histogram.
   claim if result != :counted {
@@ -90,6 +118,12 @@ pub fn last_closed_day(newest: Day) -> Int { newest - open_days }
 
 // Call this after the last file, so that the files of one run may come in any order.
 pub fn Usage.close_old_days(edit self, newest: Day) {
+  claim every day: Day {
+    every level: Int {
+      if (old self).reaches(:cpu, day, level) { @reaches(:cpu, day, level) }
+    }
+  }
+
   last_to_close = last_closed_day(newest)
   @memory = @profile(:memory, last_to_close)
   @cpu = @profile(:cpu, last_to_close)
@@ -98,12 +132,22 @@ pub fn Usage.close_old_days(edit self, newest: Day) {
 
 // Returns the profile with the open days up to `last` folded in.
 fn Usage.profile(self, resource: Resource, last: Int) -> Profile {
+  claim result.keeps_peaks_of(if resource is :memory { @memory } else { @cpu })
+  claim every day, open in @open {
+    if resource is :cpu and day <= last { result.reaches(day, open.cpu.percentile(99)) }
+  }
+
   var profile = match resource {
     :memory => copy @memory
     :cpu => copy @cpu
   }
 
-  for day in @open.keys().sorted() {
+  days = @open.keys().sorted()
+  for at, day in days {
+    invariant profile.keeps_peaks_of(if resource is :memory { @memory } else { @cpu })
+    invariant resource is :memory
+      or every done in days[..at] { profile.reaches(done, @open[done].cpu.percentile(99)) }
+
     if day > last { break }
     open = @open[day]
     match resource {
@@ -125,6 +169,12 @@ pub fn Usage.monthly_peaks(self, resource: Resource) -> Map<Day, Level> {
 
 // The peak is of the month that `since` is in, and of all later ones.
 pub fn Usage.demand(self, resource: Resource, since: Day) -> Demand {
+  claim every day: Day {
+    every level: Int {
+      if month_end(day) >= since and @reaches(resource, day, level) { level <= result.peak }
+    }
+  }
+
   profile = @profile(resource, Int.max_value())
   peak = profile.peak_since(since)
 

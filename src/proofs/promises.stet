@@ -66,3 +66,10 @@ proof fn stretch_is_a_cycle(
 
   prove is_cycle(events, name, days, first, last)
 }
+
+proof fn peaks_fit(events: [Event], history: History, change: Change, policy: Policy) {
+  require reflects(history, events), is_safe_change(history, change, policy)
+  claim fits_memory_peaks(events, change, policy.cycle_days)
+
+  newest_is_a_sample(events, history, change.service)
+}
