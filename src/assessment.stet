@@ -50,6 +50,7 @@ pub spec fn is_safe(service: Service, resource: Resource, to: Int, policy: Polic
     and (resource is :cpu or not kills_a_recent_release(service, to))
     and has_room_for_peaks(service, resource, to, policy.cycle_days)
     and service.trials.all(trial => not is_repeated_by(trial, resource, to))
+    and not service.has_failed(resource, to, 0)
 }
 
 spec fn has_seen_cycle(service: Service, days: Int) -> Bool {

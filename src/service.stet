@@ -19,6 +19,8 @@ pub type Service {
   pub readonly trials: List<Trial> = [],  // oldest first
 }
   claim every method { @remembers(old self) }
+  // A bad reduction is remembered for a year. Only another sample can show that it wasn't bad.
+  claim every method except [add] { @keeps_failures_of(old self) }
 
 pub Service is Bytes
 
@@ -63,6 +65,25 @@ pub spec fn Service.knows(self, sample: Sample) -> Bool {
     and (not sample.was_killed
       or (@releases.is_fatal(sample.release, sample.memory.reserved)
         and @releases.is_fatal(sample.release, sample.memory.used)))
+}
+
+// A reduction to this size or a larger one went badly, at this time or later.
+pub spec fn Service.has_failed(self, resource: Resource, size: Int, time: Int) -> Bool {
+  any trial in @trials {
+    trial.resource == resource and trial.to < trial.from and trial.has_failed(size, time)
+  }
+}
+
+pub spec fn Service.keeps_failures_of(self, before: Service) -> Bool {
+  every resource: Resource {
+    every size: Int {
+      every time: Int {
+        if time >= @newest - 365 * 86_400 and before.has_failed(resource, size, time) {
+          @has_failed(resource, size, time)
+        }
+      }
+    }
+  }
 }
 
 pub fn Service.add(edit self, sample: Sample) -> Outcome {

@@ -97,8 +97,24 @@ pub fn Trial.is_being_taken_back(self, reservations: [Amount], now: Second) -> B
     and @rollout.is_unsettled_since(now - seconds_per_day)
 }
 
+// There was trouble or a take-back at this size or a larger one, at this time or later.
+pub spec fn Trial.has_failed(self, size: Int, time: Int) -> Bool {
+  @applied is not none
+    and (covers(@kill, size, time)
+      or (any _, strain in @strain { strain.is_starved() and covers(strain.setback, size, time) })
+      or any last in @rollout.take_backs() { last.size >= size and last.time >= time })
+}
+
+spec fn covers(setback: Setback?, size: Int, time: Int) -> Bool {
+  setback is some(known) and known.size >= size and known.time >= time
+}
+
 // Samples may come in any order. `is_new` is false for one that may have been noted before.
 pub fn Trial.note(edit self, sample: Sample, is_new: Bool) {
+  claim if @resource is :memory and sample.was_killed and @is_followed_by(sample) {
+    @has_failed(sample.memory.reserved, sample.time)
+  }
+
   @note_size(sample)
   if not @is_followed_by(sample) { return }
 
@@ -146,17 +162,37 @@ fn Strain.is_starved(self) -> Bool { @tight * 100 > @samples * starved_percent }
 
 // Forgets the days that went well, once they can get no more samples.
 pub fn Trial.compact(edit self, last_closed_day: Int) {
+  claim every size: Int {
+    every time: Int {
+      if (old self).has_failed(size, time) { @has_failed(size, time) }
+    }
+  }
+
   @strain.retain((day, strain) => day > last_closed_day or strain.is_starved())
 }
 
 // When the advice last went badly or was taken back, or else when it was applied or given.
 pub fn Trial.last_news(self) -> Second {
+  claim every size: Int {
+    every time: Int {
+      if @has_failed(size, time) { result >= time }
+    }
+  }
+
   setback = @setback() else return @applied?.first else @given
-  max(setback.time, @rollout.take_backs().last()?.time else 0)
+  max(setback.time, @rollout.take_backs().map(last => last.time).max() else 0)
 }
 
 // Returns what went badly at the changed size, if anything did.
 pub fn Trial.setback(self) -> Setback? {
+  claim every last in @rollout.take_backs() { covers(result, last.size, 0) }
+  claim if @kill is some(kill) { covers(result, kill.size, kill.time) }
+  claim every _, strain in @strain {
+    if strain.is_starved() and strain.setback is some(starved) {
+      covers(result, starved.size, starved.time)
+    }
+  }
+
   var found = @kill
   for _, strain in @strain {
     if strain.is_starved() and strain.setback is some(starved) { found = merge(found, starved) }
@@ -165,7 +201,11 @@ pub fn Trial.setback(self) -> Setback? {
   // Taking back a size that was killed or starved is the answer to that trouble, and not more of
   // it.
   troubled_size = found?.size else -1
-  for last in @rollout.take_backs() {
+  take_backs = @rollout.take_backs()
+  for at, last in take_backs {
+    invariant troubled_size < 0 or covers(found, troubled_size, 0)
+    invariant every done in take_backs[..at] { covers(found, done.size, 0) }
+
     if last.size > troubled_size {
       found = merge(found, Setback { trouble: :undone, time: last.time, size: last.size })
     }
