@@ -53,6 +53,17 @@ pub spec fn is_safe(service: Service, resource: Resource, to: Int, policy: Polic
     and not service.has_failed(resource, to, 0)
 }
 
+// A running instance is at a size that has failed, or that a recent peak doesn't fit in.
+pub spec fn needs_raise(service: Service, resource: Resource, policy: Policy) -> Bool {
+  any reserved in service.reservations(resource) {
+    (resource is :memory and kills_a_recent_release(service, reserved))
+      or service.has_failed(resource, reserved, 0)
+      or any day: Day {
+        is_recent_peak(service, resource, day, reserved + 1, policy.cycle_days)
+      }
+  }
+}
+
 spec fn has_seen_cycle(service: Service, days: Int) -> Bool {
   any seconds: Int {
     seconds >= days * 86_400
@@ -159,6 +170,10 @@ fn find_hold(service: Service, resource: Resource, policy: Policy) -> Hold? {
 
 pub fn assess(service: Service, resource: Resource, policy: Policy) -> Assessment {
   claim if result.new_size is some(size) { is_safe(service, resource, size, policy) }
+  claim if needs_raise(service, resource, policy) {
+    result.new_size is some(size) and size > result.current
+  }
+
   claim result.reservations == service.reservations(resource)
   claim result.reservations.has(result.current)
 

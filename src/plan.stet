@@ -1,5 +1,5 @@
 // Picks the few changes that matter most, across all services.
-import ./assessment { Assessment, Policy, assess, is_safe }
+import ./assessment { Assessment, Policy, assess, is_safe, needs_raise }
 import ./history { History }
 import ./quantities { Amount, Resource }
 import ./usage { Demand }
@@ -38,21 +38,65 @@ pub spec fn is_safe_change(history: History, change: Change, policy: Policy) -> 
     and is_safe(service, change.resource, change.to, policy)
 }
 
+spec fn is_added_up(history: History, change: Change) -> Bool {
+  service = history.services.get(change.service) else return false
+  sizes = service.reservations(change.resource)
+  change.instances == sizes.size and change.freed == sizes.sum(reserved => reserved - change.to)
+}
+
+spec fn has_raise(changes: [Change], name: Str, resource: Resource) -> Bool {
+  any change in changes {
+    change.service == name and change.resource == resource and change.to > change.from
+  }
+}
+
 // Lists up to `top` raises and `top` reductions, so that neither kind can crowd out the other.
 pub fn make_plan(history: History, policy: Policy, top: Int) -> Plan {
   claim result.changes.all(change => is_safe_change(history, change, policy))
+  claim result.changes.all(change => is_added_up(history, change))
+
+  // A raise that's needed is never dropped, and is only left off the list if that's full of raises.
+  claim every name, service in history.services {
+    every resource: Resource {
+      if history.newest() - service.newest <= 7 * 86_400
+          and needs_raise(service, resource, policy) {
+        has_raise(result.changes, name, resource) or has_raise(result.others, name, resource)
+      }
+    }
+  }
+
+  claim if result.others.any(change => change.to >= change.from) {
+    result.changes.count(change => change.to >= change.from) >= top
+  }
 
   newest = history.newest()
   var found = List<Change>(), observing: Size = 0, absent: Size = 0
   for name, service in history.services {
     invariant found.all(change => is_safe_change(history, change, policy))
+    invariant found.all(change => is_added_up(history, change))
+    invariant every other, seen in history.services {
+      every resource: Resource {
+        if not _rest.has(other)
+            and not seen.is_gone(newest)
+            and needs_raise(seen, resource, policy) {
+          has_raise(found, other, resource)
+        }
+      }
+    }
 
     if service.is_gone(newest) {
       absent += 1
       continue
     }
 
-    for resource in Resource.all {
+    spec before = found
+    for at, resource in Resource.all {
+      invariant before.is_prefix_of(found)
+      invariant found.all(change => is_added_up(history, change))
+      invariant every done in Resource.all[..at] {
+        if needs_raise(service, done, policy) { has_raise(found, name, done) }
+      }
+
       assessed = assess(service, resource, policy)
       if resource is :memory and assessed.hold is some(:observing(_)) { observing += 1 }
       if assessed.new_size is some(size) { found.push(describe(name, resource, size, assessed)) }
@@ -60,17 +104,35 @@ pub fn make_plan(history: History, policy: Policy, top: Int) -> Plan {
   }
 
   found.sort_by(change => (Int(change.reason), -change.worth(), change.service[..]))
+  (changes, others) = pick(found, top)
+  Plan { changes, others, observing, absent }
+}
+
+// Returns the first `top` raises and reductions, and then the rest.
+fn pick(ranked: [Change], top: Int) -> (List<Change>, List<Change>) {
+  claim every change in result.0 { ranked.has(change) }
+  claim every change in ranked { result.0.has(change) or result.1.has(change) }
+  claim if result.1.any(change => change.to >= change.from) {
+    result.0.count(change => change.to >= change.from) >= top
+  }
+
   var changes = List<Change>(), others = List<Change>(), raises = 0, reductions = 0
-  for change in found {
+  for at, change in ranked {
+    invariant every done in ranked[..at] { changes.has(done) or others.has(done) }
+    invariant changes.count(each => each.to >= each.from) >= min(raises, top)
+    invariant raises >= top or others.all(other => other.to < other.from)
+
     edit count = if change.is_reduction() { reductions } else { raises }
     count += 1
     if count <= top { changes.push(change) } else { others.push(change) }
   }
 
-  Plan { changes, others, observing, absent }
+  (changes, others)
 }
 
 fn describe(service: Str, resource: Resource, size: Int, assessed: Assessment) -> Change {
+  claim result.freed == assessed.reservations.sum(reserved => reserved - size)
+
   Assessment { reservations, current, demand, .. } = assessed
   Change {
     service,

@@ -22,6 +22,14 @@ pub fn advice_after(events: [Event], policy: Policy, top: Int) -> List<Change> {
 
   claim every change in result { fits_memory_peaks(events, change, policy.cycle_days) }
 
+  // Rule 4.
+  claim every change in result {
+    change.to > 0
+      and change.to
+          % (if change.resource is :memory { policy.memory_step } else { policy.cpu_step })
+        == 0
+  }
+
   history = replay(events)
   changes = make_plan(history, policy, top).changes
   prove every change in changes { avoids_kills(events, change) } by {
