@@ -8,13 +8,9 @@ import ./service { Service }
 import ./usage { Outcome }
 
 pub type History { pub readonly services: Map<Text, Service> = Map() }
-  // Nothing that's done to a history forgets a kill or a recent release, or lets a sample be
-  // counted again.
-  claim every method {
-    every name, before in old @services {
-      @services.get(name) is some(after) and after.remembers(before)
-    }
-  }
+  // Nothing that's done to a history forgets a kill, a memory peak or a recent release, or lets a
+  // sample be counted again.
+  claim every method { @remembers(old self) }
 
   // Only a sample can add to the times that have been seen.
   claim every method except [add] {
@@ -30,6 +26,12 @@ pub type History { pub readonly services: Map<Text, Service> = Map() }
 History is Bytes { is_saved = true }
 
 pub fn History.new() -> History { History {} }
+
+pub spec fn History.remembers(self, earlier: History) -> Bool {
+  every name, before in earlier.services {
+    @services.get(name) is some(after) and after.remembers(before)
+  }
+}
 
 pub spec fn History.knows(self, sample: Sample) -> Bool {
   @services.get(sample.service) is some(service) and service.knows(sample)

@@ -13,6 +13,17 @@ import ./sizing { Step }
 import ./store
 import ./usage { Outcome }
 
+// The history is only written by `store.save`, and with its folder locked since before it was read.
+claim never uses files except [files.read, io.make_folders, store.lock, store.save]
+claim before store.save(saved_in, _) { store.lock(saved_in) returned _ }
+claim before store.lock(_) { store.load never called }
+
+// What's saved has forgotten nothing that was in the history when it was read.
+claim before store.save(saved_in, now) {
+  last store.load(saved_in) returned loaded
+    and (loaded is none or (loaded is some(was) and now.remembers(was)))
+}
+
 // Advises how much memory and processor time to reserve for each service.
 data Options {
   state: cli.File?,  // the folder that keeps the history (default: steady-state)
@@ -81,10 +92,18 @@ fn Tally.summary(self) -> Text {
 }
 
 fn fold_file(file: cli.FileOrDash, edit history: History, edit tally: Tally) {
+  claim history.remembers(old history)
+
   var parser = Parser(Clock.now())
   {
     io.reader_or_stdin(file.path()).each_line(line => {
-      parser.add_line(line, sample => tally.add(history.add(sample)))
+      invariant history.remembers(old history)
+
+      parser.add_line(line, sample => {
+        invariant history.remembers(old history)
+
+        tally.add(history.add(sample))
+      })
     })
 
     parser.finish()
@@ -95,10 +114,18 @@ fn fold_file(file: cli.FileOrDash, edit history: History, edit tally: Tally) {
 
 // Saves once, after the last file, so a bad row anywhere leaves the history as it was.
 fn fold(folder: Path, files: Files) -> Text {
+  claim before store.save(_, _) { fold_file never failed }
+
   io.make_folders(folder)
   _lock = store.lock(folder)
   var history = store.load(folder) else History(), tally = Tally {}
-  for file in files { fold_file(file, edit history, edit tally) }
+  spec loaded = history
+  for file in files {
+    invariant history.remembers(loaded)
+
+    fold_file(file, edit history, edit tally)
+  }
+
   history.compact()
   store.save(folder, history)
   tally.summary()
@@ -114,7 +141,10 @@ fn advise(folder: Path, options: Listing, policy: Policy) -> Text {
   text = report.advice(history, plan, policy, options.top)
   if options.dry_run { return text }
 
+  spec loaded = history
   for change in plan.changes {
+    invariant history.remembers(loaded)
+
     history.remember_advice(change.service, change.resource, change.from, change.to)
   }
 
@@ -129,6 +159,9 @@ fn show(folder: Path, name: Str, policy: Policy) -> Text {
 }
 
 fn run(options: Options) {
+  claim store.save.calls.size <= 1
+  claim if succeeds { store.save never failed }
+
   folder: Path = options.state?.path() else "steady-state"
   output = match options.command {
     :fold(files) => fold(folder, files)
