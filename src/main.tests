@@ -164,7 +164,7 @@ test "the steps, the cycle and the length of the list can be chosen" with scenar
 
 test "advice needs a history, and options that make sense" with scenarios {
   with_tool(() => {
-    expect run_command("advise") == CommandResult {
+    expect run_command(each("advise", "show api")) == CommandResult {
       exit_code: 1,
       stderr: "steady: there's no history yet, so fold some samples first\n",
     }
@@ -239,6 +239,21 @@ test "a starved processor goes back to the size that worked" with scenarios {
     output = run_command("advise").stdout
     expect output.contains("250m      2          1  an earlier reduction went badly\n")
     expect output.contains("went badly: starved at 250m on 2020-02-10\n")
+  })
+}
+
+test "a reduction that's adjusted is told apart from one that's taken back" with scenarios {
+  with_tool(() => {
+    fold_rows(rows(0, 40, idle))
+    _ = earlier_advice()
+    fold_rows(rows(40, 41, "api,a,v1,400Mi,512Mi,200m,250m,"))
+    fold_rows(rows(41, 42, "api,a,v1,500Mi,512Mi,200m,250m,"))
+    expect run_command("advise").stdout.contains("raise   api      memory    512Mi  640Mi")
+    fold_rows(rows(42, 44, "api,a,v1,500Mi,640Mi,200m,2,"))
+    output = earlier_advice()
+    expect output.starts_with("1 went badly, 1 on trial, 1 changed again\n")
+    expect output.contains("512Mi  applied, and then changed again\n")
+    expect output.contains("250m  went badly: undone at 250m on 2020-02-11\n")
   })
 }
 

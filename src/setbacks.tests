@@ -166,7 +166,7 @@ fn live(resource: Resource, is_slow: Bool, seasons: [Season]) -> Cluster {
       cluster.answer(change, season.habit, is_mixed: sizes[0] != sizes[1])
     }
 
-    cluster.history = History.decode(cluster.history.encode()) else panic("a history reads back")
+    expect History.decode(cluster.history.encode()) == cluster.history
   }
 
   cluster
