@@ -100,6 +100,7 @@ fn fold_file(file: cli.FileOrDash, edit history: History, edit tally: Tally) {
       invariant history.remembers(old history)
 
       parser.add_line(line, sample => {
+        // The proof can do without this, but then takes a long search.
         invariant history.remembers(old history)
 
         tally.add(history.add(sample))

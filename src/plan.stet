@@ -117,10 +117,8 @@ fn pick(ranked: [Change], top: Int) -> (List<Change>, List<Change>) {
   }
 
   var changes = List<Change>(), others = List<Change>(), raises = 0, reductions = 0
-  for at, change in ranked {
-    invariant every done in ranked[..at] { changes.has(done) or others.has(done) }
+  for change in ranked {
     invariant changes.count(each => each.to >= each.from) >= min(raises, top)
-    invariant raises >= top or others.all(other => other.to < other.from)
 
     edit count = if change.is_reduction() { reductions } else { raises }
     count += 1

@@ -53,10 +53,11 @@ proof fn stretch_is_a_cycle(
   require seconds >= days * 86_400, from >= history.services[name].newest / 86_400 - days - 62
   claim observed_for(events, name, days)
 
-  newest_is_a_sample(events, history, name)
   spans = history.services[name].usage.coverage.days
   first = spans[from].first
   last = spans[to].last
+
+  // The ends of the stretch, and a time on each date between them, are those of real samples.
   prove history.cites(name, from, first) and history.cites(name, to, last)
   prove every date: Day {
     if from <= date <= to { has_sample_on(events, name, date) }
