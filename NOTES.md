@@ -10,6 +10,10 @@
   never be reduced.
 - **How long is a peak kept, and a bad reduction?** A monthly peak counts for a cycle and 62 days
   more, so a yearly peak needs `--cycle 366`. A bad reduction counts for a year.
+- **What counts as taking a reduction back?** Every instance returning to the old size or above for
+  over a day, within 31 days, even if that was advised. It then counts as bad for a year, so an
+  operator who tries that size again is told to raise it. Going only part of the way back counts as
+  hedging, and the same reduction may be offered again after a cycle.
 - **Is a reservation also the limit?** The spec has one size. An instance that's killed while using
   more than it reserved is taken to have been killed at what it used.
 
@@ -31,7 +35,8 @@
 - If two rows disagree about one sample, the first is counted, but a kill or a memory peak in either
   is kept.
 - An instance is running until its next sample is 5 minutes overdue, going by its last two, or until
-  it has been silent for a day. Freed capacity is added up over the running instances.
+  it has been silent for a day, after which its pace is forgotten. Freed capacity is added up over
+  the running instances.
 - If running instances differ in size, the smallest decides a raise, which goes at least as high as
   the largest. The largest decides a reduction.
 - A service that's over a week behind the newest sample is left out of `advise`, but is remembered.
@@ -39,5 +44,11 @@
   capacity that they move, with a core worth 4Gi.
 - Only the changes that are printed are remembered. Any later move in the advised direction counts
   as applying one. New advice replaces unapplied advice in the same direction.
+- A kill or a starved day is blamed only on the newest advice that its size follows. A take-back of
+  a size that was killed or starved is reported as that trouble.
+- A take-back is judged as of the end of each date, so a return to the reduced size on the same date
+  cancels it.
+- Repeated advice keeps its date, unless the smallest running size has changed.
 - A reduction that wasn't advised isn't followed, though a kill after it counts like any other.
-- Advice is forgotten a year after it was given, was applied or last went badly. Kills are never forgotten.
+- Advice is forgotten a year after it was given, was applied, or last went badly or was taken back.
+  Kills are never forgotten.

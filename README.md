@@ -69,29 +69,54 @@ later runs skip its rows, apart from their kills and memory peaks. So fold a bac
 - **A raise** is advised when the peak is over 95% of the reservation, or that's a size that failed.
 - **A reduction** has to free a tenth. It waits until a whole cycle has been observed with no date
   missing, and for a cycle after advice was applied or went badly. For memory it also waits for a
-  cycle after any kill.
+  cycle after any kill. It waits, too, while an earlier one is being taken back.
 - **A reduction went badly** if an instance was then killed, if over 5% of a day's samples used over
-  95% of the reduced processor time, or if you took it back within 31 days. For a cycle after that,
-  a service that's still at that size is told to go back to the one it had before.
+  95% of the reduced processor time, or if you went back to the old size or above within 31 days.
+  For a cycle after that, a service that's still at that size is told to go back to the one it had
+  before.
 
 ## What's proved, and what's tested
-Proved, for every history and every choice of options:
-- Each change that's picked is a multiple of the step. A memory size is above every remembered kill
-  of the releases seen in the service's last day of samples. Telling which those are is only tested.
-- No running instance is told to shrink unless its service's samples span a cycle with no date
-  missing. Recording each day's first and last sample, and telling which instances are running, are
-  only tested.
-- No change is at or below a remembered reduction that went badly. Noticing that one did, and
-  remembering it for a year, are only tested.
-- Adding a kill to the history records its size, and no later change to the history forgets it.
-- A sample that has been added can't be counted again, and a skipped one changes no histogram.
-- The sizing rule leaves room for the peak that it's given, and always raises a size that's below
-  that peak or that has failed. Finding the peak is only tested.
-- A dry run doesn't save.
+The numbers are those of the rules in NOTES.md.
 
-Only tested: reading CSV, fading and percentiles (against a slow model), ranking, the printed text,
-that a saved history reads back, and that crashes, power cuts and simultaneous runs leave it whole.
-A checksum is checked each time that the history is read.
+**Proved about the samples themselves,** for any samples in any order, with days closed and advice
+remembered at any point, and for every choice of options. src/promises.stet states these.
+- A memory size is above all that a killed instance used or reserved, if its release has a sample in
+  the service's last day (1).
+- A reduction is only offered if the service's samples span a cycle with no date missing (2).
+- Every size is a multiple of the step (4).
+- A memory size is a tenth above every sample of the months that reach into the last cycle and the
+  62 days before it (5).
+
+These start from samples that have been read, and end at the changes that are picked. Reading CSV,
+reading a saved history back and printing are only tested.
+
+**Proved about any history,** each with the part that's only tested:
+- No running instance is told to shrink before a cycle has been observed (2). Telling which
+  instances are running, and what they reserve, is only tested.
+- A sample that has been added can't be counted again, and a skipped one changes no histogram (3).
+  That a counted one is added to them just once is only tested.
+- A processor size is a tenth above the 99th percentile of each day in those months, whether or not
+  the day has closed (5). Filling a day's histogram and finding its percentile are only tested.
+- No change is at or below a remembered reduction that went badly, and neither closing days nor new
+  advice forgets one within a year (6). Noticing that one went badly, and that more samples don't
+  hide it, are only tested.
+- A running size that has failed, or that's below a recent peak, gets a raise if its service has
+  been seen in the last week. That's only left off the list if `--top` other raises are on it. That
+  a worthwhile reduction is offered is only tested.
+- What a change frees is the sum over the running instances. The printed totals are only tested.
+- A run saves at most once, and only after it has taken the lock and then read the history. What it
+  saves has lost no kill or memory peak, and lets no sample be counted again. A bad file or a dry
+  run saves nothing (7). That the lock is held until then, and that crashes, power cuts and
+  simultaneous runs leave the history whole, are only tested.
+
+**Tested with drawn cases:**
+- A slow model that keeps every sample gives the same counts, usual use, peaks, holds, changes and
+  totals. Its instances have their own paces, and apply, hedge and take back advice.
+- Two simulated operators keep their own lists of kills and bad reductions, and are never told to
+  repeat one. One of them covers both resources, slow rollouts and take-backs.
+
+Ranking and the results of earlier advice are tested by examples. A checksum is checked at run time,
+each time that the history is read.
 
 Measured: `fold` reads about a million rows a second. Two weeks of 200 services with 1,000 instances,
 sampled each minute, made an 8 MB history and took 180 MB of memory. With unevenly spaced times

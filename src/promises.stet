@@ -1,7 +1,7 @@
 // The rules of NOTES.md, stated about the samples themselves and not about what's saved of them.
 //
-// The program never calls this. It does the same things to a History, in an order that depends on
-// the commands that are run, and these claims hold for every order.
+// No command calls this module. Together the commands put a History through some list of these
+// events, and the claims hold for every such list.
 part proofs/promises
 
 import ./assessment { Policy }
