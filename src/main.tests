@@ -257,6 +257,41 @@ test "a reduction that's adjusted is told apart from one that's taken back" with
   })
 }
 
+// Two instances. One reserves this much processor time, and the other already has the advised size.
+fn beside_a_small_one(from_day: Int, to_day: Int, cpu: Str) -> Text {
+  rows(from_day, to_day, "api,a,v1,800Mi,1Gi,200m,{cpu},")
+    + rows(from_day, to_day, "api,b,v1,800Mi,1Gi,200m,250m,")
+}
+
+test "an instance that was small already hasn't applied a reduction" with scenarios {
+  with_tool(() => {
+    fold_rows(beside_a_small_one(0, 40, "2"))
+    _ = earlier_advice()
+    fold_rows(beside_a_small_one(40, 42, "2"))
+    output = run_command("advise").stdout
+    expect advised(output, :cpu) == 250 and output.contains("250m  not applied yet\n")
+  })
+}
+
+test "an instance that was small already doesn't hide a take-back" with scenarios {
+  with_tool(() => {
+    fold_rows(beside_a_small_one(0, 40, "2"))
+    _ = earlier_advice()
+    fold_rows(beside_a_small_one(40, 42, "250m") + beside_a_small_one(42, 80, "2"))
+    expect earlier_advice().contains("went badly: undone at 250m on 2020-02-11\n")
+  })
+}
+
+test "an instance that was large already hasn't applied a raise" with scenarios {
+  with_tool(() => {
+    killed = "api,b,v1,400Mi,512Mi,200m,2,true"
+    fold_rows(rows(0, 2, idle) + rows(0, 2, killed))
+    _ = earlier_advice()
+    fold_rows(rows(2, 40, idle) + rows(2, 40, killed))
+    expect earlier_advice().contains("512Mi  2Gi  not applied yet\n")
+  })
+}
+
 test "a dry run prints the same advice, and remembers none of it" with scenarios {
   with_tool(() => {
     fold_rows(rows(0, 40, idle))
