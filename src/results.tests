@@ -1,0 +1,81 @@
+// What's said of earlier advice is checked against what the operator really did.
+import ./helpers { day, hour, sample }
+import ./plan { Change, make_plan }
+import ./quantities { Resource }
+
+const policy = Policy { cycle_days: 7, memory_step: 10, cpu_step: 10 }
+
+// Every instance needs 200, so the advised size is 250 unless one of them is short.
+table Reserved | amount: Int {
+  short        | 150
+  snug         | 220
+  advised      | 250
+  roomy        | 995
+  ample        | 2000
+}
+
+type Fleet = List<Reserved> where 1 <= it.size <= 4
+
+type Cluster { resource: Resource, history: History = History.new(), today: Int = 0 }
+
+// Each instance has one of these sizes, and a sample each day.
+fn Cluster.run(edit self, sizes: [Int], days: Int) {
+  is_memory = @resource is :memory
+  for _ in 0..days {
+    for instance, size in sizes {
+      _ = @history.add(
+        sample(
+          @today * day + hour,
+          "i{instance}",
+          memory: if is_memory { (min(200, size), size) } else { (800, 1000) },
+          cpu: if is_memory { (800, 1000) } else { (min(200, size), size) },
+          was_killed: is_memory and size < 200,
+        )
+      )
+    }
+
+    @history.compact()
+    @today += 1
+  }
+}
+
+fn Cluster.advise(edit self) -> Change? {
+  change = try make_plan(@history, policy, 5).changes.first()
+  @history.remember_advice("api", change.resource, change.from, change.to)
+  change
+}
+
+fn Cluster.statuses(self) -> List<Status> {
+  of_service("api", @history.services["api"], policy).map(result => result.status)
+}
+
+test "advice stands, and isn't called applied, while no instance changes" (
+  resource: Resource,
+  fleet: Fleet,
+) {
+  sizes = fleet.map(reserved => reserved.amount)
+  var cluster = Cluster { resource }
+  cluster.run(sizes, 9)
+  change = cluster.advise() else return
+  for _ in 0..9 {
+    cluster.run(sizes, 1)
+    expect cluster.advise() == change
+    expect cluster.statuses() == [Status.waiting]
+  }
+}
+
+test "a reduction has gone badly once every instance is back at its own old size" (
+  resource: Resource,
+  fleet: Fleet,
+) {
+  sizes = fleet.map(reserved => reserved.amount)
+  var cluster = Cluster { resource }
+  cluster.run(sizes, 9)
+  change = cluster.advise() else return
+  if not change.is_reduction() { return }
+
+  cluster.run(sizes.map(_ => change.to), 2)
+  cluster.run(sizes, 9)
+  expect cluster.statuses()[0] is :went_badly(_)
+  if cluster.advise() is some(next) { expect next.to > change.to }
+}
