@@ -42,8 +42,10 @@
 - A service that's over a week behind the newest sample is left out of `advise`, but is remembered.
 - Raises after a kill are listed first, then those after a bad reduction, and then changes by the
   capacity that they move, with a core worth 4Gi.
-- Only the changes that are printed are remembered. Any later move in the advised direction counts
-  as applying one. New advice replaces unapplied advice in the same direction.
+- Only the changes that `advise` lists are remembered. A reduction is applied once an instance moves
+  to the advised size or below the smallest that was running, and a raise once one moves above its
+  old size. An instance that keeps its name and its size hasn't moved. New advice replaces unapplied
+  advice in the same direction.
 - A kill or a starved day is blamed only on the newest advice that its size follows. A take-back of
   a size that was killed or starved is reported as that trouble.
 - A take-back is judged as of the end of each date, so a return to the reduced size on the same date

@@ -160,10 +160,8 @@ fn find_hold(service: Service, resource: Resource, policy: Policy) -> Hold? {
     return :on_trial
   }
 
-  reservations = service.reservations(resource)
-  if trials.any(trial => trial.is_being_taken_back(reservations, service.newest)) {
-    return :on_trial
-  }
+  running = service.running(resource)
+  if trials.any(trial => trial.is_being_taken_back(running, service.newest)) { return :on_trial }
 
   none
 }

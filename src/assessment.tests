@@ -187,6 +187,18 @@ test "advice that's repeated once the sizes have evened out is judged against th
   expect assess(service, :cpu, policy).failed_reduction == 400
 }
 
+test "a take-back isn't replaced by new advice, though a newer raise got the reduced samples" {
+  var service = Service()
+  _ = service.add(sample(0, instance: "small", cpu: (100, 150)))
+  service.idle(0, 0)
+  service.remember_advice(:cpu, 1000, 200)
+  service.remember_advice(:cpu, 150, 1000)
+  service.idle(day, 2 * day, reserved: 200)
+  service.idle(3 * day, 40 * day)
+  service.remember_advice(:cpu, 1000, 250)
+  expect assess(service, :cpu, policy).failed_reduction == 200
+}
+
 test "a stalled rollout's small instance is raised, and its large one isn't reduced" {
   var service = Service()
   for time in [0, hour] {

@@ -43,10 +43,16 @@ fn Instance.is_running(self, now: Second) -> Bool {
   now <= @last + interval + grace_seconds
 }
 
-// Returns what each running instance reserves.
-pub fn Instances.reservations(self, resource: Resource, now: Second) -> List<Amount> {
-  @by_name.values().filter(instance => instance.is_running(now)).map(instance => match resource {
-    :memory => instance.memory
-    :cpu => instance.cpu
-  })
+// Returns what each running instance reserves, by its name.
+pub fn Instances.running(self, resource: Resource, now: Second) -> Map<Text, Amount> {
+  var sizes = Map<Text, Amount>()
+  for name, instance in @by_name {
+    if not instance.is_running(now) { continue }
+    sizes[name] = match resource {
+      :memory => instance.memory
+      :cpu => instance.cpu
+    }
+  }
+
+  sizes
 }

@@ -6,9 +6,9 @@ test "an instance reserves what its newest sample says, in whichever order they 
     instances.note(sample(time * hour, memory: (0, time * 100), cpu: (0, time)))
   }
 
-  expect instances.reservations(:memory, 3 * hour) == [300]
-  expect instances.reservations(:cpu, 4 * hour + 300) == [3]
-  expect instances.reservations(:cpu, 4 * hour + 301).is_empty()
+  expect instances.running(:memory, 3 * hour).values() == [300]
+  expect instances.running(:cpu, 4 * hour + 300).values() == [3]
+  expect instances.running(:cpu, 4 * hour + 301).is_empty()
 }
 
 test "an instance that was replaced isn't counted beside its replacement" {
@@ -18,5 +18,5 @@ test "an instance that was replaced isn't counted beside its replacement" {
     instances.note(sample(minute * 60, instance: name, memory: (0, 100 + minute)))
   }
 
-  expect instances.reservations(:memory, 29 * 60) == [129]
+  expect instances.running(:memory, 29 * 60).values() == [129]
 }

@@ -112,13 +112,17 @@ fn Model.observed(self, cycle: Int) -> Int {
 }
 
 // An instance is running until its next sample is five minutes overdue.
-fn Model.reservations(self, is_memory: Bool) -> List<Int> {
+fn Model.last_rows_of_running(self) -> List<Row> {
   newest = @newest()
   @by_instance.filter_map((_, own) => {
     last = own.min_by(row => -row.time) else panic("it has a row")
     previous = own.map(row => row.time).filter(time => time < last.time).max() else last.time
-    if newest <= 2 * last.time - previous + 300 { last.of(is_memory).reserved } else { none }
+    if newest <= 2 * last.time - previous + 300 { last } else { none }
   })
+}
+
+fn Model.reservations(self, is_memory: Bool) -> List<Int> {
+  @last_rows_of_running().map(row => row.of(is_memory).reserved)
 }
 
 // The largest size that killed a release which has been seen in the last day.
@@ -134,6 +138,8 @@ data Advice {
   from: Int,
   to: Int,
   smallest: Int,
+  // Each running instance's last row, when the advice was given.
+  before: List<Row>,
   // The rows that follow this advice and no newer one.
   rows: List<Row> = [],
   counted: List<Row> = [],
@@ -141,25 +147,33 @@ data Advice {
 
 fn Advice.is_reduction(self) -> Bool { @to < @from }
 
-fn Advice.is_move(self, size: Int) -> Bool {
+fn Advice.is_move(self, row: Row) -> Bool {
+  size = row.of(@is_memory).reserved
+  if @before.any(was => was.instance == row.instance and was.of(@is_memory).reserved == size) {
+    return false
+  }
+
   if @is_reduction() { size <= @to or size < @smallest } else { size > @from }
 }
 
-fn Advice.is_followed_by(self, row: Row) -> Bool {
-  row.time > @given and @is_move(row.of(@is_memory).reserved)
-}
+fn Advice.is_followed_by(self, row: Row) -> Bool { row.time > @given and @is_move(row) }
 
 pub fn Model.remember(edit self, is_memory: Bool, from: Int, to: Int) {
   smallest = @reservations(is_memory).min() else panic("some instance is running")
-  new = Advice { is_memory, given: @newest(), from, to, smallest }
+  new = Advice { is_memory, given: @newest(), from, to, smallest, before: @last_rows_of_running() }
   last = @advice.last_where(advice => advice.is_memory == is_memory)
   if to > from and last?.from == from and last?.to == to { return }
-  if @advice.any(advice => Advice { ..advice, given: new.given } == new) { return }
-  @advice.retain(
-    advice => advice.is_memory != is_memory
-      or advice.is_reduction() != new.is_reduction()
-      or not advice.rows.is_empty()
+  waiting = @advice.find_where(
+    advice => advice.is_memory == is_memory
+      and advice.is_reduction() == new.is_reduction()
+      and advice.rows.is_empty()
+      and @setback(advice) is none
   )
+  if waiting is some(at) {
+    if Advice { ..@advice[at], given: new.given, before: new.before } == new { return }
+    _ = @advice.remove(at)
+  }
+
   @advice.push(new)
 }
 
@@ -207,7 +221,7 @@ fn Model.is_being_taken_back(self, advice: Advice) -> Bool {
   (last, _) = reduced.last() else return false
   last - reduced[0].0 < 31 * day
     and last >= @newest() - day
-    and not @reservations(advice.is_memory).any(size => advice.is_move(size))
+    and not @last_rows_of_running().any(row => advice.is_move(row))
 }
 
 // Says why no reduction is offered, in the words that `show` uses.

@@ -116,29 +116,33 @@ fn note_in_trials(edit trials: List<Trial>, resource: Resource, sample: Sample, 
 // New advice replaces any in the same direction that hasn't been applied. Advice that's only
 // repeated keeps its date, unless the smallest size that it's judged against has changed.
 pub fn Service.remember_advice(edit self, resource: Resource, from: Amount, to: Int) {
-  // While sizes are mixed, a raise counts as applied and may still be advised again.
+  // A raise counts as applied once one instance has it, and is advised until they all do.
   if @trials.last_where(trial => trial.resource == resource) is some(last) {
     if to > from and last.from == from and last.to == to { return }
   }
 
-  smallest = @reservations(resource).min() else panic("the newest sample's instance is running")
+  new = Trial(resource, @newest, from, to, @running(resource))
   pending = @trials.find_where(
     trial => trial.resource == resource
-      and trial.applied is none
+      and trial.is_pending()
       and trial.is_reduction() == (to < from)
   )
   if pending is some(at) {
     waiting = @trials[at]
-    if (waiting.from, waiting.to, waiting.smallest) == (from, to, smallest) { return }
+    if (waiting.from, waiting.to, waiting.smallest) == (from, to, new.smallest) { return }
     _ = @trials.remove(at)
   }
 
-  @trials.push(Trial(resource, @newest, from, to, smallest))
+  @trials.push(new)
 }
 
-// Returns what each running instance reserves.
+// Returns what each running instance reserves, by its name.
+pub fn Service.running(self, resource: Resource) -> Map<Text, Amount> {
+  @instances.running(resource, @newest)
+}
+
 pub fn Service.reservations(self, resource: Resource) -> List<Amount> {
-  @instances.reservations(resource, @newest)
+  @running(resource).values()
 }
 
 // A release that has been seen since this time may still be running, as a canary for example.

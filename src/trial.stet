@@ -32,6 +32,8 @@ pub type Trial {
   rollout: Rollout = Rollout.new(),
   kill: Setback? = none,
   strain: Map<Day, Strain> = Map(),
+  // The instances whose sizes would pass for a move, but were in place when the advice was given.
+  ahead: Map<Text, Amount> = Map(),
 }
 
 pub Trial is Bytes {
@@ -70,14 +72,21 @@ data TrialV1 {
 
 pub TrialV1 is Bytes
 
+// `running` is what each running instance reserves, by its name.
 pub fn Trial.new(
   resource: Resource,
   given: Second,
   from: Amount,
   to: Int,
-  smallest: Amount,
+  running: Map<Text, Amount>,
 ) -> Trial {
-  Trial { resource, given, from, to, smallest }
+  smallest = running.values().min() else panic("the newest sample's instance is running")
+  var trial = Trial { resource, given, from, to, smallest }
+  for instance, reserved in running {
+    if trial.is_move(reserved) { trial.ahead[instance] = reserved }
+  }
+
+  trial
 }
 
 pub fn Trial.is_reduction(self) -> Bool { @to < @from }
@@ -87,22 +96,28 @@ fn Trial.is_move(self, reserved: Amount) -> Bool {
   if @is_reduction() { reserved <= @to or reserved < @smallest } else { reserved > @from }
 }
 
-pub fn Trial.is_followed_by(self, sample: Sample) -> Bool {
-  sample.time > @given and @is_move(sample.reading(@resource).reserved)
+fn Trial.has_moved(self, instance: Str, reserved: Amount) -> Bool {
+  @is_move(reserved) and @ahead.get(instance) != reserved
 }
 
+pub fn Trial.is_followed_by(self, sample: Sample) -> Bool {
+  sample.time > @given and @has_moved(sample.instance, sample.reading(@resource).reserved)
+}
+
+// A reduction can be taken back without counting as applied, if newer advice got its samples.
+pub fn Trial.is_pending(self) -> Bool { @applied is none and @setback() is none }
+
 // No instance runs at the reduced size any more, but it takes a day to call that a take-back.
-pub fn Trial.is_being_taken_back(self, reservations: [Amount], now: Second) -> Bool {
-  not reservations.any(reserved => @is_move(reserved))
+pub fn Trial.is_being_taken_back(self, running: Map<Text, Amount>, now: Second) -> Bool {
+  not running.any((instance, reserved) => @has_moved(instance, reserved))
     and @rollout.is_unsettled_since(now - seconds_per_day)
 }
 
 // There was trouble or a take-back at this size or a larger one, at this time or later.
 pub spec fn Trial.has_failed(self, size: Int, time: Int) -> Bool {
-  @applied is not none
-    and (covers(@kill, size, time)
-      or (any _, strain in @strain { strain.is_starved() and covers(strain.setback, size, time) })
-      or any last in @rollout.take_backs() { last.size >= size and last.time >= time })
+  covers(@kill, size, time)
+    or (any _, strain in @strain { strain.is_starved() and covers(strain.setback, size, time) })
+    or any last in @rollout.take_backs() { last.size >= size and last.time >= time }
 }
 
 spec fn covers(setback: Setback?, size: Int, time: Int) -> Bool {

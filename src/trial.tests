@@ -1,9 +1,11 @@
 import ./helpers { day, hour, sample }
 
-fn reduction(resource: Resource) -> Trial { Trial(resource, day, 1000, 500, 1000) }
+fn reduction(resource: Resource) -> Trial {
+  Trial(resource, day, 1000, 500, Map.of_pairs([("a", 1000)]))
+}
 
 test "advice is applied once a later sample has moved its way" {
-  var trial = Trial(:memory, day, 1000, 500, smallest: 800)
+  var trial = Trial(:memory, day, 1000, 500, Map.of_pairs([("a", 800), ("b", 1000)]))
   trial.note(sample(day, memory: (100, 500)), true)
   trial.note(sample(2 * day, memory: (100, 800)), true)
   expect trial.applied is none
