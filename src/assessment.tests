@@ -162,6 +162,18 @@ test "advice that waited almost a year is still watched after it's applied" {
   expect assess(service, :cpu, policy).new_size == 250
 }
 
+test "advice that was repeated lately is still watched, a year after it was first given" {
+  var service = Service()
+  service.idle(0, 31 * day)
+  service.remember_advice(:cpu, 1000, 200)
+  service.idle(31 * day, 395 * day)
+  service.remember_advice(:cpu, 1000, 200)
+  service.idle(395 * day, 397 * day)
+  service.idle(398 * day, 400 * day, reserved: 200)
+  service.idle(401 * day, 440 * day)
+  expect assess(service, :cpu, policy).new_size == 250
+}
+
 test "advice that's waiting keeps its date if it's repeated, and is replaced if it changes" {
   var service = Service()
   for (time, size) in [(0, 500), (day, 500)] {
