@@ -79,3 +79,23 @@ test "a reduction has gone badly once every instance is back at its own old size
   expect cluster.statuses()[0] is :went_badly(_)
   if cluster.advise() is some(next) { expect next.to > change.to }
 }
+
+type Wait = Int where 1 <= it <= 365
+type Waits = List<Wait> where 1 <= it.size <= 4
+
+test "a reduction is watched for a year from each time that it's advised" (
+  resource: Resource,
+  waits: Waits,
+) {
+  set_time_limit(120s)
+  var cluster = Cluster { resource }
+  cluster.run([2000], 9)
+  for days in waits {
+    expect cluster.advise()?.to == 250
+    cluster.run([2000], days)
+  }
+
+  cluster.run([250], 2)
+  cluster.run([2000], 9)
+  expect cluster.advise() is some(next) and next.to > 250
+}
