@@ -52,5 +52,5 @@
   cancels it.
 - Repeated advice keeps its date, unless the smallest running size has changed.
 - A reduction that wasn't advised isn't followed, though a kill after it counts like any other.
-- Advice is forgotten a year after it was given, was applied, or last went badly or was taken back.
-  Kills are never forgotten.
+- Advice is forgotten a year after it was last given, was applied, or last went badly or was taken
+  back. Kills are never forgotten.

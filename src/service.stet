@@ -8,7 +8,7 @@ import ./samples { Sample }
 import ./trial { Trial }
 import ./usage { Outcome, Usage, last_closed_day }
 
-// How long advice is remembered after it was given, was applied or last went badly.
+// How long advice is remembered after it was last given, was applied or last went badly.
 const trial_memory_seconds = 365 * seconds_per_day
 
 pub type Service {
@@ -117,8 +117,8 @@ fn note_in_trials(edit trials: List<Trial>, resource: Resource, sample: Sample, 
 // repeated keeps its date, unless the smallest size that it's judged against has changed.
 pub fn Service.remember_advice(edit self, resource: Resource, from: Amount, to: Int) {
   // A raise counts as applied once one instance has it, and is advised until they all do.
-  if @trials.last_where(trial => trial.resource == resource) is some(last) {
-    if to > from and last.from == from and last.to == to { return }
+  if edit @trials.last_where(trial => trial.resource == resource) is some(last) {
+    if to > from and last.from == from and last.to == to { return last.note_repeat(@newest) }
   }
 
   new = Trial(resource, @newest, from, to, @running(resource))
@@ -128,8 +128,11 @@ pub fn Service.remember_advice(edit self, resource: Resource, from: Amount, to: 
       and trial.is_reduction() == (to < from)
   )
   if pending is some(at) {
-    waiting = @trials[at]
-    if (waiting.from, waiting.to, waiting.smallest) == (from, to, new.smallest) { return }
+    edit waiting = @trials[at]
+    if (waiting.from, waiting.to, waiting.smallest) == (from, to, new.smallest) {
+      return waiting.note_repeat(@newest)
+    }
+
     _ = @trials.remove(at)
   }
 
@@ -157,6 +160,6 @@ pub fn Service.compact(edit self) {
   @releases.forget_before(@recently())
   @instances.forget_before(@recently())
   oldest = @newest - trial_memory_seconds
-  @trials.retain(trial => trial.last_news() >= oldest)
+  @trials.retain(trial => max(trial.last_news(), trial.repeated else 0) >= oldest)
   for edit trial in @trials { trial.compact(last_closed_day(day_of(@newest))) }
 }

@@ -34,6 +34,8 @@ pub type Trial {
   strain: Map<Day, Strain> = Map(),
   // The instances whose sizes would pass for a move, but were in place when the advice was given.
   ahead: Map<Text, Amount> = Map(),
+  // Like `given`, but for the last time that the advice was repeated.
+  pub readonly repeated: Second? = none,
 }
 
 pub Trial is Bytes {
@@ -88,6 +90,8 @@ pub fn Trial.new(
 
   trial
 }
+
+pub fn Trial.note_repeat(edit self, time: Second) { @repeated = time }
 
 pub fn Trial.is_reduction(self) -> Bool { @to < @from }
 
