@@ -292,6 +292,27 @@ test "an instance that was large already hasn't applied a raise" with scenarios 
   })
 }
 
+test "a raise that was dropped for a month is on trial again when it's put back" with scenarios {
+  with_tool(() => {
+    tight = "api,a,v1,500Mi,512Mi,800m,1,"
+    raised = "api,a,v1,500Mi,640Mi,800m,1,"
+    fold_rows(rows(0, 1, tight))
+    _ = earlier_advice()
+    fold_rows(rows(1, 2, raised) + rows(2, 40, tight) + rows(40, 42, raised))
+    expect earlier_advice().contains("640Mi  fine for 2 of 31 days\n")
+  })
+}
+
+test "a raise hasn't held while an instance is still killed at the old size" with scenarios {
+  with_tool(() => {
+    killed = "api,b,v1,400Mi,512Mi,200m,2,true"
+    fold_rows(rows(0, 2, idle) + rows(0, 2, killed))
+    _ = earlier_advice()
+    fold_rows(rows(2, 40, idle.replace(",a,", ",renamed,")) + rows(2, 40, killed))
+    expect earlier_advice().contains("512Mi  2Gi  in place on 1 of 2 instances\n")
+  })
+}
+
 test "a dry run prints the same advice, and remembers none of it" with scenarios {
   with_tool(() => {
     fold_rows(rows(0, 40, idle))
