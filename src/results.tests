@@ -99,3 +99,33 @@ test "a reduction is watched for a year from each time that it's advised" (
   cluster.run([2000], 9)
   expect cluster.advise() is some(next) and next.to > 250
 }
+
+// Some days on which this many of two instances have the advised size.
+data Spell { days: Days, changed: Changed }
+type Days = Int where 1 <= it <= 9
+type Changed = Int where 0 <= it <= 2
+type Spells = List<Spell> where it.size <= 5
+
+test "advice has only been fine for as long as every instance has had it" (
+  resource: Resource,
+  is_raise: Bool,
+  spells: Spells,
+) {
+  old_size = if is_raise { 205 } else { 2000 }
+  var cluster = Cluster { resource }, unbroken_days = 0
+  cluster.run([old_size, old_size], 9)
+  expect cluster.advise()?.to == 250
+  for spell in spells {
+    cluster.run(
+      List.filled_by(2, at => if at < spell.changed { 250 } else { old_size }),
+      spell.days,
+    )
+    unbroken_days = if spell.changed == 2 { unbroken_days + spell.days } else { 0 }
+    match cluster.statuses()[0] {
+      :held => expect unbroken_days >= 7
+      :on_trial(days) => expect 1 <= unbroken_days <= 7 and 0 <= unbroken_days - days <= 1
+      :went_badly(_) => expect not is_raise
+      else => expect unbroken_days == 0
+    }
+  }
+}
