@@ -46,6 +46,8 @@
   to the advised size or below the smallest that was running, and a raise once one moves above its
   old size. An instance that keeps its name and its size hasn't moved. New advice replaces unapplied
   advice in the same direction.
+- Advice has been fine, or has held, only since the last sample at the old size. If the old size
+  comes back without being advised, it's reported as changed again, unless it went badly.
 - A kill or a starved day is blamed only on the newest advice that its size follows. A take-back of
   a size that was killed or starved is reported as that trouble.
 - A take-back is judged as of the end of each date, so a return to the reduced size on the same date

@@ -6,7 +6,14 @@ import ./history { History }
 import ./service { Service }
 import ./trial { Setback, Trial }
 
-type Status = went_badly(Setback) | held | on_trial(days: Int) | changed_again | waiting | withdrawn
+type Status =
+  | went_badly(Setback)
+  | held
+  | on_trial(days: Int)
+  | partly_applied(moved: Size, running: Size)
+  | changed_again
+  | waiting
+  | withdrawn
 
 // In the order in which they're counted.
 table Group     | words: Str {
@@ -30,13 +37,15 @@ fn status_of(trial: Trial, service: Service, policy: Policy) -> Status {
     }
   }
 
-  lasted = applied.last - applied.first
+  is_recent = applied.last >= service.recently()
+  sizes = service.reservations(trial.resource)
+  moved = sizes.count(size => trial.is_move(size))
+  if is_recent and 0 < moved < sizes.size { return :partly_applied(moved, sizes.size) }
+
+  // Only the time since every instance has had the change counts.
+  lasted = applied.last - max(applied.first, trial.last_unmoved else 0)
   if lasted >= policy.cycle_seconds() { return :held }
-  if applied.last < service.recently() {
-    :changed_again
-  } else {
-    :on_trial(lasted / seconds_per_day)
-  }
+  if is_recent and lasted >= 0 { :on_trial(lasted / seconds_per_day) } else { :changed_again }
 }
 
 // Advice that no sample has followed yet has no result.
@@ -75,7 +84,7 @@ fn Result.group(self) -> Group {
   match @status {
     :went_badly(_) => :went_badly
     :held => :held
-    :on_trial(_) => :on_trial
+    :on_trial(_) | :partly_applied(_, _) => :on_trial
     :changed_again => :changed_again
     :waiting | :withdrawn => :not_applied
   }
@@ -119,6 +128,7 @@ fn Result.words(self, policy: Policy) -> Text {
     :went_badly(setback) => "went badly: {setback.trouble.name} at {resource.exact(setback.size)} on {date_of(setback.time)}"
     :held => "held for a full cycle{at_other_size}"
     :on_trial(days) => "fine for {days} of {policy.cycle_days} days{at_other_size}"
+    :partly_applied(moved, running) => "in place on {moved} of {running} instances"
     :changed_again => "applied, and then changed again"
     :waiting => "not applied yet"
     :withdrawn => "not applied, and no longer advised"

@@ -36,6 +36,8 @@ pub type Trial {
   ahead: Map<Text, Amount> = Map(),
   // Like `given`, but for the last time that the advice was repeated.
   pub readonly repeated: Second? = none,
+  // The last sample that was still, or again, at a size from before the advice.
+  pub readonly last_unmoved: Second? = none,
 }
 
 pub Trial is Bytes {
@@ -96,7 +98,7 @@ pub fn Trial.note_repeat(edit self, time: Second) { @repeated = time }
 pub fn Trial.is_reduction(self) -> Bool { @to < @from }
 
 // Operators round and hedge, so any move in the advised direction counts as following the advice.
-fn Trial.is_move(self, reserved: Amount) -> Bool {
+pub fn Trial.is_move(self, reserved: Amount) -> Bool {
   if @is_reduction() { reserved <= @to or reserved < @smallest } else { reserved > @from }
 }
 
@@ -135,10 +137,11 @@ pub fn Trial.note(edit self, sample: Sample, is_new: Bool) {
   }
 
   @note_size(sample)
-  if not @is_followed_by(sample) { return }
-
   time = sample.time
   reading = sample.reading(@resource)
+  if not @is_move(reading.reserved) { @last_unmoved = max(time, @last_unmoved else 0) }
+  if not @is_followed_by(sample) { return }
+
   var applied = @applied else Applied { first: time, last: time, size: reading.reserved }
   applied.first = min(applied.first, time)
   if time > applied.last {
