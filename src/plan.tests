@@ -38,6 +38,18 @@ test "the capacity that's freed is added up over the running instances" {
   expect (change.from, change.to, change.instances, change.freed) == (1000, 500, 2, 800)
 }
 
+// The small instances would grow to 600, and the large one would free 400.
+test "a reduction has to free a tenth of what all the instances reserve" {
+  (small, freed) = each((1, some(312)), (2, some(224)), (3, none), (20, none))
+  var history = History()
+  for at in 0..=small {
+    size = if at == 0 { 1000 } else { 512 }
+    history.add_day("api", sample(0, instance: "i{at}", memory: (480, size), cpu: (800, 1000)))
+  }
+
+  expect make_plan(history, policy, 5).changes.first()?.freed == freed
+}
+
 test "a service that has gone quiet gets no advice, and a new one is counted as being observed" {
   var history = History()
   history.add_day("gone", sample(0))
