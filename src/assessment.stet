@@ -46,7 +46,8 @@ pub spec fn is_safe(service: Service, resource: Resource, to: Int, policy: Polic
   to > 0
     and to % (if resource is :memory { policy.memory_step } else { policy.cpu_step }) == 0
     and (service.reservations(resource).all(reserved => reserved <= to)
-      or has_seen_cycle(service, policy.cycle_days))
+      or (has_seen_cycle(service, policy.cycle_days)
+        and frees_a_tenth(service.reservations(resource), to)))
     and (resource is :cpu or not kills_a_recent_release(service, to))
     and has_room_for_peaks(service, resource, to, policy.cycle_days)
     and service.trials.all(trial => not is_repeated_by(trial, resource, to))
@@ -69,6 +70,10 @@ spec fn has_seen_cycle(service: Service, days: Int) -> Bool {
     seconds >= days * 86_400
       and service.usage.coverage.spans(max(service.newest / 86_400 - days - 62, 0), seconds)
   }
+}
+
+spec fn frees_a_tenth(reservations: [Amount], size: Int) -> Bool {
+  reservations.sum(reserved => reserved - size) * 10 >= reservations.sum()
 }
 
 spec fn kills_a_recent_release(service: Service, size: Int) -> Bool {
