@@ -38,7 +38,7 @@
   it has been silent for a day, after which its pace is forgotten. Freed capacity is added up over
   the running instances.
 - If running instances differ in size, the smallest decides a raise, which goes at least as high as
-  the largest. The largest decides a reduction.
+  the largest. A reduction is from the largest, and has to free a tenth of what they all reserve.
 - A service that's over a week behind the newest sample is left out of `advise`, but is remembered.
 - Raises after a kill are listed first, then those after a bad reduction, and then changes by the
   capacity that they move, with a core worth 4Gi.

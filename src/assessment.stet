@@ -2,7 +2,7 @@
 import ./calendar { Day, Second, day_of, month_end, seconds_per_day }
 import ./quantities { Amount, Resource }
 import ./service { Service }
-import ./sizing { Facts, Step, new_size }
+import ./sizing { Facts, Step, frees_enough, new_size }
 import ./trial { Trial }
 import ./usage { Demand }
 
@@ -206,7 +206,8 @@ pub fn assess(service: Service, resource: Resource, policy: Policy) -> Assessmen
   (current, size) = if new_size(facts, step) is some(raised) {
     (smallest, some(max(raised, largest.round_up(step))))
   } else {
-    (largest, new_size(Facts { ..facts, current: largest, may_reduce: hold is none }, step))
+    reduced = new_size(Facts { ..facts, current: largest, may_reduce: hold is none }, step)
+    (largest, if reduced is some(to) and frees_enough(reservations, to) { reduced } else { none })
   }
 
   Assessment {

@@ -282,5 +282,6 @@ pub fn Model.verdict(self, is_memory: Bool, cycle: Int, step: Int) -> Verdict {
     return Verdict { ..keep, from: smallest, to: size }
   }
 
-  if hold is none and size * 10 <= largest * 9 { Verdict { ..keep, to: size } } else { keep }
+  is_worthwhile = size * reservations.size * 10 <= reservations.sum() * 9
+  if hold is none and is_worthwhile { Verdict { ..keep, to: size } } else { keep }
 }

@@ -95,7 +95,6 @@ pub fn Resource.exact(self, amount: Int) -> Text {
 
 // Writes a measurement or a total for people to read.
 pub fn Resource.rounded(self, amount: i128) -> Text {
-  // A reduction can take capacity, if most instances are still at a smaller size.
   sign = if amount < 0 { "-" } else { "" }
   sign + @rounded_magnitude(amount.abs())
 }

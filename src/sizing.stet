@@ -31,6 +31,12 @@ pub fn is_tight(used: Level, reserved: Amount) -> Bool { used * 100 > reserved *
 
 fn with_headroom(level: Level, percent: Int) -> Int { (level * (100 + percent)).ceil_div(100) }
 
+// An instance that's below the new size grows, which counts against what the others free.
+pub fn frees_enough(reservations: [Amount], size: Int) -> Bool {
+  freed = reservations.sum(reserved => i128(reserved) - size)
+  freed * 100 >= reservations.sum(reserved => i128(reserved)) * worthwhile_percent
+}
+
 // Returns a size to change to, or none if the current one should stay.
 pub fn new_size(facts: Facts, step: Step) -> Int? {
   claim if result is some(size) { size > 0 and size % step == 0 and size != facts.current }
