@@ -48,6 +48,13 @@ test "a bad file is refused, with its line and the reason" {
   expect refusal("{header}\n60,\"api,a,v1,1,2,3,4,").starts_with("2: ")
 }
 
+test "a name with any kind of space around it is refused" {
+  space = each("\u{a0}", "\u{2003}", "\u{3000}")
+  expect refusal("{header}\n60,api,a,{each("v1{space}", "{space}v1")},1,2,3,4,true")
+    == "2: release must be a name with no control characters, and no spaces around it"
+  expect refusal("{header}\n60,api,a,v{space}1,1,2,3,4,true") == "accepted"
+}
+
 test "a sample may be a day ahead of the clock, and no more" {
   expect refusal("{header}\n2026-01-02T00:00:00Z,api,a,v1,1,2,3,4,") == "accepted"
   expect refusal("{header}\n2026-01-02T00:00:01Z,api,a,v1,1,2,3,4,") == "2: time is in the future"
