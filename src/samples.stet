@@ -1,5 +1,6 @@
 // Reads samples from CSV, a line at a time.
 import csv
+import unicode
 import ./calendar { Second }
 import ./histogram { Level }
 import ./quantities { Amount, Resource }
@@ -122,7 +123,7 @@ fn Parser.bad_cell(self, column: Column) -> BadLine {
 // A stray space would make a second name for the same release, and hide its kills.
 fn Parser.name(self, column: Column) -> Str {
   name = @cell(column)
-  if name.is_empty() or name.trim().size != name.size { fail @bad_cell(column) }
+  if name.is_empty() or unicode.trim(name).size != name.size { fail @bad_cell(column) }
   for c in name.chars {
     if c.is_unsafe_to_print() { fail @bad_cell(column) }
   }
