@@ -7,6 +7,10 @@ test "memory is read in Kubernetes' units" {
   expect Resource.memory.parse("1024Ti") == 1 << 50
 }
 
+test "memory is read in thousandths of a byte, which is how Kubernetes prints 1.2Gi" {
+  expect Resource.memory.parse("1288490188800m") == 1_288_490_189
+}
+
 test "processor time is read exactly, and rounded up to a thousandth of a core" {
   expect Resource.cpu.parse("250m") == 250
   expect Resource.cpu.parse("2") == 2000
