@@ -11,6 +11,18 @@ test "memory is read in thousandths of a byte, which is how Kubernetes prints 1.
   expect Resource.memory.parse("1288490188800m") == 1_288_490_189
 }
 
+type Thousandths = Int where 1000 <= it <= 1_000_000
+
+// Kubernetes prints whole bytes if it can, and otherwise thousandths of a byte.
+test "memory is the same amount in a manifest and as Kubernetes prints it" (count: Thousandths) {
+  (suffix, unit) = each(("Mi", 1 << 20), ("Gi", 1 << 30), ("Ti", 1 << 40), ("G", 1_000_000_000))
+  millibytes = count * unit
+  printed = if millibytes % 1000 == 0 { "{millibytes / 1000}" } else { "{millibytes}m" }
+  for text in ["{count / 1000}.{(count % 1000).zero_pad(3)}{suffix}", printed] {
+    expect Resource.memory.parse(text) == millibytes.ceil_div(1000)
+  }
+}
+
 test "processor time is read exactly, and rounded up to a thousandth of a core" {
   expect Resource.cpu.parse("250m") == 250
   expect Resource.cpu.parse("2") == 2000
