@@ -32,6 +32,7 @@
 - A sample that's more than a day ahead of the clock is refused, as is an amount above 2^50 bytes or
   millicores, a row over 1 MiB, and a name that's empty or has control characters or outer spaces.
 - Amounts are rounded up to a byte or a millicore. A step that would need rounding is refused.
+  Memory that ends in `m` is thousandths of a byte, and is refused below 1Mi as a slip for `Mi`.
 - If two rows disagree about one sample, the first is counted, but a kill or a memory peak in either
   is kept.
 - An instance is running until its next sample is 5 minutes overdue, going by its last two, or until

@@ -26,6 +26,9 @@ const decimal_units = [
   Unit { suffix: "", times: 1 },
 ]
 
+// Kubernetes prints memory in these if it isn't whole bytes, as 1.2Gi isn't.
+const millibyte = Unit { suffix: "m", times: 1, per: 1000 }
+
 const cpu_units = [
   Unit { suffix: "", times: 1000 },
   Unit { suffix: "m", times: 1 },
@@ -35,6 +38,7 @@ const cpu_units = [
 
 fn Resource.unit(self, suffix: Str) -> Unit? {
   match self {
+    :memory if suffix == millibyte.suffix => millibyte
     :memory => binary_units.first_where(unit => unit.suffix == suffix)
       else decimal_units.first_where(unit => unit.suffix == suffix)
     :cpu => cpu_units.first_where(unit => unit.suffix == suffix)
@@ -58,7 +62,11 @@ fn Resource.parse_rounding(self, text: Str, rounding: Round) -> Amount? {
   var numerator = try digits.checked_mul(unit.times)
   for _ in 0..exponent { numerator = try numerator.checked_mul(10) }
   for _ in exponent..0 { numerator = try numerator.div_round(10, rounding) }
-  Amount.of(try Int.of(try numerator.div_round(unit.per, rounding)))
+  amount = try Amount.of(try Int.of(try numerator.div_round(unit.per, rounding)))
+
+  // Whoever writes 512m of memory means 512Mi, and not half a byte.
+  if self is :memory and unit == millibyte and amount < 1 << 20 { return none }
+  amount
 }
 
 // Returns a number's digits, and the power of ten to multiply them by.
