@@ -49,8 +49,9 @@
   advice in the same direction.
 - Advice has been fine, or has held, only since the last sample at the old size. If the old size
   comes back without being advised, it's reported as changed again, unless it went badly.
-- A kill or a starved day is blamed only on the newest advice that its size follows. A take-back of
-  a size that was killed or starved is reported as that trouble.
+- A kill or a starved day is blamed on the newest advice that its instance followed, and on newer
+  advice whose size it had already. A take-back of a size that was killed or starved is reported as
+  that trouble.
 - A take-back is judged as of the end of each date, so a return to the reduced size on the same date
   cancels it.
 - Repeated advice keeps its date, unless the smallest running size has changed.

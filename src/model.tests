@@ -43,12 +43,16 @@ pub fn Model.fold(edit self, rows: [Row]) {
     _ = seen.add((row.time, row.instance))
     if is_new { @counted.push(row) }
     for is_memory in [true, false] {
-      newest_followed = @advice.find_last_where(
-        advice => advice.is_memory == is_memory and advice.is_followed_by(row)
-      )
-      at = newest_followed else continue
-      @advice[at].rows.push(row)
-      if is_new { @advice[at].counted.push(row) }
+      for edit advice in reverse @advice {
+        if advice.is_memory != is_memory or row.time <= advice.given { continue }
+        if not advice.has_new_size(row) { continue }
+        advice.at_new_size.push(row)
+        if is_new { advice.counted.push(row) }
+        if advice.is_followed_by(row) {
+          advice.rows.push(row)
+          break
+        }
+      }
     }
   }
 
@@ -142,18 +146,22 @@ data Advice {
   before: List<Row>,
   // The rows that follow this advice and no newer one.
   rows: List<Row> = [],
+  // Those, and the rows of instances that had such a size already.
+  at_new_size: List<Row> = [],
   counted: List<Row> = [],
 }
 
 fn Advice.is_reduction(self) -> Bool { @to < @from }
 
+fn Advice.has_new_size(self, row: Row) -> Bool {
+  size = row.of(@is_memory).reserved
+  if @is_reduction() { size <= @to or size < @smallest } else { size > @from }
+}
+
 fn Advice.is_move(self, row: Row) -> Bool {
   size = row.of(@is_memory).reserved
-  if @before.any(was => was.instance == row.instance and was.of(@is_memory).reserved == size) {
-    return false
-  }
-
-  if @is_reduction() { size <= @to or size < @smallest } else { size > @from }
+  @has_new_size(row)
+    and not @before.any(was => was.instance == row.instance and was.of(@is_memory).reserved == size)
 }
 
 fn Advice.is_followed_by(self, row: Row) -> Bool { row.time > @given and @is_move(row) }
@@ -179,7 +187,7 @@ pub fn Model.remember(edit self, is_memory: Bool, from: Int, to: Int) {
 
 // The rows that were killed, or that were tight on a starved day.
 fn Advice.troubled_rows(self) -> List<Row> {
-  if @is_memory { return @rows.filter(row => row.was_killed) }
+  if @is_memory { return @at_new_size.filter(row => row.was_killed) }
   var found = List<Row>()
   for _, rows in @counted.group_by(row => row.date()) {
     tight = rows.filter(row => row.cpu.used * 100 > row.cpu.reserved * 95)

@@ -110,7 +110,8 @@ pub fn Trial.is_followed_by(self, sample: Sample) -> Bool {
   sample.time > @given and @has_moved(sample.instance, sample.reading(@resource).reserved)
 }
 
-// A reduction can be taken back without counting as applied, if newer advice got its samples.
+// Advice can go badly without counting as applied: on an instance that was ahead of it, or by a
+// take-back whose samples belong to newer advice.
 pub fn Trial.is_pending(self) -> Bool { @applied is none and @setback() is none }
 
 // No instance runs at the reduced size any more, but it takes a day to call that a take-back.
@@ -132,24 +133,33 @@ spec fn covers(setback: Setback?, size: Int, time: Int) -> Bool {
 
 // Samples may come in any order. `is_new` is false for one that may have been noted before.
 pub fn Trial.note(edit self, sample: Sample, is_new: Bool) {
-  claim if @resource is :memory and sample.was_killed and @is_followed_by(sample) {
+  claim if @resource is :memory
+      and sample.was_killed
+      and sample.time > @given
+      and @is_move(sample.memory.reserved) {
     @has_failed(sample.memory.reserved, sample.time)
   }
 
   @note_size(sample)
   time = sample.time
   reading = sample.reading(@resource)
-  if not @is_move(reading.reserved) { @last_unmoved = max(time, @last_unmoved else 0) }
-  if not @is_followed_by(sample) { return }
-
-  var applied = @applied else Applied { first: time, last: time, size: reading.reserved }
-  applied.first = min(applied.first, time)
-  if time > applied.last {
-    applied = Applied { ..applied, last: time, size: reading.reserved }
+  if time <= @given { return }
+  if not @is_move(reading.reserved) {
+    @last_unmoved = max(time, @last_unmoved else 0)
+    return
   }
 
-  @applied = applied
+  if @is_followed_by(sample) {
+    var applied = @applied else Applied { first: time, last: time, size: reading.reserved }
+    applied.first = min(applied.first, time)
+    if time > applied.last {
+      applied = Applied { ..applied, last: time, size: reading.reserved }
+    }
 
+    @applied = applied
+  }
+
+  // Trouble tells against the size, even on an instance that had it already.
   match @resource {
     :memory => if sample.was_killed {
       @kill = merge(@kill, Setback { trouble: :killed, time, size: reading.reserved })

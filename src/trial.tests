@@ -24,6 +24,12 @@ test "a kill is blamed on a reduction only at the reduced size, even in a repeat
   expect trial.setback() == Setback { trouble: :killed, time: 3 * day, size: 500 }
 }
 
+test "trouble at the advised size counts, even on an instance that had that size already" {
+  var trial = Trial(each(Resource.all), day, 1000, 500, Map.of_pairs([("a", 500), ("b", 1000)]))
+  trial.note(sample(2 * day, memory: (500, 500), cpu: (500, 500), was_killed: true), true)
+  expect trial.applied is none and trial.setback()?.size == 500
+}
+
 test "a day is starved when over a twentieth of its samples are tight, each counted once" {
   var trial = reduction(:cpu)
   for minute in 0..19 {
