@@ -13,7 +13,26 @@
 - **What counts as taking a reduction back?** Every instance returning to the old size or above for
   over a day, within 31 days, even if that was advised. It then counts as bad for a year, so an
   operator who tries that size again is told to raise it. Going only part of the way back counts as
-  hedging, and the same reduction may be offered again after a cycle.
+  hedging: after 2 cores, 250m and then 1900m, the advice has "held at 1900m", and 250m is offered
+  again after a cycle. Counting any step back up would stop that, but would also count small fixes.
+- **Should advice from `show` or `--dry-run` be watched?** It isn't, and nor is a reduction that was
+  never advised. So one that's applied and taken back can be offered again at once.
+- **May one service's instances differ in size for good?** They're given one size. An instance that
+  was small already is known by its name, so if it's renamed it passes for one that was reduced, and
+  can hide a take-back. Giving each size its own service name avoids that.
+- **Should a processor peak be each instance's?** It's the 99th percentile of all of them together.
+  One leader that always uses 3 cores, among 120 idle instances, is told to use 250m.
+- **Should a few minutes count as a day?** They do, if that's all that a date has. Two busy minutes
+  after a rollout at 23:30 UTC make a starved day, which bars that size for a year. Asking for more
+  would notice real starvation later.
+- **Is 5 minutes enough grace?** If one node's clock or file runs 15 minutes ahead, the instances on
+  the others don't count as running. They're left out of the totals, and if they're smaller, their
+  kills get no raise. More grace would count replaced instances twice for longer.
+- **Should a closed day take processor samples?** It doesn't, since it can't tell repeats. If a
+  backlog is folded one node at a time, `fold` says that it skipped rows, and the later nodes'
+  processor peaks are lost, in spite of rule 5. Keeping days open for longer makes a larger history.
+- **Is a last row with no line ending whole?** It's taken to be, as CSV allows. So a file that's cut
+  within its last cell can have `250m` read as 250 cores.
 - **Is a reservation also the limit?** The spec has one size. An instance that's killed while using
   more than it reserved is taken to have been killed at what it used.
 
@@ -27,6 +46,7 @@
 7. A run that fails, crashes or meets another run never leaves my history damaged or half changed.
 
 ## Other rules
+- Runs take turns, with no time limit, so a `fold` that's waiting for its input holds up `advise`.
 - Days are UTC. Ages are measured from the newest sample and not from the clock, so old files give
   the advice that they would have given at the time.
 - A sample that's more than a day ahead of the clock is refused, as is an amount above 2^50 bytes or
@@ -48,7 +68,8 @@
   old size. An instance that keeps its name and its size hasn't moved. New advice replaces unapplied
   advice in the same direction.
 - Advice has been fine, or has held, only since the last sample at the old size. If the old size
-  comes back without being advised, it's reported as changed again, unless it went badly.
+  comes back without being advised, it's reported as changed again, unless it went badly. Dates with
+  no samples count towards the time that it has held.
 - A kill or a starved day is blamed on the newest advice that its instance followed, and on newer
   advice whose size it had already. A take-back of a size that was killed or starved is reported as
   that trouble.

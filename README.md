@@ -51,7 +51,8 @@ A file is CSV with these columns, in any order. Others are ignored.
     2026-01-01T12:00:00Z,api,api-0,v12,575Mi,2Gi,327m,2,
 
 `time` is RFC 3339 or Unix seconds. Amounts are written as in Kubernetes, so a bare number is bytes
-or cores. `oom_killed` is `true` or `1` if the instance was killed for lack of memory.
+or cores. Memory units go up to `Ti`. `oom_killed` is `true` or `1` if the instance was killed for
+lack of memory.
 
 Rows with the same service, instance and second are the same sample. Files may overlap and come in
 any order. But once a day with samples is 14 days behind its service's newest, it's closed, and
@@ -61,19 +62,20 @@ later runs skip its rows, apart from their kills and memory peaks. So fold a bac
 - **Usual use** is the 95th percentile of all samples, in which a day counts half as much each week.
 - **The peak** is the highest of the calendar months that reach into the last cycle and the 62 days
   before it. For memory that's the highest sample, and for the processor the busiest day's 99th
-  percentile.
+  percentile, over all instances together.
 - **A killed instance** needed a quarter more than it used or reserved, whichever was larger.
 - **The size** is the least multiple of the step that's 25% above usual use, 10% above the peak, and
   25% above any size that has failed. A size has failed if it killed a release that has been seen in
   the service's last day of samples, or if a reduction to it went badly in the last year.
 - **A raise** is advised when the peak is over 95% of the reservation, or that's a size that failed.
-- **A reduction** has to free a tenth. It waits until a whole cycle has been observed with no date
-  missing, and for a cycle after advice was applied or went badly. For memory it also waits for a
-  cycle after any kill. It waits, too, while an earlier one is being taken back.
-- **A reduction went badly** if an instance was then killed, if over 5% of a day's samples used over
-  95% of the reduced processor time, or if you went back to the old size or above within 31 days.
-  For a cycle after that, a service that's still at that size is told to go back to the one it had
-  before.
+- **A reduction** has to free a tenth of what the running instances reserve. It waits until a whole
+  cycle has been observed with no date missing, and for a cycle after advice was applied or went
+  badly. For memory it also waits for a cycle after any kill. It waits, too, while an earlier one is
+  being taken back.
+- **A reduction went badly** if an instance was then killed, if over 5% of a day's samples at the
+  reduced size used over 95% of its processor time, or if you went back to the old size or above
+  within 31 days. For a cycle after that, a service that's still at that size is told to go back to
+  the one it had before.
 
 ## What's proved, and what's tested
 The numbers are those of the rules in NOTES.md.
@@ -87,36 +89,39 @@ remembered at any point, and for every choice of options. src/promises.stet stat
 - A memory size is a tenth above every sample of the months that reach into the last cycle and the
   62 days before it (5).
 
-These start from samples that have been read, and end at the changes that are picked. Reading CSV,
-reading a saved history back and printing are only tested.
+These start from samples that have been read, and end at the changes that are picked. Reading CSV
+and options, reading a saved history back and printing are only tested.
 
 **Proved about any history,** each with the part that's only tested:
 - No running instance is told to shrink before a cycle has been observed (2). Telling which
   instances are running, and what they reserve, is only tested.
 - A sample that has been added can't be counted again, and a skipped one changes no histogram (3).
-  That a counted one is added to them just once is only tested.
+  That a new one is counted, and is added to them just once, is only tested.
 - A processor size is a tenth above the 99th percentile of each day in those months, whether or not
   the day has closed (5). Filling a day's histogram and finding its percentile are only tested.
 - No change is at or below a remembered reduction that went badly, and neither closing days nor new
-  advice forgets one within a year (6). Noticing that one went badly, and that more samples don't
-  hide it, are only tested.
+  advice forgets one within a year (6). Remembering advice, noticing that it went badly, and that
+  more samples don't hide that, are only tested.
 - A running size that has failed, or that's below a recent peak, gets a raise if its service has
   been seen in the last week. That's only left off the list if `--top` other raises are on it. That
   a worthwhile reduction is offered is only tested.
-- What a change frees is the sum over the running instances. The printed totals are only tested.
+- What a change frees is the sum over the running instances, and for a reduction that's at least a
+  tenth of what they reserve. The printed totals are only tested.
 - A run saves at most once, and only after it has taken the lock and then read the history. What it
-  saves has lost no kill or memory peak, and lets no sample be counted again. A bad file or a dry
-  run saves nothing (7). That the lock is held until then, and that crashes, power cuts and
-  simultaneous runs leave the history whole, are only tested.
+  saves has every kill and memory peak that the history had, and lets none of its samples be counted
+  again. A bad file or a dry run saves nothing (7). That every row reaches the history, that the
+  lock is held until the save, and that crashes, power cuts and simultaneous runs leave the history
+  whole, are only tested.
 
 **Tested with drawn cases:**
 - A slow model that keeps every sample gives the same counts, usual use, peaks, holds, changes and
   totals. Its instances have their own paces, and apply, hedge and take back advice.
 - Two simulated operators keep their own lists of kills and bad reductions, and are never told to
   repeat one. One of them covers both resources, slow rollouts and take-backs.
+- Earlier advice is only called fine for as long as every instance has had it. A take-back is
+  noticed among mixed sizes, and up to a year after the advice was last given.
 
-Ranking and the results of earlier advice are tested by examples. A checksum is checked at run time,
-each time that the history is read.
+Ranking is tested by examples. A checksum is checked each time that the history is read.
 
 Measured: `fold` reads about a million rows a second. Two weeks of 200 services with 1,000 instances,
 sampled each minute, made an 8 MB history and took 180 MB of memory. With unevenly spaced times
