@@ -99,6 +99,32 @@ test "a history in the first layout keeps its samples, kills and bad reductions"
   })
 }
 
+// Instance a of api and of jvm ran on days 0 to 44, and both were cut from 2 cores to 250m on
+// day 40. api went up to 1900m on day 42. jvm was cut at 23:30, and only its first sample was
+// tight.
+const second_layout: [u8] = embed "golden/second_layout.history"
+
+fn with_second_layout(scene: fn()) {
+  with_tool(() => {
+    _ = run_command("fold early.csv")
+    write_file("steady-state/history", second_layout)
+    scene()
+  })
+}
+
+test "a history in the second layout counts none of its samples again" with scenarios {
+  with_second_layout(() => {
+    input = header + rows(0, 45, idle)
+    expect run_command("fold -", input: input).stdout
+      == "Counted 0 samples.\nSkipped 56 that had been counted already.\n"
+        + "Skipped 124 from days that were folded in and closed.\n"
+
+    fold_rows(rows(45, 60, idle))
+    expect run_command("fold -", input: input).stdout
+      == "Counted 0 samples.\nSkipped 180 from days that were folded in and closed.\n"
+  })
+}
+
 table Writer | arguments: Str {
   fold_early | "fold early.csv"
   fold_late  | "fold late.csv"
