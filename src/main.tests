@@ -44,6 +44,39 @@ test "overlapping files count each sample once" with scenarios {
   })
 }
 
+// Fifty days of an instance of billing, which uses this much at midnight on January 31.
+fn backlog(instance: Str, month_end: Str) -> Text {
+  var text = copy header
+  for time in 0..50 * day by 12 * hour {
+    used = if time == 30 * day { month_end } else { "160m" }
+    text += "{new_year + time},billing,{instance},v1,896Mi,1Gi,{used},4,\n"
+  }
+
+  text
+}
+
+test "a backlog that's folded one node at a time keeps its monthly peak" with scenarios {
+  with_tool(() => {
+    write_file("node-a.csv", backlog("a", "160m"))
+    write_file("node-b.csv", backlog("b", "3072m"))
+    expect run_command("fold node-a.csv").stdout == "Counted 100 samples.\n"
+    expect run_command("fold node-b.csv node-b.csv").stdout
+      == "Counted 100 samples.\nSkipped 100 that had been counted already.\n"
+    expect run_command("fold node-a.csv node-b.csv").stdout
+      == "Counted 0 samples.\nSkipped 56 that had been counted already.\n"
+        + "Skipped 144 from days that were folded in and closed.\n"
+    expect run_command("advise").stdout == """
+      Advice for 1 service, from samples up to 2020-02-19
+
+      CHANGE  SERVICE  RESOURCE  FROM     TO  INSTANCES  WHY
+      reduce  billing  cpu          4  3400m          2  usually 160m, peak 3.07
+
+      The reductions free 1.2 CPU.
+
+      """
+  })
+}
+
 test "samples may come from standard input, and go to another folder" with scenarios {
   with_tool(() => {
     input = "\u{feff}" + (header + rows(0, 1, idle)).replace("\n", "\r\n")
