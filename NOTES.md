@@ -28,9 +28,6 @@
 - **Is 5 minutes enough grace?** If one node's clock or file runs 15 minutes ahead, the instances on
   the others don't count as running. They're left out of the totals, and if they're smaller, their
   kills get no raise. More grace would count replaced instances twice for longer.
-- **Should a closed day take processor samples?** It doesn't, since it can't tell repeats. If a
-  backlog is folded one node at a time, `fold` says that it skipped rows, and the later nodes'
-  processor peaks are lost, in spite of rule 5. Keeping days open for longer makes a larger history.
 - **Is a last row with no line ending whole?** It's taken to be, as CSV allows. So a file that's cut
   within its last cell can have `250m` read as 250 cores.
 - **Is a reservation also the limit?** The spec has one size. An instance that's killed while using
@@ -39,9 +36,10 @@
 ## Rules that must always hold
 1. I'm never told to use a memory size at or below one that killed the same release.
 2. I'm offered no reduction until a full business cycle has been observed.
-3. No sample is counted twice, however my files overlap.
+3. No sample is counted twice, however my files overlap, and folding a file again changes no advice.
 4. Every size that I'm told to use is a whole multiple of the allowed step.
-5. A recent monthly peak still fits in the size that I'm told to use, though its day has faded.
+5. A recent monthly peak still fits in the size that I'm told to use, though its day has faded, and
+   even if I fold one node at a time.
 6. I'm not told to repeat a reduction that went badly in the last year.
 7. A run that fails, crashes or meets another run never leaves my history damaged or half changed.
 

@@ -55,8 +55,13 @@ or cores. Memory units go up to `Ti`. `oom_killed` is `true` or `1` if the insta
 lack of memory.
 
 Rows with the same service, instance and second are the same sample. Files may overlap and come in
-any order. But once a day with samples is 14 days behind its service's newest, it's closed, and
-later runs skip its rows, apart from their kills and memory peaks. So fold a backlog in one command.
+any order. But once a date with samples is 14 days behind its service's newest, it's closed to the
+instances that it has had. Later runs skip their rows, apart from their kills and memory peaks.
+
+A closed date still counts the rows of another instance, for one run, so a backlog can be folded one
+node at a time. Its processor peak becomes the higher of what it was and that of the new rows by
+themselves. Two kinds of closed date skip every row: those over 460 days behind the service's newest
+sample, and those closed by a build that didn't yet remember their instances.
 
 ## How a size is chosen
 - **Usual use** is the 95th percentile of all samples, in which a day counts half as much each week.

@@ -158,6 +158,14 @@ test "a history in the second layout counts none of its samples again" with scen
   })
 }
 
+test "a date that was closed in the second layout is closed to every instance" with scenarios {
+  with_second_layout(() => {
+    fold_rows(rows(45, 60, idle))
+    expect run_command("fold -", input: header + rows(0, 45, idle.replace(",a,", ",b,"))).stdout
+      == "Counted 56 samples.\nSkipped 124 from days that were folded in and closed.\n"
+  })
+}
+
 table Writer | arguments: Str {
   fold_early | "fold early.csv"
   fold_late  | "fold late.csv"

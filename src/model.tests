@@ -24,7 +24,12 @@ fn Row.needed(self, is_memory: Bool) -> Int {
 pub type Model {
   rows: List<Row> = [],
   pub readonly counted: List<Row> = [],
-  closed_dates: Set<Int> = Set(),
+  // Each is a date and an instance that it's closed to.
+  closed_to: Set<(Int, Text)> = Set(),
+  closed_to_all: Set<Int> = Set(),
+  // For each time that a date was closed, the date and the processor peak of its new rows.
+  closed_peaks: List<(Int, Int)> = [],
+  open: List<Row> = [],
   // The rows of each instance that hasn't been forgotten.
   by_instance: Map<Text, List<Row>> = Map(),
   advice: List<Advice> = [],  // oldest first
@@ -39,9 +44,14 @@ pub fn Model.fold(edit self, rows: [Row]) {
   for row in rows {
     @rows.push(row)
     @by_instance.get_or_insert(row.instance, []).push(row)
-    is_new = not @closed_dates.has(row.date()) and not seen.has((row.time, row.instance))
+    is_closed = @closed_to_all.has(row.date()) or @closed_to.has((row.date(), row.instance))
+    is_new = not is_closed and not seen.has((row.time, row.instance))
     _ = seen.add((row.time, row.instance))
-    if is_new { @counted.push(row) }
+    if is_new {
+      @counted.push(row)
+      @open.push(row)
+    }
+
     for is_memory in [true, false] {
       for edit advice in reverse @advice {
         if advice.is_memory != is_memory or row.time <= advice.given { continue }
@@ -58,9 +68,15 @@ pub fn Model.fold(edit self, rows: [Row]) {
 
   newest = @newest()
   for row in @counted {
-    if row.date() <= newest / day - 14 { @closed_dates.add(row.date()) }
+    if row.date() <= newest / day - 14 { @closed_to.add((row.date(), row.instance)) }
+    if row.date() < newest / day - 460 { @closed_to_all.add(row.date()) }
   }
 
+  for date, own in @open.group_by(row => row.date()) {
+    if date <= newest / day - 14 { @closed_peaks.push((date, cpu_peak(own))) }
+  }
+
+  @open.retain(row => row.date() > newest / day - 14)
   @by_instance.retain((_, own) => own.any(row => row.time >= newest - day))
 }
 
@@ -89,17 +105,21 @@ fn month(date: Int) -> Int {
   parts.year * 12 + parts.month
 }
 
+// The rows are of one date.
+fn cpu_peak(rows: [Row]) -> Int {
+  levels = rows.map(row => row.cpu.used).sorted()
+  bucket(levels[levels.size - 1 - levels.size / 100])
+}
+
 fn Model.peak(self, is_memory: Bool, cycle: Int) -> Int {
   first_month = month(@newest() / day - cycle - 62)
-  var peak = 0
-  for date, rows in (if is_memory { @rows } else { @counted }).group_by(row => row.date()) {
-    levels = rows.map(row => row.needed(is_memory)).sorted()
-    highest = levels.size - 1
-    level = if is_memory { levels[highest] } else { bucket(levels[highest - levels.size / 100]) }
-    if month(date) >= first_month { peak = max(peak, level) }
+  peaks = if is_memory {
+    @rows.map(row => (row.date(), row.needed(is_memory)))
+  } else {
+    @closed_peaks + @open.group_by(row => row.date()).map((date, rows) => (date, cpu_peak(rows)))
   }
 
-  peak
+  peaks.filter(((date, _)) => month(date) >= first_month).map(((_, level)) => level).max() else 0
 }
 
 // The longest time between two recent samples with no date missing between them.

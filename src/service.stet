@@ -6,7 +6,7 @@ import ./quantities { Amount, Resource }
 import ./releases { Releases }
 import ./samples { Sample }
 import ./trial { Trial }
-import ./usage { Outcome, Usage, last_closed_day }
+import ./usage { Outcome, Usage, first_countable_day }
 
 // How long advice is remembered after it was last given, was applied or last went badly.
 const trial_memory_seconds = 365 * seconds_per_day
@@ -161,5 +161,5 @@ pub fn Service.compact(edit self) {
   @instances.forget_before(@recently())
   oldest = @newest - trial_memory_seconds
   @trials.retain(trial => max(trial.last_news(), trial.repeated else 0) >= oldest)
-  for edit trial in @trials { trial.compact(last_closed_day(day_of(@newest))) }
+  for edit trial in @trials { trial.compact(first_countable_day(day_of(@newest))) }
 }

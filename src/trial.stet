@@ -193,14 +193,14 @@ fn merge(known: Setback?, found: Setback) -> Setback {
 fn Strain.is_starved(self) -> Bool { @tight * 100 > @samples * starved_percent }
 
 // Forgets the days that went well, once they can get no more samples.
-pub fn Trial.compact(edit self, last_closed_day: Int) {
+pub fn Trial.compact(edit self, first_countable_day: Day) {
   claim every size: Int {
     every time: Int {
       if (old self).has_failed(size, time) { @has_failed(size, time) }
     }
   }
 
-  @strain.retain((day, strain) => day > last_closed_day or strain.is_starved())
+  @strain.retain((day, strain) => day >= first_countable_day or strain.is_starved())
 }
 
 // When the advice last went badly or was taken back, or else when it was applied or given.

@@ -2,17 +2,23 @@
 //
 // A day is open at first: it has histograms of its own, and remembers which samples are in them.
 // Two weeks later it's closed, which folds it into the fading histograms and forgets its samples.
-// A closed day can't tell a new sample from a repeated one, so it counts neither.
+// A closed day only remembers its instances. It can't tell their new samples from repeated ones, so
+// it counts neither, but another instance's samples open it again until the end of that run.
 import bytes { Bytes }
 import ./calendar { Day, Second, day_of, month_end, seconds_per_day }
 import ./coverage { Coverage }
 import ./histogram { Histogram, Level }
 import ./profile { Profile }
 import ./quantities { Resource }
+import ./roster { Roster }
 import ./samples { Sample }
 import ./seconds { SecondOfDay, SecondSet }
 
 const open_days = 14
+
+// A closed day remembers its instances for this long. No cycle looks further back for a peak.
+const roster_days = 460
+
 const usual_percentile = 95
 
 // A brief burst only slows a service down, so a processor peak is a day's 99th percentile. Memory
@@ -34,6 +40,7 @@ pub type Usage {
   open: Map<Day, OpenDay> = Map(),
   memory: Profile = Profile.new(),
   cpu: Profile = Profile.new(),
+  closed: Roster = Roster.new(),
 }
   claim every day, _ in @open { @coverage.days.has(day) }
   // Once a sample is barred, it stays barred.
@@ -60,13 +67,18 @@ pub fn Usage.new() -> Usage { Usage {} }
 
 fn second_of_day(time: Second) -> SecondOfDay { SecondOfDay(time % seconds_per_day) }
 
+// A closed day whose instances aren't known may have had any of them.
+fn Usage.is_closed_to(self, instance: Str, day: Day) -> Bool {
+  if not @coverage.days.has(day) { return false }
+  if @closed.covers(day) { @closed.has(instance, day) } else { not @open.has(day) }
+}
+
 // A sample from this instance at this time would not be counted.
 pub spec fn Usage.bars(self, instance: Str, time: Second) -> Bool {
-  if @open.get(day_of(time)) is some(day) {
-    day.seen.get(instance) is some(seconds) and seconds.has(second_of_day(time))
-  } else {
-    @coverage.days.has(day_of(time))
-  }
+  @is_closed_to(instance, day_of(time))
+    or (@open.get(day_of(time)) is some(day)
+      and day.seen.get(instance) is some(seconds)
+      and seconds.has(second_of_day(time)))
 }
 
 // The peak of this day's month is at least this level.
@@ -103,7 +115,7 @@ pub fn Usage.add(edit self, sample: Sample) -> Outcome {
 
   // A peak is the same however often it's noted, so it's taken even from a row that isn't counted.
   @memory.note_peak(day, sample.memory_needed())
-  if @coverage.days.has(day) and not @open.has(day) { return :too_late }
+  if @is_closed_to(sample.instance, day) { return :too_late }
 
   edit open = @open.get_or_insert_by(day, () => OpenDay {})
   edit seen = open.seen.get_or_insert_by(sample.instance, () => SecondSet())
@@ -114,7 +126,8 @@ pub fn Usage.add(edit self, sample: Sample) -> Outcome {
   :counted
 }
 
-pub fn last_closed_day(newest: Day) -> Int { newest - open_days }
+// Earlier days that have been closed count no more samples.
+pub fn first_countable_day(newest: Day) -> Day { max(newest - roster_days, 0) }
 
 // Call this after the last file, so that the files of one run may come in any order.
 pub fn Usage.close_old_days(edit self, newest: Day) {
@@ -124,10 +137,40 @@ pub fn Usage.close_old_days(edit self, newest: Day) {
     }
   }
 
-  last_to_close = last_closed_day(newest)
+  last_to_close = newest - open_days
   @memory = @profile(:memory, last_to_close)
   @cpu = @profile(:cpu, last_to_close)
+  @closed = @roster(last_to_close)
   @open.retain((day, _) => day > last_to_close)
+  @closed.forget_before(first_countable_day(newest))
+}
+
+// Returns the roster with the open days up to `last` added.
+fn Usage.roster(self, last: Int) -> Roster {
+  claim result.extends(@closed)
+  claim every day: Day {
+    if result.covers(day) { @closed.covers(day) or @open.has(day) }
+  }
+
+  claim every day, open in @open {
+    if day <= last { result.has_all(open.seen.keys(), day) }
+  }
+
+  var roster = copy @closed
+  days = @open.keys().sorted()
+  for at, day in days {
+    invariant roster.extends(@closed)
+    invariant every other: Day {
+      if roster.covers(other) { @closed.covers(other) or @open.has(other) }
+    }
+
+    invariant every done in days[..at] { roster.has_all(@open[done].seen.keys(), done) }
+
+    if day > last { break }
+    roster.add(@open[day].seen.keys(), day)
+  }
+
+  roster
 }
 
 // Returns the profile with the open days up to `last` folded in.

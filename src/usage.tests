@@ -19,6 +19,28 @@ test "a day closes after two weeks, but one that had no samples can still be fil
   expect usage.add(sample(2 * day + hour)) == :counted
 }
 
+test "a closed day counts a new instance for one run, and keeps the higher processor peak" {
+  (first, second) = each((100, 800), (800, 100))
+  var usage = Usage()
+  for minute in 0..1000 { _ = usage.add(sample(minute * 60, cpu: (first, 1000))) }
+  usage.close_old_days(20)
+  expect usage.add(sample(0, "b", cpu: (second, 1000))) == :counted
+  expect usage.add(sample(0, "b")) == :repeated
+  expect usage.add(sample(1, "a")) == :too_late
+  usage.close_old_days(20)
+  expect usage.add(sample(1, each("a", "b"))) == :too_late
+  expect usage.demand(:cpu, 0) == Demand { usual: first, peak: 800 }
+}
+
+test "a day that's over 460 days old is closed to every instance" {
+  var usage = Usage()
+  for time in [0, day] { _ = usage.add(sample(time)) }
+  usage.close_old_days(461)
+  expect usage.add(sample(0, each("a", "b"))) == :too_late
+  expect usage.add(sample(day, "a")) == :too_late
+  expect usage.add(sample(day, "b")) == :counted
+}
+
 test "a row that's too late still raises the memory peak" {
   var usage = Usage()
   _ = usage.add(sample(0))
