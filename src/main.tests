@@ -218,6 +218,34 @@ test "advice lists the changes, and the capacity that they move" with scenarios 
   })
 }
 
+// A day of hourly samples from these instances. The first uses 3072m for some hours from 02:00.
+fn fleet(service: Str, instances: Int, busy_hours: Int) -> Text {
+  var text = ""
+  for o_clock in 0..=24 {
+    for instance in 0..instances {
+      used = if instance == 0 and 2 <= o_clock < 2 + busy_hours { "3072m" } else { "160m" }
+      text += "{new_year + o_clock * hour},{service},i{instance},v1,896Mi,1Gi,{used},4,\n"
+    }
+  }
+
+  text
+}
+
+test "one busy instance sets the size, unless it was brief or its burst was" with scenarios {
+  with_tool(() => {
+    fold_rows(
+      fleet("queue", 12, 2)
+        + fleet("web", 10, 1)
+        + "{new_year + hour},web,brief,v1,896Mi,1Gi,3072m,4,\n"
+        + "{new_year + 12 * hour},web,brief,v1,896Mi,1Gi,160m,4,\n"
+    )
+    expect lines_of(run_command("advise --cycle 1").stdout, ["reduce"]) == [
+      "reduce web cpu 4 200m 10 usually 160m, peak 160m",
+      "reduce queue cpu 4 3400m 12 usually 160m, peak 3.07",
+    ]
+  })
+}
+
 test "the steps, the cycle and the length of the list can be chosen" with scenarios {
   with_tool(() => {
     _ = run_command("fold early.csv")
