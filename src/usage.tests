@@ -88,3 +88,37 @@ test "the histograms hold each counted sample once, whatever is repeated" (steps
   weight = counted.sum(entry => 1.0 / F64(1 << (newest - entry.0)))
   expect usage.profile(each(Resource.all), 100).faded.total() == weight
 }
+
+// An instance has a sample every ten minutes while it lives. It's busy for the first few.
+data Life { start: Tick, ticks: Tick, busy: Tick, level: Busy }
+type Tick = Int where 0 <= it <= 144
+type Busy = Int where 2 <= it <= 63
+type Lives = List<Life> where it.size <= 3
+type Crowd = Int where 0 <= it <= 60
+
+test "a peak covers each lasting instance for all but a twentieth of its day, in any crowd" (
+  lives: Lives,
+  crowd: Crowd,
+  is_closed: Bool,
+) {
+  idle = Life { start: 0, ticks: 144, busy: 0, level: 2 }
+  var usage = Usage(), all = List<Int>(), lasting = List<List<Int>>()
+  for instance, life in lives + List.filled(crowd, idle) {
+    ticks = min(life.ticks, 144 - life.start)
+    levels = List.filled_by(ticks, tick => if tick * 8 < life.busy { Int(life.level) } else { 1 })
+    for tick, level in reverse levels {
+      _ = usage.add(sample((life.start + tick) * 600, "i{instance}", cpu: (level, 1000)))
+    }
+
+    all.extend(levels)
+    if (ticks - 1) * 600 >= 12 * hour { lasting.push(levels) }
+  }
+
+  if is_closed { usage.close_old_days(20) }
+  enough = List.filled_by(64, limit => limit).first_where(limit => {
+    all.count(level => level > limit) * 100 <= all.size
+      and lasting.all(own => own.count(level => level > limit) * 20 <= own.size)
+  })
+
+  expect usage.demand(:cpu, 0).peak == enough
+}
