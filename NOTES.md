@@ -20,8 +20,6 @@
 - **May one service's instances differ in size for good?** They're given one size. An instance that
   was small already is known by its name, so if it's renamed it passes for one that was reduced, and
   can hide a take-back. Giving each size its own service name avoids that.
-- **Should a processor peak be each instance's?** It's the 99th percentile of all of them together.
-  One leader that always uses 3 cores, among 120 idle instances, is told to use 250m.
 - **Should a few minutes count as a day?** They do, if that's all that a date has. Two busy minutes
   after a rollout at 23:30 UTC make a starved day, which bars that size for a year. Asking for more
   would notice real starvation later.
@@ -53,6 +51,8 @@
   Memory that ends in `m` is thousandths of a byte, and is refused below 1Mi as a slip for `Mi`.
 - If two rows disagree about one sample, the first is counted, but a kill or a memory peak in either
   is kept.
+- Samples from a history that was saved before instances had their own percentiles only count
+  towards the pooled one, and not towards an instance's 12 hours.
 - An instance is running until its next sample is 5 minutes overdue, going by its last two, or until
   it has been silent for a day, after which its pace is forgotten. Freed capacity is added up over
   the running instances.

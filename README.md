@@ -66,8 +66,10 @@ sample, and those closed by a build that didn't yet remember their instances.
 ## How a size is chosen
 - **Usual use** is the 95th percentile of all samples, in which a day counts half as much each week.
 - **The peak** is the highest of the calendar months that reach into the last cycle and the 62 days
-  before it. For memory that's the highest sample, and for the processor the busiest day's 99th
-  percentile, over all instances together.
+  before it. For memory that's the highest sample, and for the processor the busiest date's peak.
+- **A date's processor peak** is the highest of the 99th percentile of all instances together, and
+  each instance's own 95th. Only an instance whose counted samples on that date span at least 12
+  hours has its own, so a short-lived instance's start-up doesn't set the size.
 - **A killed instance** needed a quarter more than it used or reserved, whichever was larger.
 - **The size** is the least multiple of the step that's 25% above usual use, 10% above the peak, and
   25% above any size that has failed. A size has failed if it killed a release that has been seen in
@@ -102,8 +104,9 @@ and options, reading a saved history back and printing are only tested.
   instances are running, and what they reserve, is only tested.
 - A sample that has been added can't be counted again, and a skipped one changes no histogram (3).
   That a new one is counted, and is added to them just once, is only tested.
-- A processor size is a tenth above the 99th percentile of each day in those months, whether or not
-  the day has closed (5). Filling a day's histogram and finding its percentile are only tested.
+- A processor size is a tenth above the pooled 99th percentile of each day in those months, and each
+  12-hour instance's own 95th, whether or not the day has closed (5). Filling a day's histograms,
+  timing an instance and finding a percentile are only tested.
 - No change is at or below a remembered reduction that went badly, and neither closing days nor new
   advice forgets one within a year (6). Remembering advice, noticing that it went badly, and that
   more samples don't hide that, are only tested.

@@ -46,3 +46,53 @@ pub fn Histogram.percentile(self, percent: Percent) -> Level {
 
   0
 }
+
+// Buckets are numbered from 0. After the first 64, there are 32 for each power of two.
+const last_bucket = 1536
+type Bucket = Int where 0 <= it <= last_bucket
+
+// Whole counts in the same buckets. Each instance has one for each open day, so it's kept as a
+// plain list, which is quicker than a Histogram and is saved in about a byte for each bucket.
+pub type Counts { first_bucket: Bucket = 0, counts: List<u32> = [] }
+  claim @first_bucket + @counts.size <= last_bucket + 1
+
+pub Counts is Bytes
+
+pub fn Counts.new() -> Counts { Counts {} }
+
+fn bucket_number(level: Level) -> Bucket {
+  top = bucket_of(level)
+  shift = max(top.bit_width() - 6, 0)
+  shift * 32 + (top >> shift)
+}
+
+fn bucket_level(number: Bucket) -> Level {
+  shift = max(number / 32 - 1, 0)
+  (number - shift * 32) << shift
+}
+
+pub fn Counts.add(edit self, level: Level) {
+  bucket = bucket_number(level)
+  if @counts.is_empty() { @first_bucket = bucket }
+  if bucket < @first_bucket {
+    @counts = List.filled(@first_bucket - bucket, u32(0)) + @counts
+    @first_bucket = bucket
+  }
+
+  @counts.grow_to(bucket - @first_bucket + 1, 0)
+  @counts[bucket - @first_bucket] += 1
+}
+
+// Returns the lowest level that covers this much of the samples, or 0 if there are none.
+pub fn Counts.percentile(self, percent: Percent) -> Level {
+  claim never panics
+
+  total = @counts.sum(count => Int(count))
+  var covered = 0
+  for at, count in @counts {
+    covered += count
+    if covered * 100 >= total * percent { return bucket_level(@first_bucket + at) }
+  }
+
+  0
+}

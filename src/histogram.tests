@@ -10,6 +10,12 @@ test "a percentile is the exact one, or up to 1/32 above" (levels: List<Level>, 
   expect exact <= histogram_of(levels).percentile(percent) <= exact + exact / 32
 }
 
+test "whole counts have the same percentiles" (levels: List<Level>, percent: Percent) {
+  var counts = Counts()
+  for level in levels { counts.add(level) }
+  expect counts.percentile(percent) == histogram_of(levels).percentile(percent)
+}
+
 test "scaled samples count for less" {
   var histogram = histogram_of([10])
   histogram.add_scaled(histogram_of([20, 20]), 0.25)

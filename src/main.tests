@@ -166,6 +166,18 @@ test "a date that was closed in the second layout is closed to every instance" w
   })
 }
 
+test "samples in the second layout only count towards the pooled peak" with scenarios {
+  with_second_layout(() => {
+    var input = "{new_year + 44 * day + 23 * hour},api,a,v1,896Mi,1Gi,1024m,1900m,\n"
+    for minute in 0..100 {
+      input += "{new_year + 44 * day + minute * 60},api,b,v1,896Mi,1Gi,180m,1900m,\n"
+    }
+
+    fold_rows(input)
+    expect lines_of(run_command("show api").stdout, ["2020-02"]) == ["2020-02 896Mi 180m"]
+  })
+}
+
 table Writer | arguments: Str {
   fold_early | "fold early.csv"
   fold_late  | "fold late.csv"

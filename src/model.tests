@@ -105,10 +105,20 @@ fn month(date: Int) -> Int {
   parts.year * 12 + parts.month
 }
 
+fn cpu_percentile(rows: [Row], percent: Int) -> Int {
+  levels = rows.map(row => row.cpu.used).sorted()
+  bucket(levels[levels.size - 1 - levels.size * (100 - percent) / 100])
+}
+
 // The rows are of one date.
 fn cpu_peak(rows: [Row]) -> Int {
-  levels = rows.map(row => row.cpu.used).sorted()
-  bucket(levels[levels.size - 1 - levels.size / 100])
+  var peak = cpu_percentile(rows, 99)
+  for _, own in rows.group_by(row => copy row.instance) {
+    times = own.map(row => row.time).sorted()
+    if times[times.size - 1] - times[0] >= day / 2 { peak = max(peak, cpu_percentile(own, 95)) }
+  }
+
+  peak
 }
 
 fn Model.peak(self, is_memory: Bool, cycle: Int) -> Int {

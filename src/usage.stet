@@ -7,7 +7,7 @@
 import bytes { Bytes }
 import ./calendar { Day, Second, day_of, month_end, seconds_per_day }
 import ./coverage { Coverage }
-import ./histogram { Histogram, Level }
+import ./histogram { Counts, Histogram, Level }
 import ./profile { Profile }
 import ./quantities { Resource }
 import ./roster { Roster }
@@ -25,14 +25,62 @@ const usual_percentile = 95
 // has to fit at every instant, so its peak is the highest sample.
 const cpu_peak_percentile = 99
 
+// One busy instance can be lost among the others, so the peak also covers each one's own
+// percentile. That takes half a day of samples, or a short-lived instance's start-up would set the
+// size.
+const own_percentile = 95
+const own_span_seconds = 12 * 3600
+
 pub type Outcome = counted | repeated | too_late
 
 pub data Demand { usual: Level, peak: Level }
+
+// One instance's processor samples on one day.
+data OwnUse { first: Second, last: Second, cpu: Counts = Counts.new() }
 
 data OpenDay {
   seen: Map<Text, SecondSet> = Map(),  // by instance
   memory: Histogram = Histogram.new(),
   cpu: Histogram = Histogram.new(),
+  // By instance. It lacks the samples that older histories had, so it can't take its span from
+  // `seen`.
+  own: Map<Text, OwnUse> = Map(),
+}
+
+fn OpenDay.note_own(edit self, sample: Sample) {
+  time = sample.time
+  edit own = @own.get_or_insert_by(sample.instance, () => OwnUse { first: time, last: time })
+  own.first = min(own.first, time)
+  own.last = max(own.last, time)
+  own.cpu.add(sample.cpu.used)
+}
+
+// The day's 99th percentile is at least this level, or else a lasting instance's 95th is.
+spec fn OpenDay.reaches(self, level: Int) -> Bool {
+  level <= @cpu.percentile(99) or any _, own in @own {
+    own.last - own.first >= 43_200 and level <= own.cpu.percentile(95)
+  }
+}
+
+spec fn OpenDay.fits_in(self, profile: Profile, day: Day) -> Bool {
+  every level: Int {
+    if @reaches(level) { profile.reaches(day, level) }
+  }
+}
+
+fn OpenDay.cpu_peak(self) -> Level {
+  claim every level: Int {
+    if @reaches(level) { level <= result }
+  }
+
+  var peak = @cpu.percentile(cpu_peak_percentile)
+  for _, own in @own {
+    if own.last - own.first >= own_span_seconds {
+      peak = max(peak, own.cpu.percentile(own_percentile))
+    }
+  }
+
+  peak
 }
 
 pub type Usage {
@@ -85,8 +133,7 @@ pub spec fn Usage.bars(self, instance: Str, time: Second) -> Bool {
 pub spec fn Usage.reaches(self, resource: Resource, day: Day, level: Int) -> Bool {
   match resource {
     :memory => @memory.reaches(day, level)
-    :cpu => @cpu.reaches(day, level)
-      or (@open.get(day) is some(open) and level <= open.cpu.percentile(99))
+    :cpu => @cpu.reaches(day, level) or (@open.get(day) is some(open) and open.reaches(level))
   }
 }
 
@@ -95,7 +142,7 @@ pub fn Usage.add(edit self, sample: Sample) -> Outcome {
   claim @bars(sample.instance, sample.time)
   claim @reaches(:memory, day_of(sample.time), sample.memory_needed())
 
-  // A sample can move its own day's percentile, and no other's.
+  // A sample can move its own day's peak, and no other's.
   claim every day: Day {
     every level: Int {
       if day != day_of(sample.time) and (old self).reaches(:cpu, day, level) {
@@ -122,6 +169,7 @@ pub fn Usage.add(edit self, sample: Sample) -> Outcome {
   if not seen.add(second_of_day(sample.time)) { return :repeated }
   open.memory.add(sample.memory_needed())
   open.cpu.add(sample.cpu.used)
+  open.note_own(sample)
   @coverage.note(sample.time)
   :counted
 }
@@ -177,7 +225,7 @@ fn Usage.roster(self, last: Int) -> Roster {
 fn Usage.profile(self, resource: Resource, last: Int) -> Profile {
   claim result.keeps_peaks_of(if resource is :memory { @memory } else { @cpu })
   claim every day, open in @open {
-    if resource is :cpu and day <= last { result.reaches(day, open.cpu.percentile(99)) }
+    if resource is :cpu and day <= last { open.fits_in(result, day) }
   }
 
   var profile = match resource {
@@ -188,8 +236,7 @@ fn Usage.profile(self, resource: Resource, last: Int) -> Profile {
   days = @open.keys().sorted()
   for at, day in days {
     invariant profile.keeps_peaks_of(if resource is :memory { @memory } else { @cpu })
-    invariant resource is :memory
-      or every done in days[..at] { profile.reaches(done, @open[done].cpu.percentile(99)) }
+    invariant resource is :memory or every done in days[..at] { @open[done].fits_in(profile, done) }
 
     if day > last { break }
     open = @open[day]
@@ -197,7 +244,7 @@ fn Usage.profile(self, resource: Resource, last: Int) -> Profile {
       :memory => profile.fold(day, open.memory)
       :cpu => {
         profile.fold(day, open.cpu)
-        profile.note_peak(day, open.cpu.percentile(cpu_peak_percentile))
+        profile.note_peak(day, open.cpu_peak())
       }
     }
   }
