@@ -364,6 +364,40 @@ test "a reduction that's adjusted is told apart from one that's taken back" with
   })
 }
 
+// Returns a row for every twelve hours of these half days.
+fn half_days(from: Int, to: Int, service: Str, cpu: Str) -> Text {
+  var text = ""
+  for at in from..to {
+    text += "{new_year + at * 12 * hour},{service},a,v1,896Mi,1Gi,{cpu},\n"
+  }
+
+  text
+}
+
+test "going back up by a quarter is a take-back, and by less isn't" with scenarios {
+  with_tool(() => {
+    services = [
+      ("api", "180m", "250m", "1900m"),
+      ("cache", "320m", "400m", "500m"),
+      ("mail", "180m", "250m", "300m"),
+    ]
+
+    for (name, used, _, _) in services { fold_rows(half_days(0, 3, name, "{used},2")) }
+    _ = earlier_advice("--cycle 1")
+    for (name, used, cut, raised) in services {
+      fold_rows(half_days(3, 5, name, "{used},{cut}") + half_days(5, 11, name, "{used},{raised}"))
+    }
+
+    expect lines_of(run_command("advise --cycle 1").stdout, ["reduce", "2020-01-02"]) == [
+      "reduce api cpu 1900m 350m 1 usually 180m, peak 180m",
+      "reduce mail cpu 300m 250m 1 usually 180m, peak 180m",
+      "2020-01-02 api cpu 2 250m went badly: undone at 250m on 2020-01-03",
+      "2020-01-02 cache cpu 2 400m went badly: undone at 400m on 2020-01-03",
+      "2020-01-02 mail cpu 2 250m held for a full cycle at 300m",
+    ]
+  })
+}
+
 // Two instances. One reserves this much processor time, and the other already has the advised size.
 fn beside_a_small_one(from_day: Int, to_day: Int, cpu: Str) -> Text {
   rows(from_day, to_day, "api,a,v1,800Mi,1Gi,200m,{cpu},")
