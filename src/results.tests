@@ -129,3 +129,66 @@ test "advice has only been fine for as long as every instance has had it" (
     }
   }
 }
+
+// What an operator may choose after being told to go from 2000 to 250. Some are just under a
+// quarter above another, and some are just a quarter.
+table Choice | amount: Int {
+  advised    | 250
+  nudged     | 312
+  eased      | 313
+  loose      | 390
+  halfway    | 1000
+  nearly     | 1900
+  original   | 2000
+}
+
+data Stay { days: StayDays, sizes: [Choice; 2], is_mixed: Bool }
+type StayDays = Int where 1 <= it <= 16
+type Stays = List<Stay> where it.size <= 6
+
+fn is_away_from(size: Int, sizes: [Int]) -> Bool {
+  sizes.all(other => other == 2000 or other * 100 >= size * 125)
+}
+
+// `diary` has each day's sizes. Returns the reduced ones that were then left for this many days, in
+// the 31 days after the first of them.
+fn abandoned(diary: [List<Int>], days: Int) -> List<(Int, Int)> {
+  first = diary.find_where(sizes => sizes.any(size => size < 2000)) else return []
+  var found = List<(Int, Int)>()
+  for last in first..min(first + 31, diary.size - days) {
+    for size in Set.of(diary[..last + 1].flat_map(sizes => copy sizes)) {
+      is_left = diary[last + 1..last + 1 + days].all(sizes => is_away_from(size, sizes))
+      if size < 2000 and is_left and not is_away_from(size, diary[last]) {
+        found.push((last, size))
+      }
+    }
+  }
+
+  found
+}
+
+test "a size that every instance has left by a quarter is named, and is never offered again" (
+  resource: Resource,
+  stays: Stays,
+) {
+  var cluster = Cluster { resource }, diary = List<List<Int>>()
+  cluster.run([2000, 2000], 9)
+  expect cluster.advise()?.to == 250
+  for stay in stays {
+    sizes = [stay.sizes[0], stay.sizes[if stay.is_mixed { 1 } else { 0 }]].map(each => each.amount)
+    for _ in 0..stay.days {
+      cluster.run(sizes, 1)
+      diary.push(sizes)
+
+      // With a sample each day, it takes two to be gone for over a day.
+      largest = abandoned(diary, 2).map(((_, size)) => size).max()
+      named = if cluster.statuses()[0] is :went_badly(setback) { setback.size } else { none }
+      expect named == largest
+
+      change = make_plan(cluster.history, policy, 5).changes.first() else continue
+      expect change.to * 4 >= (largest else 0) * 5
+      is_under_way = abandoned(diary, 1).any(((last, _)) => last == diary.size - 2)
+      expect not (is_under_way and change.is_reduction())
+    }
+  }
+}
