@@ -10,11 +10,9 @@
   never be reduced.
 - **How long is a peak kept, and a bad reduction?** A monthly peak counts for a cycle and 62 days
   more, so a yearly peak needs `--cycle 366`. A bad reduction counts for a year.
-- **What counts as taking a reduction back?** Every instance returning to the old size or above for
-  over a day, within 31 days, even if that was advised. It then counts as bad for a year, so an
-  operator who tries that size again is told to raise it. Going only part of the way back counts as
-  hedging: after 2 cores, 250m and then 1900m, the advice has "held at 1900m", and 250m is offered
-  again after a cycle. Counting any step back up would stop that, but would also count small fixes.
+- **Which sizes does a take-back bar?** Every reduced size that was in place in the 31 days and has
+  been left, and not only the last. So after 2 cores, 1900m, 250m and 2 cores again, it's "undone at
+  1900m", and no reduction is offered for a year.
 - **Should advice from `show` or `--dry-run` be watched?** It isn't, and nor is a reduction that was
   never advised. So one that's applied and taken back can be offered again at once.
 - **May one service's instances differ in size for good?** They're given one size. An instance that
@@ -38,7 +36,8 @@
 4. Every size that I'm told to use is a whole multiple of the allowed step.
 5. A recent monthly peak still fits in the size that I'm told to use, though its day has faded, and
    even if I fold one node at a time.
-6. I'm not told to repeat a reduction that went badly in the last year.
+6. I'm not told to repeat a reduction that went badly in the last year, or that I took back, wholly
+   or by a quarter.
 7. A run that fails, crashes or meets another run never leaves my history damaged or half changed.
 
 ## Other rules
@@ -71,8 +70,13 @@
 - A kill or a starved day is blamed on the newest advice that its instance followed, and on newer
   advice whose size it had already. A take-back of a size that was killed or starved is reported as
   that trouble.
-- A take-back is judged as of the end of each date, so a return to the reduced size on the same date
-  cancels it.
+- A take-back is judged as of the end of each date, so one sample on that date that's less than a
+  quarter above the reduced size cancels it. It's dated by the last such sample, which has to come
+  within 31 days of the first at any reduced size. An operator who tries that size again within the
+  year is told to raise it.
+- Going up by a quarter from a size that a newer reduction put in place takes back only that one.
+- A history from before take-backs by a quarter has just the last reduced size of each date, and is
+  judged by those. Folding its files again can show a take-back that those sizes don't.
 - Repeated advice keeps its date, unless the smallest running size has changed.
 - A reduction that wasn't advised isn't followed, though a kill after it counts like any other.
 - Advice is forgotten a year after it was last given, was applied, or last went badly or was taken

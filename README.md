@@ -80,9 +80,11 @@ sample, and those closed by a build that didn't yet remember their instances.
   badly. For memory it also waits for a cycle after any kill. It waits, too, while an earlier one is
   being taken back.
 - **A reduction went badly** if an instance was then killed, if over 5% of a day's samples at the
-  reduced size used over 95% of its processor time, or if you went back to the old size or above
-  within 31 days. For a cycle after that, a service that's still at that size is told to go back to
-  the one it had before.
+  reduced size used over 95% of its processor time, or if you took it back. For a cycle after that, a
+  service that's still at that size is told to go back to the one it had before.
+- **A reduced size is taken back** if, within 31 days, every instance goes to the old size or to a
+  quarter above the reduced one, or more, for over a day. That holds even if it was advised. The
+  result names the largest size that was taken back.
 
 ## What's proved, and what's tested
 The numbers are those of the rules in NOTES.md.
@@ -127,7 +129,10 @@ and options, reading a saved history back and printing are only tested.
 - Two simulated operators keep their own lists of kills and bad reductions, and are never told to
   repeat one. One of them covers both resources, slow rollouts and take-backs.
 - Earlier advice is only called fine for as long as every instance has had it. A take-back is
-  noticed among mixed sizes, and up to a year after the advice was last given.
+  noticed among mixed sizes, and up to a year after the advice was last given. A size that
+  every instance has left by a quarter is named, and isn't offered again.
+- Folding a backlog one node at a time counts the same samples as folding it together, and gives at
+  least the same processor peak. That peak covers each 12-hour instance, among up to 60 idle ones.
 
 Ranking is tested by examples. A checksum is checked each time that the history is read.
 

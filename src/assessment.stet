@@ -56,6 +56,8 @@ pub spec fn is_safe(service: Service, resource: Resource, to: Int, policy: Polic
 
 // A running instance is at a size that has failed, or that a recent peak doesn't fit in.
 pub spec fn needs_raise(service: Service, resource: Resource, policy: Policy) -> Bool {
+  opaque
+
   any reserved in service.reservations(resource) {
     (resource is :memory and kills_a_recent_release(service, reserved))
       or service.has_failed(resource, reserved, 0)

@@ -133,10 +133,19 @@ test "a reduction that's taken back after a raise was advised isn't offered agai
 
 test "a reduction that was adjusted and then lasted isn't blamed when the size goes back up" {
   var service = reduced(:cpu)
-  service.remember_advice(:cpu, 200, 300)
-  service.idle(34 * day, 70 * day, reserved: 300)
+  service.remember_advice(:cpu, 200, 249)
+  service.idle(34 * day, 70 * day, reserved: 249)
   service.idle(71 * day, 80 * day)
   expect assess(service, :cpu, policy).new_size == 150
+}
+
+test "a raise by a quarter takes a reduction back, even if it was advised" {
+  var service = reduced(:cpu)
+  raised = each(250, 300)
+  service.remember_advice(:cpu, 200, raised)
+  service.idle(34 * day, 70 * day, reserved: raised)
+  service.idle(71 * day, 80 * day)
+  expect assess(service, :cpu, policy).new_size == 250
 }
 
 test "a reduction isn't offered again in the day that it takes to be sure of a take-back" {

@@ -178,6 +178,12 @@ test "samples in the second layout only count towards the pooled peak" with scen
   })
 }
 
+test "a history in the second layout shows a size that was left by a quarter" with scenarios {
+  with_second_layout(() => {
+    expect run_command("show api").stdout.contains("went badly: undone at 250m on 2020-02-11\n")
+  })
+}
+
 table Writer | arguments: Str {
   fold_early | "fold early.csv"
   fold_late  | "fold late.csv"
@@ -356,11 +362,13 @@ test "a reduction that's adjusted is told apart from one that's taken back" with
     fold_rows(rows(40, 41, "api,a,v1,400Mi,512Mi,200m,250m,"))
     fold_rows(rows(41, 42, "api,a,v1,500Mi,512Mi,200m,250m,"))
     expect run_command("advise").stdout.contains("raise   api      memory    512Mi  640Mi")
-    fold_rows(rows(42, 44, "api,a,v1,500Mi,640Mi,200m,2,"))
+    fold_rows(rows(42, 44, "api,a,v1,500Mi,639Mi,200m,2,"))
     output = earlier_advice()
     expect output.starts_with("1 went badly, 1 on trial, 1 changed again\n")
     expect output.contains("512Mi  applied, and then changed again\n")
     expect output.contains("250m  went badly: undone at 250m on 2020-02-11\n")
+    fold_rows(rows(44, 46, "api,a,v1,500Mi,640Mi,200m,2,"))
+    expect earlier_advice().contains("512Mi  went badly: undone at 512Mi on 2020-02-13\n")
   })
 }
 

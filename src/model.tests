@@ -53,6 +53,7 @@ pub fn Model.fold(edit self, rows: [Row]) {
     }
 
     for is_memory in [true, false] {
+      @note_size(is_memory, row)
       for edit advice in reverse @advice {
         if advice.is_memory != is_memory or row.time <= advice.given { continue }
         if not advice.has_new_size(row) { continue }
@@ -78,6 +79,18 @@ pub fn Model.fold(edit self, rows: [Row]) {
 
   @open.retain(row => row.date() > newest / day - 14)
   @by_instance.retain((_, own) => own.any(row => row.time >= newest - day))
+}
+
+fn Model.note_size(edit self, is_memory: Bool, row: Row) {
+  followed = List
+    .filled_by(@advice.size, at => at)
+    .filter(at => @advice[at].is_memory == is_memory and @advice[at].is_followed_by(row))
+  owner = followed.last() else return
+  for at in followed {
+    is_newer = at != owner and @advice[owner].is_reduction()
+    if not @advice[at].is_reduction() { continue }
+    @advice[at].sizes.push(Placed { since: row.time, size: row.of(is_memory).reserved, is_newer })
+  }
 }
 
 // Rounds up to six significant bits.
@@ -179,7 +192,11 @@ data Advice {
   // Those, and the rows of instances that had such a size already.
   at_new_size: List<Row> = [],
   counted: List<Row> = [],
+  sizes: List<Placed> = [],
 }
+
+// A reduced size that was in place, and whether that was for a newer reduction.
+data Placed { since: Int, size: Int, is_newer: Bool }
 
 fn Advice.is_reduction(self) -> Bool { @to < @from }
 
@@ -227,12 +244,52 @@ fn Advice.troubled_rows(self) -> List<Row> {
   found
 }
 
-// The time and size of each row at a reduced size, in order.
-fn Model.reduced(self, advice: Advice) -> List<(Int, Int)> {
+// Each reduced size, from the first time that it was in place.
+fn Advice.placed(self) -> List<Placed> {
+  @sizes
+    .group_by(placed => (placed.size, placed.is_newer))
+    .filter_map((_, same) => same.min_by(placed => placed.since))
+}
+
+// The row is neither back at the old size, nor a quarter above this one.
+fn Advice.keeps(self, placed: Placed, row: Row) -> Bool {
+  size = row.of(@is_memory).reserved
+  @is_move(row) and (placed.is_newer or size == placed.size or size * 100 < placed.size * 125)
+}
+
+// The times of the rows that kept the size, in order.
+fn Model.kept(self, advice: Advice, placed: Placed) -> List<Int> {
   @rows
-    .filter(row => advice.is_reduction() and advice.is_followed_by(row))
-    .map(row => (row.time, row.of(advice.is_memory).reserved))
+    .filter(row => row.time >= placed.since and advice.keeps(placed, row))
+    .map(row => row.time)
     .sorted()
+}
+
+fn Advice.is_early(self, time: Int) -> Bool { @sizes.all(placed => time - placed.since < 31 * day) }
+
+// The size was in place at some time from `from` to `to`.
+fn Advice.was_placed(self, placed: Placed, from: Int, to: Int) -> Bool {
+  @sizes.any(each => Placed { ..each, since: placed.since } == placed and from <= each.since <= to)
+}
+
+// Returns the last time that the size was kept before each take-back, and the last since then.
+fn Model.take_backs(self, advice: Advice, placed: Placed) -> (List<Int>, Int?) {
+  kept = @kept(advice, placed)
+  var found = List<Int>(), standing: Int? = none, start = 0
+  for at, time in kept {
+    next_date = (kept.get(at + 1) else Int.max_value()) / day
+    if next_date <= time / day + 1 { continue }
+    standing = none
+    if not advice.is_early(time) or not advice.was_placed(placed, start, time) { continue }
+    if @rows.any(row => row.time > time + day and row.date() < next_date) {
+      found.push(time)
+      start = time + 1
+    } else {
+      standing = time
+    }
+  }
+
+  (found, standing)
 }
 
 data Setback { time: Int, size: Int }
@@ -240,12 +297,9 @@ data Setback { time: Int, size: Int }
 fn Model.setback(self, advice: Advice) -> Setback? {
   var bad = advice.troubled_rows().map(row => (row.time, row.of(advice.is_memory).reserved))
   troubled_size = bad.map(((_, size)) => size).max() else -1
-  reduced = @reduced(advice)
-  for at, (time, size) in reduced {
-    next_date = (reduced.get(at + 1)?.0 else Int.max_value()) / day
-    if next_date <= time / day + 1 or time - reduced[0].0 >= 31 * day { continue }
-    is_gone = @rows.any(row => row.time > time + day and row.date() < next_date)
-    if is_gone and size > troubled_size { bad.push((time, size)) }
+  for placed in advice.placed() {
+    if placed.size <= troubled_size { continue }
+    for time in @take_backs(advice, placed).0 { bad.push((time, placed.size)) }
   }
 
   Setback {
@@ -255,11 +309,12 @@ fn Model.setback(self, advice: Advice) -> Setback? {
 }
 
 fn Model.is_being_taken_back(self, advice: Advice) -> Bool {
-  reduced = @reduced(advice)
-  (last, _) = reduced.last() else return false
-  last - reduced[0].0 < 31 * day
-    and last >= @newest() - day
-    and not @last_rows_of_running().any(row => advice.is_move(row))
+  running = @last_rows_of_running()
+  advice.placed().any(
+    placed => @take_backs(advice, placed).1 is some(last)
+      and last >= @newest() - day
+      and not running.any(row => advice.keeps(placed, row))
+  )
 }
 
 // Says why no reduction is offered, in the words that `show` uses.

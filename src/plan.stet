@@ -92,6 +92,7 @@ pub fn make_plan(history: History, policy: Policy, top: Int) -> Plan {
     spec before = found
     for at, resource in Resource.all {
       invariant before.is_prefix_of(found)
+      invariant found.all(change => is_safe_change(history, change, policy))
       invariant found.all(change => is_added_up(history, change))
       invariant every done in Resource.all[..at] {
         if needs_raise(service, done, policy) { has_raise(found, name, done) }
@@ -99,7 +100,10 @@ pub fn make_plan(history: History, policy: Policy, top: Int) -> Plan {
 
       assessed = assess(service, resource, policy)
       if resource is :memory and assessed.hold is some(:observing(_)) { observing += 1 }
-      if assessed.new_size is some(size) { found.push(describe(name, resource, size, assessed)) }
+      if assessed.new_size is some(size) {
+        found.push(describe(name, resource, size, assessed))
+        prove if size > assessed.current { has_raise(found, name, resource) }
+      }
     }
   }
 

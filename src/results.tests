@@ -192,3 +192,14 @@ test "a size that every instance has left by a quarter is named, and is never of
     }
   }
 }
+
+test "taking back a second reduction leaves the first one standing" (resource: Resource) {
+  var cluster = Cluster { resource }
+  cluster.run([2000], 9)
+  expect cluster.advise()?.to == 250
+  cluster.run([1000], 9)
+  expect cluster.advise()?.to == 250
+  cluster.run([250], 2)
+  cluster.run([1000], 3)
+  expect cluster.statuses() is [:held, :went_badly(setback)] and setback.size == 250
+}

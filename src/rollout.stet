@@ -12,63 +12,118 @@ const undo_seconds = 31 * seconds_per_day
 
 pub data Sighting { time: Second, size: Amount }
 
-// One date's last sample at a reduced size, and its last at any other.
-data LastSamples { reduced: Sighting? = none, unchanged: Second? = none }
+// A reduced size, and whether it was a newer reduction that put it in place.
+data Reduced { size: Amount, is_newer: Bool = false }
+
+// An instance at another reduced size has only left this one if it's a quarter above it, or more.
+// Going back up from a newer reduction is that one's take-back, and leaves the older one in place.
+fn Reduced.is_kept_by(self, other: Amount) -> Bool {
+  @is_newer or other <= @size or other * 4 < @size * 5
+}
+
+// One date's last sample at each reduced size, and its last at any other.
+data LastSamples { reduced: Map<Reduced, Second> = Map(), unchanged: Second? = none }
 
 pub type Rollout {
   first_reduced: Second? = none,
-  // When a reduced size was seen to have lasted. Later samples can't matter, and aren't kept.
-  settled: Second? = none,
+  // By the end of this date every size had lasted or been taken back, so later ones aren't kept.
+  settled: Day? = none,
   days: Map<Day, LastSamples> = Map(),
 }
 
-pub Rollout is Bytes
+pub Rollout is Bytes {
+  version = 2
+
+  fn upgrade(take old: RolloutV1) -> Rollout {
+    RolloutV1 { first_reduced, days, .. } = take old
+    var rollout = Rollout { first_reduced }
+    for _, last in days {
+      if last.reduced is some(seen) { rollout.note_reduced(seen.time, seen.size) }
+      if last.unchanged is some(time) { rollout.note_unchanged(time) }
+    }
+
+    rollout
+  }
+}
+
+// Older histories have one reduced size for each date, and were settled by any that came late.
+data RolloutV1 {
+  first_reduced: Second? = none,
+  settled: Second? = none,
+  days: Map<Day, LastSamplesV1> = Map(),
+}
+
+data LastSamplesV1 { reduced: Sighting? = none, unchanged: Second? = none }
+
+pub RolloutV1 is Bytes
 
 pub fn Rollout.new() -> Rollout { Rollout {} }
 
-pub fn Rollout.note_reduced(edit self, time: Second, size: Amount) {
+pub fn Rollout.note_reduced(edit self, time: Second, size: Amount, is_newer: Bool = false) {
   if @is_settled_before(time) { return }
-  @first_reduced = min(time, @first_reduced else time)
-  if not @is_early(time) { @settled = time }
+  first = min(time, @first_reduced else time)
+  @first_reduced = first
 
-  edit last = @days.get_or_insert(day_of(time), LastSamples {})
-  if last.reduced is some(known) and (known.time, known.size) >= (time, size) { return }
-  last.reduced = Sighting { time, size }
+  // A size that was left at the last moment needs another day to be judged.
+  if time - first >= undo_seconds + seconds_per_day { @settled = day_of(time) }
+
+  edit last = @days.get_or_insert_by(day_of(time), () => LastSamples {})
+  edit known = last.reduced.get_or_insert(Reduced { size, is_newer }, time)
+  known = max(known, time)
 }
 
 pub fn Rollout.note_unchanged(edit self, time: Second) {
   if @is_settled_before(time) { return }
-  edit last = @days.get_or_insert(day_of(time), LastSamples {})
+  edit last = @days.get_or_insert_by(day_of(time), () => LastSamples {})
   last.unchanged = max(time, last.unchanged else 0)
 }
 
 fn Rollout.is_settled_before(self, time: Second) -> Bool {
-  @settled is some(settled) and settled < time
+  @settled is some(settled) and settled < day_of(time)
 }
 
 fn Rollout.is_early(self, time: Second) -> Bool {
   @first_reduced is some(first) and time - first < undo_seconds
 }
 
-// The reduced size was seen at this time or later, and hadn't lasted long enough to be trusted.
-pub fn Rollout.is_unsettled_since(self, since: Int) -> Bool {
-  @settled is none
-    and @days.any((_, last) => last.reduced is some(reduced) and reduced.time >= since)
+// A size that hadn't lasted long enough to be trusted was kept at this time or later, and is now
+// left by every instance. `smallest` is the least of the reduced sizes that are running.
+pub fn Rollout.is_being_left(self, since: Int, smallest: Amount?) -> Bool {
+  (_, standing) = @judge()
+  standing.any(
+    (reduced, kept) => kept >= since and not (smallest is some(size) and reduced.is_kept_by(size))
+  )
 }
 
-// Returns the last sample at a reduced size before each take-back. Old and new sizes run side by
-// side during a rollout, so the new one has to be gone for a day.
-pub fn Rollout.take_backs(self) -> List<Sighting> {
-  var found = List<Sighting>(), latest: Sighting? = none
+// Returns each size that was taken back, with the time of the last sample that kept it.
+pub fn Rollout.take_backs(self) -> List<Sighting> { @judge().0 }
+
+// Returns the take-backs, and when each size that could still be taken back was last kept. Old and
+// new sizes run side by side during a rollout, so a size has to be left for a day.
+fn Rollout.judge(self) -> (List<Sighting>, Map<Reduced, Second>) {
+  var found = List<Sighting>(), standing = Map<Reduced, Second>()
   for day in @days.keys().sorted() {
     last = @days[day]
-    if last.reduced is some(reduced) {
-      latest = if @is_early(reduced.time) { reduced } else { none }
-    } else if latest is some(reduced) and (last.unchanged else 0) > reduced.time + seconds_per_day {
-      found.push(reduced)
-      latest = none
+    for reduced, time in last.reduced { standing[reduced] = time }
+
+    ladder = last.ladder()
+    end = max(ladder.last()?.time else 0, last.unchanged else 0)
+    for reduced, edit kept in standing {
+      keepers = ladder.partition_point(rung => reduced.is_kept_by(rung.size))
+      if keepers > 0 { kept = ladder[keepers - 1].time }
+      if end > kept + seconds_per_day { found.push(Sighting { time: kept, size: reduced.size }) }
     }
+
+    standing.retain((_, kept) => end <= kept + seconds_per_day and @is_early(kept))
   }
 
-  found
+  (found, standing)
+}
+
+// Returns the date's reduced sizes in rising order, each with the last time at it or a smaller one.
+fn LastSamples.ladder(self) -> List<Sighting> {
+  var rungs = @reduced.map((reduced, time) => Sighting { time, size: reduced.size })
+  rungs.sort_by(rung => rung.size)
+  for at in 1..rungs.size { rungs[at].time = max(rungs[at].time, rungs[at - 1].time) }
+  rungs
 }

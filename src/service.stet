@@ -101,14 +101,15 @@ pub fn Service.add(edit self, sample: Sample) -> Outcome {
 // A sample belongs to the newest advice that it follows, so older advice isn't blamed for its
 // trouble. Older advice still sees its size, which may take a reduction back.
 fn note_in_trials(edit trials: List<Trial>, resource: Resource, sample: Sample, is_new: Bool) {
-  var is_claimed = false
+  var is_claimed = false, is_claimed_by_reduction = false
   for edit trial in reverse trials {
     if trial.resource != resource { continue }
     if is_claimed {
-      trial.note_size(sample)
+      trial.note_size(sample, is_newer: is_claimed_by_reduction)
     } else {
       trial.note(sample, is_new)
       is_claimed = trial.is_followed_by(sample)
+      is_claimed_by_reduction = is_claimed and trial.is_reduction()
     }
   }
 }

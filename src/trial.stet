@@ -114,10 +114,15 @@ pub fn Trial.is_followed_by(self, sample: Sample) -> Bool {
 // take-back whose samples belong to newer advice.
 pub fn Trial.is_pending(self) -> Bool { @applied is none and @setback() is none }
 
-// No instance runs at the reduced size any more, but it takes a day to call that a take-back.
+// Every running instance has left a reduced size, but it takes a day to call that a take-back.
 pub fn Trial.is_being_taken_back(self, running: Map<Text, Amount>, now: Second) -> Bool {
-  not running.any((instance, reserved) => @has_moved(instance, reserved))
-    and @rollout.is_unsettled_since(now - seconds_per_day)
+  moved = running.filter_map((instance, reserved) => if @has_moved(instance, reserved) {
+    reserved
+  } else {
+    none
+  })
+
+  @rollout.is_being_left(now - seconds_per_day, moved.min())
 }
 
 // There was trouble or a take-back at this size or a larger one, at this time or later.
@@ -140,7 +145,7 @@ pub fn Trial.note(edit self, sample: Sample, is_new: Bool) {
     @has_failed(sample.memory.reserved, sample.time)
   }
 
-  @note_size(sample)
+  @note_size(sample, is_newer: false)
   time = sample.time
   reading = sample.reading(@resource)
   if time <= @given { return }
@@ -176,10 +181,11 @@ pub fn Trial.note(edit self, sample: Sample, is_new: Bool) {
   }
 }
 
-pub fn Trial.note_size(edit self, sample: Sample) {
+// `is_newer` is true for a sample that belongs to a newer reduction.
+pub fn Trial.note_size(edit self, sample: Sample, is_newer: Bool) {
   if not @is_reduction() or sample.time <= @given { return }
   if @is_followed_by(sample) {
-    @rollout.note_reduced(sample.time, sample.reading(@resource).reserved)
+    @rollout.note_reduced(sample.time, sample.reading(@resource).reserved, is_newer)
   } else {
     @rollout.note_unchanged(sample.time)
   }
