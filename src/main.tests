@@ -355,6 +355,32 @@ test "a starved processor goes back to the size that worked" with scenarios {
   })
 }
 
+// Day 1 of a service that's cut to 250m at this minute, and has one busy sample at that one.
+fn rollout_day(service: Str, cut: Int, busy: Int) -> Text {
+  var text = ""
+  for minute in 10..1440 by 10 {
+    cpu = "{if minute == busy { "248m" } else { "180m" }},{if minute < cut { "2" } else { "250m" }}"
+    text += "{new_year + day + minute * 60},{service},a,v1,896Mi,1Gi,{cpu},\n"
+  }
+
+  text + half_days(4, 11, service, "180m,250m")
+}
+
+test "start-up doesn't starve a date, but being busy an hour later does" with scenarios {
+  with_tool(() => {
+    fold_rows(half_days(0, 3, "jvm", "180m,2") + half_days(0, 3, "search", "180m,2"))
+    _ = earlier_advice("--cycle 1")
+    fold_rows(
+      rollout_day("jvm", 23 * 60 + 30, 23 * 60 + 30) + rollout_day("search", 22 * 60, 23 * 60)
+    )
+    expect lines_of(run_command("advise --cycle 1").stdout, ["raise", "2020-01-02"]) == [
+      "raise search cpu 250m 350m 1 an earlier reduction went badly",
+      "2020-01-02 jvm cpu 2 250m held for a full cycle",
+      "2020-01-02 search cpu 2 250m went badly: starved at 250m on 2020-01-02",
+    ]
+  })
+}
+
 test "a reduction that's adjusted is told apart from one that's taken back" with scenarios {
   with_tool(() => {
     fold_rows(rows(0, 40, idle))
