@@ -77,3 +77,38 @@ test "a size that's taken back after a kill is reported as killed, and dates fro
   expect trial.setback() == Setback { trouble: :killed, time: 2 * day, size: 500 }
   expect trial.last_news() == 9 * day
 }
+
+// A sample at the advised size, some quarters of an hour after 22:00. An instance that's ahead had
+// that size before the advice.
+data Tick { quarter: Quarter, is_tight: Bool, is_ahead: Bool }
+type Quarter = Int where 0 <= it <= 14
+
+fn Tick.time(self) -> Second { 2 * day + 22 * hour + @quarter * hour / 4 }
+
+test "only the hour after a rollout is excused, at any time of day and in any order" (
+  ticks: List<Tick>,
+) {
+  var trial = Trial(:cpu, day, 1000, 500, Map.of_pairs([("ahead", 500), ("a", 1000)]))
+  for tick in ticks {
+    instance = if tick.is_ahead { "ahead" } else { "a" }
+    used = if tick.is_tight { 500 } else { 100 }
+    trial.note(sample(tick.time(), instance, cpu: (used, 500)), true)
+    trial.compact(0)
+  }
+
+  start = ticks.filter(tick => not tick.is_ahead).map(tick => tick.time()).min()
+  var starved = List<Second>()
+  for _, own in ticks.group_by(tick => tick.time() / day) {
+    tight = own.filter(tick => tick.is_tight).map(tick => tick.time())
+    is_start_up = start is some(first) and tight.all(time => first <= time < first + hour)
+    if tight.size * 20 > own.size and not is_start_up { starved.extend(tight) }
+  }
+
+  expect trial.setback()?.time == starved.max()
+}
+
+test "a kill counts, even at start-up" {
+  var trial = reduction(:memory)
+  trial.note(sample(2 * day, memory: (100, 500), was_killed: true), true)
+  expect trial.setback()?.trouble == :killed
+}
