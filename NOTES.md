@@ -18,9 +18,6 @@
 - **May one service's instances differ in size for good?** They're given one size. An instance that
   was small already is known by its name, so if it's renamed it passes for one that was reduced, and
   can hide a take-back. Giving each size its own service name avoids that.
-- **Should a few minutes count as a day?** They do, if that's all that a date has. Two busy minutes
-  after a rollout at 23:30 UTC make a starved day, which bars that size for a year. Asking for more
-  would notice real starvation later.
 - **Is 5 minutes enough grace?** If one node's clock or file runs 15 minutes ahead, the instances on
   the others don't count as running. They're left out of the totals, and if they're smaller, their
   kills get no raise. More grace would count replaced instances twice for longer.
@@ -67,6 +64,8 @@
 - Advice has been fine, or has held, only since the last sample at the old size. If the old size
   comes back without being advised, it's reported as changed again, unless it went badly. Dates with
   no samples count towards the time that it has held.
+- Only the hour after advice was first followed counts as start-up. Tight samples from before it, on
+  an instance that had the size already, still count, and so do those of a later rollout or restart.
 - A kill or a starved day is blamed on the newest advice that its instance followed, and on newer
   advice whose size it had already. A take-back of a size that was killed or starved is reported as
   that trouble.

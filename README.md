@@ -79,9 +79,12 @@ sample, and those closed by a build that didn't yet remember their instances.
   cycle has been observed with no date missing, and for a cycle after advice was applied or went
   badly. For memory it also waits for a cycle after any kill. It waits, too, while an earlier one is
   being taken back.
-- **A reduction went badly** if an instance was then killed, if over 5% of a day's samples at the
-  reduced size used over 95% of its processor time, or if you took it back. For a cycle after that, a
-  service that's still at that size is told to go back to the one it had before.
+- **A reduction went badly** if an instance was then killed, if a date was starved (over 5% of its
+  samples at the reduced size were tight, using over 95% of its processor time), or if you took it
+  back. For a cycle after that, a service that's still at that size is told to go back to the one it
+  had before.
+- **Start-up is excused:** a date isn't starved if all of its tight samples come less than an hour
+  after the first sample that followed the advice. Kills always count.
 - **A reduced size is taken back** if, within 31 days, every instance goes to the old size or to a
   quarter above the reduced one, or more, for over a day. That holds even if it was advised. The
   result names the largest size that was taken back.

@@ -204,7 +204,7 @@ test "advice that's repeated once the sizes have evened out is judged against th
     service.remember_advice(:cpu, 1000, 200)
   }
 
-  _ = service.add(sample(3 * day, cpu: (400, 400)))
+  for time in [3 * day, 3 * day + hour] { _ = service.add(sample(time, cpu: (400, 400))) }
   expect assess(service, :cpu, policy).failed_reduction == 400
 }
 

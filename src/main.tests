@@ -184,6 +184,12 @@ test "a history in the second layout shows a size that was left by a quarter" wi
   })
 }
 
+test "a start-up in the second layout no longer counts as starved" with scenarios {
+  with_second_layout(() => {
+    expect run_command("show jvm").stdout.contains("250m  fine for 3 of 31 days\n")
+  })
+}
+
 table Writer | arguments: Str {
   fold_early | "fold early.csv"
   fold_late  | "fold late.csv"

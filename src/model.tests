@@ -235,10 +235,12 @@ pub fn Model.remember(edit self, is_memory: Bool, from: Int, to: Int) {
 // The rows that were killed, or that were tight on a starved day.
 fn Advice.troubled_rows(self) -> List<Row> {
   if @is_memory { return @at_new_size.filter(row => row.was_killed) }
+  start = @rows.map(row => row.time).min()
   var found = List<Row>()
   for _, rows in @counted.group_by(row => row.date()) {
     tight = rows.filter(row => row.cpu.used * 100 > row.cpu.reserved * 95)
-    if tight.size * 20 > rows.size { found.append(tight) }
+    is_start_up = start is some(first) and tight.all(row => 0 <= row.time - first < 3600)
+    if tight.size * 20 > rows.size and not is_start_up { found.append(tight) }
   }
 
   found

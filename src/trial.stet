@@ -9,6 +9,9 @@ import ./sizing { is_tight }
 // A day is starved if more than this percentage of its processor samples are tight.
 const starved_percent = 5
 
+// But it isn't if they all come within this long of the advice being applied.
+const start_up_seconds = 3600
+
 // The first and last samples at a changed size, and the size at the last.
 pub data Applied { first: Second, last: Second, size: Amount }
 
@@ -18,7 +21,12 @@ pub type Trouble = killed | starved | undone
 pub data Setback { trouble: Trouble, time: Second, size: Amount }
 
 // One day's processor samples at the changed size.
-data Strain { samples: Size = 0, tight: Size = 0, setback: Setback? = none }
+data Strain {
+  samples: Size = 0,
+  tight: Size = 0,
+  setback: Setback? = none,
+  first_tight: Second = 0,  // It stays 0 for a day that was tight in an older history.
+}
 
 pub type Trial {
   pub readonly resource: Resource,
@@ -128,7 +136,7 @@ pub fn Trial.is_being_taken_back(self, running: Map<Text, Amount>, now: Second) 
 // There was trouble or a take-back at this size or a larger one, at this time or later.
 pub spec fn Trial.has_failed(self, size: Int, time: Int) -> Bool {
   covers(@kill, size, time)
-    or (any _, strain in @strain { strain.is_starved() and covers(strain.setback, size, time) })
+    or (any _, strain in @strain { @is_starved(strain) and covers(strain.setback, size, time) })
     or any last in @rollout.take_backs() { last.size >= size and last.time >= time }
 }
 
@@ -173,6 +181,7 @@ pub fn Trial.note(edit self, sample: Sample, is_new: Bool) {
       edit strain = @strain.get_or_insert(day_of(time), Strain {})
       strain.samples += 1
       if is_tight(reading.used, reading.reserved) {
+        strain.first_tight = if strain.tight == 0 { time } else { min(strain.first_tight, time) }
         strain.tight += 1
         strain.setback =
           merge(strain.setback, Setback { trouble: :starved, time, size: reading.reserved })
@@ -196,7 +205,19 @@ fn merge(known: Setback?, found: Setback) -> Setback {
   Setback { ..found, time: max(earlier.time, found.time), size: max(earlier.size, found.size) }
 }
 
-fn Strain.is_starved(self) -> Bool { @tight * 100 > @samples * starved_percent }
+fn Strain.is_often_tight(self) -> Bool { @tight * 100 > @samples * starved_percent }
+
+fn Trial.is_starved(self, strain: Strain) -> Bool {
+  strain.is_often_tight() and not @is_start_up(strain)
+}
+
+// Only an instance that was ahead can be tight before the advice is applied, which isn't start-up.
+fn Trial.is_start_up(self, strain: Strain) -> Bool {
+  @applied is some(applied)
+    and strain.setback is some(last_tight)
+    and last_tight.time < applied.first + start_up_seconds
+    and (@ahead.is_empty() or strain.first_tight >= applied.first)
+}
 
 // Forgets the days that went well, once they can get no more samples.
 pub fn Trial.compact(edit self, first_countable_day: Day) {
@@ -206,7 +227,7 @@ pub fn Trial.compact(edit self, first_countable_day: Day) {
     }
   }
 
-  @strain.retain((day, strain) => day >= first_countable_day or strain.is_starved())
+  @strain.retain((day, strain) => day >= first_countable_day or strain.is_often_tight())
 }
 
 // When the advice last went badly or was taken back, or else when it was applied or given.
@@ -226,14 +247,14 @@ pub fn Trial.setback(self) -> Setback? {
   claim every last in @rollout.take_backs() { covers(result, last.size, 0) }
   claim if @kill is some(kill) { covers(result, kill.size, kill.time) }
   claim every _, strain in @strain {
-    if strain.is_starved() and strain.setback is some(starved) {
+    if @is_starved(strain) and strain.setback is some(starved) {
       covers(result, starved.size, starved.time)
     }
   }
 
   var found = @kill
   for _, strain in @strain {
-    if strain.is_starved() and strain.setback is some(starved) { found = merge(found, starved) }
+    if @is_starved(strain) and strain.setback is some(starved) { found = merge(found, starved) }
   }
 
   // Taking back a size that was killed or starved is the answer to that trouble, and not more of
