@@ -1,30 +1,12 @@
 # Notes
 
 ## Open questions
-- **How long is a business cycle?** The spec speaks of monthly peaks, so it's 31 days unless
-  `--cycle` says otherwise.
-- **When has a cycle been observed?** When samples span that many times 24 hours with no UTC date
-  missing, since the missing day could be the busy one. So a service that's switched off at
-  weekends is never reduced. One sample is enough for a date, so hours may be missing.
-- **Does a new release start the cycle again?** No. A service that's released every week would
-  never be reduced.
-- **How long is a peak kept, and a bad reduction?** A monthly peak counts for a cycle and 62 days
-  more, so a yearly peak needs `--cycle 366`. A bad reduction counts for a year.
 - **Which sizes does a take-back bar?** Every reduced size that was in place in the 31 days and has
   been left, and not only the last. So after 2 cores, 1900m, 250m and 2 cores again, it's "undone at
   1900m", and no reduction is offered for a year.
-- **Should advice from `show` or `--dry-run` be watched?** It isn't, and nor is a reduction that was
-  never advised. So one that's applied and taken back can be offered again at once.
-- **May one service's instances differ in size for good?** They're given one size. An instance that
-  was small already is known by its name, so if it's renamed it passes for one that was reduced, and
-  can hide a take-back. Giving each size its own service name avoids that.
-- **Is 5 minutes enough grace?** If one node's clock or file runs 15 minutes ahead, the instances on
-  the others don't count as running. They're left out of the totals, and if they're smaller, their
-  kills get no raise. More grace would count replaced instances twice for longer.
-- **Is a last row with no line ending whole?** It's taken to be, as CSV allows. So a file that's cut
-  within its last cell can have `250m` read as 250 cores.
-- **Is a reservation also the limit?** The spec has one size. An instance that's killed while using
-  more than it reserved is taken to have been killed at what it used.
+- **Should a slow rollout's start-ups be excused?** Only the hour after the first instance moved is.
+  A second instance that moves at 23:30 on a later date can still starve it, if that date has few
+  other samples at the reduced size.
 
 ## Rules that must always hold
 1. I'm never told to use a memory size at or below one that killed the same release.
@@ -38,6 +20,14 @@
 7. A run that fails, crashes or meets another run never leaves my history damaged or half changed.
 
 ## Other rules
+- A business cycle is 31 days unless `--cycle` says otherwise. It has been observed when samples span
+  that many times 24 hours with no UTC date missing, so a service that's switched off at weekends is
+  never reduced. One sample is enough for a date, and a new release doesn't start the cycle again.
+- A monthly peak counts for a cycle and 62 days more, so a yearly peak needs `--cycle 366`. A bad
+  reduction counts for a year.
+- A reservation is also the limit. An instance that's killed while using more than it reserved is
+  taken to have been killed at what it used.
+- A last row with no line ending is taken to be whole, as CSV allows.
 - Runs take turns, with no time limit, so a `fold` that's waiting for its input holds up `advise`.
 - Days are UTC. Ages are measured from the newest sample and not from the clock, so old files give
   the advice that they would have given at the time.
@@ -52,6 +42,11 @@
 - An instance is running until its next sample is 5 minutes overdue, going by its last two, or until
   it has been silent for a day, after which its pace is forgotten. Freed capacity is added up over
   the running instances.
+- The 5 minutes hold across nodes too. If one node's clock or file runs further ahead, the instances
+  on the others don't count as running, and if they're smaller, their kills get no raise.
+- A service's instances are given one size. One that was small already is known by its name, so if
+  it's renamed it passes for one that was reduced, and can hide a take-back. Sizes that differ for
+  good need their own service names.
 - If running instances differ in size, the smallest decides a raise, which goes at least as high as
   the largest. A reduction is from the largest, and has to free a tenth of what they all reserve.
 - A service that's over a week behind the newest sample is left out of `advise`, but is remembered.
@@ -64,8 +59,8 @@
 - Advice has been fine, or has held, only since the last sample at the old size. If the old size
   comes back without being advised, it's reported as changed again, unless it went badly. Dates with
   no samples count towards the time that it has held.
-- Only the hour after advice was first followed counts as start-up. Tight samples from before it, on
-  an instance that had the size already, still count, and so do those of a later rollout or restart.
+- Tight samples from before advice was first followed, on an instance that had the size already,
+  aren't start-up.
 - A kill or a starved day is blamed on the newest advice that its instance followed, and on newer
   advice whose size it had already. A take-back of a size that was killed or starved is reported as
   that trouble.
@@ -77,6 +72,7 @@
 - A history from before take-backs by a quarter has just the last reduced size of each date, and is
   judged by those. Folding its files again can show a take-back that those sizes don't.
 - Repeated advice keeps its date, unless the smallest running size has changed.
-- A reduction that wasn't advised isn't followed, though a kill after it counts like any other.
+- A reduction that wasn't advised, or only by `show` or `--dry-run`, isn't watched, though a kill
+  after it counts like any other.
 - Advice is forgotten a year after it was last given, was applied, or last went badly or was taken
   back. Kills are never forgotten.

@@ -44,6 +44,9 @@ The history is in the folder `--state` (`steady-state`). Use one for each cluste
 `show` take `--cycle` (31 days), `--memory-step` (64Mi) and `--cpu-step` (50m), which aren't saved.
 The exit code is 1 for a failure and 2 for a wrong command line.
 
+**Advice from `show` or `--dry-run` isn't watched.** If you apply it and take it back, it can be
+offered again at once. Run `advise` before you act.
+
 ## Samples
 A file is CSV with these columns, in any order. Others are ignored.
 
@@ -62,6 +65,13 @@ A closed date still counts the rows of another instance, for one run, so a backl
 node at a time. Its processor peak becomes the higher of what it was and that of the new rows by
 themselves. Two kinds of closed date skip every row: those over 460 days behind the service's newest
 sample, and those closed by a build that didn't yet remember their instances.
+
+**One run's files should end at the same time.** An instance whose next sample is 5 minutes overdue
+doesn't count as running, so it's left out of the totals, and its kills may get no raise. If you fold
+one node at a time, fold them all before you ask for advice.
+
+**A file that's cut inside its last cell can pass for whole,** since a last row needs no line ending.
+A `250m` that's cut to `250` is read as 250 cores, so only fold files that have been fully written.
 
 ## How a size is chosen
 - **Usual use** is the 95th percentile of all samples, in which a day counts half as much each week.
