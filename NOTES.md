@@ -70,7 +70,8 @@
   year is told to raise it.
 - Going up by a quarter from a size that a newer reduction put in place takes back only that one.
 - A history from before take-backs by a quarter has just the last reduced size of each date, and is
-  judged by those. Folding its files again can show a take-back that those sizes don't.
+  judged by those. They can miss a take-back, or show a false one if instances had different reduced
+  sizes. Folding those files again puts that right, and is the one exception to rule 3's second half.
 - Repeated advice keeps its date, unless the smallest running size has changed.
 - A reduction that wasn't advised, or only by `show` or `--dry-run`, isn't watched, though a kill
   after it counts like any other.

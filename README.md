@@ -118,10 +118,11 @@ and options, reading a saved history back and printing are only tested.
 - No running instance is told to shrink before a cycle has been observed (2). Telling which
   instances are running, and what they reserve, is only tested.
 - A sample that has been added can't be counted again, and a skipped one changes no histogram (3).
-  That a new one is counted, and is added to them just once, is only tested.
+  That a new one is counted, on an open or a closed day, and is added just once, is only tested.
 - A processor size is a tenth above the pooled 99th percentile of each day in those months, and each
-  12-hour instance's own 95th, whether or not the day has closed (5). Filling a day's histograms,
-  timing an instance and finding a percentile are only tested.
+  12-hour instance's own 95th, whether or not the day has closed (5). Rows that a closed day counts
+  later have their percentiles taken by themselves. Filling a day's histograms, timing an instance
+  and finding a percentile are only tested.
 - No change is at or below a remembered reduction that went badly, and neither closing days nor new
   advice forgets one within a year (6). Remembering advice, noticing that it went badly, and that
   more samples don't hide that, are only tested.
@@ -146,9 +147,12 @@ and options, reading a saved history back and printing are only tested.
   every instance has left by a quarter is named, and isn't offered again.
 - Folding a backlog one node at a time counts the same samples as folding it together, and gives at
   least the same processor peak. That peak covers each 12-hour instance, among up to 60 idle ones.
+- Only the hour after a rollout is excused from starving a date, whatever order samples come in.
 
 Ranking is tested by examples. A checksum is checked each time that the history is read.
 
-Measured: `fold` reads about a million rows a second. Two weeks of 200 services with 1,000 instances,
-sampled each minute, made an 8 MB history and took 180 MB of memory. With unevenly spaced times
-it was 57 MB, since the open days remember each sample's second. A closed day takes a few bytes.
+Measured: `fold` reads about two million rows a second. Two weeks of 200 services with 1,000
+instances, sampled each minute, made a 10 MB history and took 180 MB of memory. With unevenly spaced
+times it was 70 MB, since the open days remember each sample's second. A closed day takes a few
+bytes, and each instance of the last 460 days takes its name and about 15 more. So 500 days of those
+instances, sampled twice a day, made 5 MB, or 22 MB if they all got new names every day.

@@ -2,16 +2,18 @@
 # Folds two million samples: 100 services with 2 instances each, every 5 minutes for 35 days.
 set -eu
 
-# Prints the samples from one day up to another. Each service has a memory peak on January 31.
+# Prints the samples from one day up to another, of instances whose names have this prefix. Each
+# service has a memory peak on January 31.
 samples() {
-  awk -v from="$1" -v to="$2" 'BEGIN {
+  awk -v from="$1" -v to="$2" -v prefix="${3:-i}" 'BEGIN {
     print "time,service,instance,release,memory_used,memory_reserved,cpu_used,cpu_reserved,oom_killed"
     for (tick = from * 288; tick < to * 288; tick++)
       for (service = 0; service < 100; service++)
         for (instance = 0; instance < 2; instance++) {
           memory = tick == 30 * 288 ? 900 : 300 + tick * 7 % 100
-          printf "%d,s%d,i%d,v1,%dMi,%dMi,%dm,1,\n",
-            1767225600 + tick * 300, service, instance, memory, 2048 + service, 700 + tick * 13 % 100
+          printf "%d,s%d,%s%d,v1,%dMi,%dMi,%dm,1,\n",
+            1767225600 + tick * 300, service, prefix, instance, memory, 2048 + service,
+            700 + tick * 13 % 100
         }
   }'
 }
@@ -31,5 +33,13 @@ expect_text "Skipped 115,200 that had been counted already."
 "$PROGRAM" advise > out
 expect_text "reduce  s99      memory    2147Mi  1Gi          2"
 expect_text "The reductions free 10.95Gi of memory."
+
+test "$(wc -c < steady-state/history)" -lt 1000000
+
+# Another node's backlog is counted once, though its dates have closed.
+samples 10 20 other | "$PROGRAM" fold - > out
+expect_text "Counted 576,000 samples."
+samples 10 20 other | "$PROGRAM" fold - > out
+expect_text "Skipped 576,000 from days that were folded in and closed."
 
 test "$(wc -c < steady-state/history)" -lt 1000000
