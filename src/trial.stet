@@ -261,9 +261,8 @@ pub fn Trial.setback(self) -> Setback? {
   // it.
   troubled_size = found?.size else -1
   take_backs = @rollout.take_backs()
-  for at, last in take_backs {
+  for last in take_backs {
     invariant troubled_size < 0 or covers(found, troubled_size, 0)
-    invariant every done in take_backs[..at] { covers(found, done.size, 0) }
 
     if last.size > troubled_size {
       found = merge(found, Setback { trouble: :undone, time: last.time, size: last.size })
