@@ -20,9 +20,9 @@
 7. A run that fails, crashes or meets another run never leaves my history damaged or half changed.
 
 ## Other rules
-- A business cycle is 31 days unless `--cycle` says otherwise. It has been observed when samples span
-  that many times 24 hours with no UTC date missing, so a service that's switched off at weekends is
-  never reduced. One sample is enough for a date, and a new release doesn't start the cycle again.
+- A business cycle is 31 days unless `--cycle` says otherwise. It has been observed when samples
+  span that many times 24 hours with no UTC date missing, so a service that's switched off at
+  weekends is never reduced. One sample is enough for a date, and a new release doesn't restart it.
 - A monthly peak counts for a cycle and 62 days more, so a yearly peak needs `--cycle 366`. A bad
   reduction counts for a year.
 - A reservation is also the limit. An instance that's killed while using more than it reserved is
@@ -69,9 +69,10 @@
   within 31 days of the first at any reduced size. An operator who tries that size again within the
   year is told to raise it.
 - Going up by a quarter from a size that a newer reduction put in place takes back only that one.
-- A history from before take-backs by a quarter has just the last reduced size of each date, and is
-  judged by those. They can miss a take-back, or show a false one if instances had different reduced
-  sizes. Folding those files again puts that right, and is the one exception to rule 3's second half.
+- A reduction that was applied in a history from before take-backs by a quarter is judged by the
+  last reduced size of each date, which is all that was kept, and by rows that are counted later.
+  That misses a size that was left on the date that it was applied, and can show a false take-back
+  if instances had different reduced sizes.
 - Repeated advice keeps its date, unless the smallest running size has changed.
 - A reduction that wasn't advised, or only by `show` or `--dry-run`, isn't watched, though a kill
   after it counts like any other.

@@ -70,8 +70,8 @@ sample, and those closed by a build that didn't yet remember their instances.
 doesn't count as running, so it's left out of the totals, and its kills may get no raise. If you fold
 one node at a time, fold them all before you ask for advice.
 
-**A file that's cut inside its last cell can pass for whole,** since a last row needs no line ending.
-A `250m` that's cut to `250` is read as 250 cores, so only fold files that have been fully written.
+**A file that's cut inside its last cell can pass for whole,** since a last row needs no line
+ending. A `250m` that's cut to `250` is read as 250 cores, so only fold finished files.
 
 ## How a size is chosen
 - **Usual use** is the 95th percentile of all samples, in which a day counts half as much each week.

@@ -135,6 +135,7 @@ test "a history in the first layout keeps its samples, kills and bad reductions"
 // Instance a of api and of jvm ran on days 0 to 44, and both were cut from 2 cores to 250m on
 // day 40. api went up to 1900m on day 42. jvm was cut at 23:30, and only its first sample was
 // tight.
+// web was like api, with two samples a day from day 40, but went up at noon on day 41.
 const second_layout: [u8] = embed "golden/second_layout.history"
 
 fn with_second_layout(scene: fn()) {
@@ -187,6 +188,15 @@ test "a history in the second layout shows a size that was left by a quarter" wi
 test "a start-up in the second layout no longer counts as starved" with scenarios {
   with_second_layout(() => {
     expect run_command("show jvm").stdout.contains("250m  fine for 3 of 31 days\n")
+  })
+}
+
+test "folding a file again changes no advice in the second layout" with scenarios {
+  with_second_layout(() => {
+    before = run_command("show web").stdout
+    expect before.contains("went badly: undone at 250m")
+    fold_rows(half_days(80, 83, "web", "180m,250m") + half_days(83, 90, "web", "180m,1900m"))
+    expect run_command("show web").stdout == before
   })
 }
 

@@ -29,6 +29,8 @@ pub type Rollout {
   // By the end of this date every size had lasted or been taken back, so later ones aren't kept.
   settled: Day? = none,
   days: Map<Day, LastSamples> = Map(),
+  // It's from an older history, which didn't keep every size that it saw.
+  pub readonly has_lost_sizes: Bool = false,
 }
 
 pub Rollout is Bytes {
@@ -36,7 +38,7 @@ pub Rollout is Bytes {
 
   fn upgrade(take old: RolloutV1) -> Rollout {
     RolloutV1 { first_reduced, days, .. } = take old
-    var rollout = Rollout { first_reduced }
+    var rollout = Rollout { first_reduced, has_lost_sizes: first_reduced is not none }
     for _, last in days {
       if last.reduced is some(seen) { rollout.note_reduced(seen.time, seen.size) }
       if last.unchanged is some(time) { rollout.note_unchanged(time) }

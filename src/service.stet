@@ -105,7 +105,7 @@ fn note_in_trials(edit trials: List<Trial>, resource: Resource, sample: Sample, 
   for edit trial in reverse trials {
     if trial.resource != resource { continue }
     if is_claimed {
-      trial.note_size(sample, is_newer: is_claimed_by_reduction)
+      trial.note_size(sample, is_new, has_newer_owner: is_claimed_by_reduction)
     } else {
       trial.note(sample, is_new)
       is_claimed = trial.is_followed_by(sample)

@@ -153,7 +153,7 @@ pub fn Trial.note(edit self, sample: Sample, is_new: Bool) {
     @has_failed(sample.memory.reserved, sample.time)
   }
 
-  @note_size(sample, is_newer: false)
+  @note_size(sample, is_new, has_newer_owner: false)
   time = sample.time
   reading = sample.reading(@resource)
   if time <= @given { return }
@@ -190,11 +190,14 @@ pub fn Trial.note(edit self, sample: Sample, is_new: Bool) {
   }
 }
 
-// `is_newer` is true for a sample that belongs to a newer reduction.
-pub fn Trial.note_size(edit self, sample: Sample, is_newer: Bool) {
+// `has_newer_owner` is true for a sample that belongs to a newer reduction.
+pub fn Trial.note_size(edit self, sample: Sample, is_new: Bool, has_newer_owner: Bool) {
   if not @is_reduction() or sample.time <= @given { return }
+
+  // A repeated sample would bring a lost size back, so folding a file again would change advice.
+  if @rollout.has_lost_sizes and not is_new { return }
   if @is_followed_by(sample) {
-    @rollout.note_reduced(sample.time, sample.reading(@resource).reserved, is_newer)
+    @rollout.note_reduced(sample.time, sample.reading(@resource).reserved, has_newer_owner)
   } else {
     @rollout.note_unchanged(sample.time)
   }
