@@ -155,12 +155,18 @@ fn is_away_from(size: Int, sizes: [Int]) -> Bool {
 fn abandoned(diary: [List<Int>], days: Int) -> List<(Int, Int)> {
   first = diary.find_where(sizes => sizes.any(size => size < 2000)) else return []
   var found = List<(Int, Int)>()
-  for last in first..min(first + 31, diary.size - days) {
-    for size in Set.of(diary[..last + 1].flat_map(sizes => copy sizes)) {
-      is_left = diary[last + 1..last + 1 + days].all(sizes => is_away_from(size, sizes))
-      if size < 2000 and is_left and not is_away_from(size, diary[last]) {
+  for size in Set.of(diary.flat_map(sizes => sizes.filter(size => size < 2000))) {
+    var is_in_place = false
+    for last in first..min(first + 31, diary.size) {
+      if diary[last].has(size) { is_in_place = true }
+      later = diary[last + 1..]
+      days_away = later.find_where(sizes => not is_away_from(size, sizes)) else later.size
+      if is_in_place and days_away >= days and not is_away_from(size, diary[last]) {
         found.push((last, size))
       }
+
+      // Once it has been taken back, it has to be in place again to be taken back again.
+      if days_away >= 2 { is_in_place = false }
     }
   }
 
@@ -202,4 +208,18 @@ test "taking back a second reduction leaves the first one standing" (resource: R
   cluster.run([250], 2)
   cluster.run([1000], 3)
   expect cluster.statuses() is [:held, :went_badly(setback)] and setback.size == 250
+}
+
+test "a size that was taken back isn't taken back again unless it's in place again" (
+  resource: Resource,
+) {
+  var cluster = Cluster { resource }
+  cluster.run([2000], 9)
+  expect cluster.advise()?.to == 250
+  cluster.run([250], 1)
+  cluster.run([2000], 2)
+  cluster.run([312], 4)
+  before = cluster.statuses()
+  cluster.run([313], 3)
+  expect before is [:went_badly(_)] and cluster.statuses() == before
 }
