@@ -1,16 +1,14 @@
 # Notes
 
 ## Open questions
-- **Which sizes does a take-back bar?** Every reduced size that was in place in the 31 days and has
-  been left, and not only the last. So after 2 cores, 1900m, 250m and 2 cores again, it's "undone at
-  1900m", and no reduction is offered for a year.
-- **Should a slow rollout's start-ups be excused?** Only the hour after the first instance moved is.
-  A second instance that moves at 23:30 on a later date can still starve it, if that date has few
-  other samples at the reduced size.
+- **Should a minimum raise a small instance all the way to the largest one's size?** It does, like
+  any raise. So with instances at 128Mi and 8Gi, a minimum of 1Gi gives a raise to 8Gi.
+- **Should advice that a setting rules out be reported before the next sample?** It isn't, since no
+  advice has a result until its service has a newer sample. It just leaves the list of changes.
 
 ## Rules that must always hold
 1. I'm never told to use a memory size at or below one that killed the same release.
-2. I'm offered no reduction until a full business cycle has been observed.
+2. I'm offered no reduction until the service's full business cycle has been observed.
 3. No sample is counted twice, however my files overlap, and folding a file again changes no advice.
 4. Every size that I'm told to use is a whole multiple of the allowed step.
 5. A recent monthly peak still fits in the size that I'm told to use, though its day has faded, and
@@ -18,11 +16,20 @@
 6. I'm not told to repeat a reduction that went badly in the last year, or that I took back, wholly
    or by a quarter.
 7. A run that fails, crashes or meets another run never leaves my history damaged or half changed.
+8. I'm never told to use a size below a service's minimum, or to reduce a frozen service.
+9. A minimum or a freeze never cancels or lowers a raise.
+10. A service with no settings is sized by the run's options alone. Removing a setting leaves no
+    trace but the advice that was given meanwhile.
 
 ## Other rules
-- A business cycle is 31 days unless `--cycle` says otherwise. It has been observed when samples
-  span that many times 24 hours with no UTC date missing, so a service that's switched off at
-  weekends is never reduced. One sample is enough for a date, and a new release doesn't restart it.
+- A business cycle is the service's own if it has one, or else the run's `--cycle`, or 31 days. It
+  has been observed when samples span that many times 24 hours, with no more UTC dates missing in a
+  row than the service's days off. One sample is enough for a date, and a new release doesn't
+  restart it. So with 31 days off, two samples can make a cycle.
+- A service's cycle doesn't change the 31 days in which a reduction can be taken back.
+- A raise for a minimum has the usual headroom too, so it can go well above the minimum. Like any
+  raise by a quarter, it takes back a reduction that was applied in the 31 days before.
+- A freeze that has run out stays among the service's settings until it's removed.
 - A monthly peak counts for a cycle and 62 days more, so a yearly peak needs `--cycle 366`. A bad
   reduction counts for a year.
 - A reservation is also the limit. An instance that's killed while using more than it reserved is
@@ -49,9 +56,11 @@
   good need their own service names.
 - If running instances differ in size, the smallest decides a raise, which goes at least as high as
   the largest. A reduction is from the largest, and has to free a tenth of what they all reserve.
-- A service that's over a week behind the newest sample is left out of `advise`, but is remembered.
-- Raises after a kill are listed first, then those after a bad reduction, and then changes by the
-  capacity that they move, with a core worth 4Gi.
+- A service that's over a week plus its days off behind the newest sample is left out of `advise`,
+  and isn't counted as frozen, but is remembered with its settings.
+- Raises after a kill are listed first, then those after a bad reduction, those for usage, and those
+  that only a minimum calls for. Each kind, and the reductions, go by the capacity that they move,
+  with a core worth 4Gi. That includes what a minimum adds.
 - Only the changes that `advise` lists are remembered. A reduction is applied once an instance moves
   to the advised size or below the smallest that was running, and a raise once one moves above its
   old size. An instance that keeps its name and its size hasn't moved. New advice replaces unapplied
@@ -59,11 +68,16 @@
 - Advice has been fine, or has held, only since the last sample at the old size. If the old size
   comes back without being advised, it's reported as changed again, unless it went badly. Dates with
   no samples count towards the time that it has held.
+- Only the hour after the first instance moved is start-up. A second instance that moves at 23:30 on
+  a later date can still starve it, if that date has few other samples at the reduced size.
 - Tight samples from before advice was first followed, on an instance that had the size already,
   aren't start-up.
 - A kill or a starved day is blamed on the newest advice that its instance followed, and on newer
   advice whose size it had already. A take-back of a size that was killed or starved is reported as
   that trouble.
+- A take-back bars every reduced size that was in place in the 31 days and has been left, and not
+  only the last. So after 2 cores, 1900m, 250m and 2 cores again, it's "undone at 1900m", and no
+  reduction is offered for a year.
 - A take-back is judged as of the end of each date, so one sample on that date that's less than a
   quarter above the reduced size cancels it. It's dated by the last such sample, which has to come
   within 31 days of the first at any reduced size. An operator who tries that size again within the
