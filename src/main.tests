@@ -200,6 +200,39 @@ test "folding a file again changes no advice in the second layout" with scenario
   })
 }
 
+// The last layout without settings. api was idle on days 0 to 44, and was told on day 39 to reduce
+// both resources. Only its processor was cut, on day 40, and it went up to 1900m on day 42.
+const third_layout: [u8] = embed "golden/third_layout.history"
+
+fn with_third_layout(scene: fn()) {
+  with_tool(() => {
+    _ = run_command("fold early.csv")
+    write_file("steady-state/history", third_layout)
+    scene()
+  })
+}
+
+test "a history in the third layout gives the advice that it gave then" with scenarios {
+  with_third_layout(() => {
+    expect run_command("show api").stdout == """
+      api: 1 instance, from samples up to 2020-02-14
+
+      RESOURCE  RESERVED  USUALLY   PEAK  ADVICE
+      memory         2Gi    400Mi  400Mi  reduce to 512Mi
+      cpu          1900m     200m   200m  keep: a change went badly less than a cycle ago
+
+      MONTH    MEMORY PEAK  CPU PEAK
+      2020-01        400Mi      200m
+      2020-02        400Mi      200m
+
+      ADVISED     SERVICE  RESOURCE  FROM     TO  RESULT
+      2020-02-09  api      cpu          2   250m  went badly: undone at 250m on 2020-02-11
+      2020-02-09  api      memory     2Gi  512Mi  not applied yet
+
+      """
+  })
+}
+
 table Writer | arguments: Str {
   fold_early | "fold early.csv"
   fold_late  | "fold late.csv"
