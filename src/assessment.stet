@@ -2,14 +2,13 @@
 import ./calendar { Day, Second, day_of, month_end, seconds_per_day }
 import ./quantities { Amount, Resource }
 import ./service { Service }
+import ./settings { CycleDays }
 import ./sizing { Facts, Step, frees_enough, new_size }
 import ./trial { Trial }
 import ./usage { Demand }
 
 // Peaks count for this much longer than a cycle, so that even a short cycle sees two month ends.
 const extra_lookback_days = 62
-
-pub type CycleDays = Int where 1 <= it <= 366
 
 pub data Policy { cycle_days: CycleDays, memory_step: Step, cpu_step: Step }
 

@@ -10,12 +10,10 @@ const months_shown = 12
 
 pub fn explain(name: Str, service: Service, policy: Policy) -> Text {
   instances = service.reservations(:memory).size.with_noun("instance", "instances")
-  var parts: List<Text> = [
-    "{name}: {instances}, from samples up to {date_of(service.newest)}\n",
-    sizes_table(service, policy),
-    peaks_table(service),
-  ]
+  var heading = "{name}: {instances}, from samples up to {date_of(service.newest)}\n"
+  if not service.settings.is_empty() { heading += "Settings: {service.settings.words()}\n" }
 
+  var parts: List<Text> = [heading, sizes_table(service, policy), peaks_table(service)]
   if not service.releases.killed_at.is_empty() { parts.push(kills_table(service)) }
   earlier = results.of_service(name, service, policy)
   if not earlier.is_empty() { parts.push(results.as_table(earlier, policy)) }

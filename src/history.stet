@@ -5,6 +5,7 @@ import ./calendar { Day, Second, day_of }
 import ./quantities { Amount, Resource }
 import ./samples { Sample }
 import ./service { Service }
+import ./settings { Settings }
 import ./usage { Outcome }
 
 pub type History { pub readonly services: Map<Text, Service> = Map() }
@@ -66,6 +67,11 @@ pub fn History.add(edit self, sample: Sample) -> Outcome {
 pub fn History.remember_advice(edit self, name: Str, resource: Resource, from: Amount, to: Int) {
   edit service = @services.get(name) else panic("advice is for a known service")
   service.remember_advice(resource, from, to)
+}
+
+pub fn History.configure(edit self, name: Str, settings: Settings) {
+  edit service = @services.get(name) else panic("settings are for a known service")
+  service.configure(settings)
 }
 
 // The time of the newest sample of any service.

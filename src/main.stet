@@ -2,13 +2,16 @@ import cli
 import error
 import io
 import system
-import ./assessment { CycleDays, Policy }
+import time
+import ./assessment { Policy }
 import ./explanation { explain }
 import ./history { History }
 import ./plan { make_plan }
 import ./quantities { Resource }
 import ./report
 import ./samples { BadLine, Parser }
+import ./service { Service }
+import ./settings { CycleDays, DaysOff, Setting }
 import ./sizing { Step }
 import ./store
 import ./usage { Outcome }
@@ -36,6 +39,8 @@ type Command =
   | fold(files: Files)           // add CSV files of samples to the history, or - for standard input
   | advise(Listing, Sizing)      // print a few worthwhile changes, and remember them
   | show(service: Text, Sizing)  // explain one service's advice
+  | set(service: Text, Choices)  // save one service's own settings, or remove one with none
+  | settings                     // list the services that have settings
 
 type Files = List<cli.FileOrDash> where it.size > 0
 
@@ -67,6 +72,62 @@ fn Sizing.policy(self) -> Policy {
 }
 
 fn parse_step(resource: Resource, text: Str) -> Step? { Step.of(try resource.parse_whole(text)) }
+
+data Choices {
+  min_memory: Text?,    // advise at least this much memory
+  min_cpu: Text?,       // advise at least this much processor time
+  cycle: Text?,         // the days in this service's business cycle
+  days_off: Text?,      // how many dates in a row may have no samples
+  freeze_until: Text?,  // offer no reduction until there's a sample from after this date
+}
+
+Choices is cli.Cli {
+  min_memory as "--min-memory SIZE",
+  min_cpu as "--min-cpu CORES",
+  cycle as "--cycle DAYS",
+  days_off as "--days-off DAYS",
+  freeze_until as "--freeze-until DATE"
+}
+
+fn Choices.changes(self) -> List<Setting> {
+  var changes = List<Setting>()
+  if @min_memory is some(text) {
+    rule = "--min-memory must be whole bytes above 0, such as 1Gi"
+    changes.push(:min_memory(or_removal(text, parse_step(:memory, text), rule)))
+  }
+
+  if @min_cpu is some(text) {
+    rule = "--min-cpu must be whole millicores above 0, such as 500m"
+    changes.push(:min_cpu(or_removal(text, parse_step(:cpu, text), rule)))
+  }
+
+  if @cycle is some(text) {
+    days = if text.to_int() is some(number) { CycleDays.of(number) } else { none }
+    changes.push(:cycle_days(or_removal(text, days, "--cycle must be from 1 to 366")))
+  }
+
+  if @days_off is some(text) {
+    days = if text.to_int() is some(number) { DaysOff.of(number) } else { none }
+    changes.push(:days_off(or_removal(text, days, "--days-off must be from 1 to 31")))
+  }
+
+  if @freeze_until is some(text) {
+    rule = "--freeze-until must be a date, such as 2026-02-28"
+    changes.push(:freeze_until(or_removal(text, time.Date.parse(text), rule)))
+  }
+
+  if changes.is_empty() {
+    fail cli.invalid("steady", "set needs an option, such as --min-memory")
+  }
+
+  changes
+}
+
+// `value` is what was read from `text`. Only the word "none" may be read as nothing.
+fn or_removal<T: Copy>(text: Str, value: T?, rule: Str) -> T? {
+  if value is none and text != "none" { fail cli.invalid("steady", "{rule}, or none") }
+  value
+}
 
 data Tally { counted: Int = 0, repeated: Int = 0, too_late: Int = 0 }
 
@@ -153,10 +214,22 @@ fn advise(folder: Path, options: Listing, policy: Policy) -> Text {
   text
 }
 
+fn find_service(history: History, name: Str) -> read Service {
+  history.services.get(name) else fail error.other("there's no service named {name}")
+}
+
 fn show(folder: Path, name: Str, policy: Policy) -> Text {
   history = store.load_existing(folder)
-  service = history.services.get(name) else fail error.other("there's no service named {name}")
-  explain(name, service, policy)
+  explain(name, find_service(history, name), policy)
+}
+
+fn set(folder: Path, name: Str, changes: [Setting]) -> Text {
+  _lock = store.lock(folder)
+  var history = store.load_existing(folder)
+  settings = find_service(history, name).settings.changed_by(changes)
+  history.configure(name, settings)
+  store.save(folder, history)
+  report.settings_line(name, settings)
 }
 
 fn run(options: Options) {
@@ -168,6 +241,8 @@ fn run(options: Options) {
     :fold(files) => fold(folder, files)
     :advise(listing, sizing) => advise(folder, listing, sizing.policy())
     :show(name, sizing) => show(folder, name, sizing.policy())
+    :set(name, choices) => set(folder, name, choices.changes())
+    :settings => report.all_settings(store.load_existing(folder))
   }
 
   io.with_stdout(print => print(output))

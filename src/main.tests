@@ -237,6 +237,8 @@ table Writer | arguments: Str {
   fold_early | "fold early.csv"
   fold_late  | "fold late.csv"
   advise     | "advise --cycle 1"
+  set_cycle  | "set api --cycle 3"
+  set_cpu    | "set api --min-cpu 1"
 }
 
 test "two commands at once act as if one ran after the other" with scenarios {
@@ -250,7 +252,7 @@ test "two commands at once act as if one ran after the other" with scenarios {
 test "whatever fails, a command happens whole or not at all" with scenarios {
   with_tool(() => {
     _ = run_command("fold early.csv")
-    check_all_or_nothing(each(Writer.fold_late, Writer.advise).arguments)
+    check_all_or_nothing(each(Writer.fold_late, Writer.advise, Writer.set_cpu).arguments)
   })
 }
 
@@ -587,6 +589,95 @@ test "show explains one service" with scenarios {
     expect run_command("show api --cycle 90").stdout.contains("keep: observed for 40 of 90 days\n")
     expect run_command("show web")
       == CommandResult { exit_code: 1, stderr: "steady: there's no service named web\n" }
+  })
+}
+
+fn set_options(arguments: Str) { expect run_command("set {arguments}").exit_code == 0 }
+
+test "set changes the settings that it's given, and keeps the others" with scenarios {
+  with_tool(() => {
+    fold_rows(rows(0, 1, idle.replace("api", "web")) + rows(0, 1, idle))
+    expect run_command("settings") == CommandResult { stdout: "No settings.\n" }
+    expect run_command("set web --freeze-until 2020-02-29 --min-cpu 0.5 --days-off 31")
+      == CommandResult { stdout: "web: min-cpu 500m, days-off 31, freeze-until 2020-02-29\n" }
+    web = "min-memory 1Gi, min-cpu 500m, cycle 366, days-off 1, freeze-until 2020-02-29\n"
+    expect run_command("set web --cycle 366 --days-off 1 --min-memory 1024Mi").stdout
+      == "web: {web}"
+    expect run_command("settings").stdout == "web: {web}"
+    expect run_command("show web").stdout
+      .starts_with("web: 1 instance, from samples up to 2020-01-01\nSettings: {web}\nRESOURCE")
+
+    set_options("api --cycle 1")
+    set_options("web --min-cpu none --cycle none --freeze-until none")
+    expect run_command("settings").stdout == "api: cycle 1\nweb: min-memory 1Gi, days-off 1\n"
+    expect run_command("set api --cycle none --min-cpu none").stdout == "api: no settings\n"
+  })
+}
+
+test "a set that's refused changes nothing" with scenarios {
+  with_tool(() => {
+    expect run_command(each("set api --cycle 7", "settings")) == CommandResult {
+      exit_code: 1,
+      stderr: "steady: there's no history yet, so fold some samples first\n",
+    }
+
+    expect run_command("set api --cycle 0").exit_code == 2 and saved() is none
+    _ = run_command("fold early.csv")
+    before = saved()
+    expect run_command("set web --cycle 7")
+      == CommandResult { exit_code: 1, stderr: "steady: there's no service named web\n" }
+    for options in [
+      "",
+      "--min-memory 0",
+      "--min-memory 512m",
+      "--min-cpu 1.5m",
+      "--min-cpu 1Gi",
+      "--cycle 0",
+      "--cycle 367",
+      "--cycle None",
+      "--days-off 0",
+      "--days-off 32",
+      "--freeze-until 2026-02-29",
+      "--freeze-until 2026-2-1",
+      "--cycle 7 --days-off x",
+      "--cycle=",
+      "--memory-step 1Mi",
+    ] {
+      expect run_command("set api {options}").exit_code == 2
+    }
+
+    expect saved() == before
+  })
+}
+
+const all_options = "--min-memory 1Gi --min-cpu 3 --cycle 2 --days-off 9 --freeze-until 2020-03-01"
+
+const no_options =
+  "--min-memory none --min-cpu none --cycle none --days-off none --freeze-until none"
+
+test "settings that are removed leave no trace, whatever was folded meanwhile" with scenarios {
+  with_third_layout(() => {
+    later = rows(50, 500, idle)
+    fold_rows(later)
+    untouched = saved()
+
+    write_file("steady-state/history", third_layout)
+    set_options("api {all_options}")
+    fold_rows(later)
+    set_options("api {no_options}")
+    expect saved() == untouched
+  })
+}
+
+test "settings outlast a long absence" with scenarios {
+  with_tool(() => {
+    _ = run_command("fold early.csv")
+    line = run_command("set api {all_options}").stdout
+    fold_rows(rows(500, 501, idle.replace("api", "web")))
+    _ = run_command("advise")
+    expect run_command("settings").stdout == line
+    fold_rows(rows(501, 502, idle))
+    expect run_command("settings").stdout == line
   })
 }
 

@@ -10,9 +10,14 @@ import ./history { History }
 import ./plan { Change, is_safe_change, make_plan }
 import ./quantities { Amount, Resource }
 import ./samples { Sample }
+import ./settings { Settings }
 
 // Each way in which a History can change.
-pub type Event = add(Sample) | compact | remember(service: Str, Resource, from: Amount, to: Int)
+pub type Event =
+  | add(Sample)
+  | compact
+  | remember(service: Str, Resource, from: Amount, to: Int)
+  | configure(service: Str, Settings)
 
 pub fn advice_after(events: [Event], policy: Policy, top: Int) -> List<Change> {
   claim every change in result { avoids_kills(events, change) }
@@ -148,6 +153,7 @@ fn replay(events: [Event]) -> History {
       :add(sample) => _ = history.add(sample)
       :compact => history.compact()
       :remember(service, resource, from, to) => history.remember_advice(service, resource, from, to)
+      :configure(service, settings) => history.configure(service, settings)
     }
   }
 

@@ -1,4 +1,4 @@
-// Words a plan for people.
+// Words a plan, and the settings, for people.
 import unicode
 import ./assessment { Policy }
 import ./calendar { date_of }
@@ -6,6 +6,7 @@ import ./history { History }
 import ./plan { Change, Plan }
 import ./quantities { Resource }
 import ./results
+import ./settings { Settings }
 
 pub fn advice(history: History, plan: Plan, policy: Policy, top: Int) -> Text {
   services = history.services.size.with_noun("service", "services")
@@ -85,4 +86,16 @@ fn capacity(changes: [Change], sign: Int) -> Text {
   }
 
   parts.join(" and ")
+}
+
+pub fn settings_line(name: Str, settings: Settings) -> Text { "{name}: {settings.words()}\n" }
+
+pub fn all_settings(history: History) -> Text {
+  var text = ""
+  for name in history.services.keys().sorted() {
+    settings = history.services[name].settings
+    if not settings.is_empty() { text += settings_line(name, settings) }
+  }
+
+  if text.is_empty() { "No settings.\n" } else { text }
 }

@@ -5,6 +5,7 @@ import ./instances { Instances }
 import ./quantities { Amount, Resource }
 import ./releases { Releases }
 import ./samples { Sample }
+import ./settings { Settings }
 import ./trial { Trial }
 import ./usage { Outcome, Usage, first_countable_day }
 
@@ -17,6 +18,7 @@ pub type Service {
   pub readonly releases: Releases = Releases.new(),
   instances: Instances = Instances.new(),
   pub readonly trials: List<Trial> = [],  // oldest first
+  pub readonly settings: Settings = Settings {},
 }
   claim every method { @remembers(old self) }
   // A bad reduction is remembered for a year. Only another sample can show that it wasn't bad.
@@ -139,6 +141,8 @@ pub fn Service.remember_advice(edit self, resource: Resource, from: Amount, to: 
 
   @trials.push(new)
 }
+
+pub fn Service.configure(edit self, settings: Settings) { @settings = settings }
 
 // Returns what each running instance reserves, by its name.
 pub fn Service.running(self, resource: Resource) -> Map<Text, Amount> {
