@@ -2,7 +2,7 @@
 import ./calendar { Day, Second, day_of, month_end, seconds_per_day }
 import ./quantities { Amount, Resource }
 import ./service { Service }
-import ./settings { CycleDays }
+import ./settings { CycleDays, Settings }
 import ./sizing { Facts, Step, frees_enough, new_size }
 import ./trial { Trial }
 import ./usage { Demand }
@@ -24,6 +24,9 @@ pub fn Policy.cycle_seconds(self) -> Int { @cycle_days * seconds_per_day }
 // Why no reduction may be offered yet.
 pub type Hold = observing(days: Int) | recent_kill | recent_setback | on_trial
 
+// What the service's minimum did to the new size, if there is one.
+pub type MinimumEffect = nothing | enlarged(minimum: Amount) | caused_raise
+
 pub data Assessment {
   reservations: List<Amount>,  // one for each running instance
   current: Amount,             // the smallest of those for a raise, and otherwise the largest
@@ -32,6 +35,7 @@ pub data Assessment {
   failed_reduction: Amount?,  // the largest size at which a reduction went badly
   hold: Hold?,
   new_size: Int?,
+  minimum_effect: MinimumEffect,
 }
 
 // The observed cycle and the peaks come from the same days, so a reduction allows for every peak of
@@ -43,6 +47,7 @@ fn lookback_start(service: Service, policy: Policy) -> Day {
 // The rules that any advice has to keep, in the spec's terms.
 pub spec fn is_safe(service: Service, resource: Resource, to: Int, policy: Policy) -> Bool {
   to > 0
+    and to >= minimum_of(service.settings, resource)
     and to % (if resource is :memory { policy.memory_step } else { policy.cpu_step }) == 0
     and (service.reservations(resource).all(reserved => reserved <= to)
       or (has_seen_cycle(service, policy.cycle_days)
@@ -53,17 +58,23 @@ pub spec fn is_safe(service: Service, resource: Resource, to: Int, policy: Polic
     and not service.has_failed(resource, to, 0)
 }
 
-// A running instance is at a size that has failed, or that a recent peak doesn't fit in.
+// A running instance is at a size that has failed, is below the minimum, or that a recent peak
+// doesn't fit in.
 pub spec fn needs_raise(service: Service, resource: Resource, policy: Policy) -> Bool {
   opaque
 
   any reserved in service.reservations(resource) {
     (resource is :memory and kills_a_recent_release(service, reserved))
       or service.has_failed(resource, reserved, 0)
+      or reserved < minimum_of(service.settings, resource)
       or any day: Day {
         is_recent_peak(service, resource, day, reserved + 1, policy.cycle_days)
       }
   }
+}
+
+pub spec fn minimum_of(settings: Settings, resource: Resource) -> Int {
+  (if resource is :memory { settings.min_memory } else { settings.min_cpu }) else 0
 }
 
 spec fn has_seen_cycle(service: Service, days: Int) -> Bool {
@@ -183,7 +194,6 @@ pub fn assess(service: Service, resource: Resource, policy: Policy) -> Assessmen
 
   reservations = service.reservations(resource)
   smallest = reservations.min() else panic("the newest sample's instance is running")
-  largest = reservations.max() else panic("the newest sample's instance is running")
   demand = service.usage.demand(resource, lookback_start(service, policy))
   fatal_size = if resource is :memory {
     service.releases.fatal_size(service.recently())
@@ -198,17 +208,19 @@ pub fn assess(service: Service, resource: Resource, policy: Policy) -> Assessmen
     demand,
     too_small: if failed is some(size) { max(size, fatal_size else 0) } else { fatal_size },
     fallback: fallback(service, resource, smallest, policy),
-    may_reduce: false,
+    minimum: service.settings.minimum(resource),
+    may_reduce: hold is none,
   }
 
-  // Sizes differ during a rollout, which may have stalled because the smallest is being killed. So
-  // that one decides whether to raise, and a raise reduces none of the others.
   step = policy.step(resource)
-  (current, size) = if new_size(facts, step) is some(raised) {
-    (smallest, some(max(raised, largest.round_up(step))))
+  (current, size) = choose(facts, reservations, step)
+  (plain_current, plain_size) = choose(Facts { ..facts, minimum: 0 }, reservations, step)
+  minimum_effect: MinimumEffect = if size == plain_size {
+    :nothing
+  } else if (size else 0) > current and (plain_size else 0) <= plain_current {
+    :caused_raise
   } else {
-    reduced = new_size(Facts { ..facts, current: largest, may_reduce: hold is none }, step)
-    (largest, if reduced is some(to) and frees_enough(reservations, to) { reduced } else { none })
+    :enlarged(facts.minimum)
   }
 
   Assessment {
@@ -219,5 +231,21 @@ pub fn assess(service: Service, resource: Resource, policy: Policy) -> Assessmen
     failed_reduction: failed,
     hold,
     new_size: size,
+    minimum_effect,
   }
+}
+
+// Returns the size to change from, and the one to change to, if any. `facts` are about the smallest
+// of the reservations.
+//
+// Sizes differ during a rollout, which may have stalled because the smallest is being killed. So
+// that one decides whether to raise, and a raise reduces none of the others.
+fn choose(facts: Facts, reservations: [Amount], step: Step) -> (Amount, Int?) {
+  largest = reservations.max() else panic("the newest sample's instance is running")
+  if new_size(Facts { ..facts, may_reduce: false }, step) is some(raised) {
+    return (facts.current, max(raised, largest.round_up(step)))
+  }
+
+  reduced = new_size(Facts { ..facts, current: largest }, step)
+  (largest, if reduced is some(to) and frees_enough(reservations, to) { reduced } else { none })
 }

@@ -681,6 +681,50 @@ test "settings outlast a long absence" with scenarios {
   })
 }
 
+test "a minimum shapes sizes, and a raise that only it calls for comes last" with scenarios {
+  with_tool(() => {
+    for (name, cells, options) in [
+      ("killed", "v1,100Mi,128Mi,800m,1,1", "--min-memory 1Gi"),
+      ("tight", "v1,800Mi,1Gi,96m,100m,", "--min-cpu 170m"),
+      ("same", "v1,800Mi,1Gi,96m,100m,", "--min-cpu 150m"),
+      ("low", "v1,800Mi,1Gi,800m,1,", "--min-cpu 2"),
+      ("lower", "v1,800Mi,1Gi,800m,1,", "--min-cpu 8"),
+      ("idle", "v1,96Mi,8Gi,96m,1,", "--min-memory 1000Mi --min-cpu 901m"),
+    ] {
+      fold_rows(rows(0, 2, "{name},a,{cells}"))
+      set_options("{name} {options}")
+    }
+
+    expect lines_of(run_command("advise --cycle 1").stdout, ["raise", "reduce"]) == [
+      "raise killed memory 128Mi 1Gi 1 killed for lack of memory",
+      "raise tight cpu 100m 200m 1 usually 96m, peak 96m, minimum 170m",
+      "raise same cpu 100m 150m 1 usually 96m, peak 96m",
+      "raise lower cpu 1 8 1 below its minimum",
+      "raise low cpu 1 2 1 below its minimum",
+      "reduce idle memory 8Gi 1Gi 1 usually 96Mi, peak 96Mi, minimum 1000Mi",
+    ]
+  })
+}
+
+test "one instance below the minimum turns a reduction into a raise" with scenarios {
+  with_tool(() => {
+    fold_rows(beside_a_small_one(0, 40, "2"))
+    set_options("api --min-cpu 300m")
+    expect lines_of(run_command("advise").stdout, ["raise", "reduce"])
+      == ["raise api cpu 250m 2 2 below its minimum"]
+  })
+}
+
+test "a minimum withdraws advice that's below it, and its own advice is watched" with scenarios {
+  with_third_layout(() => {
+    set_options("api --min-memory 1Gi")
+    expect earlier_advice().contains("2Gi  512Mi  not applied, and no longer advised\n")
+    fold_rows(rows(45, 48, "api,a,v1,400Mi,1Gi,200m,1900m,"))
+    set_options("api --min-memory none")
+    expect earlier_advice().contains("2Gi   1Gi  fine for 2 of 31 days\n")
+  })
+}
+
 table Used | amount: Int {
   low      | 96
   middle   | 256

@@ -1,5 +1,5 @@
 // Picks the few changes that matter most, across all services.
-import ./assessment { Assessment, Policy, assess, is_safe, needs_raise }
+import ./assessment { Assessment, MinimumEffect, Policy, assess, is_safe, needs_raise }
 import ./history { History }
 import ./quantities { Amount, Resource }
 import ./usage { Demand }
@@ -8,7 +8,7 @@ import ./usage { Demand }
 const bytes_per_millicore = (4 << 30) / 1000
 
 // The most urgent comes first.
-pub type Reason = killed | setback | tight | oversized
+pub type Reason = killed | setback | tight | below_minimum | oversized
 
 pub data Change {
   service: Text,
@@ -19,6 +19,7 @@ pub data Change {
   freed: i128,  // It's negative for a raise.
   reason: Reason,
   demand: Demand,
+  minimum_effect: MinimumEffect,
 }
 
 pub fn Change.is_reduction(self) -> Bool { @to < @from }
@@ -135,7 +136,7 @@ fn pick(ranked: [Change], top: Int) -> (List<Change>, List<Change>) {
 fn describe(service: Str, resource: Resource, size: Int, assessed: Assessment) -> Change {
   claim result.freed == assessed.reservations.sum(reserved => reserved - size)
 
-  Assessment { reservations, current, demand, .. } = assessed
+  Assessment { reservations, current, demand, minimum_effect, .. } = assessed
   Change {
     service,
     resource,
@@ -145,6 +146,7 @@ fn describe(service: Str, resource: Resource, size: Int, assessed: Assessment) -
     freed: reservations.sum(reserved => i128(reserved) - size),
     reason: reason_for(size, assessed),
     demand,
+    minimum_effect,
   }
 }
 
@@ -152,7 +154,7 @@ fn reason_for(size: Int, assessed: Assessment) -> Reason {
   if size < assessed.current { return :oversized }
   if assessed.fatal_size is some(fatal) and assessed.current <= fatal { return :killed }
   if assessed.failed_reduction is some(failed) and assessed.current <= failed { return :setback }
-  :tight
+  if assessed.minimum_effect is :caused_raise { :below_minimum } else { :tight }
 }
 
 // The capacity that the change moves, in bytes of memory or their worth in processor time.

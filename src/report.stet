@@ -44,8 +44,12 @@ fn why(change: Change) -> Text {
   match change.reason {
     :killed => "killed for lack of memory"
     :setback => "an earlier reduction went badly"
-    :tight | :oversized =>
-      "usually {resource.rounded(demand.usual)}, peak {resource.rounded(demand.peak)}"
+    :below_minimum => "below its minimum"
+    :tight | :oversized => {
+      usage = "usually {resource.rounded(demand.usual)}, peak {resource.rounded(demand.peak)}"
+      :enlarged(minimum) = change.minimum_effect else return usage
+      "{usage}, minimum {resource.exact(minimum)}"
+    }
   }
 }
 

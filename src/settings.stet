@@ -2,7 +2,7 @@
 // a setting applies at once and can be removed without a trace.
 import bytes { Bytes }
 import time
-import ./quantities { Resource }
+import ./quantities { Amount, Resource }
 import ./sizing { Step }
 
 pub type CycleDays = Int where 1 <= it <= 366
@@ -39,6 +39,13 @@ pub fn Settings.changed_by(self, changes: [Setting]) -> Settings {
   }
 
   changed
+}
+
+pub fn Settings.minimum(self, resource: Resource) -> Amount {
+  match resource {
+    :memory => @min_memory else 0
+    :cpu => @min_cpu else 0
+  }
 }
 
 pub fn Settings.is_empty(self) -> Bool { self == Settings {} }

@@ -24,6 +24,7 @@ pub data Facts {
   too_small: Amount? = none,
   // A size to go back to, if the current one is too small.
   fallback: Amount = 0,
+  minimum: Amount = 0,
   may_reduce: Bool,
 }
 
@@ -41,6 +42,7 @@ pub fn frees_enough(reservations: [Amount], size: Int) -> Bool {
 pub fn new_size(facts: Facts, step: Step) -> Int? {
   claim if result is some(size) { size > 0 and size % step == 0 and size != facts.current }
   claim if result is some(size) and facts.too_small is some(failed) { size > failed }
+  claim if result is some(size) { size >= facts.minimum }
   claim if result is some(size) {
     size * 100 >= facts.demand.peak * 110 and size * 100 >= facts.demand.usual * 125
   }
@@ -49,14 +51,14 @@ pub fn new_size(facts: Facts, step: Step) -> Int? {
     facts.may_reduce and size * 10 <= facts.current * 9
   }
 
-  // Silence can't hide a size that has failed, or that a peak doesn't fit in.
-  claim if facts.demand.peak > facts.current
+  // Silence can't hide a size that has failed, is below the minimum, or that a peak doesn't fit in.
+  claim if max(facts.demand.peak, facts.minimum) > facts.current
       or (facts.too_small is some(failed) and facts.current <= failed) {
     result is some(size) and size > facts.current
   }
 
   Facts { current, demand, .. } = facts
-  least = max(with_headroom(facts.too_small else 0, failure_headroom), 1)
+  least = max(with_headroom(facts.too_small else 0, failure_headroom), max(facts.minimum, 1))
   needed =
     max(with_headroom(demand.usual, usual_headroom), with_headroom(demand.peak, peak_headroom))
   size = max(needed, least).round_up(step)
@@ -64,7 +66,7 @@ pub fn new_size(facts: Facts, step: Step) -> Int? {
     return max(size, facts.fallback.round_up(step))
   }
 
-  if is_tight(max(demand.usual, demand.peak), current) { return size }
+  if is_tight(max(demand.usual, demand.peak), current) or current < facts.minimum { return size }
   if facts.may_reduce and (current - size) * 100 >= current * worthwhile_percent { return size }
   none
 }

@@ -32,6 +32,14 @@ test "a size that failed is left behind, however little is used" {
     is none
 }
 
+test "a size is at least the minimum, and is only raised for it if it's below it" {
+  expect new_size(Facts { ..facts(2000, usual: 1, peak: 1), minimum: 1000 }, 64) == 1024
+  expect new_size(Facts { ..facts(1137, usual: 1, peak: 1), minimum: 1000 }, 64) is none
+  expect new_size(Facts { ..facts(1000, usual: 1, peak: 1), minimum: 1000 }, 64) is none
+  expect new_size(Facts { ..facts(999, usual: 1, peak: 1), minimum: 1000 }, 64) == 1024
+  expect new_size(Facts { ..facts(999, usual: 900, peak: 900), minimum: 1000 }, 64) == 1152
+}
+
 test "advice that has been followed isn't changed again" (before: Facts, step: Step) {
   size = new_size(before, step) else return
   followed = Facts { ..before, current: Amount.of(size) else return }
