@@ -10,6 +10,7 @@ import ./usage { Demand }
 // Peaks count for this much longer than a cycle, so that even a short cycle sees two month ends.
 const extra_lookback_days = 62
 
+// The run's options.
 pub data Policy { cycle_days: CycleDays, memory_step: Step, cpu_step: Step }
 
 pub fn Policy.step(self, resource: Resource) -> Step {
@@ -19,7 +20,13 @@ pub fn Policy.step(self, resource: Resource) -> Step {
   }
 }
 
-pub fn Policy.cycle_seconds(self) -> Int { @cycle_days * seconds_per_day }
+pub fn Policy.cycle_days_for(self, service: Service) -> CycleDays {
+  service.settings.cycle_days else @cycle_days
+}
+
+pub fn Policy.cycle_seconds_for(self, service: Service) -> Int {
+  @cycle_days_for(service) * seconds_per_day
+}
 
 // Why no reduction may be offered yet.
 pub type Hold = observing(days: Int) | recent_kill | recent_setback | on_trial
@@ -41,7 +48,7 @@ pub data Assessment {
 // The observed cycle and the peaks come from the same days, so a reduction allows for every peak of
 // the cycle that justified it.
 fn lookback_start(service: Service, policy: Policy) -> Day {
-  max(day_of(service.newest) - policy.cycle_days - extra_lookback_days, 0)
+  max(day_of(service.newest) - policy.cycle_days_for(service) - extra_lookback_days, 0)
 }
 
 // The rules that any advice has to keep, in the spec's terms.
@@ -50,10 +57,10 @@ pub spec fn is_safe(service: Service, resource: Resource, to: Int, policy: Polic
     and to >= minimum_of(service.settings, resource)
     and to % (if resource is :memory { policy.memory_step } else { policy.cpu_step }) == 0
     and (service.reservations(resource).all(reserved => reserved <= to)
-      or (has_seen_cycle(service, policy.cycle_days)
+      or (has_seen_cycle(service, cycle_of(service.settings, policy))
         and frees_a_tenth(service.reservations(resource), to)))
     and (resource is :cpu or not kills_a_recent_release(service, to))
-    and has_room_for_peaks(service, resource, to, policy.cycle_days)
+    and has_room_for_peaks(service, resource, to, cycle_of(service.settings, policy))
     and service.trials.all(trial => not is_repeated_by(trial, resource, to))
     and not service.has_failed(resource, to, 0)
 }
@@ -68,13 +75,17 @@ pub spec fn needs_raise(service: Service, resource: Resource, policy: Policy) ->
       or service.has_failed(resource, reserved, 0)
       or reserved < minimum_of(service.settings, resource)
       or any day: Day {
-        is_recent_peak(service, resource, day, reserved + 1, policy.cycle_days)
+        is_recent_peak(service, resource, day, reserved + 1, cycle_of(service.settings, policy))
       }
   }
 }
 
 pub spec fn minimum_of(settings: Settings, resource: Resource) -> Int {
   (if resource is :memory { settings.min_memory } else { settings.min_cpu }) else 0
+}
+
+pub spec fn cycle_of(settings: Settings, policy: Policy) -> Int {
+  settings.cycle_days else policy.cycle_days
 }
 
 spec fn has_seen_cycle(service: Service, days: Int) -> Bool {
@@ -121,7 +132,7 @@ spec fn is_repeated_by(trial: Trial, resource: Resource, size: Int) -> Bool {
 }
 
 fn is_within_cycle(service: Service, time: Second, policy: Policy) -> Bool {
-  service.newest - time < policy.cycle_seconds()
+  service.newest - time < policy.cycle_seconds_for(service)
 }
 
 fn failed_reduction(service: Service, resource: Resource) -> Amount? {
@@ -153,11 +164,11 @@ fn fallback(service: Service, resource: Resource, current: Amount, policy: Polic
 }
 
 fn find_hold(service: Service, resource: Resource, policy: Policy) -> Hold? {
-  claim if result is none { has_seen_cycle(service, policy.cycle_days) }
+  claim if result is none { has_seen_cycle(service, cycle_of(service.settings, policy)) }
 
   since = lookback_start(service, policy)
   observed = service.usage.coverage.longest_stretch(since, day_of(service.newest))
-  if observed < policy.cycle_seconds() { return :observing(observed / seconds_per_day) }
+  if observed < policy.cycle_seconds_for(service) { return :observing(observed / seconds_per_day) }
 
   trials = service.trials.filter(trial => trial.resource == resource)
   if trials.any(

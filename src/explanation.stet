@@ -16,7 +16,7 @@ pub fn explain(name: Str, service: Service, policy: Policy) -> Text {
   var parts: List<Text> = [heading, sizes_table(service, policy), peaks_table(service)]
   if not service.releases.killed_at.is_empty() { parts.push(kills_table(service)) }
   earlier = results.of_service(name, service, policy)
-  if not earlier.is_empty() { parts.push(results.as_table(earlier, policy)) }
+  if not earlier.is_empty() { parts.push(results.as_table(earlier)) }
   parts.join("\n")
 }
 
@@ -29,21 +29,21 @@ fn sizes_table(service: Service, policy: Policy) -> Text {
       resource.exact(assessed.current),
       resource.rounded(assessed.demand.usual),
       resource.rounded(assessed.demand.peak),
-      verdict(resource, assessed, policy),
+      verdict(resource, assessed, policy.cycle_days_for(service)),
     ])
   }
 
   unicode.format_table(rows, [:left, :right, :right, :right])
 }
 
-fn verdict(resource: Resource, assessed: Assessment, policy: Policy) -> Text {
+fn verdict(resource: Resource, assessed: Assessment, cycle_days: Int) -> Text {
   if assessed.new_size is some(size) {
     return "{if size < assessed.current { "reduce" } else { "raise" }} to {resource.exact(size)}"
   }
 
   hold = assessed.hold else return "keep: no change is worth making"
   match hold {
-    :observing(days) => "keep: observed for {days} of {policy.cycle_days} days"
+    :observing(days) => "keep: observed for {days} of {cycle_days} days"
     :recent_kill => "keep: killed less than a cycle ago"
     :recent_setback => "keep: a change went badly less than a cycle ago"
     :on_trial => "keep: changed less than a cycle ago"

@@ -24,6 +24,9 @@ pub type History { pub readonly services: Map<Text, Service> = Map() }
     }
   }
 
+  // Settings last until they're changed.
+  claim every method except [configure] { @has_settings_of(old self) }
+
 History is Bytes { is_saved = true }
 
 pub fn History.new() -> History { History {} }
@@ -32,6 +35,14 @@ pub spec fn History.remembers(self, earlier: History) -> Bool {
   every name, before in earlier.services {
     @services.get(name) is some(after) and after.remembers(before)
   }
+}
+
+pub spec fn History.settings_of(self, name: Str) -> Settings {
+  @services.get(name)?.settings else Settings {}
+}
+
+pub spec fn History.has_settings_of(self, other: History) -> Bool {
+  every name: Text { @settings_of(name) == other.settings_of(name) }
 }
 
 pub spec fn History.knows(self, sample: Sample) -> Bool {
@@ -70,6 +81,10 @@ pub fn History.remember_advice(edit self, name: Str, resource: Resource, from: A
 }
 
 pub fn History.configure(edit self, name: Str, settings: Settings) {
+  claim every other: Text {
+    @settings_of(other) == if other == name { settings } else { (old self).settings_of(other) }
+  }
+
   edit service = @services.get(name) else panic("settings are for a known service")
   service.configure(settings)
 }

@@ -725,6 +725,49 @@ test "a minimum withdraws advice that's below it, and its own advice is watched"
   })
 }
 
+test "services that are being observed are counted for each length of cycle" with scenarios {
+  with_tool(() => {
+    for name in ["a", "b", "c", "d", "e"] { fold_rows(rows(0, 9, idle.replace("api", name))) }
+    for options in ["a --cycle 100", "b --cycle 9", "c --cycle 31", "d --cycle 8"] {
+      set_options(options)
+    }
+
+    expect lines_of(run_command("advise").stdout, ["reduce", "No"]) == [
+      "reduce d cpu 2 250m 1 usually 200m, peak 200m",
+      "reduce d memory 2Gi 512Mi 1 usually 400Mi, peak 400Mi",
+      "No reduction yet for 1 service, until a full 9-day cycle has been observed.",
+      "No reduction yet for 2 services, until a full 31-day cycle has been observed.",
+      "No reduction yet for 1 service, until a full 100-day cycle has been observed.",
+    ]
+  })
+}
+
+test "a service's own cycle acts just as the run's does, and replaces it" with scenarios {
+  cycle = each(1, 7, 92, 366)
+  with_tool(() => {
+    fold_rows(rows(0, 1, "api,a,v1,900Mi,2Gi,200m,2,1") + rows(1, 110, idle))
+    _ = earlier_advice()
+    fold_rows(rows(110, 115, "api,a,v1,400Mi,2Gi,200m,250m,"))
+    advice = run_command("advise --dry-run --cycle {cycle}")
+    shown = run_command("show api --cycle {cycle}").stdout
+    set_options("api --cycle {cycle}")
+    expect run_command("advise --dry-run --cycle 40") == advice
+    expect run_command("show api --cycle 40").stdout.replace("Settings: cycle {cycle}\n", "")
+      == shown
+  })
+}
+
+test "a setback leads the results for its own service's cycle" with scenarios {
+  with_third_layout(() => {
+    fold_rows(rows(0, 45, "web,a,v1,800Mi,1Gi,200m,2,"))
+    _ = earlier_advice()
+    fold_rows(rows(45, 47, "web,a,v1,800Mi,1Gi,200m,250m,"))
+    expect earlier_advice("--top 1").contains("went badly: undone")
+    set_options("api --cycle 2")
+    expect earlier_advice("--top 1").contains("fine for 1 of 31 days")
+  })
+}
+
 table Used | amount: Int {
   low      | 96
   middle   | 256

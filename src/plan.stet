@@ -2,6 +2,7 @@
 import ./assessment { Assessment, MinimumEffect, Policy, assess, is_safe, needs_raise }
 import ./history { History }
 import ./quantities { Amount, Resource }
+import ./settings { CycleDays }
 import ./usage { Demand }
 
 // For ranking, a core is worth about four gibibytes, as on a general-purpose node.
@@ -29,7 +30,8 @@ pub data Plan {
   changes: List<Change>,
   // The changes that didn't make the list.
   others: List<Change>,
-  observing: Size,
+  // How many services are waiting for each length of cycle.
+  observing: Map<CycleDays, Int>,
   absent: Size,
 }
 
@@ -71,7 +73,7 @@ pub fn make_plan(history: History, policy: Policy, top: Int) -> Plan {
   }
 
   newest = history.newest()
-  var found = List<Change>(), observing: Size = 0, absent: Size = 0
+  var found = List<Change>(), observing = Map<CycleDays, Int>(), absent: Size = 0
   for name, service in history.services {
     invariant found.all(change => is_safe_change(history, change, policy))
     invariant found.all(change => is_added_up(history, change))
@@ -100,7 +102,10 @@ pub fn make_plan(history: History, policy: Policy, top: Int) -> Plan {
       }
 
       assessed = assess(service, resource, policy)
-      if resource is :memory and assessed.hold is some(:observing(_)) { observing += 1 }
+      if resource is :memory and assessed.hold is some(:observing(_)) {
+        observing.increment(policy.cycle_days_for(service))
+      }
+
       if assessed.new_size is some(size) {
         found.push(describe(name, resource, size, assessed))
         prove if size > assessed.current { has_raise(found, name, resource) }

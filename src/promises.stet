@@ -4,7 +4,7 @@
 // events, and the claims hold for every such list.
 part proofs/promises
 
-import ./assessment { Policy }
+import ./assessment { Policy, cycle_of }
 import ./calendar { Day, Second, month_end }
 import ./history { History }
 import ./plan { Change, is_safe_change, make_plan }
@@ -22,10 +22,13 @@ pub type Event =
 pub fn advice_after(events: [Event], policy: Policy, top: Int) -> List<Change> {
   claim every change in result { avoids_kills(events, change) }
   claim every change in result {
-    change.to >= change.from or observed_for(events, change.service, policy.cycle_days)
+    change.to >= change.from
+      or observed_for(events, change.service, cycle_after(events, change.service, policy))
   }
 
-  claim every change in result { fits_memory_peaks(events, change, policy.cycle_days) }
+  claim every change in result {
+    fits_memory_peaks(events, change, cycle_after(events, change.service, policy))
+  }
 
   // Rule 4.
   claim every change in result {
@@ -42,16 +45,30 @@ pub fn advice_after(events: [Event], policy: Policy, top: Int) -> List<Change> {
   }
 
   prove every change in changes {
-    change.to >= change.from or observed_for(events, change.service, policy.cycle_days)
+    change.to >= change.from
+      or observed_for(events, change.service, cycle_after(events, change.service, policy))
   } by {
     cycle_was_observed(events, history, change, policy)
   }
 
-  prove every change in changes { fits_memory_peaks(events, change, policy.cycle_days) } by {
+  prove every change in changes {
+    fits_memory_peaks(events, change, cycle_after(events, change.service, policy))
+  } by {
     peaks_fit(events, history, change, policy)
   }
 
   changes
+}
+
+// The settings that the service was last given.
+spec fn settings_after(events: [Event], service: Str) -> Settings {
+  last = events.last() else return Settings {}
+  if last is :configure(name, settings) and name == service { return settings }
+  settings_after(events[..events.size - 1], service)
+}
+
+spec fn cycle_after(events: [Event], service: Str, policy: Policy) -> Int {
+  cycle_of(settings_after(events, service), policy)
 }
 
 // Rule 1. The size is above all that a killed instance used or reserved, if its release has a
@@ -126,11 +143,12 @@ spec fn has_sample_at(events: [Event], service: Str, time: Int) -> Bool {
   }
 }
 
-// The history knows every sample, and has made none up.
+// The history knows every sample and setting, and has made none up.
 spec fn reflects(history: History, events: [Event]) -> Bool {
   (every event in events {
     if event is :add(sample) { history.knows(sample) }
   })
+    and (every name: Text { history.settings_of(name) == settings_after(events, name) })
     and every name: Text {
       every day: Day {
         every time: Second {

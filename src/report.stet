@@ -11,12 +11,7 @@ import ./settings { Settings }
 pub fn advice(history: History, plan: Plan, policy: Policy, top: Int) -> Text {
   services = history.services.size.with_noun("service", "services")
   heading = "Advice for {services}, from samples up to {date_of(history.newest())}\n"
-  [
-    heading,
-    changes_table(plan.changes),
-    totals(plan, policy),
-    results.summary(history, policy, top),
-  ]
+  [heading, changes_table(plan.changes), totals(plan), results.summary(history, policy, top)]
     .filter(part => not part.is_empty())
     .join("\n")
 }
@@ -53,7 +48,7 @@ fn why(change: Change) -> Text {
   }
 }
 
-fn totals(plan: Plan, policy: Policy) -> Text {
+fn totals(plan: Plan) -> Text {
   var text = ""
   reductions = plan.changes.filter(change => change.is_reduction())
   if not reductions.is_empty() { text += "The reductions free {capacity(reductions, 1)}.\n" }
@@ -67,9 +62,9 @@ fn totals(plan: Plan, policy: Policy) -> Text {
       + "{more_reductions.with_noun("reduction", "reductions")}. Use --top to see more.\n"
   }
 
-  if plan.observing > 0 {
-    text += "No reduction yet for {plan.observing.with_noun("service", "services")}, "
-      + "until a full {policy.cycle_days}-day cycle has been observed.\n"
+  for days in plan.observing.keys().sorted() {
+    text += "No reduction yet for {plan.observing[days].with_noun("service", "services")}, "
+      + "until a full {days}-day cycle has been observed.\n"
   }
 
   if plan.absent > 0 {

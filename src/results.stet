@@ -4,6 +4,7 @@ import ./assessment { Policy, assess }
 import ./calendar { date_of, seconds_per_day }
 import ./history { History }
 import ./service { Service }
+import ./settings { CycleDays }
 import ./trial { Setback, Trial }
 
 type Status =
@@ -24,7 +25,7 @@ table Group     | words: Str {
   not_applied   | "not applied"
 }
 
-pub type Result { service: Text, trial: Trial, status: Status }
+pub type Result { service: Text, trial: Trial, status: Status, cycle_days: CycleDays }
 
 fn status_of(trial: Trial, service: Service, policy: Policy) -> Status {
   if trial.setback() is some(setback) { return :went_badly(setback) }
@@ -44,15 +45,19 @@ fn status_of(trial: Trial, service: Service, policy: Policy) -> Status {
 
   // Only the time since every instance has had the change counts.
   lasted = applied.last - max(applied.first, trial.last_unmoved else 0)
-  if lasted >= policy.cycle_seconds() { return :held }
+  if lasted >= policy.cycle_seconds_for(service) { return :held }
   if is_recent and lasted >= 0 { :on_trial(lasted / seconds_per_day) } else { :changed_again }
 }
 
 // Advice that no sample has followed yet has no result.
 pub fn of_service(name: Str, service: Service, policy: Policy) -> List<Result> {
-  service.trials
-    .filter(trial => trial.given < service.newest)
-    .map(trial => Result { service: name, trial, status: status_of(trial, service, policy) })
+  cycle_days = policy.cycle_days_for(service)
+  service.trials.filter(trial => trial.given < service.newest).map(trial => Result {
+    service: name,
+    trial,
+    status: status_of(trial, service, policy),
+    cycle_days,
+  })
 }
 
 // Returns the tally of all remembered advice, and the `top` results that are most in need of
@@ -66,8 +71,8 @@ pub fn summary(history: History, policy: Policy, top: Int) -> Text {
 
   if results.is_empty() { return "" }
 
-  cycle_start = newest - policy.cycle_seconds()
   results.sort_by(result => {
+    cycle_start = newest - result.cycle_days * seconds_per_day
     is_fresh_setback = result.status is :went_badly(setback) and setback.time > cycle_start
     (
       not is_fresh_setback,
@@ -77,7 +82,7 @@ pub fn summary(history: History, policy: Policy, top: Int) -> Text {
     )
   })
 
-  "Earlier advice: {tally(results)}\n\n{as_table(results.first_items(top), policy)}"
+  "Earlier advice: {tally(results)}\n\n{as_table(results.first_items(top))}"
 }
 
 fn Result.group(self) -> Group {
@@ -99,7 +104,7 @@ fn tally(results: [Result]) -> Text {
     .join(", ")
 }
 
-pub fn as_table(results: [Result], policy: Policy) -> Text {
+pub fn as_table(results: [Result]) -> Text {
   var rows: List<List<Text>> = [["ADVISED", "SERVICE", "RESOURCE", "FROM", "TO", "RESULT"]]
   for result in results {
     trial = result.trial
@@ -109,14 +114,14 @@ pub fn as_table(results: [Result], policy: Policy) -> Text {
       trial.resource.name,
       trial.resource.exact(trial.from),
       trial.resource.exact(trial.to),
-      result.words(policy),
+      result.words(),
     ])
   }
 
   unicode.format_table(rows, [:left, :left, :left, :right, :right])
 }
 
-fn Result.words(self, policy: Policy) -> Text {
+fn Result.words(self) -> Text {
   resource = @trial.resource
   at_other_size = if @trial.applied is some(applied) and applied.size != @trial.to {
     " at {resource.exact(applied.size)}"
@@ -127,7 +132,7 @@ fn Result.words(self, policy: Policy) -> Text {
   match @status {
     :went_badly(setback) => "went badly: {setback.trouble.name} at {resource.exact(setback.size)} on {date_of(setback.time)}"
     :held => "held for a full cycle{at_other_size}"
-    :on_trial(days) => "fine for {days} of {policy.cycle_days} days{at_other_size}"
+    :on_trial(days) => "fine for {days} of {@cycle_days} days{at_other_size}"
     :partly_applied(moved, running) => "in place on {moved} of {running} instances"
     :changed_again => "applied, and then changed again"
     :waiting => "not applied yet"

@@ -19,23 +19,25 @@ proof fn kills_are_avoided(events: [Event], history: History, change: Change, po
 
 proof fn cycle_was_observed(events: [Event], history: History, change: Change, policy: Policy) {
   require reflects(history, events), is_safe_change(history, change, policy)
-  claim change.to >= change.from or observed_for(events, change.service, policy.cycle_days)
+  claim change.to >= change.from
+    or observed_for(events, change.service, cycle_after(events, change.service, policy))
 
   if change.to >= change.from { return }
   service = history.services[change.service]
-  since = max(service.newest / 86_400 - policy.cycle_days - 62, 0)
+  days = cycle_after(events, change.service, policy)
+  since = max(service.newest / 86_400 - days - 62, 0)
   prove every seconds: Int {
     every from: Day {
       every to: Day {
-        if seconds >= policy.cycle_days * 86_400
+        if seconds >= days * 86_400
             and since <= from
             and service.usage.coverage.is_stretch(from, to, seconds) {
-          observed_for(events, change.service, policy.cycle_days)
+          observed_for(events, change.service, days)
         }
       }
     }
   } by {
-    stretch_is_a_cycle(events, history, change.service, policy.cycle_days, from, to, seconds)
+    stretch_is_a_cycle(events, history, change.service, days, from, to, seconds)
   }
 }
 
@@ -70,7 +72,7 @@ proof fn stretch_is_a_cycle(
 
 proof fn peaks_fit(events: [Event], history: History, change: Change, policy: Policy) {
   require reflects(history, events), is_safe_change(history, change, policy)
-  claim fits_memory_peaks(events, change, policy.cycle_days)
+  claim fits_memory_peaks(events, change, cycle_after(events, change.service, policy))
 
   newest_is_a_sample(events, history, change.service)
 }
