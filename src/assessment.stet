@@ -91,7 +91,11 @@ pub spec fn cycle_of(settings: Settings, policy: Policy) -> Int {
 spec fn has_seen_cycle(service: Service, days: Int) -> Bool {
   any seconds: Int {
     seconds >= days * 86_400
-      and service.usage.coverage.spans(max(service.newest / 86_400 - days - 62, 0), seconds)
+      and service.usage.coverage.spans(
+        max(service.newest / 86_400 - days - 62, 0),
+        seconds,
+        service.settings.days_off else 0,
+      )
   }
 }
 
@@ -167,7 +171,8 @@ fn find_hold(service: Service, resource: Resource, policy: Policy) -> Hold? {
   claim if result is none { has_seen_cycle(service, cycle_of(service.settings, policy)) }
 
   since = lookback_start(service, policy)
-  observed = service.usage.coverage.longest_stretch(since, day_of(service.newest))
+  days_off = service.settings.days_off else 0
+  observed = service.usage.coverage.longest_stretch(since, day_of(service.newest), days_off)
   if observed < policy.cycle_seconds_for(service) { return :observing(observed / seconds_per_day) }
 
   trials = service.trials.filter(trial => trial.resource == resource)

@@ -36,43 +36,49 @@ pub fn Coverage.note(edit self, time: Second) {
   span = Span { first: min(span.first, time), last: max(span.last, time) }
 }
 
-// Two samples from day `since` on are at least `seconds` apart, and no date between them is
-// missing.
-pub spec fn Coverage.spans(self, since: Int, seconds: Int) -> Bool {
+// Two samples from day `since` on are at least `seconds` apart, and at most `days_off` dates in a
+// row are missing between them.
+pub spec fn Coverage.spans(self, since: Int, seconds: Int, days_off: Int) -> Bool {
   any from: Day {
-    any to: Day { since <= from and @is_stretch(from, to, seconds) }
+    any to: Day { since <= from and @is_stretch(from, to, seconds, days_off) }
   }
 }
 
-pub spec fn Coverage.is_stretch(self, from: Day, to: Day, seconds: Int) -> Bool {
+pub spec fn Coverage.is_stretch(self, from: Day, to: Day, seconds: Int, days_off: Int) -> Bool {
   from <= to
     and (every day: Day {
-      if from <= day <= to { @days.has(day) }
+      if from <= day <= to { @has_day_between(day - days_off, day) }
     })
     and @days.get(from) is some(start)
     and @days.get(to) is some(end)
     and end.last - start.first >= seconds
 }
 
-// Returns the most seconds that were observed with no date missing, among these days.
-pub fn Coverage.longest_stretch(self, since: Day, until: Day) -> Int {
-  claim result == 0 or @spans(since, result)
+pub spec fn Coverage.has_day_between(self, first: Int, last: Int) -> Bool {
+  any day: Day { first <= day <= last and @days.has(day) }
+}
 
-  var longest = 0, start: Day? = none
+// Returns the most seconds that were observed among these days, with at most `days_off` dates
+// missing in a row.
+pub fn Coverage.longest_stretch(self, since: Day, until: Day, days_off: Size) -> Int {
+  claim result == 0 or @spans(since, result, days_off)
+
+  var longest = 0, start: Day? = none, last_seen: Day = since
   for day in since..until + 1 {
     invariant if start is some(from) {
-      since <= from < day and every seen: Day {
-        if from <= seen < day { @days.has(seen) }
+      since <= from <= last_seen < day and @days.has(last_seen) and every seen: Day {
+        if from <= seen < day { @has_day_between(seen - days_off, seen) }
       }
     }
 
     span = @days.get(day) else {
-      start = none
+      if day - last_seen > days_off { start = none }
       continue
     }
 
     first_day: Day = start else day
     start = first_day
+    last_seen = day
     seconds = span.last - @days[first_day].first
     longest = max(longest, seconds)
   }

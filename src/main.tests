@@ -768,6 +768,33 @@ test "a setback leads the results for its own service's cycle" with scenarios {
   })
 }
 
+test "days off let a service that's off at weekends be reduced, after a whole cycle"
+    with scenarios {
+  with_tool(() => {
+    for week in 0..4 { fold_rows(rows(7 * week, 7 * week + 5, idle)) }
+    fold_rows(rows(28, 31, idle))
+    set_options("api --days-off 2")
+    expect run_command("show api").stdout.contains("keep: observed for 30 of 31 days\n")
+    fold_rows(rows(31, 32, idle))
+    expect advised(run_command("advise").stdout, :cpu) == 250
+    set_options("api --days-off 1")
+    expect run_command("show api").stdout.contains("keep: observed for 4 of 31 days\n")
+  })
+}
+
+test "a service is left out when it's over a week and its days off behind" with scenarios {
+  with_third_layout(() => {
+    set_options("api --days-off 3")
+    fold_rows(rows(54, 55, idle.replace("api", "web")))
+    output = run_command("advise").stdout
+    expect advised(output, :memory) == 512 << 20 and output.contains("512Mi  not applied yet\n")
+
+    fold_rows("{new_year + 54 * day + 18 * hour + 1},{idle.replace("api", "web")}\n")
+    later = run_command("advise").stdout
+    expect not later.contains("api") and later.contains("No advice for 1 service")
+  })
+}
+
 table Used | amount: Int {
   low      | 96
   middle   | 256

@@ -61,7 +61,7 @@ pub fn make_plan(history: History, policy: Policy, top: Int) -> Plan {
   // A raise that's needed is never dropped, and is only left off the list if that's full of raises.
   claim every name, service in history.services {
     every resource: Resource {
-      if history.newest() - service.newest <= 7 * 86_400
+      if history.newest() - service.newest <= (7 + (service.settings.days_off else 0)) * 86_400
           and needs_raise(service, resource, policy) {
         has_raise(result.changes, name, resource) or has_raise(result.others, name, resource)
       }

@@ -71,6 +71,10 @@ spec fn cycle_after(events: [Event], service: Str, policy: Policy) -> Int {
   cycle_of(settings_after(events, service), policy)
 }
 
+spec fn days_off_after(events: [Event], service: Str) -> Int {
+  settings_after(events, service).days_off else 0
+}
+
 // Rule 1. The size is above all that a killed instance used or reserved, if its release has a
 // sample in the service's last day.
 spec fn avoids_kills(events: [Event], change: Change) -> Bool {
@@ -89,8 +93,8 @@ spec fn avoids_kills(events: [Event], change: Change) -> Bool {
   }
 }
 
-// Rule 2. Two of the service's samples are this many days apart, every date between them has one
-// too, and the first is at most 62 dates older than the last cycle.
+// Rule 2. Two of the service's samples are this many days apart, no more dates in a row between
+// them lack one than its days off, and the first is at most 62 dates older than the last cycle.
 spec fn observed_for(events: [Event], service: Str, days: Int) -> Bool {
   any first: Second {
     any last: Second { is_cycle(events, service, days, first, last) }
@@ -103,7 +107,9 @@ spec fn is_cycle(events: [Event], service: Str, days: Int, first: Second, last: 
     and has_sample_at(events, service, last)
     and is_recent(events, service, first / 86_400, days)
     and every date: Day {
-      if first / 86_400 <= date <= last / 86_400 { has_sample_on(events, service, date) }
+      if first / 86_400 <= date <= last / 86_400 {
+        has_sample_between(events, service, date - days_off_after(events, service), date)
+      }
     }
 }
 
@@ -125,9 +131,9 @@ spec fn is_recent(events: [Event], service: Str, date: Int, days: Int) -> Bool {
   has_none_after(events, service, (date + days + 62 + 1) * 86_400 - 1)
 }
 
-spec fn has_sample_on(events: [Event], service: Str, date: Day) -> Bool {
+spec fn has_sample_between(events: [Event], service: Str, first: Int, last: Int) -> Bool {
   any event in events {
-    event is :add(sample) and sample.service == service and sample.time / 86_400 == date
+    event is :add(sample) and sample.service == service and first <= sample.time / 86_400 <= last
   }
 }
 

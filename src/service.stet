@@ -157,7 +157,9 @@ pub fn Service.reservations(self, resource: Resource) -> List<Amount> {
 pub fn Service.recently(self) -> Int { @newest - seconds_per_day }
 
 // `now` is the time of the newest sample of any service.
-pub fn Service.is_gone(self, now: Second) -> Bool { now - @newest > 7 * seconds_per_day }
+pub fn Service.is_gone(self, now: Second) -> Bool {
+  now - @newest > (7 + (@settings.days_off else 0)) * seconds_per_day
+}
 
 // Forgets the detail that's no longer needed, which keeps the saved history small.
 pub fn Service.compact(edit self) {

@@ -31,7 +31,12 @@ proof fn cycle_was_observed(events: [Event], history: History, change: Change, p
       every to: Day {
         if seconds >= days * 86_400
             and since <= from
-            and service.usage.coverage.is_stretch(from, to, seconds) {
+            and service.usage.coverage.is_stretch(
+              from,
+              to,
+              seconds,
+              days_off_after(events, change.service),
+            ) {
           observed_for(events, change.service, days)
         }
       }
@@ -51,7 +56,12 @@ proof fn stretch_is_a_cycle(
   seconds: Int,
 ) {
   require reflects(history, events), history.services.has(name)
-  require history.services[name].usage.coverage.is_stretch(from, to, seconds)
+  require history.services[name].usage.coverage.is_stretch(
+    from,
+    to,
+    seconds,
+    days_off_after(events, name),
+  )
   require seconds >= days * 86_400, from >= history.services[name].newest / 86_400 - days - 62
   claim observed_for(events, name, days)
 
@@ -59,10 +69,10 @@ proof fn stretch_is_a_cycle(
   first = spans[from].first
   last = spans[to].last
 
-  // The ends of the stretch, and a time on each date between them, are those of real samples.
+  // The ends of the stretch, and a time on each date that has any, are those of real samples.
   prove history.cites(name, from, first) and history.cites(name, to, last)
   prove every date: Day {
-    if from <= date <= to { has_sample_on(events, name, date) }
+    if spans.has(date) { has_sample_between(events, name, date, date) }
   } by {
     prove history.cites(name, date, spans[date].first)
   }
