@@ -1,4 +1,5 @@
 // Gathers the facts about one resource of one service, and asks the sizing rule about them.
+import time
 import ./calendar { Day, Second, day_of, month_end, seconds_per_day }
 import ./quantities { Amount, Resource }
 import ./service { Service }
@@ -29,7 +30,12 @@ pub fn Policy.cycle_seconds_for(self, service: Service) -> Int {
 }
 
 // Why no reduction may be offered yet.
-pub type Hold = observing(days: Int) | recent_kill | recent_setback | on_trial
+pub type Hold =
+  | frozen(until: time.Date)
+  | observing(days: Int)
+  | recent_kill
+  | recent_setback
+  | on_trial
 
 // What the service's minimum did to the new size, if there is one.
 pub type MinimumEffect = nothing | enlarged(minimum: Amount) | caused_raise
@@ -57,7 +63,8 @@ pub spec fn is_safe(service: Service, resource: Resource, to: Int, policy: Polic
     and to >= minimum_of(service.settings, resource)
     and to % (if resource is :memory { policy.memory_step } else { policy.cpu_step }) == 0
     and (service.reservations(resource).all(reserved => reserved <= to)
-      or (has_seen_cycle(service, cycle_of(service.settings, policy))
+      or (not is_frozen(service.settings, service.newest)
+        and has_seen_cycle(service, cycle_of(service.settings, policy))
         and frees_a_tenth(service.reservations(resource), to)))
     and (resource is :cpu or not kills_a_recent_release(service, to))
     and has_room_for_peaks(service, resource, to, cycle_of(service.settings, policy))
@@ -86,6 +93,11 @@ pub spec fn minimum_of(settings: Settings, resource: Resource) -> Int {
 
 pub spec fn cycle_of(settings: Settings, policy: Policy) -> Int {
   settings.cycle_days else policy.cycle_days
+}
+
+// A service whose newest sample is at this time is frozen.
+pub spec fn is_frozen(settings: Settings, newest: Int) -> Bool {
+  settings.freeze_until is some(date) and newest < (date.day_number() + 1) * 86_400
 }
 
 spec fn has_seen_cycle(service: Service, days: Int) -> Bool {
@@ -169,6 +181,11 @@ fn fallback(service: Service, resource: Resource, current: Amount, policy: Polic
 
 fn find_hold(service: Service, resource: Resource, policy: Policy) -> Hold? {
   claim if result is none { has_seen_cycle(service, cycle_of(service.settings, policy)) }
+  claim (result is some(:frozen(_))) == is_frozen(service.settings, service.newest)
+
+  if service.settings.freeze_until is some(date) and day_of(service.newest) <= date.day_number() {
+    return :frozen(date)
+  }
 
   since = lookback_start(service, policy)
   days_off = service.settings.days_off else 0

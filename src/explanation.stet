@@ -43,6 +43,7 @@ fn verdict(resource: Resource, assessed: Assessment, cycle_days: Int) -> Text {
 
   hold = assessed.hold else return "keep: no change is worth making"
   match hold {
+    :frozen(until) => "keep: frozen until {until}"
     :observing(days) => "keep: observed for {days} of {cycle_days} days"
     :recent_kill => "keep: killed less than a cycle ago"
     :recent_setback => "keep: a change went badly less than a cycle ago"

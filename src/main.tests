@@ -795,6 +795,118 @@ test "a service is left out when it's over a week and its days off behind" with 
   })
 }
 
+test "a freeze withdraws reductions, until a sample from after its date" with scenarios {
+  with_third_layout(() => {
+    set_options("api --freeze-until 2020-02-14")
+    fold_rows("{new_year + 45 * day - 1},api,a,v1,400Mi,2Gi,200m,1900m,\n")
+    expect lines_of(run_command("show api").stdout, ["memory", "cpu"]) == [
+      "memory 2Gi 400Mi 400Mi keep: frozen until 2020-02-14",
+      "cpu 1900m 200m 200m keep: frozen until 2020-02-14",
+    ]
+
+    expect earlier_advice().contains("512Mi  not applied, and no longer advised\n")
+    fold_rows("{new_year + 45 * day},api,a,v1,400Mi,2Gi,200m,1900m,\n")
+    output = run_command("advise").stdout
+    expect advised(output, :memory) == 512 << 20 and output.contains("512Mi  not applied yet\n")
+    expect not output.contains("frozen")
+  })
+}
+
+test "frozen services are raised, and are counted apart from the others" with scenarios {
+  with_tool(() => {
+    fold_rows(
+      rows(0, 40, idle)
+        + rows(39, 40, "busy,a,v1,800Mi,1Gi,992m,1,")
+        + rows(39, 40, idle.replace("api", "new"))
+        + rows(0, 1, idle.replace("api", "gone"))
+    )
+    for name in ["api", "busy", "gone"] { set_options("{name} --freeze-until 9999-12-31") }
+    set_options("new --freeze-until 1969-12-31")
+    expect run_command("advise --top 1").stdout == """
+      Advice for 4 services, from samples up to 2020-02-09
+
+      CHANGE  SERVICE  RESOURCE  FROM     TO  INSTANCES  WHY
+      raise   busy     cpu          1  1250m          1  usually 992m, peak 992m
+
+      The raises take 250m CPU.
+      No reduction yet for 1 service, until a full 31-day cycle has been observed.
+      No reduction for 2 frozen services.
+      No advice for 1 service with no samples in the last week.
+
+      """
+  })
+}
+
+// The ticket's samples are at noon, from Thursday 2026-01-01 to 2026-02-06.
+fn ticket_samples() -> Text {
+  var text = ""
+  for date in 0..37 {
+    noon = 1_767_225_600 + date * day + 12 * hour
+    text += "{noon},standby,standby-0,v1,96Mi,8Gi,8m,250m,\n"
+    if date % 7 is not 2 | 3 { text += "{noon},office,office-0,v1,320Mi,4Gi,96m,2,\n" }
+    text += "{noon},shop,shop-0,v1,512Mi,4Gi,496m,500m,\n"
+    text += "{noon},ledger,ledger-0,v1,512Mi,4Gi,96m,2,\n"
+    if date >= 30 { text += "{noon},fresh,fresh-0,v1,512Mi,4Gi,96m,2,\n" }
+  }
+
+  text
+}
+
+test "each service of one cluster is advised by its own settings" with scenarios {
+  with_tool(() => {
+    expect run_command("fold -", input: header + ticket_samples())
+      == CommandResult { stdout: "Counted 145 samples.\n" }
+    for (arguments, line) in [
+      ("standby --min-cpu 0.5 --min-memory 1000Mi", "standby: min-memory 1000Mi, min-cpu 500m"),
+      ("office --days-off 2 --min-cpu none", "office: days-off 2"),
+      ("shop --freeze-until 2026-02-06", "shop: freeze-until 2026-02-06"),
+      ("ledger --cycle 92", "ledger: cycle 92"),
+    ] {
+      expect run_command("set {arguments}") == CommandResult { stdout: "{line}\n" }
+    }
+
+    expect run_command("advise").stdout == """
+      Advice for 5 services, from samples up to 2026-02-06
+
+      CHANGE  SERVICE  RESOURCE  FROM     TO  INSTANCES  WHY
+      raise   shop     cpu       500m   650m          1  usually 496m, peak 496m
+      raise   standby  cpu       250m   500m          1  below its minimum
+      reduce  office   cpu          2   150m          1  usually 96m, peak 96m
+      reduce  standby  memory     8Gi    1Gi          1  usually 96Mi, peak 96Mi, minimum 1000Mi
+      reduce  office   memory     4Gi  448Mi          1  usually 320Mi, peak 320Mi
+
+      The reductions free 10.56Gi of memory and 1.85 CPU.
+      The raises take 400m CPU.
+      No reduction yet for 1 service, until a full 31-day cycle has been observed.
+      No reduction yet for 1 service, until a full 92-day cycle has been observed.
+      No reduction for 1 frozen service.
+
+      """
+
+    expect run_command("show shop").stdout == """
+      shop: 1 instance, from samples up to 2026-02-06
+      Settings: freeze-until 2026-02-06
+
+      RESOURCE  RESERVED  USUALLY   PEAK  ADVICE
+      memory         4Gi    512Mi  512Mi  keep: frozen until 2026-02-06
+      cpu           500m     496m   496m  raise to 650m
+
+      MONTH    MEMORY PEAK  CPU PEAK
+      2026-01        512Mi      496m
+      2026-02        512Mi      496m
+
+      """
+
+    expect run_command("settings").stdout == """
+      ledger: cycle 92
+      office: days-off 2
+      shop: freeze-until 2026-02-06
+      standby: min-memory 1000Mi, min-cpu 500m
+
+      """
+  })
+}
+
 table Used | amount: Int {
   low      | 96
   middle   | 256

@@ -32,6 +32,7 @@ pub data Plan {
   others: List<Change>,
   // How many services are waiting for each length of cycle.
   observing: Map<CycleDays, Int>,
+  frozen: Size,
   absent: Size,
 }
 
@@ -73,7 +74,7 @@ pub fn make_plan(history: History, policy: Policy, top: Int) -> Plan {
   }
 
   newest = history.newest()
-  var found = List<Change>(), observing = Map<CycleDays, Int>(), absent: Size = 0
+  var found = List<Change>(), observing = Map<CycleDays, Int>(), frozen: Size = 0, absent: Size = 0
   for name, service in history.services {
     invariant found.all(change => is_safe_change(history, change, policy))
     invariant found.all(change => is_added_up(history, change))
@@ -106,6 +107,7 @@ pub fn make_plan(history: History, policy: Policy, top: Int) -> Plan {
         observing.increment(policy.cycle_days_for(service))
       }
 
+      if resource is :memory and assessed.hold is some(:frozen(_)) { frozen += 1 }
       if assessed.new_size is some(size) {
         found.push(describe(name, resource, size, assessed))
         prove if size > assessed.current { has_raise(found, name, resource) }
@@ -115,7 +117,7 @@ pub fn make_plan(history: History, policy: Policy, top: Int) -> Plan {
 
   found.sort_by(change => (Int(change.reason), -change.worth(), change.service[..]))
   (changes, others) = pick(found, top)
-  Plan { changes, others, observing, absent }
+  Plan { changes, others, observing, frozen, absent }
 }
 
 // Returns the first `top` raises and reductions, and then the rest.

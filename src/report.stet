@@ -67,6 +67,10 @@ fn totals(plan: Plan) -> Text {
       + "until a full {days}-day cycle has been observed.\n"
   }
 
+  if plan.frozen > 0 {
+    text += "No reduction for {plan.frozen.with_noun("frozen service", "frozen services")}.\n"
+  }
+
   if plan.absent > 0 {
     text += "No advice for {plan.absent.with_noun("service", "services")} "
       + "with no samples in the last week.\n"
