@@ -2,8 +2,9 @@
 import server/scenarios {
   CommandResult, check_all_or_nothing, check_concurrent, read_file_bytes, run_command, write_file,
 }
+import time
 import ./helpers { day, hour }
-import ./model { Model, Row, Use, Verdict }
+import ./model { Model, Own, Row, Use, Verdict }
 
 const header =
   "time,service,instance,release,memory_used,memory_reserved,cpu_used,cpu_reserved,oom_killed\n"
@@ -1115,7 +1116,15 @@ fn Verdict.shown(self, resource: Resource) -> Text {
 }
 
 // One change that the model expects to be listed.
-data Listed { resource: Resource, is_reduction: Bool, columns: Text, freed: Int }
+data Listed { resource: Resource, is_reduction: Bool, columns: Text, why: Text?, freed: Int }
+
+// The model doesn't tell the two kinds of failure apart.
+fn Verdict.why(self, resource: Resource) -> Text? {
+  if @has_failed { return none }
+  if @is_only_for_minimum { return "below its minimum" }
+  minimum = if @enlarged_by is some(size) { ", minimum {resource.exact(size)}" } else { "" }
+  "usually {resource.rounded(@usual)}, peak {resource.rounded(@peak)}{minimum}"
+}
 
 fn Verdict.listed(self, service: Str, resource: Resource, to: Int) -> Listed {
   sizes = "{resource.exact(@from)} {resource.exact(to)} {@reservations.size}"
@@ -1123,6 +1132,7 @@ fn Verdict.listed(self, service: Str, resource: Resource, to: Int) -> Listed {
     resource,
     is_reduction: to < @from,
     columns: "{if to < @from { "reduce" } else { "raise" }} {service} {resource.name} {sizes}",
+    why: @why(resource),
     freed: @reservations.sum() - to * @reservations.size,
   }
 }
@@ -1131,6 +1141,9 @@ fn expect_listed(output: Str, expected: [Listed]) {
   changes = lines_of(output, ["raise", "reduce"])
   expect changes.map(line => line.words().list()[..6].join(" ")).sorted()
     == expected.map(change => copy change.columns).sorted()
+  for change in expected {
+    if change.why is some(why) { expect changes.has("{change.columns} {why}") }
+  }
 
   var totals = List<Text>()
   for (is_reduction, words, sign) in [(true, "reductions free", 1), (false, "raises take", -1)] {
@@ -1146,16 +1159,12 @@ fn expect_listed(output: Str, expected: [Listed]) {
   expect lines_of(output, ["The"]) == totals
 }
 
-test "instances that follow advice in their own ways give the model's levels, holds and totals" (
-  shifts: Shifts,
-  cycle: Length,
-  grain: Grain,
-) with scenarios {
-  set_time_limit(120s)
+// `settings` has what both services are set to after each shift, for as long as it lasts.
+fn compare_with_model(shifts: [Shift], settings: [[Picks; 2]], cycle: Length, grain: Grain) {
   options = "--cycle {cycle.days} --memory-step {grain.step} --cpu-step {grain.step + 1}m"
   with_tool(() => {
     var models = Map<Text, Model>(), advised = Map<(Text, Resource), Int>(), today = 0
-    for shift in shifts {
+    for at, shift in shifts {
       first_day = today + shift.offset.days
       today = max(today, first_day + shift.length.days - 1)
       var input = "", given = Map<Text, List<Row>>()
@@ -1172,11 +1181,16 @@ test "instances that follow advice in their own ways give the model's levels, ho
       newest = models.map((_, model) => model.newest()).max() else 0
       var expected = List<Listed>()
       for name, edit model in models {
+        if settings.get(at) is some(both) {
+          model.own = both[if name == "api" { 0 } else { 1 }].own(model.newest() / day)
+          set_options("{name} {model.own.options()}")
+        }
+
         shown = run_command("show {name} {options}").stdout
         for resource in Resource.all {
           verdict = model.verdict(resource is :memory, cycle.days, grain.step + Int(resource))
           expect lines_of(shown, [resource.name]) == [verdict.shown(resource)]
-          if newest - model.newest() > 7 * day { continue }
+          if newest - model.newest() > (7 + model.own.days_off) * day { continue }
           to = verdict.to else continue
           expected.push(verdict.listed(name, resource, to))
           advised[(name, resource)] = to
@@ -1188,4 +1202,75 @@ test "instances that follow advice in their own ways give the model's levels, ho
       expect_listed(run_command("advise {options}{dry_run}").stdout, expected)
     }
   })
+}
+
+test "instances that follow advice in their own ways give the model's levels, holds and totals" (
+  shifts: Shifts,
+  cycle: Length,
+  grain: Grain,
+) with scenarios {
+  set_time_limit(120s)
+  compare_with_model(shifts, [], cycle, grain)
+}
+
+// The first is no minimum, and the others are around the sizes that instances have.
+table Minimum | amount: Int {
+  unset       | 0
+  low         | 300
+  middle      | 700
+  original    | 2048
+  high        | 2049
+}
+
+// Shifts leave gaps of two dates, and leave a service behind by their lengths.
+table Leave | days: Int {
+  unset     | 0
+  one       | 1
+  two       | 2
+  month     | 24
+}
+
+// The last frozen date, in days after the service's newest.
+table Freeze | days: Int {
+  over       | -1
+  ending     | 0
+  week       | 8
+}
+
+data Picks { memory: Minimum, cpu: Minimum, cycle: Length?, leave: Leave, freeze: Freeze? }
+
+fn Picks.own(self, today: Int) -> Own {
+  Own {
+    min_memory: @memory.amount,
+    min_cpu: @cpu.amount,
+    cycle: @cycle?.days else 0,
+    days_off: @leave.days,
+    frozen_until: if @freeze is some(freeze) { today + freeze.days } else { 0 },
+  }
+}
+
+fn Own.options(self) -> Text {
+  [
+    option("min-memory", @min_memory, "{@min_memory}"),
+    option("min-cpu", @min_cpu, "{@min_cpu}m"),
+    option("cycle", @cycle, "{@cycle}"),
+    option("days-off", @days_off, "{@days_off}"),
+    option("freeze-until", @frozen_until, "{time.Date.from_day_number(@frozen_until)}"),
+  ].join(" ")
+}
+
+fn option(name: Str, number: Int, text: Str) -> Text {
+  if number == 0 { "--{name} none" } else { "--{name} {text}" }
+}
+
+type Settled = List<[Picks; 2]> where 1 <= it.size <= 8
+
+test "services whose settings come and go give the model's advice, and its reasons" (
+  shifts: Shifts,
+  settings: Settled,
+  cycle: Length,
+  grain: Grain,
+) with scenarios {
+  set_time_limit(120s)
+  compare_with_model(shifts, settings, cycle, grain)
 }

@@ -21,7 +21,17 @@ fn Row.needed(self, is_memory: Bool) -> Int {
   if is_memory and @was_killed { (@held() * 5 + 3) / 4 } else { @of(is_memory).used }
 }
 
+// A service's settings. Each is 0 if it isn't set.
+pub data Own {
+  min_memory: Int = 0,
+  min_cpu: Int = 0,
+  cycle: Int = 0,
+  days_off: Int = 0,
+  frozen_until: Int = 0,
+}
+
 pub type Model {
+  pub own: Own = Own {},
   rows: List<Row> = [],
   pub readonly counted: List<Row> = [],
   // Each is a date and an instance that it's closed to.
@@ -145,13 +155,14 @@ fn Model.peak(self, is_memory: Bool, cycle: Int) -> Int {
   peaks.filter(((date, _)) => month(date) >= first_month).map(((_, level)) => level).max() else 0
 }
 
-// The longest time between two recent samples with no date missing between them.
+// The longest time between two recent samples with no more dates missing in a row than the days
+// off.
 fn Model.observed(self, cycle: Int) -> Int {
   since = @newest() / day - cycle - 62
   times = Set.of(@counted.filter(row => row.date() >= since).map(row => row.time)).keys().sorted()
   var longest = 0, start = 0
   for at, time in times {
-    if at == 0 or time / day > times[at - 1] / day + 1 { start = time }
+    if at == 0 or time / day > times[at - 1] / day + 1 + @own.days_off { start = time }
     longest = max(longest, time - start)
   }
 
@@ -321,6 +332,10 @@ fn Model.is_being_taken_back(self, advice: Advice) -> Bool {
 
 // Says why no reduction is offered, in the words that `show` uses.
 fn Model.hold(self, is_memory: Bool, cycle: Int) -> Text? {
+  if @newest() / day <= @own.frozen_until {
+    return "frozen until {time.Date.from_day_number(@own.frozen_until)}"
+  }
+
   observed = @observed(cycle) / day
   if observed < cycle { return "observed for {observed} of {cycle} days" }
   cycle_start = @newest() - cycle * day
@@ -348,9 +363,18 @@ pub data Verdict {
   usual: Int,
   peak: Int,
   hold: Text?,
+  // The minimum, if it made the size larger.
+  enlarged_by: Int? = none,
+  has_failed: Bool = false,
+  is_only_for_minimum: Bool = false,
 }
 
-pub fn Model.verdict(self, is_memory: Bool, cycle: Int, step: Int) -> Verdict {
+pub fn Model.cycle(self, run_cycle: Int) -> Int {
+  if @own.cycle > 0 { @own.cycle } else { run_cycle }
+}
+
+pub fn Model.verdict(self, is_memory: Bool, run_cycle: Int, step: Int) -> Verdict {
+  cycle = @cycle(run_cycle)
   reservations = @reservations(is_memory)
   smallest = reservations.min() else panic("some instance is running")
   largest = reservations.max() else panic("some instance is running")
@@ -372,11 +396,24 @@ pub fn Model.verdict(self, is_memory: Bool, cycle: Int, step: Int) -> Verdict {
   var size = step
   while size * 100 < max(max(usual, failed) * 125, peak * 110) { size += step }
 
-  if smallest <= failed or peak * 100 > smallest * 95 {
-    while size < max(largest, size_before) { size += step }
-    return Verdict { ..keep, from: smallest, to: size }
+  minimum = if is_memory { @own.min_memory } else { @own.min_cpu }
+  is_short = smallest <= failed or peak * 100 > smallest * 95
+  is_raise = is_short or smallest < minimum
+  while is_raise and size < max(largest, size_before) { size += step }
+  enlarged_by = if size < minimum { minimum } else { none }
+  while size < minimum { size += step }
+
+  if is_raise {
+    return Verdict {
+      ..keep,
+      from: smallest,
+      to: size,
+      enlarged_by,
+      has_failed: smallest <= failed,
+      is_only_for_minimum: not is_short,
+    }
   }
 
   is_worthwhile = size * reservations.size * 10 <= reservations.sum() * 9
-  if hold is none and is_worthwhile { Verdict { ..keep, to: size } } else { keep }
+  if hold is none and is_worthwhile { Verdict { ..keep, to: size, enlarged_by } } else { keep }
 }
