@@ -151,11 +151,11 @@ fn is_within_cycle(service: Service, time: Second, policy: Policy) -> Bool {
   service.newest - time < policy.cycle_seconds_for(service)
 }
 
-fn failed_reduction(service: Service, resource: Resource) -> Amount? {
-  claim every trial in service.trials { not is_repeated_by(trial, resource, (result else -1) + 1) }
+fn failed_reduction(trials: [Trial], resource: Resource) -> Amount? {
+  claim every trial in trials { not is_repeated_by(trial, resource, (result else -1) + 1) }
 
   var largest: Amount? = none
-  for trial in service.trials {
+  for trial in trials {
     if trial.resource == resource and trial.is_reduction() and trial.setback() is some(setback) {
       largest = max(setback.size, largest else 0)
     }
@@ -235,7 +235,7 @@ pub fn assess(service: Service, resource: Resource, policy: Policy) -> Assessmen
   }
 
   hold = find_hold(service, resource, policy)
-  failed = failed_reduction(service, resource)
+  failed = failed_reduction(service.trials, resource)
   facts = Facts {
     current: smallest,
     demand,
@@ -281,4 +281,39 @@ fn choose(facts: Facts, reservations: [Amount], step: Step) -> (Amount, Int?) {
 
   reduced = new_size(Facts { ..facts, current: largest }, step)
   (largest, if reduced is some(to) and frees_enough(reservations, to) { reduced } else { none })
+}
+
+// Setting or lifting a freeze, or setting a higher minimum, never cancels or lowers a raise.
+pub proof fn raise_stands(before: Service, after: Service, resource: Resource, policy: Policy) {
+  require after.differs_only_in_settings(before)
+  require after.settings.cycle_days == before.settings.cycle_days
+  require minimum_of(after.settings, resource) >= minimum_of(before.settings, resource)
+
+  claim if assess(before, resource, policy) returns was
+      and assess(after, resource, policy) returns now {
+    if was.new_size is some(raised) and raised > was.current {
+      now.current == was.current and now.new_size is some(size) and size >= raised
+    }
+  }
+
+  prove identical(after.reservations(resource), before.reservations(resource))
+  prove lookback_start(after, policy) == lookback_start(before, policy)
+  prove if assess(before, resource, policy) returns was
+      and assess(after, resource, policy) returns now {
+    now.demand == was.demand
+  }
+
+  prove if assess(before, resource, policy) returns was
+      and assess(after, resource, policy) returns now {
+    now.fatal_size == was.fatal_size
+  }
+
+  prove if assess(before, resource, policy) returns was
+      and assess(after, resource, policy) returns now {
+    now.failed_reduction == was.failed_reduction
+  }
+
+  prove every size: Amount {
+    fallback(after, resource, size, policy) == fallback(before, resource, size, policy)
+  }
 }

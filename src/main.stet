@@ -153,16 +153,16 @@ fn Tally.summary(self) -> Text {
 }
 
 fn fold_file(file: cli.FileOrDash, edit history: History, edit tally: Tally) {
-  claim history.remembers(old history)
+  claim history.remembers(old history) and history.has_settings_of(old history)
 
   var parser = Parser(Clock.now())
   {
     io.reader_or_stdin(file.path()).each_line(line => {
-      invariant history.remembers(old history)
+      invariant history.remembers(old history) and history.has_settings_of(old history)
 
       parser.add_line(line, sample => {
         // The proof can do without this, but then takes a long search.
-        invariant history.remembers(old history)
+        invariant history.remembers(old history) and history.has_settings_of(old history)
 
         tally.add(history.add(sample))
       })
@@ -177,13 +177,17 @@ fn fold_file(file: cli.FileOrDash, edit history: History, edit tally: Tally) {
 // Saves once, after the last file, so a bad row anywhere leaves the history as it was.
 fn fold(folder: Path, files: Files) -> Text {
   claim before store.save(_, _) { fold_file never failed }
+  claim before store.save(_, now) {
+    last store.load(_) returned loaded
+      and (loaded is none or (loaded is some(was) and now.has_settings_of(was)))
+  }
 
   io.make_folders(folder)
   _lock = store.lock(folder)
   var history = store.load(folder) else History(), tally = Tally {}
   spec loaded = history
   for file in files {
-    invariant history.remembers(loaded)
+    invariant history.remembers(loaded) and history.has_settings_of(loaded)
 
     fold_file(file, edit history, edit tally)
   }
@@ -196,6 +200,9 @@ fn fold(folder: Path, files: Files) -> Text {
 // Saves before anything is printed, so that nobody follows advice that isn't being watched.
 fn advise(folder: Path, options: Listing, policy: Policy) -> Text {
   claim if options.dry_run { store.save never called }
+  claim before store.save(_, now) {
+    last store.load(_) returned loaded and loaded is some(was) and now.has_settings_of(was)
+  }
 
   _lock = store.lock(folder)
   var history = store.load_existing(folder)
@@ -205,7 +212,7 @@ fn advise(folder: Path, options: Listing, policy: Policy) -> Text {
 
   spec loaded = history
   for change in plan.changes {
-    invariant history.remembers(loaded)
+    invariant history.remembers(loaded) and history.has_settings_of(loaded)
 
     history.remember_advice(change.service, change.resource, change.from, change.to)
   }

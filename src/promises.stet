@@ -4,7 +4,7 @@
 // events, and the claims hold for every such list.
 part proofs/promises
 
-import ./assessment { Policy, cycle_of }
+import ./assessment { Policy, cycle_of, minimum_of }
 import ./calendar { Day, Second, month_end }
 import ./history { History }
 import ./plan { Change, is_safe_change, make_plan }
@@ -38,6 +38,8 @@ pub fn advice_after(events: [Event], policy: Policy, top: Int) -> List<Change> {
         == 0
   }
 
+  claim every change in result { obeys_settings(events, change) }
+
   history = replay(events)
   changes = make_plan(history, policy, top).changes
   prove every change in changes { avoids_kills(events, change) } by {
@@ -55,6 +57,10 @@ pub fn advice_after(events: [Event], policy: Policy, top: Int) -> List<Change> {
     fits_memory_peaks(events, change, cycle_after(events, change.service, policy))
   } by {
     peaks_fit(events, history, change, policy)
+  }
+
+  prove every change in changes { obeys_settings(events, change) } by {
+    newest_is_a_sample(events, history, change.service)
   }
 
   changes
@@ -124,6 +130,15 @@ spec fn fits_memory_peaks(events: [Event], change: Change, days: Int) -> Bool {
         and (not sample.was_killed or change.to * 10 > sample.memory.reserved * 11)
     }
   }
+}
+
+// Rule 8. The size is at least the minimum, and a reduction needs a sample from after the freeze.
+spec fn obeys_settings(events: [Event], change: Change) -> Bool {
+  settings = settings_after(events, change.service)
+  change.to >= minimum_of(settings, change.resource)
+    and (change.to >= change.from
+      or not (settings.freeze_until is some(date)
+        and has_none_after(events, change.service, (date.day_number() + 1) * 86_400 - 1)))
 }
 
 // The service's newest sample is at most a cycle and 62 days after this date.

@@ -51,6 +51,10 @@ pub spec fn Service.remembers(self, before: Service) -> Bool {
     }
 }
 
+pub spec fn Service.differs_only_in_settings(self, other: Service) -> Bool {
+  identical(self, Service { ..other, settings: @settings })
+}
+
 // A sample of this release at this time is over a day old, or else the release is a recent one.
 pub spec fn Service.accounts_for(self, release: Str, time: Second) -> Bool {
   time <= @newest
