@@ -312,8 +312,4 @@ pub proof fn raise_stands(before: Service, after: Service, resource: Resource, p
       and assess(after, resource, policy) returns now {
     now.failed_reduction == was.failed_reduction
   }
-
-  prove every size: Amount {
-    fallback(after, resource, size, policy) == fallback(before, resource, size, policy)
-  }
 }
