@@ -39,6 +39,8 @@ Between the two files the operator applied two reductions. The second `advise` p
 | `fold FILE...` | Adds samples to the history. `-` is standard input. If any row is bad, nothing is added. |
 | `advise` | Prints up to `--top` (5) raises and as many reductions, and remembers them unless you say `--dry-run`. |
 | `show SERVICE` | Prints one service's usage, peaks, kills and earlier advice, and why a size is being kept. |
+| `set SERVICE OPTION...` | Saves some of one service's settings, keeps its others, and prints them all. |
+| `settings` | Prints the settings of each service that has any. |
 
 The history is in the folder `--state` (`steady-state`). Use one for each cluster. `advise` and
 `show` take `--cycle` (31 days), `--memory-step` (64Mi) and `--cpu-step` (50m), which aren't saved.
@@ -46,6 +48,20 @@ The exit code is 1 for a failure and 2 for a wrong command line.
 
 **Advice from `show` or `--dry-run` isn't watched.** If you apply it and take it back, it can be
 offered again at once. Run `advise` before you act.
+
+## A service's own settings
+    tmp/steady --state tmp/demo set api --min-memory 1Gi --days-off 2
+
+| Option of `set` | What it does |
+|-|-|
+| `--min-memory SIZE`, `--min-cpu CORES` | No size below this is advised, and a running instance below it gets a raise at once. If nothing else calls for that raise, it's listed after the others. |
+| `--cycle DAYS` (1 to 366) | Replaces the run's cycle for this service, in observing, peaks, waits and results. |
+| `--days-off DAYS` (1 to 31) | This many dates in a row may have no samples without breaking a cycle. The service can also be this much more than a week behind before `advise` leaves it out. |
+| `--freeze-until DATE` | No reduction is offered until the service has a sample from after this UTC date. Raises go on. |
+
+The value `none` removes a setting. Settings are saved in the history, apply at once to the samples
+that are in it, and last until you change them. The service has to have been folded first. A build
+from before settings refuses a history that this one has saved.
 
 ## Samples
 A file is CSV with these columns, in any order. Others are ignored.
@@ -81,14 +97,16 @@ ending. A `250m` that's cut to `250` is read as 250 cores, so only fold finished
   each instance's own 95th. Only an instance whose counted samples on that date span at least 12
   hours has its own, so a short-lived instance's start-up doesn't set the size.
 - **A killed instance** needed a quarter more than it used or reserved, whichever was larger.
-- **The size** is the least multiple of the step that's 25% above usual use, 10% above the peak, and
-  25% above any size that has failed. A size has failed if it killed a release that has been seen in
-  the service's last day of samples, or if a reduction to it went badly in the last year.
-- **A raise** is advised when the peak is over 95% of the reservation, or that's a size that failed.
+- **The size** is the least multiple of the step that's 25% above usual use, 10% above the peak, 25%
+  above any size that has failed, and at least the service's minimum. A size has failed if it killed
+  a release that has been seen in the service's last day of samples, or if a reduction to it went
+  badly in the last year.
+- **A raise** is advised when the peak is over 95% of the reservation, or that's a size that failed or
+  is below the minimum.
 - **A reduction** has to free a tenth of what the running instances reserve. It waits until a whole
-  cycle has been observed with no date missing, and for a cycle after advice was applied or went
-  badly. For memory it also waits for a cycle after any kill. It waits, too, while an earlier one is
-  being taken back.
+  cycle has been observed with no date missing, apart from days off, and for a cycle after advice
+  was applied or went badly. For memory it also waits for a cycle after any kill. It waits, too,
+  while an earlier one is being taken back, or the service is frozen.
 - **A reduction went badly** if an instance was then killed, if a date was starved (over 5% of its
   samples at the reduced size were tight, using over 95% of its processor time), or if you took it
   back. For a cycle after that, a service that's still at that size is told to go back to the one it
@@ -102,17 +120,22 @@ ending. A `250m` that's cut to `250` is read as 250 cores, so only fold finished
 ## What's proved, and what's tested
 The numbers are those of the rules in NOTES.md.
 
-**Proved about the samples themselves,** for any samples in any order, with days closed and advice
-remembered at any point, and for every choice of options. src/promises.stet states these.
+**Proved about the samples themselves,** for any samples in any order, with days closed, advice
+remembered and settings changed at any point, and for every choice of options. The cycle is the
+service's own, if it has one. src/promises.stet states these.
 - A memory size is above all that a killed instance used or reserved, if its release has a sample in
   the service's last day (1).
-- A reduction is only offered if the service's samples span a cycle with no date missing (2).
+- A reduction is only offered if the service's samples span a cycle, with no more dates missing in a
+  row than its days off (2).
 - Every size is a multiple of the step (4).
 - A memory size is a tenth above every sample of the months that reach into the last cycle and the
   62 days before it (5).
+- Every size is at least the service's minimum, and a service with a freeze is only offered a
+  reduction if it has a sample from after that date (8).
 
 These start from samples that have been read, and end at the changes that are picked. Reading CSV
-and options, reading a saved history back and printing are only tested.
+and options, merging the options of `set` into a service's settings, reading a saved history back
+and printing are only tested.
 
 **Proved about any history,** each with the part that's only tested:
 - No running instance is told to shrink before a cycle has been observed (2). Telling which
@@ -126,9 +149,13 @@ and options, reading a saved history back and printing are only tested.
 - No change is at or below a remembered reduction that went badly, and neither closing days nor new
   advice forgets one within a year (6). Remembering advice, noticing that it went badly, and that
   more samples don't hide that, are only tested.
-- A running size that has failed, or that's below a recent peak, gets a raise if its service has
-  been seen in the last week. That's only left off the list if `--top` other raises are on it. That
-  a worthwhile reduction is offered is only tested.
+- A running size that has failed, or that's below a recent peak or the minimum, gets a raise if its
+  service has been seen in the last week plus its days off. That's only left off the list if `--top`
+  other raises are on it. That a worthwhile reduction is offered is only tested.
+- A service that gets a raise still gets one, from the same size and at least as high, after a
+  freeze is set or lifted, or a minimum is set or increased (9). Its place in the list may change.
+- `fold` and `advise` save the settings that they read. That removing a setting leaves no trace, and
+  that a service with none is sized as it was before there were settings, are only tested (10).
 - What a change frees is the sum over the running instances, and for a reduction that's at least a
   tenth of what they reserve. The printed totals are only tested.
 - A run saves at most once, and only after it has taken the lock and then read the history. What it
@@ -139,7 +166,8 @@ and options, reading a saved history back and printing are only tested.
 
 **Tested with drawn cases:**
 - A slow model that keeps every sample gives the same counts, usual use, peaks, holds, changes and
-  totals. Its instances have their own paces, and apply, hedge and take back advice.
+  totals. Its instances have their own paces, and apply, hedge and take back advice. Its services'
+  settings come and go.
 - Two simulated operators keep their own lists of kills and bad reductions, and are never told to
   repeat one. One of them covers both resources, slow rollouts and take-backs.
 - Earlier advice is only called fine for as long as every instance has had it. A take-back is

@@ -43,3 +43,17 @@ samples 10 20 other | "$PROGRAM" fold - > out
 expect_text "Skipped 576,000 from days that were folded in and closed."
 
 test "$(wc -c < steady-state/history)" -lt 1000000
+
+# Each kind of setting takes effect on that history, and removing them all leaves no trace.
+cp steady-state/history before
+"$PROGRAM" set s99 --freeze-until 2026-02-04 > out
+"$PROGRAM" set s98 --cycle 366 --days-off 31 > out
+"$PROGRAM" set s0 --min-memory 4Gi > out
+"$PROGRAM" advise --dry-run > out
+expect_text "raise   s0       memory       2Gi  4Gi          2  below its minimum"
+expect_text "No reduction yet for 1 service, until a full 366-day cycle has been observed."
+expect_text "No reduction for 1 frozen service."
+for service in s0 s98 s99; do
+  "$PROGRAM" set $service --min-memory none --cycle none --days-off none --freeze-until none > out
+done
+cmp before steady-state/history
