@@ -92,12 +92,12 @@ Choices is cli.Cli {
 fn Choices.changes(self) -> List<Setting> {
   var changes = List<Setting>()
   if @min_memory is some(text) {
-    rule = "--min-memory must be whole bytes above 0, such as 1Gi"
+    rule: LogLine = "--min-memory must be whole bytes above 0, such as 1Gi"
     changes.push(:min_memory(or_removal(text, parse_step(:memory, text), rule)))
   }
 
   if @min_cpu is some(text) {
-    rule = "--min-cpu must be whole millicores above 0, such as 500m"
+    rule: LogLine = "--min-cpu must be whole millicores above 0, such as 500m"
     changes.push(:min_cpu(or_removal(text, parse_step(:cpu, text), rule)))
   }
 
@@ -112,7 +112,7 @@ fn Choices.changes(self) -> List<Setting> {
   }
 
   if @freeze_until is some(text) {
-    rule = "--freeze-until must be a date, such as 2026-02-28"
+    rule: LogLine = "--freeze-until must be a date, such as 2026-02-28"
     changes.push(:freeze_until(or_removal(text, time.Date.parse(text), rule)))
   }
 
@@ -124,7 +124,7 @@ fn Choices.changes(self) -> List<Setting> {
 }
 
 // `value` is what was read from `text`. Only the word "none" may be read as nothing.
-fn or_removal<T: Copy>(text: Str, value: T?, rule: Str) -> T? {
+fn or_removal<T: Copy>(text: Str, value: T?, rule: LogLine) -> T? {
   if value is none and text != "none" { fail cli.invalid("steady", "{rule}, or none") }
   value
 }

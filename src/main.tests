@@ -627,6 +627,8 @@ test "a set that's refused changes nothing" with scenarios {
     before = saved()
     expect run_command("set web --cycle 7")
       == CommandResult { exit_code: 1, stderr: "steady: there's no service named web\n" }
+    expect run_command("set api --cycle 0").stderr
+      == "steady: --cycle must be from 1 to 366, or none (see --help)\n"
     for options in [
       "",
       "--min-memory 0",
