@@ -1,10 +1,16 @@
 # Notes
 
 ## Open questions
-- **Should a minimum raise a small instance all the way to the largest one's size?** It does, like
-  any raise. So with instances at 128Mi and 8Gi, a minimum of 1Gi gives a raise to 8Gi.
-- **Should advice that a setting rules out be reported before the next sample?** It isn't, since no
-  advice has a result until its service has a newer sample. It just leaves the list of changes.
+- **May a maximum push a size below a peak, or down to one that failed?** It doesn't, since rules 1,
+  5 and 6 outrank it. It only takes away headroom, and otherwise the need is reported. A kill counts
+  as a peak a quarter above its size, so after a kill at 3Gi, a maximum of 3500Mi leaves no raise.
+- **May a raise that's held to the maximum shrink a larger instance?** It doesn't. Before a cycle or
+  in a freeze that would break rule 2 or 8, and allowing it at other times would let a freeze cancel
+  a raise (9). So with a tight instance at 1Gi and another at 8Gi, a maximum of 4Gi reports a need
+  for 8Gi.
+- **What if no multiple of the step lies between the minimum and the maximum?** No size keeps rules
+  4, 8 and 11, so the need is reported, even if there'd be a raise without the minimum. That's the
+  exception in rule 9. `set` can't refuse it, since the step isn't saved.
 
 ## Rules that must always hold
 1. I'm never told to use a memory size at or below one that killed the same release.
@@ -17,9 +23,12 @@
    or by a quarter.
 7. A run that fails, crashes or meets another run never leaves my history damaged or half changed.
 8. I'm never told to use a size below a service's minimum, or to reduce a frozen service.
-9. A minimum or a freeze never cancels or lowers a raise.
+9. A minimum or a freeze never cancels or lowers a raise. But if no multiple of the step lies between
+   the minimum and the maximum, the raise is reported as prevented.
 10. A service with no settings is sized by the run's options alone. Removing a setting leaves no
     trace but the advice that was given meanwhile.
+11. I'm never told to use more memory than a service's maximum.
+12. A raise that the maximum prevents is never passed over in silence.
 
 ## Other rules
 - A business cycle is the service's own if it has one, or else the run's `--cycle`, or 31 days. It
@@ -29,6 +38,14 @@
 - A service's cycle doesn't change the 31 days in which a reduction can be taken back.
 - A raise for a minimum has the usual headroom too, so it can go well above the minimum. Like any
   raise by a quarter, it takes back a reduction that was applied in the 31 days before.
+- A raise for a minimum goes at least as high as the largest instance, like any raise. So with
+  instances at 128Mi and 8Gi, a minimum of 1Gi gives a raise to 8Gi.
+- Advice that a setting rules out just leaves the list of changes. Like any advice, it has no result
+  until its service has a newer sample.
+- A maximum applies before a reduction is tested for freeing a tenth, so it can bring about one that
+  wasn't worth making. That still waits like any other.
+- A need is only reported if there'd be a raise or a reduction without the maximum. Otherwise a
+  service that's above its maximum, and can't be reduced to it, keeps its size with no mention.
 - A freeze that has run out stays among the service's settings until it's removed.
 - A monthly peak counts for a cycle and 62 days more, so a yearly peak needs `--cycle 366`. A bad
   reduction counts for a year.
