@@ -234,6 +234,26 @@ test "a history in the third layout gives the advice that it gave then" with sce
   })
 }
 
+// The last layout without maximums. api and web were idle on days 0 to 9. Then api was given every
+// setting, and was told to reduce both resources.
+const fourth_layout: [u8] = embed "golden/fourth_layout.history"
+
+test "a history in the fourth layout keeps its settings and its advice" with scenarios {
+  with_tool(() => {
+    _ = run_command("fold early.csv")
+    write_file("steady-state/history", fourth_layout)
+    fold_rows(rows(10, 11, idle))
+    expect run_command("settings").stdout
+      == "api: min-memory 1Gi, min-cpu 500m, cycle 7, days-off 2, freeze-until 2020-01-05\n"
+    expect lines_of(run_command("advise").stdout, ["reduce", "2020-01-10"]) == [
+      "reduce api cpu 2 500m 1 usually 200m, peak 200m, minimum 500m",
+      "reduce api memory 2Gi 1Gi 1 usually 400Mi, peak 400Mi, minimum 1Gi",
+      "2020-01-10 api cpu 2 500m not applied yet",
+      "2020-01-10 api memory 2Gi 1Gi not applied yet",
+    ]
+  })
+}
+
 table Writer | arguments: Str {
   fold_early | "fold early.csv"
   fold_late  | "fold late.csv"
