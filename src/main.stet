@@ -76,6 +76,7 @@ fn parse_step(resource: Resource, text: Str) -> Step? { Step.of(try resource.par
 data Choices {
   min_memory: Text?,    // advise at least this much memory
   min_cpu: Text?,       // advise at least this much processor time
+  max_memory: Text?,    // advise at most this much memory
   cycle: Text?,         // the days in this service's business cycle
   days_off: Text?,      // how many dates in a row may have no samples
   freeze_until: Text?,  // offer no reduction until there's a sample from after this date
@@ -84,6 +85,7 @@ data Choices {
 Choices is cli.Cli {
   min_memory as "--min-memory SIZE",
   min_cpu as "--min-cpu CORES",
+  max_memory as "--max-memory SIZE",
   cycle as "--cycle DAYS",
   days_off as "--days-off DAYS",
   freeze_until as "--freeze-until DATE"
@@ -99,6 +101,11 @@ fn Choices.changes(self) -> List<Setting> {
   if @min_cpu is some(text) {
     rule: LogLine = "--min-cpu must be whole millicores above 0, such as 500m"
     changes.push(:min_cpu(or_removal(text, parse_step(:cpu, text), rule)))
+  }
+
+  if @max_memory is some(text) {
+    rule: LogLine = "--max-memory must be whole bytes above 0, such as 4Gi"
+    changes.push(:max_memory(or_removal(text, parse_step(:memory, text), rule)))
   }
 
   if @cycle is some(text) {
@@ -234,6 +241,10 @@ fn set(folder: Path, name: Str, changes: [Setting]) -> Text {
   _lock = store.lock(folder)
   var history = store.load_existing(folder)
   settings = find_service(history, name).settings.changed_by(changes)
+  if settings.is_contradictory() {
+    fail cli.invalid("steady", "that would leave min-memory above max-memory")
+  }
+
   history.configure(name, settings)
   store.save(folder, history)
   report.settings_line(name, settings)

@@ -655,6 +655,9 @@ test "a set that's refused changes nothing" with scenarios {
       "--min-memory 512m",
       "--min-cpu 1.5m",
       "--min-cpu 1Gi",
+      "--max-memory 0",
+      "--max-memory 512m",
+      "--max-memory 1.5",
       "--cycle 0",
       "--cycle 367",
       "--cycle None",
@@ -673,10 +676,38 @@ test "a set that's refused changes nothing" with scenarios {
   })
 }
 
-const all_options = "--min-memory 1Gi --min-cpu 3 --cycle 2 --days-off 9 --freeze-until 2020-03-01"
+test "a maximum may equal the minimum, but set never leaves it lower" with scenarios {
+  with_tool(() => {
+    _ = run_command("fold early.csv")
+    expect run_command("set api --cycle 7 --max-memory 1024Mi --min-cpu 2 --min-memory 1Gi").stdout
+      == "api: min-memory 1Gi, min-cpu 2, max-memory 1Gi, cycle 7\n"
+    before = saved()
+    for options in [
+      "--min-memory 1073741825",
+      "--max-memory 1073741823 --cycle none",
+      "--min-memory 3Gi --max-memory 2Gi",
+    ] {
+      expect run_command("set api {options}") == CommandResult {
+        exit_code: 2,
+        stderr: "steady: that would leave min-memory above max-memory (see --help)\n",
+      }
+    }
 
-const no_options =
-  "--min-memory none --min-cpu none --cycle none --days-off none --freeze-until none"
+    expect saved() == before
+
+    // Only what the whole command leaves counts.
+    set_options("api --min-memory 2Gi --max-memory 3Gi")
+    set_options("api --min-memory 4Gi --max-memory none")
+    set_options("api --min-memory none --max-memory 1Mi")
+    expect run_command("settings").stdout == "api: min-cpu 2, max-memory 1Mi, cycle 7\n"
+  })
+}
+
+const all_options = "--min-memory 1Gi --min-cpu 3 --max-memory 2Gi --cycle 2 --days-off 9 "
+  + "--freeze-until 2020-03-01"
+
+const no_options = "--min-memory none --min-cpu none --max-memory none --cycle none "
+  + "--days-off none --freeze-until none"
 
 test "settings that are removed leave no trace, whatever was folded meanwhile" with scenarios {
   with_third_layout(() => {

@@ -14,6 +14,7 @@ pub data Settings {
   cycle_days: CycleDays? = none,
   days_off: DaysOff? = none,
   freeze_until: time.Date? = none,
+  max_memory: Step? = none,
 }
 
 pub Settings is Bytes
@@ -22,6 +23,7 @@ pub Settings is Bytes
 pub type Setting =
   | min_memory(Step?)
   | min_cpu(Step?)
+  | max_memory(Step?)
   | cycle_days(CycleDays?)
   | days_off(DaysOff?)
   | freeze_until(time.Date?)
@@ -32,6 +34,7 @@ pub fn Settings.changed_by(self, changes: [Setting]) -> Settings {
     match change {
       :min_memory(size) => changed.min_memory = size
       :min_cpu(size) => changed.min_cpu = size
+      :max_memory(size) => changed.max_memory = size
       :cycle_days(days) => changed.cycle_days = days
       :days_off(days) => changed.days_off = days
       :freeze_until(date) => changed.freeze_until = date
@@ -48,12 +51,17 @@ pub fn Settings.minimum(self, resource: Resource) -> Amount {
   }
 }
 
+pub fn Settings.is_contradictory(self) -> Bool {
+  @max_memory is some(maximum) and @minimum(:memory) > maximum
+}
+
 pub fn Settings.is_empty(self) -> Bool { self == Settings {} }
 
 pub fn Settings.words(self) -> Text {
   var parts = List<Text>()
   if @min_memory is some(size) { parts.push("min-memory {Resource.memory.exact(size)}") }
   if @min_cpu is some(size) { parts.push("min-cpu {Resource.cpu.exact(size)}") }
+  if @max_memory is some(size) { parts.push("max-memory {Resource.memory.exact(size)}") }
   if @cycle_days is some(days) { parts.push("cycle {days}") }
   if @days_off is some(days) { parts.push("days-off {days}") }
   if @freeze_until is some(date) { parts.push("freeze-until {date}") }
