@@ -4,7 +4,7 @@ import ./calendar { Day, Second, day_of, month_end, seconds_per_day }
 import ./quantities { Amount, Resource }
 import ./service { Service }
 import ./settings { CycleDays, Settings }
-import ./sizing { Facts, Step, frees_enough, new_size }
+import ./sizing { Facts, Step, frees_enough, new_size, size_with_headroom, size_within }
 import ./trial { Trial }
 import ./usage { Demand }
 
@@ -40,6 +40,12 @@ pub type Hold =
 // What the service's minimum did to the new size, if there is one.
 pub type MinimumEffect = nothing | enlarged(minimum: Amount) | caused_raise
 
+// What the service's maximum did to it.
+pub type MaximumEffect = nothing | lowered(maximum: Amount) | prevented(Shortfall)
+
+// A change that's called for, but that the maximum leaves no room to make.
+pub data Shortfall { needed: Int, maximum: Amount }
+
 pub data Assessment {
   reservations: List<Amount>,  // one for each running instance
   current: Amount,             // the smallest of those for a raise, and otherwise the largest
@@ -49,6 +55,7 @@ pub data Assessment {
   hold: Hold?,
   new_size: Int?,
   minimum_effect: MinimumEffect,
+  maximum_effect: MaximumEffect,
 }
 
 // The observed cycle and the peaks come from the same days, so a reduction allows for every peak of
@@ -256,6 +263,8 @@ pub fn assess(service: Service, resource: Resource, policy: Policy) -> Assessmen
     :enlarged(facts.minimum)
   }
 
+  maximum = service.settings.maximum(resource)
+  (allowed, maximum_effect) = apply_maximum(maximum, size, facts, reservations, step)
   Assessment {
     reservations,
     current,
@@ -263,8 +272,9 @@ pub fn assess(service: Service, resource: Resource, policy: Policy) -> Assessmen
     fatal_size,
     failed_reduction: failed,
     hold,
-    new_size: size,
+    new_size: allowed,
     minimum_effect,
+    maximum_effect,
   }
 }
 
@@ -281,6 +291,34 @@ fn choose(facts: Facts, reservations: [Amount], step: Step) -> (Amount, Int?) {
 
   reduced = new_size(Facts { ..facts, current: largest }, step)
   (largest, if reduced is some(to) and frees_enough(reservations, to) { reduced } else { none })
+}
+
+// Returns the size to change to, if any. `wanted` is the one that `choose` gave.
+fn apply_maximum(
+  maximum: Step?,
+  wanted: Int?,
+  facts: Facts,
+  reservations: [Amount],
+  step: Step,
+) -> (Int?, MaximumEffect) {
+  limit = maximum else return (wanted, :nothing)
+
+  // A size that frees too little to be wanted may free enough once it's lowered.
+  if (wanted else size_with_headroom(facts, step)) <= limit { return (wanted, :nothing) }
+  if size_within(limit, facts, step) is some(size) {
+    // A raise still reduces no instance, or a freeze would have to cancel it.
+    largest = reservations.max() else panic("the newest sample's instance is running")
+    is_change = if wanted is some(raised) and raised >= largest {
+      size > facts.current and size >= largest
+    } else {
+      facts.may_reduce and frees_enough(reservations, size)
+    }
+
+    if is_change { return (size, :lowered(limit)) }
+  }
+
+  needed = wanted else return (none, :nothing)
+  (none, :prevented(Shortfall { needed, maximum: limit }))
 }
 
 // Setting or lifting a freeze, or setting a higher minimum, never cancels or lowers a raise.

@@ -779,6 +779,53 @@ test "a minimum withdraws advice that's below it, and its own advice is watched"
   })
 }
 
+test "a maximum lowers raises and reductions, which are ranked and added up at that size"
+    with scenarios {
+  with_tool(() => {
+    for (name, cells, options) in [
+      ("killed", "v1,100Mi,1Gi,800m,1,1", "--max-memory 1400Mi"),
+      ("tight", "v1,3000Mi,3Gi,800m,1,", "--max-memory 3200Mi"),
+      ("roomy", "v1,1000Mi,1Gi,800m,1,", "--max-memory 1280Mi"),
+      ("low", "v1,900Mi,960Mi,800m,1,", "--min-memory 1Gi --max-memory 1Gi"),
+      ("large", "v1,3000Mi,8Gi,800m,1,", "--max-memory 3008Mi"),
+      ("tenth", "v1,3000Mi,3840Mi,800m,1,", "--max-memory 3500Mi"),
+      ("less", "v1,3000Mi,3839Mi,800m,1,", "--max-memory 3500Mi"),
+    ] {
+      fold_rows(rows(0, 2, "{name},a,{cells}"))
+      set_options("{name} {options}")
+    }
+
+    expect lines_of(run_command("advise --cycle 1").stdout, ["raise", "reduce", "The"]) == [
+      "raise killed memory 1Gi 1344Mi 1 killed for lack of memory",
+      "raise roomy memory 1Gi 1280Mi 1 usually 1000Mi, peak 1000Mi",
+      "raise tight memory 3Gi 3200Mi 1 usually 2.93Gi, peak 2.93Gi, maximum 3200Mi",
+      "raise low memory 960Mi 1Gi 1 below its minimum",
+      "reduce large memory 8Gi 3008Mi 1 usually 2.93Gi, peak 2.93Gi, maximum 3008Mi",
+      "reduce tenth memory 3840Mi 3456Mi 1 usually 2.93Gi, peak 2.93Gi, maximum 3500Mi",
+      "The reductions free 5.44Gi of memory.",
+      "The raises take 768Mi of memory.",
+    ]
+  })
+}
+
+test "a maximum withdraws advice that's above it, and the smaller size is watched" with scenarios {
+  with_third_layout(() => {
+    set_options("api --max-memory 500Mi")
+    expect earlier_advice().contains("2Gi  512Mi  not applied, and no longer advised\n")
+    fold_rows(rows(45, 48, "api,a,v1,400Mi,448Mi,200m,1900m,"))
+    expect earlier_advice().contains("2Gi  448Mi  fine for 2 of 31 days\n")
+  })
+}
+
+test "a maximum hurries no reduction, and leaves processor advice alone" with scenarios {
+  with_tool(() => {
+    fold_rows(rows(0, 2, "api,a,v1,800,2000,1984m,2,"))
+    set_options("api --max-memory 900")
+    expect lines_of(run_command("show api --memory-step 1").stdout, ["memory", "cpu"])
+      == ["memory 2k 800 800 keep: observed for 1 of 31 days", "cpu 2 1.98 1.98 raise to 2500m"]
+  })
+}
+
 test "services that are being observed are counted for each length of cycle" with scenarios {
   with_tool(() => {
     for name in ["a", "b", "c", "d", "e"] { fold_rows(rows(0, 9, idle.replace("api", name))) }

@@ -1,5 +1,7 @@
 // Picks the few changes that matter most, across all services.
-import ./assessment { Assessment, MinimumEffect, Policy, assess, is_safe, needs_raise }
+import ./assessment {
+  Assessment, MaximumEffect, MinimumEffect, Policy, assess, is_safe, needs_raise,
+}
 import ./history { History }
 import ./quantities { Amount, Resource }
 import ./settings { CycleDays }
@@ -21,6 +23,7 @@ pub data Change {
   reason: Reason,
   demand: Demand,
   minimum_effect: MinimumEffect,
+  maximum_effect: MaximumEffect,
 }
 
 pub fn Change.is_reduction(self) -> Bool { @to < @from }
@@ -143,7 +146,7 @@ fn pick(ranked: [Change], top: Int) -> (List<Change>, List<Change>) {
 fn describe(service: Str, resource: Resource, size: Int, assessed: Assessment) -> Change {
   claim result.freed == assessed.reservations.sum(reserved => reserved - size)
 
-  Assessment { reservations, current, demand, minimum_effect, .. } = assessed
+  Assessment { reservations, current, demand, minimum_effect, maximum_effect, .. } = assessed
   Change {
     service,
     resource,
@@ -154,6 +157,7 @@ fn describe(service: Str, resource: Resource, size: Int, assessed: Assessment) -
     reason: reason_for(size, assessed),
     demand,
     minimum_effect,
+    maximum_effect,
   }
 }
 

@@ -42,6 +42,10 @@ fn why(change: Change) -> Text {
     :below_minimum => "below its minimum"
     :tight | :oversized => {
       usage = "usually {resource.rounded(demand.usual)}, peak {resource.rounded(demand.peak)}"
+      if change.maximum_effect is :lowered(maximum) {
+        return "{usage}, maximum {resource.exact(maximum)}"
+      }
+
       :enlarged(minimum) = change.minimum_effect else return usage
       "{usage}, minimum {resource.exact(minimum)}"
     }

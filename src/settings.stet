@@ -51,6 +51,13 @@ pub fn Settings.minimum(self, resource: Resource) -> Amount {
   }
 }
 
+pub fn Settings.maximum(self, resource: Resource) -> Step? {
+  match resource {
+    :memory => @max_memory
+    :cpu => none
+  }
+}
+
 pub fn Settings.is_contradictory(self) -> Bool {
   @max_memory is some(maximum) and @minimum(:memory) > maximum
 }

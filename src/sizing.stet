@@ -38,6 +38,21 @@ pub fn frees_enough(reservations: [Amount], size: Int) -> Bool {
   freed * 100 >= reservations.sum(reserved => i128(reserved)) * worthwhile_percent
 }
 
+pub fn size_with_headroom(facts: Facts, step: Step) -> Int {
+  Demand { usual, peak } = facts.demand
+  least = max(with_headroom(facts.too_small else 0, failure_headroom), max(facts.minimum, 1))
+  needed = max(with_headroom(usual, usual_headroom), with_headroom(peak, peak_headroom))
+  max(needed, least).round_up(step)
+}
+
+// Returns the largest size that the maximum allows, or none if that's too small. A maximum may take
+// away all of the headroom, but nothing more.
+pub fn size_within(maximum: Amount, facts: Facts, step: Step) -> Int? {
+  size = maximum - maximum % step
+  if facts.too_small is some(failed) and size <= failed { return none }
+  if size >= max(facts.demand.peak, max(facts.minimum, 1)) { size } else { none }
+}
+
 // Returns a size to change to, or none if the current one should stay.
 pub fn new_size(facts: Facts, step: Step) -> Int? {
   claim if result is some(size) { size > 0 and size % step == 0 and size != facts.current }
@@ -58,10 +73,7 @@ pub fn new_size(facts: Facts, step: Step) -> Int? {
   }
 
   Facts { current, demand, .. } = facts
-  least = max(with_headroom(facts.too_small else 0, failure_headroom), max(facts.minimum, 1))
-  needed =
-    max(with_headroom(demand.usual, usual_headroom), with_headroom(demand.peak, peak_headroom))
-  size = max(needed, least).round_up(step)
+  size = size_with_headroom(facts, step)
   if facts.too_small is some(failed) and current <= failed {
     return max(size, facts.fallback.round_up(step))
   }

@@ -40,6 +40,19 @@ test "a size is at least the minimum, and is only raised for it if it's below it
   expect new_size(Facts { ..facts(999, usual: 900, peak: 900), minimum: 1000 }, 64) == 1152
 }
 
+test "a maximum takes away headroom, but leaves the peak, the minimum and what has failed behind" {
+  idle = facts(2000, usual: 0, peak: 0)
+  expect size_within(1024, idle, 64) == 1024
+  expect size_within(1023, idle, 64) == 960
+  expect size_within(63, idle, 64) is none
+  expect size_within(1023, facts(2000, usual: 960, peak: 960), 64) == 960
+  expect size_within(1023, facts(2000, usual: 1, peak: 961), 64) is none
+  expect size_within(1023, Facts { ..idle, minimum: 960 }, 64) == 960
+  expect size_within(1023, Facts { ..idle, minimum: 961 }, 64) is none
+  expect size_within(1023, Facts { ..idle, too_small: 959 }, 64) == 960
+  expect size_within(1023, Facts { ..idle, too_small: 960 }, 64) is none
+}
+
 test "advice that has been followed isn't changed again" (before: Facts, step: Step) {
   size = new_size(before, step) else return
   followed = Facts { ..before, current: Amount.of(size) else return }
