@@ -41,6 +41,10 @@ fn verdict(resource: Resource, assessed: Assessment, cycle_days: Int) -> Text {
     return "{if size < assessed.current { "reduce" } else { "raise" }} to {resource.exact(size)}"
   }
 
+  if assessed.maximum_effect is :prevented(shortfall) {
+    return "needs {resource.exact(shortfall.needed)}, over its maximum"
+  }
+
   hold = assessed.hold else return "keep: no change is worth making"
   match hold {
     :frozen(until) => "keep: frozen until {until}"

@@ -826,6 +826,118 @@ test "a maximum hurries no reduction, and leaves processor advice alone" with sc
   })
 }
 
+test "changes that a maximum prevents are reported by name, and aren't counted or remembered"
+    with scenarios {
+  with_tool(() => {
+    for name in ["c", "a", "b"] {
+      fold_rows(rows(0, 1, "{name},a,v1,1000Mi,1Gi,800m,1,"))
+      set_options("{name} --max-memory 1050Mi")
+    }
+
+    set_options("b --freeze-until 2020-12-31")
+    before = saved()
+    expect run_command("advise --top 1").stdout == """
+      Advice for 3 services, from samples up to 2020-01-01
+
+      No change is worth making.
+
+      a needs 1280Mi of memory, over its maximum of 1050Mi.
+      b needs 1280Mi of memory, over its maximum of 1050Mi.
+      c needs 1280Mi of memory, over its maximum of 1050Mi.
+      No reduction yet for 2 services, until a full 31-day cycle has been observed.
+      No reduction for 1 frozen service.
+
+      """
+
+    expect saved() == before
+    expect lines_of(run_command("show b").stdout, ["memory"])
+      == ["memory 1Gi 1000Mi 1000Mi needs 1280Mi, over its maximum"]
+
+    // A service that has gone quiet is left out, as it is from all advice.
+    fold_rows(rows(9, 10, idle))
+    expect not run_command("advise").stdout.contains("maximum")
+  })
+}
+
+// Expects both commands to say that api needs this much memory, and neither to offer a change.
+fn expect_shortfall(needed: Str, maximum: Str) {
+  set_options("api --max-memory {maximum}")
+  output = run_command("advise --dry-run").stdout
+  expect lines_of(output, ["api", "raise api", "reduce api"])
+      .filter(line => line.contains("memory"))
+    == ["api needs {needed} of memory, over its maximum of {maximum}."]
+  expect run_command("show api").stdout.contains("  needs {needed}, over its maximum\n")
+}
+
+fn expect_size(size: Str, maximum: Str) {
+  set_options("api --max-memory {maximum}")
+  output = run_command("advise --dry-run").stdout
+  expect advised(output, :memory) == Resource.memory.parse(size) and not output.contains("needs")
+}
+
+test "a maximum never takes a size below a monthly peak" with scenarios {
+  with_tool(() => {
+    fold_rows(rows(0, 1, "api,a,v1,1Gi,2Gi,200m,2,") + rows(1, 70, idle))
+    expect_shortfall("1152Mi", maximum: "1023Mi")
+    expect_shortfall("1152Mi", maximum: "1")
+    expect_size("1Gi", maximum: "1Gi")
+  })
+}
+
+test "a maximum never takes a size below what a killed instance needed" with scenarios {
+  with_tool(() => {
+    fold_rows(rows(0, 1, "api,a,v1,400Mi,3Gi,200m,2,1"))
+    expect_shortfall("4800Mi", maximum: "3500Mi")
+    expect_size("3840Mi", maximum: "3840Mi")
+  })
+}
+
+test "a maximum never takes a size down to one that killed the release long ago" with scenarios {
+  with_tool(() => {
+    fold_rows(rows(0, 1, "api,a,v1,400Mi,1Gi,200m,2,1") + rows(200, 240, idle))
+    expect_shortfall("1280Mi", maximum: "1087Mi")
+    expect_size("1088Mi", maximum: "1088Mi")
+  })
+}
+
+test "a maximum never repeats a reduction that was taken back" with scenarios {
+  with_tool(() => {
+    fold_rows(rows(0, 40, idle))
+    _ = run_command("advise")
+    fold_rows(rows(40, 42, idle.replace("2Gi", "512Mi")) + rows(42, 80, idle))
+    expect_shortfall("640Mi", maximum: "575Mi")
+    expect_size("576Mi", maximum: "576Mi")
+  })
+}
+
+test "a minimum and a maximum with no step between them leave no size" with scenarios {
+  with_tool(() => {
+    fold_rows(rows(0, 1, "api,a,v1,3000Mi,3Gi,200m,2,"))
+    set_options("api --min-memory 3457Mi")
+    expect_shortfall("3776Mi", maximum: "3519Mi")
+    expect_size("3520Mi", maximum: "3520Mi")
+  })
+}
+
+test "a maximum never makes a raise shrink another instance" with scenarios {
+  days = each(1, 40)
+  with_tool(() => {
+    fold_rows(rows(0, days, idle) + rows(0, days, "api,b,v1,400Mi,400Mi,200m,2,"))
+    expect_shortfall("2Gi", maximum: "2047Mi")
+    expect_shortfall("2Gi", maximum: "1Gi")
+    expect_size("2Gi", maximum: "2Gi")
+  })
+}
+
+test "a service that's above its maximum isn't reported unless a change is called for"
+    with scenarios {
+  with_tool(() => {
+    fold_rows(rows(0, 40, "api,a,v1,1600Mi,2Gi,800m,1,"))
+    set_options("api --max-memory 1Gi")
+    expect run_command("advise").stdout.ends_with("\nNo change is worth making.\n")
+  })
+}
+
 test "services that are being observed are counted for each length of cycle" with scenarios {
   with_tool(() => {
     for name in ["a", "b", "c", "d", "e"] { fold_rows(rows(0, 9, idle.replace("api", name))) }
@@ -1005,6 +1117,67 @@ test "each service of one cluster is advised by its own settings" with scenarios
       standby: min-memory 1000Mi, min-cpu 500m
 
       """
+  })
+}
+
+// These are at noon too, from 2026-01-01 to 2026-02-02.
+fn maximum_ticket_samples() -> Text {
+  var text = ""
+  for date in 0..33 {
+    noon = 1_767_225_600 + date * day + 12 * hour
+    text += "{noon},api,api-0,v1,3000Mi,3Gi,300m,400m,\n"
+    text += "{noon},api,api-1,v1,3000Mi,3Gi,300m,400m,\n"
+    text += "{noon},cache,cache-0,v1,3000Mi,8Gi,300m,400m,\n"
+    text += "{noon},db,db-0,v1,4000Mi,4Gi,300m,400m,\n"
+    text += "{noon},web,web-0,v1,500Mi,2Gi,300m,400m,\n"
+  }
+
+  text
+}
+
+test "each service of one cluster is kept within its own maximum" with scenarios {
+  with_tool(() => {
+    expect run_command("fold -", input: header + maximum_ticket_samples())
+      == CommandResult { stdout: "Counted 165 samples.\n" }
+    for (arguments, line) in [
+      ("api --max-memory 3500Mi --min-cpu 100m", "api: min-cpu 100m, max-memory 3500Mi"),
+      ("cache --days-off 2 --max-memory 3500Mi", "cache: max-memory 3500Mi, days-off 2"),
+      ("db --max-memory 4096Mi", "db: max-memory 4Gi"),
+    ] {
+      expect run_command("set {arguments}") == CommandResult { stdout: "{line}\n" }
+    }
+
+    refused = run_command("set api --min-memory 4Gi")
+    expect refused.exit_code == 2 and refused.stdout == "" and refused.stderr.contains("max-memory")
+    expect run_command("advise").stdout == """
+      Advice for 4 services, from samples up to 2026-02-02
+
+      CHANGE  SERVICE  RESOURCE  FROM      TO  INSTANCES  WHY
+      raise   api      memory     3Gi  3456Mi          2  usually 2.93Gi, peak 2.93Gi, maximum 3500Mi
+      reduce  cache    memory     8Gi  3456Mi          1  usually 2.93Gi, peak 2.93Gi, maximum 3500Mi
+      reduce  web      memory     2Gi   640Mi          1  usually 500Mi, peak 500Mi
+
+      db needs 5056Mi of memory, over its maximum of 4Gi.
+      The reductions free 6Gi of memory.
+      The raises take 768Mi of memory.
+
+      """
+
+    expect run_command("show db").stdout == """
+      db: 1 instance, from samples up to 2026-02-02
+      Settings: max-memory 4Gi
+
+      RESOURCE  RESERVED  USUALLY    PEAK  ADVICE
+      memory         4Gi   3.91Gi  3.91Gi  needs 5056Mi, over its maximum
+      cpu           400m     304m    304m  keep: no change is worth making
+
+      MONTH    MEMORY PEAK  CPU PEAK
+      2026-01       3.91Gi      304m
+      2026-02       3.91Gi      304m
+
+      """
+
+    expect run_command("set db --max-memory none") == CommandResult { stdout: "db: no settings\n" }
   })
 }
 

@@ -1,6 +1,6 @@
 // Picks the few changes that matter most, across all services.
 import ./assessment {
-  Assessment, MaximumEffect, MinimumEffect, Policy, assess, is_safe, needs_raise,
+  Assessment, MaximumEffect, MinimumEffect, Policy, Shortfall, assess, is_safe, needs_raise,
 }
 import ./history { History }
 import ./quantities { Amount, Resource }
@@ -33,6 +33,8 @@ pub data Plan {
   changes: List<Change>,
   // The changes that didn't make the list.
   others: List<Change>,
+  // The services whose maximums leave no room for a change that's called for.
+  shortfalls: Map<Text, Shortfall>,
   // How many services are waiting for each length of cycle.
   observing: Map<CycleDays, Int>,
   frozen: Size,
@@ -78,6 +80,7 @@ pub fn make_plan(history: History, policy: Policy, top: Int) -> Plan {
 
   newest = history.newest()
   var found = List<Change>(), observing = Map<CycleDays, Int>(), frozen: Size = 0, absent: Size = 0
+  var shortfalls = Map<Text, Shortfall>()
   for name, service in history.services {
     invariant found.all(change => is_safe_change(history, change, policy))
     invariant found.all(change => is_added_up(history, change))
@@ -111,6 +114,7 @@ pub fn make_plan(history: History, policy: Policy, top: Int) -> Plan {
       }
 
       if resource is :memory and assessed.hold is some(:frozen(_)) { frozen += 1 }
+      if assessed.maximum_effect is :prevented(shortfall) { shortfalls[name] = shortfall }
       if assessed.new_size is some(size) {
         found.push(describe(name, resource, size, assessed))
         prove if size > assessed.current { has_raise(found, name, resource) }
@@ -120,7 +124,7 @@ pub fn make_plan(history: History, policy: Policy, top: Int) -> Plan {
 
   found.sort_by(change => (Int(change.reason), -change.worth(), change.service[..]))
   (changes, others) = pick(found, top)
-  Plan { changes, others, observing, frozen, absent }
+  Plan { changes, others, shortfalls, observing, frozen, absent }
 }
 
 // Returns the first `top` raises and reductions, and then the rest.

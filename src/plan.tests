@@ -54,6 +54,12 @@ test "a service that has gone quiet gets no advice, and a new one is counted as 
   var history = History()
   history.add_day("gone", sample(0))
   _ = history.add(sample(8 * day + 1))
-  expect make_plan(history, policy, 5)
-    == Plan { changes: [], others: [], observing: Map.of_pairs([(1, 1)]), frozen: 0, absent: 1 }
+  expect make_plan(history, policy, 5) == Plan {
+    changes: [],
+    others: [],
+    shortfalls: Map(),
+    observing: Map.of_pairs([(1, 1)]),
+    frozen: 0,
+    absent: 1,
+  }
 }

@@ -11,7 +11,8 @@ import ./settings { Settings }
 pub fn advice(history: History, plan: Plan, policy: Policy, top: Int) -> Text {
   services = history.services.size.with_noun("service", "services")
   heading = "Advice for {services}, from samples up to {date_of(history.newest())}\n"
-  [heading, changes_table(plan.changes), totals(plan), results.summary(history, policy, top)]
+  notes = shortfall_lines(plan) + totals(plan)
+  [heading, changes_table(plan.changes), notes, results.summary(history, policy, top)]
     .filter(part => not part.is_empty())
     .join("\n")
 }
@@ -50,6 +51,17 @@ fn why(change: Change) -> Text {
       "{usage}, minimum {resource.exact(minimum)}"
     }
   }
+}
+
+fn shortfall_lines(plan: Plan) -> Text {
+  var text = ""
+  for name in plan.shortfalls.keys().sorted() {
+    shortfall = plan.shortfalls[name]
+    text += "{name} needs {Resource.memory.exact(shortfall.needed)} of memory, "
+      + "over its maximum of {Resource.memory.exact(shortfall.maximum)}.\n"
+  }
+
+  text
 }
 
 fn totals(plan: Plan) -> Text {
