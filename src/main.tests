@@ -1380,6 +1380,8 @@ fn lines_of(output: Str, first_words: [Str]) -> List<Text> {
 fn Verdict.shown(self, resource: Resource) -> Text {
   words = if @to is some(to) {
     "{if to < @from { "reduce" } else { "raise" }} to {resource.exact(to)}"
+  } else if @needs is some(size) {
+    "needs {resource.exact(size)}, over its maximum"
   } else {
     "keep: {@hold else "no change is worth making"}"
   }
@@ -1396,7 +1398,8 @@ fn Verdict.why(self, resource: Resource) -> Text? {
   if @has_failed { return none }
   if @is_only_for_minimum { return "below its minimum" }
   minimum = if @enlarged_by is some(size) { ", minimum {resource.exact(size)}" } else { "" }
-  "usually {resource.rounded(@usual)}, peak {resource.rounded(@peak)}{minimum}"
+  maximum = if @lowered_by is some(size) { ", maximum {resource.exact(size)}" } else { "" }
+  "usually {resource.rounded(@usual)}, peak {resource.rounded(@peak)}{minimum}{maximum}"
 }
 
 fn Verdict.listed(self, service: Str, resource: Resource, to: Int) -> Listed {
@@ -1452,7 +1455,7 @@ fn compare_with_model(shifts: [Shift], settings: [[Picks; 2]], cycle: Length, gr
       for name, own in given { models.get_or_insert(name, Model()).fold(own) }
 
       newest = models.map((_, model) => model.newest()).max() else 0
-      var expected = List<Listed>()
+      var expected = List<Listed>(), shortfalls = List<Text>()
       for name, edit model in models {
         if settings.get(at) is some(both) {
           model.own = both[if name == "api" { 0 } else { 1 }].own(model.newest() / day)
@@ -1464,6 +1467,13 @@ fn compare_with_model(shifts: [Shift], settings: [[Picks; 2]], cycle: Length, gr
           verdict = model.verdict(resource is :memory, cycle.days, grain.step + Int(resource))
           expect lines_of(shown, [resource.name]) == [verdict.shown(resource)]
           if newest - model.newest() > (7 + model.own.days_off) * day { continue }
+          if verdict.needs is some(size) {
+            shortfalls.push(
+              "{name} needs {resource.exact(size)} of memory, "
+                + "over its maximum of {resource.exact(model.own.max_memory)}."
+            )
+          }
+
           to = verdict.to else continue
           expected.push(verdict.listed(name, resource, to))
           advised[(name, resource)] = to
@@ -1472,7 +1482,9 @@ fn compare_with_model(shifts: [Shift], settings: [[Picks; 2]], cycle: Length, gr
       }
 
       dry_run = if shift.is_dry_run { " --dry-run" } else { "" }
-      expect_listed(run_command("advise {options}{dry_run}").stdout, expected)
+      output = run_command("advise {options}{dry_run}").stdout
+      expect_listed(output, expected)
+      expect lines_of(output, ["api", "web"]) == shortfalls.sorted()
     }
   })
 }
@@ -1495,6 +1507,19 @@ table Minimum | amount: Int {
   high        | 2049
 }
 
+// These are at a peak, within its headroom, or around a minimum or the original size.
+table Maximum | amount: Int {
+  unset       | 0
+  low_peak    | 99
+  middle      | 300
+  high_peak   | 515
+  high        | 600
+  no_step     | 703
+  under       | 1900
+  original    | 2048
+  killed      | 2700
+}
+
 // Shifts leave gaps of two dates, and leave a service behind by their lengths.
 table Leave | days: Int {
   unset     | 0
@@ -1510,12 +1535,21 @@ table Freeze | days: Int {
   week       | 8
 }
 
-data Picks { memory: Minimum, cpu: Minimum, cycle: Length?, leave: Leave, freeze: Freeze? }
+data Picks {
+  memory: Minimum,
+  cpu: Minimum,
+  maximum: Maximum,
+  cycle: Length?,
+  leave: Leave,
+  freeze: Freeze?,
+}
 
 fn Picks.own(self, today: Int) -> Own {
   Own {
     min_memory: @memory.amount,
     min_cpu: @cpu.amount,
+    // `set` refuses a maximum that's below the minimum.
+    max_memory: if @maximum is :unset { 0 } else { max(@maximum.amount, @memory.amount) },
     cycle: @cycle?.days else 0,
     days_off: @leave.days,
     frozen_until: if @freeze is some(freeze) { today + freeze.days } else { 0 },
@@ -1526,6 +1560,7 @@ fn Own.options(self) -> Text {
   [
     option("min-memory", @min_memory, "{@min_memory}"),
     option("min-cpu", @min_cpu, "{@min_cpu}m"),
+    option("max-memory", @max_memory, "{@max_memory}"),
     option("cycle", @cycle, "{@cycle}"),
     option("days-off", @days_off, "{@days_off}"),
     option("freeze-until", @frozen_until, "{time.Date.from_day_number(@frozen_until)}"),
@@ -1546,4 +1581,19 @@ test "services whose settings come and go give the model's advice, and its reaso
 ) with scenarios {
   set_time_limit(120s)
   compare_with_model(shifts, settings, cycle, grain)
+}
+
+// Other settings often hide what a maximum does, so here it's the only one, and the cycle is short.
+test "services with only a maximum give the model's advice, and its reasons" (
+  shifts: Shifts,
+  maximums: [Maximum; 8],
+  grain: Grain,
+) with scenarios {
+  set_time_limit(120s)
+  settings = maximums.map(maximum => {
+    picks = Picks { memory: :unset, cpu: :unset, maximum, cycle: none, leave: :unset, freeze: none }
+    [picks, picks]
+  })
+
+  compare_with_model(shifts, settings, :one, grain)
 }

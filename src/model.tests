@@ -25,6 +25,7 @@ fn Row.needed(self, is_memory: Bool) -> Int {
 pub data Own {
   min_memory: Int = 0,
   min_cpu: Int = 0,
+  max_memory: Int = 0,
   cycle: Int = 0,
   days_off: Int = 0,
   frozen_until: Int = 0,
@@ -365,6 +366,10 @@ pub data Verdict {
   hold: Text?,
   // The minimum, if it made the size larger.
   enlarged_by: Int? = none,
+  // The maximum, if it made the size smaller.
+  lowered_by: Int? = none,
+  // The size that it would get with no maximum, if that leaves no change to make.
+  needs: Int? = none,
   has_failed: Bool = false,
   is_only_for_minimum: Bool = false,
 }
@@ -403,17 +408,37 @@ pub fn Model.verdict(self, is_memory: Bool, run_cycle: Int, step: Int) -> Verdic
   enlarged_by = if size < minimum { minimum } else { none }
   while size < minimum { size += step }
 
+  maximum = if is_memory and @own.max_memory > 0 { @own.max_memory } else { Int.max_value() }
+  var allowed = size
+  while allowed > maximum { allowed -= step }
+  lowered_by = if allowed < size { maximum } else { none }
+
+  // The rules that must always hold outrank the maximum.
+  is_harmless = allowed > 0 and allowed > failed and allowed >= peak and allowed >= minimum
   if is_raise {
+    if not is_harmless or allowed == smallest or allowed < largest {
+      return Verdict { ..keep, from: smallest, needs: size }
+    }
+
     return Verdict {
       ..keep,
       from: smallest,
-      to: size,
+      to: allowed,
       enlarged_by,
+      lowered_by,
       has_failed: smallest <= failed,
       is_only_for_minimum: not is_short,
     }
   }
 
-  is_worthwhile = size * reservations.size * 10 <= reservations.sum() * 9
-  if hold is none and is_worthwhile { Verdict { ..keep, to: size, enlarged_by } } else { keep }
+  if hold is not none { return keep }
+  if is_harmless and is_worthwhile(reservations, allowed) {
+    return Verdict { ..keep, to: allowed, enlarged_by, lowered_by }
+  }
+
+  if is_worthwhile(reservations, size) { Verdict { ..keep, needs: size } } else { keep }
+}
+
+fn is_worthwhile(reservations: [Int], size: Int) -> Bool {
+  size * reservations.size * 10 <= reservations.sum() * 9
 }
