@@ -1,4 +1,6 @@
 // Gathers the facts about one resource of one service, and asks the sizing rule about them.
+part proofs/assessment
+
 import time
 import ./calendar { Day, Second, day_of, month_end, seconds_per_day }
 import ./quantities { Amount, Resource }
@@ -66,15 +68,18 @@ fn lookback_start(service: Service, policy: Policy) -> Day {
 
 // The rules that any advice has to keep, in the spec's terms.
 pub spec fn is_safe(service: Service, resource: Resource, to: Int, policy: Policy) -> Bool {
+  step = if resource is :memory { policy.memory_step } else { policy.cpu_step }
+  headroom = if exceeds_maximum(service.settings, resource, to + step) { 0 } else { 10 }
   to > 0
     and to >= minimum_of(service.settings, resource)
-    and to % (if resource is :memory { policy.memory_step } else { policy.cpu_step }) == 0
+    and not exceeds_maximum(service.settings, resource, to)
+    and to % step == 0
     and (service.reservations(resource).all(reserved => reserved <= to)
       or (not is_frozen(service.settings, service.newest)
         and has_seen_cycle(service, cycle_of(service.settings, policy))
         and frees_a_tenth(service.reservations(resource), to)))
     and (resource is :cpu or not kills_a_recent_release(service, to))
-    and has_room_for_peaks(service, resource, to, cycle_of(service.settings, policy))
+    and has_room_for_peaks(service, resource, to, cycle_of(service.settings, policy), headroom)
     and service.trials.all(trial => not is_repeated_by(trial, resource, to))
     and not service.has_failed(resource, to, 0)
 }
@@ -96,6 +101,10 @@ pub spec fn needs_raise(service: Service, resource: Resource, policy: Policy) ->
 
 pub spec fn minimum_of(settings: Settings, resource: Resource) -> Int {
   (if resource is :memory { settings.min_memory } else { settings.min_cpu }) else 0
+}
+
+pub spec fn exceeds_maximum(settings: Settings, resource: Resource, size: Int) -> Bool {
+  resource is :memory and settings.max_memory is some(maximum) and size > maximum
 }
 
 pub spec fn cycle_of(settings: Settings, policy: Policy) -> Int {
@@ -128,10 +137,18 @@ spec fn kills_a_recent_release(service: Service, size: Int) -> Bool {
   }
 }
 
-spec fn has_room_for_peaks(service: Service, resource: Resource, size: Int, days: Int) -> Bool {
+spec fn has_room_for_peaks(
+  service: Service,
+  resource: Resource,
+  size: Int,
+  days: Int,
+  percent: Int,
+) -> Bool {
   every day: Day {
     every level: Int {
-      if is_recent_peak(service, resource, day, level, days) { size * 100 >= level * 110 }
+      if is_recent_peak(service, resource, day, level, days) {
+        size * 100 >= level * (100 + percent)
+      }
     }
   }
 }
@@ -226,7 +243,14 @@ fn find_hold(service: Service, resource: Resource, policy: Policy) -> Hold? {
 pub fn assess(service: Service, resource: Resource, policy: Policy) -> Assessment {
   claim if result.new_size is some(size) { is_safe(service, resource, size, policy) }
   claim if needs_raise(service, resource, policy) {
-    result.new_size is some(size) and size > result.current
+    (result.new_size is some(size) and size > result.current)
+      or result.maximum_effect is :prevented(_)
+  }
+
+  claim if result.maximum_effect is :prevented(shortfall) {
+    result.new_size is none
+      and service.settings.max_memory == shortfall.maximum
+      and exceeds_maximum(service.settings, resource, shortfall.needed)
   }
 
   claim result.reservations == service.reservations(resource)
@@ -321,33 +345,79 @@ fn apply_maximum(
   (none, :prevented(Shortfall { needed, maximum: limit }))
 }
 
-// Setting or lifting a freeze, or setting a higher minimum, never cancels or lowers a raise.
+// Setting or lifting a freeze, or setting a higher minimum, never cancels or lowers a raise, unless
+// no multiple of the step is left between the minimum and the maximum.
 pub proof fn raise_stands(before: Service, after: Service, resource: Resource, policy: Policy) {
   require after.differs_only_in_settings(before)
   require after.settings.cycle_days == before.settings.cycle_days
+  require after.settings.max_memory == before.settings.max_memory
   require minimum_of(after.settings, resource) >= minimum_of(before.settings, resource)
 
   claim if assess(before, resource, policy) returns was
       and assess(after, resource, policy) returns now {
     if was.new_size is some(raised) and raised > was.current {
-      now.current == was.current and now.new_size is some(size) and size >= raised
+      least = minimum_of(after.settings, resource).round_up(policy.step(resource))
+      now.current == was.current
+        and if exceeds_maximum(after.settings, resource, least) {
+          now.maximum_effect is :prevented(_)
+        } else {
+          now.new_size is some(size) and size >= raised
+        }
     }
   }
 
-  prove identical(after.reservations(resource), before.reservations(resource))
-  prove lookback_start(after, policy) == lookback_start(before, policy)
-  prove if assess(before, resource, policy) returns was
+  same_facts(before, after, resource, policy)
+  if assess(before, resource, policy) returns was and assess(after, resource, policy) returns now {
+    smallest = was.reservations.min() else return
+    low = Facts {
+      current: smallest,
+      demand: was.demand,
+      too_small: if was.failed_reduction is some(size) {
+        max(size, was.fatal_size else 0)
+      } else {
+        was.fatal_size
+      },
+      fallback: fallback(before, resource, smallest, policy),
+      minimum: before.settings.minimum(resource),
+      may_reduce: was.hold is none,
+    }
+
+    high = Facts { ..low, minimum: after.settings.minimum(resource), may_reduce: now.hold is none }
+    prove fallback(after, resource, smallest, policy) == low.fallback
+    raise_stands_within(
+      after.settings.maximum(resource),
+      low,
+      high,
+      was.reservations,
+      policy.step(resource),
+    )
+  }
+}
+
+// What's advised with no maximum is still advised if it's within the maximum. Otherwise a raise is
+// still a raise, and a reduction a reduction, or else the size that was needed is reported.
+pub proof fn maximum_hides_nothing(
+  before: Service,
+  after: Service,
+  resource: Resource,
+  policy: Policy,
+) {
+  require after.differs_only_in_settings(before)
+  require before.settings == Settings { ..after.settings, max_memory: none }
+
+  claim if assess(before, resource, policy) returns was
       and assess(after, resource, policy) returns now {
-    now.demand == was.demand
+    if was.new_size is some(needed) {
+      now.current == was.current
+        and if not exceeds_maximum(after.settings, resource, needed) {
+          now.new_size == needed
+        } else if now.new_size is some(size) {
+          size != now.current and (size > now.current) == (needed > was.current)
+        } else {
+          now.maximum_effect is :prevented(shortfall) and shortfall.needed == needed
+        }
+    }
   }
 
-  prove if assess(before, resource, policy) returns was
-      and assess(after, resource, policy) returns now {
-    now.fatal_size == was.fatal_size
-  }
-
-  prove if assess(before, resource, policy) returns was
-      and assess(after, resource, policy) returns now {
-    now.failed_reduction == was.failed_reduction
-  }
+  same_facts(before, after, resource, policy)
 }

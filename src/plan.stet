@@ -1,9 +1,11 @@
 // Picks the few changes that matter most, across all services.
 import ./assessment {
-  Assessment, MaximumEffect, MinimumEffect, Policy, Shortfall, assess, is_safe, needs_raise,
+  Assessment, MaximumEffect, MinimumEffect, Policy, Shortfall, assess, exceeds_maximum, is_safe,
+  needs_raise,
 }
 import ./history { History }
 import ./quantities { Amount, Resource }
+import ./service { Service }
 import ./settings { CycleDays }
 import ./usage { Demand }
 
@@ -59,17 +61,30 @@ spec fn has_raise(changes: [Change], name: Str, resource: Resource) -> Bool {
   }
 }
 
+spec fn has_shortfall(
+  shortfalls: Map<Text, Shortfall>,
+  name: Str,
+  service: Service,
+  resource: Resource,
+) -> Bool {
+  shortfalls.get(name) is some(shortfall)
+    and exceeds_maximum(service.settings, resource, shortfall.needed)
+}
+
 // Lists up to `top` raises and `top` reductions, so that neither kind can crowd out the other.
 pub fn make_plan(history: History, policy: Policy, top: Int) -> Plan {
   claim result.changes.all(change => is_safe_change(history, change, policy))
   claim result.changes.all(change => is_added_up(history, change))
 
-  // A raise that's needed is never dropped, and is only left off the list if that's full of raises.
+  // A raise that's needed is never dropped. It's only left off the list if that's full of raises,
+  // or if it's reported as over the maximum.
   claim every name, service in history.services {
     every resource: Resource {
       if history.newest() - service.newest <= (7 + (service.settings.days_off else 0)) * 86_400
           and needs_raise(service, resource, policy) {
-        has_raise(result.changes, name, resource) or has_raise(result.others, name, resource)
+        has_raise(result.changes, name, resource)
+          or has_raise(result.others, name, resource)
+          or has_shortfall(result.shortfalls, name, service, resource)
       }
     }
   }
@@ -89,7 +104,7 @@ pub fn make_plan(history: History, policy: Policy, top: Int) -> Plan {
         if not _rest.has(other)
             and not seen.is_gone(newest)
             and needs_raise(seen, resource, policy) {
-          has_raise(found, other, resource)
+          has_raise(found, other, resource) or has_shortfall(shortfalls, other, seen, resource)
         }
       }
     }
@@ -100,12 +115,19 @@ pub fn make_plan(history: History, policy: Policy, top: Int) -> Plan {
     }
 
     spec before = found
+    spec reported = shortfalls
     for at, resource in Resource.all {
       invariant before.is_prefix_of(found)
+      invariant every other: Text {
+        if other != name { shortfalls.get(other) == reported.get(other) }
+      }
+
       invariant found.all(change => is_safe_change(history, change, policy))
       invariant found.all(change => is_added_up(history, change))
       invariant every done in Resource.all[..at] {
-        if needs_raise(service, done, policy) { has_raise(found, name, done) }
+        if needs_raise(service, done, policy) {
+          has_raise(found, name, done) or has_shortfall(shortfalls, name, service, done)
+        }
       }
 
       assessed = assess(service, resource, policy)

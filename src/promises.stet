@@ -4,7 +4,7 @@
 // events, and the claims hold for every such list.
 part proofs/promises
 
-import ./assessment { Policy, cycle_of, minimum_of }
+import ./assessment { Policy, cycle_of, exceeds_maximum, minimum_of }
 import ./calendar { Day, Second, month_end }
 import ./history { History }
 import ./plan { Change, is_safe_change, make_plan }
@@ -27,7 +27,12 @@ pub fn advice_after(events: [Event], policy: Policy, top: Int) -> List<Change> {
   }
 
   claim every change in result {
-    fits_memory_peaks(events, change, cycle_after(events, change.service, policy))
+    fits_memory_peaks(
+      events,
+      change,
+      cycle_after(events, change.service, policy),
+      policy.memory_step,
+    )
   }
 
   // Rule 4.
@@ -54,7 +59,12 @@ pub fn advice_after(events: [Event], policy: Policy, top: Int) -> List<Change> {
   }
 
   prove every change in changes {
-    fits_memory_peaks(events, change, cycle_after(events, change.service, policy))
+    fits_memory_peaks(
+      events,
+      change,
+      cycle_after(events, change.service, policy),
+      policy.memory_step,
+    )
   } by {
     peaks_fit(events, history, change, policy)
   }
@@ -120,22 +130,27 @@ spec fn is_cycle(events: [Event], service: Str, days: Int, first: Second, last: 
 }
 
 // Rule 5. The size is a tenth above every sample of the months that reach into the last cycle and
-// the 62 days before it, and above what a killed instance reserved.
-spec fn fits_memory_peaks(events: [Event], change: Change, days: Int) -> Bool {
+// the 62 days before it, and above what a killed instance reserved. If one more step would pass the
+// maximum, they only have to fit.
+spec fn fits_memory_peaks(events: [Event], change: Change, days: Int, step: Int) -> Bool {
+  is_at_maximum = exceeds_maximum(settings_after(events, change.service), :memory, change.to + step)
   change.resource is :cpu or every event in events {
     if event is :add(sample)
         and sample.service == change.service
         and is_recent(events, change.service, month_end(sample.time / 86_400), days) {
-      change.to * 10 >= sample.memory.used * 11
+      change.to >= sample.memory.used
+        and (is_at_maximum or change.to * 10 >= sample.memory.used * 11)
         and (not sample.was_killed or change.to * 10 > sample.memory.reserved * 11)
     }
   }
 }
 
-// Rule 8. The size is at least the minimum, and a reduction needs a sample from after the freeze.
+// Rules 8 and 11. The size is from the minimum to the maximum, and a reduction needs a sample from
+// after the freeze.
 spec fn obeys_settings(events: [Event], change: Change) -> Bool {
   settings = settings_after(events, change.service)
   change.to >= minimum_of(settings, change.resource)
+    and not exceeds_maximum(settings, change.resource, change.to)
     and (change.to >= change.from
       or not (settings.freeze_until is some(date)
         and has_none_after(events, change.service, (date.day_number() + 1) * 86_400 - 1)))

@@ -34,6 +34,10 @@ fn with_headroom(level: Level, percent: Int) -> Int { (level * (100 + percent)).
 
 // An instance that's below the new size grows, which counts against what the others free.
 pub fn frees_enough(reservations: [Amount], size: Int) -> Bool {
+  claim if result and size > 0 {
+    reservations.is_empty() or reservations.any(reserved => reserved > size)
+  }
+
   freed = reservations.sum(reserved => i128(reserved) - size)
   freed * 100 >= reservations.sum(reserved => i128(reserved)) * worthwhile_percent
 }

@@ -82,7 +82,12 @@ proof fn stretch_is_a_cycle(
 
 proof fn peaks_fit(events: [Event], history: History, change: Change, policy: Policy) {
   require reflects(history, events), is_safe_change(history, change, policy)
-  claim fits_memory_peaks(events, change, cycle_after(events, change.service, policy))
+  claim fits_memory_peaks(
+    events,
+    change,
+    cycle_after(events, change.service, policy),
+    policy.memory_step,
+  )
 
   newest_is_a_sample(events, history, change.service)
 }
