@@ -89,6 +89,15 @@ pub fn make_plan(history: History, policy: Policy, top: Int) -> Plan {
     }
   }
 
+  // Every change that a maximum prevents is reported, whatever `top` is.
+  claim every name, service in history.services {
+    if not service.is_gone(history.newest())
+        and assess(service, :memory, policy) returns assessed
+        and assessed.maximum_effect is :prevented(shortfall) {
+      result.shortfalls.get(name) == shortfall
+    }
+  }
+
   claim if result.others.any(change => change.to >= change.from) {
     result.changes.count(change => change.to >= change.from) >= top
   }
@@ -106,6 +115,15 @@ pub fn make_plan(history: History, policy: Policy, top: Int) -> Plan {
             and needs_raise(seen, resource, policy) {
           has_raise(found, other, resource) or has_shortfall(shortfalls, other, seen, resource)
         }
+      }
+    }
+
+    invariant every other, seen in history.services {
+      if not _rest.has(other)
+          and not seen.is_gone(newest)
+          and assess(seen, :memory, policy) returns assessed
+          and assessed.maximum_effect is :prevented(shortfall) {
+        shortfalls.get(other) == shortfall
       }
     }
 
@@ -128,6 +146,12 @@ pub fn make_plan(history: History, policy: Policy, top: Int) -> Plan {
         if needs_raise(service, done, policy) {
           has_raise(found, name, done) or has_shortfall(shortfalls, name, service, done)
         }
+      }
+
+      invariant if at > 0
+          and assess(service, :memory, policy) returns memory
+          and memory.maximum_effect is :prevented(shortfall) {
+        shortfalls.get(name) == shortfall
       }
 
       assessed = assess(service, resource, policy)
