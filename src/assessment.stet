@@ -368,6 +368,7 @@ pub proof fn raise_stands(before: Service, after: Service, resource: Resource, p
 
   same_facts(before, after, resource, policy)
   if assess(before, resource, policy) returns was and assess(after, resource, policy) returns now {
+    // These are the facts that the two calls gather.
     smallest = was.reservations.min() else return
     low = Facts {
       current: smallest,
@@ -383,7 +384,6 @@ pub proof fn raise_stands(before: Service, after: Service, resource: Resource, p
     }
 
     high = Facts { ..low, minimum: after.settings.minimum(resource), may_reduce: now.hold is none }
-    prove fallback(after, resource, smallest, policy) == low.fallback
     raise_stands_within(
       after.settings.maximum(resource),
       low,

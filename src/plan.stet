@@ -162,7 +162,11 @@ pub fn make_plan(history: History, policy: Policy, top: Int) -> Plan {
       if resource is :memory and assessed.hold is some(:frozen(_)) { frozen += 1 }
       if assessed.maximum_effect is :prevented(shortfall) { shortfalls[name] = shortfall }
       if assessed.new_size is some(size) {
-        found.push(describe(name, resource, size, assessed))
+        change = describe(name, resource, size, assessed)
+
+        // The proof can do without this, but then takes a long search.
+        prove is_safe_change(history, change, policy)
+        found.push(change)
         prove if size > assessed.current { has_raise(found, name, resource) }
       }
     }

@@ -13,8 +13,6 @@ proof fn same_facts(before: Service, after: Service, resource: Resource, policy:
       and now.failed_reduction == was.failed_reduction
   }
 
-  prove identical(after.reservations(resource), before.reservations(resource))
-  prove lookback_start(after, policy) == lookback_start(before, policy)
   prove if assess(before, resource, policy) returns was
       and assess(after, resource, policy) returns now {
     now.demand == was.demand
@@ -57,7 +55,6 @@ proof fn raise_stands_within(
   }
 
   if maximum is some(limit) {
-    largest_multiple(limit, high.minimum.round_up(step), step)
     if choose(low, reservations, step) returns was and was.1 is some(raised) {
       largest_multiple(limit, raised, step)
     }
