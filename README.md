@@ -55,13 +55,19 @@ offered again at once. Run `advise` before you act.
 | Option of `set` | What it does |
 |-|-|
 | `--min-memory SIZE`, `--min-cpu CORES` | No size below this is advised, and a running instance below it gets a raise at once. If nothing else calls for that raise, it's listed after the others. |
+| `--max-memory SIZE` | No memory size above this is advised. A size that would be is lowered to the largest multiple of the step that isn't. A `set` that would leave it below `--min-memory` exits 2. |
 | `--cycle DAYS` (1 to 366) | Replaces the run's cycle for this service, in observing, peaks, waits and results. |
 | `--days-off DAYS` (1 to 31) | This many dates in a row may have no samples without breaking a cycle. The service can also be this much more than a week behind before `advise` leaves it out. |
 | `--freeze-until DATE` | No reduction is offered until the service has a sample from after this UTC date. Raises go on. |
 
 The value `none` removes a setting. Settings are saved in the history, apply at once to the samples
 that are in it, and last until you change them. The service has to have been folded first. A build
-from before settings refuses a history that this one has saved.
+from before `--max-memory` refuses a history that this one has saved.
+
+If a change is called for but the maximum leaves none to make, none is listed or remembered. `show`
+gives the size that the service would get with no maximum, and so does `advise`, whatever `--top` is:
+
+    db needs 5056Mi of memory, over its maximum of 4Gi.
 
 ## Samples
 A file is CSV with these columns, in any order. Others are ignored.
@@ -101,6 +107,9 @@ ending. A `250m` that's cut to `250` is read as 250 cores, so only fold finished
   above any size that has failed, and at least the service's minimum. A size has failed if it killed
   a release that has been seen in the service's last day of samples, or if a reduction to it went
   badly in the last year.
+- **A maximum** may take away all of that headroom, but nothing more. It leaves no change to make if
+  the lowered size is below the peak or the minimum, or has failed. The same goes for a raise that
+  would grow no instance, or would shrink one.
 - **A raise** is advised when the peak is over 95% of the reservation, or that's a size that failed or
   is below the minimum.
 - **A reduction** has to free a tenth of what the running instances reserve. It waits until a whole
@@ -129,9 +138,10 @@ service's own, if it has one. src/promises.stet states these.
   row than its days off (2).
 - Every size is a multiple of the step (4).
 - A memory size is a tenth above every sample of the months that reach into the last cycle and the
-  62 days before it (5).
+  62 days before it. If one more step would pass the maximum, those samples still fit in it (5).
 - Every size is at least the service's minimum, and a service with a freeze is only offered a
   reduction if it has a sample from after that date (8).
+- No memory size is above the service's maximum (11).
 
 These start from samples that have been read, and end at the changes that are picked. Reading CSV
 and options, merging the options of `set` into a service's settings, reading a saved history back
@@ -151,9 +161,15 @@ and printing are only tested.
   more samples don't hide that, are only tested.
 - A running size that has failed, or that's below a recent peak or the minimum, gets a raise if its
   service has been seen in the last week plus its days off. That's only left off the list if `--top`
-  other raises are on it. That a worthwhile reduction is offered is only tested.
+  other raises are on it, or if it's reported as over the maximum. That a worthwhile reduction is
+  offered is only tested.
+- A change that a service would get with no maximum is the same with one, unless it's for more memory
+  than that. Then it's still a change in the same direction, or else the size that it needed is
+  reported, for every service that `advise` covers and whatever `--top` is (12). That the largest
+  allowed size is used wherever it can be, and printing the report, are only tested.
 - A service that gets a raise still gets one, from the same size and at least as high, after a
-  freeze is set or lifted, or a minimum is set or increased (9). Its place in the list may change.
+  freeze is set or lifted, or a minimum is set or increased (9). Its place in the list may change. If
+  no multiple of the step is left between the minimum and the maximum, it's reported instead.
 - `fold` and `advise` save the settings that they read. That removing a setting leaves no trace, and
   that a service with none is sized as it was before there were settings, are only tested (10).
 - What a change frees is the sum over the running instances, and for a reduction that's at least a
@@ -165,9 +181,9 @@ and printing are only tested.
   whole, are only tested.
 
 **Tested with drawn cases:**
-- A slow model that keeps every sample gives the same counts, usual use, peaks, holds, changes and
-  totals. Its instances have their own paces, and apply, hedge and take back advice. Its services'
-  settings come and go.
+- A slow model that keeps every sample gives the same counts, usual use, peaks, holds, changes,
+  totals and needs over a maximum. Its instances have their own paces, and apply, hedge and take back
+  advice. Its services' settings come and go.
 - Two simulated operators keep their own lists of kills and bad reductions, and are never told to
   repeat one. One of them covers both resources, slow rollouts and take-backs.
 - Earlier advice is only called fine for as long as every instance has had it. A take-back is

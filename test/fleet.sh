@@ -53,7 +53,13 @@ cp steady-state/history before
 expect_text "raise   s0       memory       2Gi  4Gi          2  below its minimum"
 expect_text "No reduction yet for 1 service, until a full 366-day cycle has been observed."
 expect_text "No reduction for 1 frozen service."
-for service in s0 s98 s99; do
-  "$PROGRAM" set $service --min-memory none --cycle none --days-off none --freeze-until none > out
+"$PROGRAM" set s97 --max-memory 1000Mi > out
+"$PROGRAM" set s1 --max-memory 900Mi > out
+"$PROGRAM" advise --dry-run > out
+expect_text "2145Mi  960Mi          2  usually 400Mi, peak 900Mi, maximum 1000Mi"
+expect_text "s1 needs 1Gi of memory, over its maximum of 900Mi."
+for service in s0 s1 s97 s98 s99; do
+  "$PROGRAM" set $service --min-memory none --max-memory none --cycle none --days-off none \
+    --freeze-until none > out
 done
 cmp before steady-state/history
