@@ -23,8 +23,8 @@
    or by a quarter.
 7. A run that fails, crashes or meets another run never leaves my history damaged or half changed.
 8. I'm never told to use a size below a service's minimum, or to reduce a frozen service.
-9. A minimum or a freeze never cancels or lowers a raise. But if no multiple of the step lies between
-   the minimum and the maximum, the raise is reported as prevented.
+9. A minimum or a freeze never cancels or lowers a raise. But if no multiple of the step lies
+   between the minimum and the maximum, the raise is reported as prevented.
 10. A service with no settings is sized by the run's options alone. Removing a setting leaves no
     trace but the advice that was given meanwhile.
 11. I'm never told to use more memory than a service's maximum.

@@ -65,7 +65,8 @@ that are in it, and last until you change them. The service has to have been fol
 from before `--max-memory` refuses a history that this one has saved.
 
 If a change is called for but the maximum leaves none to make, none is listed or remembered. `show`
-gives the size that the service would get with no maximum, and so does `advise`, whatever `--top` is:
+gives the size that the service would get with no maximum, and so does `advise`, whatever `--top`
+is:
 
     db needs 5056Mi of memory, over its maximum of 4Gi.
 
@@ -163,13 +164,13 @@ and printing are only tested.
   service has been seen in the last week plus its days off. That's only left off the list if `--top`
   other raises are on it, or if it's reported as over the maximum. That a worthwhile reduction is
   offered is only tested.
-- A change that a service would get with no maximum is the same with one, unless it's for more memory
-  than that. Then it's still a change in the same direction, or else the size that it needed is
+- A change that a service would get with no maximum is the same with one, unless its size is above
+  it. Then it's still a change in the same direction, or else the size that it needed is
   reported, for every service that `advise` covers and whatever `--top` is (12). That the largest
   allowed size is used wherever it can be, and printing the report, are only tested.
 - A service that gets a raise still gets one, from the same size and at least as high, after a
-  freeze is set or lifted, or a minimum is set or increased (9). Its place in the list may change. If
-  no multiple of the step is left between the minimum and the maximum, it's reported instead.
+  freeze is set or lifted, or a minimum is set or increased (9). Its place in the list may change.
+  If no multiple of the step is left between the minimum and the maximum, it's reported instead.
 - `fold` and `advise` save the settings that they read. That removing a setting leaves no trace, and
   that a service with none is sized as it was before there were settings, are only tested (10).
 - What a change frees is the sum over the running instances, and for a reduction that's at least a
@@ -182,8 +183,8 @@ and printing are only tested.
 
 **Tested with drawn cases:**
 - A slow model that keeps every sample gives the same counts, usual use, peaks, holds, changes,
-  totals and needs over a maximum. Its instances have their own paces, and apply, hedge and take back
-  advice. Its services' settings come and go.
+  totals and needs over a maximum. Its instances have their own paces, and apply, hedge and take
+  back advice. Its services' settings come and go.
 - Two simulated operators keep their own lists of kills and bad reductions, and are never told to
   repeat one. One of them covers both resources, slow rollouts and take-backs.
 - Earlier advice is only called fine for as long as every instance has had it. A take-back is
