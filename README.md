@@ -130,47 +130,47 @@ ending. A `250m` that's cut to `250` is read as 250 cores, so only fold finished
 ## What's proved, and what's tested
 The numbers are those of the rules in NOTES.md.
 
-**Proved about the samples themselves,** for any samples in any order, with days closed, advice
-remembered and settings changed at any point, and for every choice of options. The cycle is the
-service's own, if it has one. src/promises.stet states these.
+**Proved about every change that's advised,** whatever the samples, their order, the options and the
+settings. The cycle is the service's own, if it has one. src/promises.stet states these.
 - A memory size is above all that a killed instance used or reserved, if its release has a sample in
   the service's last day (1).
 - A reduction is only offered if the service's samples span a cycle, with no more dates missing in a
   row than its days off (2).
 - Every size is a multiple of the step (4).
-- A memory size is a tenth above every sample of the months that reach into the last cycle and the
-  62 days before it. If one more step would pass the maximum, those samples still fit in it (5).
+- A memory size is at least a tenth above every sample of the recent months: those that reach into
+  the last cycle and the 62 days before it. If one more step would pass the maximum, the samples
+  still fit, but there may be no room to spare (5).
 - Every size is at least the service's minimum, and a service with a freeze is only offered a
   reduction if it has a sample from after that date (8).
-- No memory size is above the service's maximum (11).
+- No change is to a memory size above the service's maximum (11). A service that's above it already
+  may still be told to keep its size.
 
-These start from samples that have been read, and end at the changes that are picked. Reading CSV
-and options, merging the options of `set` into a service's settings, reading a saved history back
-and printing are only tested.
+No proof here covers reading CSV and options, merging the options of `set` into a service's
+settings, reading a saved history back, or printing. Those are only tested.
 
 **Proved about any history,** each with the part that's only tested:
 - No running instance is told to shrink before a cycle has been observed (2). Telling which
   instances are running, and what they reserve, is only tested.
 - A sample that has been added can't be counted again, and a skipped one changes no histogram (3).
-  That a new one is counted, on an open or a closed day, and is added just once, is only tested.
-- A processor size is a tenth above the pooled 99th percentile of each day in those months, and each
-  12-hour instance's own 95th, whether or not the day has closed (5). Rows that a closed day counts
-  later have their percentiles taken by themselves. Filling a day's histograms, timing an instance
-  and finding a percentile are only tested.
+  That a new one is counted, and just once, is only tested. That folding a file again changes no
+  advice isn't proved, and REVIEWS.md has a case where it does change.
+- A processor size is at least a tenth above the processor peak of each date in the recent months,
+  whether or not the date has closed (5). Working out a date's percentiles, and which instances
+  lasted 12 hours, is only tested.
 - No change is at or below a remembered reduction that went badly, and neither closing days nor new
   advice forgets one within a year (6). Remembering advice, noticing that it went badly, and that
   more samples don't hide that, are only tested.
 - A running size that has failed, or that's below a recent peak or the minimum, gets a raise if its
   service has been seen in the last week plus its days off. That's only left off the list if `--top`
-  other raises are on it, or if it's reported as over the maximum. That a worthwhile reduction is
-  offered is only tested.
-- A change that a service would get with no maximum is the same with one, unless its size is above
-  it. Then it's still a change in the same direction, or else the size that it needed is
-  reported, for every service that `advise` covers and whatever `--top` is (12). That the largest
-  allowed size is used wherever it can be, and printing the report, are only tested.
-- A service that gets a raise still gets one, from the same size and at least as high, after a
-  freeze is set or lifted, or a minimum is set or increased (9). Its place in the list may change.
-  If no multiple of the step is left between the minimum and the maximum, it's reported instead.
+  other raises are on it, or if it's reported as over the maximum. The other changes are only tested
+  to be found and listed: a raise for a peak that's over 95% of the size but still fits, and any
+  reduction. That gap applies to the next two rules as well.
+- A maximum leaves a change alone unless its size is above the maximum. Then either a raise is still
+  a raise and a reduction still a reduction, or `advise` reports the size that was needed (12).
+  `--top` never hides that report. That the largest allowed size is used is only tested.
+- Setting or lifting a freeze, or setting or increasing a minimum, never cancels or lowers a raise,
+  though it may change its place in the list (9). But if no multiple of the step is left between the
+  minimum and the maximum, the need is reported instead.
 - `fold` and `advise` save the settings that they read. That removing a setting leaves no trace, and
   that a service with none is sized as it was before there were settings, are only tested (10).
 - What a change frees is the sum over the running instances, and for a reduction that's at least a
