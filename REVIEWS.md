@@ -1,5 +1,106 @@
 # Reviews
 
+## 2027-01-09, at 6deb581
+
+This review looked where the one below didn't: at which advice a sample is credited to, scaling
+down, dates that are partly folded, and histories from older builds. The code hasn't changed, so
+that review's two bugs are still open.
+
+### Bugs, worst first
+Each input starts on a new history, and uses these shell functions. `days` folds hourly samples from
+one day of 2026 up to another, for each `INSTANCE,MEMORY_RESERVED,CPU_USED,CPU_RESERVED`.
+
+    steady() { tmp/main --state tmp/review "$@"; }
+    days() {
+      python3 -c '
+    import sys
+    print("time,service,release,memory_used,oom_killed,instance,memory_reserved,cpu_used,cpu_reserved")
+    for hour in range(int(sys.argv[1]) * 24, int(sys.argv[2]) * 24):
+        for cells in sys.argv[3:]: print(f"{1767225600 + hour * 3600},api,v1,500Mi,,{cells}")
+    ' "$@" | steady fold -
+    }
+
+**1. A reduction that starved a service is offered again, if a raise was advised while it waited.**
+The reduction is advised, then a raise that nobody applies, and then the reduction again.
+
+    days 0 33 a,640Mi,300m,2 b,640Mi,300m,350m
+    steady advise                                      # reduce 2 to 400m
+    steady set api --min-cpu 400m; steady advise       # raise 350m to 2
+    steady set api --min-cpu none; steady advise       # reduce 2 to 400m
+    days 33 70 a,640Mi,300m,400m b,640Mi,300m,400m     # The reduction is applied,
+    days 70 72 a,640Mi,400m,400m b,640Mi,400m,400m     # and starves both instances.
+    steady advise
+    days 72 200 a,640Mi,300m,2 b,640Mi,300m,2
+    steady advise
+
+- **The right answer:** the reduction "went badly: starved at 400m", the service is told to go back
+  to 2 cores, and 400m isn't offered for a year. That's rule 6, and NOTES.md blames a starved day on
+  "the newest advice that its instance followed", which was the reduction. Without the two lines
+  that have `set`, the program does all that, and its last advice is 500m.
+- **What it did:** it called the reduction "not applied, and no longer advised", and said that the
+  raise from 350m to 2 "went badly: starved at 400m". It advised 500m and not 2 cores. The last
+  `advise`, four months after the starving, printed `reduce  api  cpu  2  400m`.
+- **It needs no settings.** In place of those two lines, fold one sample of each instance using 340m
+  at 00:00 on day 33, advise, fold the rest of that day at 300m every 5 minutes, and advise. The
+  same three pieces of advice are given, and the move to 400m is again credited to the raise.
+
+**2. Scaling down is taken for a take-back, and a healthy service is told to raise 640Mi to 4Gi.**
+Instance `b` is a canary that has the smaller size already.
+
+    days 0 33 a,4Gi,800m,1 b,640Mi,800m,1
+    steady advise                                      # reduce 4Gi to 640Mi
+    days 33 35 a,640Mi,800m,1 b,640Mi,800m,1           # It's applied.
+    days 35 37 b,640Mi,800m,1                          # One instance is enough for two days.
+    days 37 39 a,640Mi,800m,1 b,640Mi,800m,1
+    steady advise
+
+- **The right answer:** no change, and the reduction is "fine for 5 of 31 days", as it is if `a` is
+  the one that stays. By README.md, a take-back needs every instance to go to the old size or a
+  quarter above the reduced one. Here every sample since the advice is at 640Mi, and none is tight.
+- **What it did:** it printed `raise  api  memory  640Mi  4Gi  2  an earlier reduction went badly`,
+  which takes 6.75Gi, and "went badly: undone at 640Mi on 2026-02-04". With that raise applied,
+  640Mi still wasn't offered in July.
+
+### For the owner to decide
+README.md or NOTES.md gives the rule behind each of these. Each was tried, and could hurt a user.
+
+- **A month-end job can be cut to a twenty-fifth of the processor time that it uses.** One of six
+  instances used 3800m for 70 minutes on January 31. Two days later the advice was to reduce 4 cores
+  to 150m, with "peak 100m". It's the same for an instance that lives 11 hours at 3700m, among 50
+  idle ones. The spec says that monthly peaks are kept.
+- **One sample can starve a date that has only begun.** A service has a busy minute each midnight,
+  and its file ends at 00:00:00. It's told to go from 500m back to 2 cores, since its reduction
+  "went badly". The next file makes that "fine for 3 of 31 days".
+- **A canary that runs for over 31 days hides a take-back.** The other instance followed it to 640Mi
+  on the 34th day, and a day later both went back to 4Gi. 640Mi was offered again at once.
+- **One sample from a smaller one-off instance blocks a reduction for a year.** With 4Gi to 640Mi
+  advised and never applied, one row at 3Gi made it "undone at 3Gi", and no reduction was left.
+- **A kill nine months later is still blamed on a reduction,** even in a new release. The service is
+  told to go from 640Mi all the way back to 4Gi.
+- **One row that's dated a month ahead hides every other service,** if that's not ahead of the
+  clock. A service that had just been killed got no raise, and was only counted among those "with no
+  samples in the last week". No command removes the row.
+- **Just after a rollout that renames instances, both sets count.** With hourly samples, three
+  instances that had all been replaced showed as "in place on 3 of 6 instances".
+
+Decimal sizes are also hard to recognize, though they're exact: `set api --max-memory 2G` prints
+"max-memory 1953125Ki".
+
+### Tried, with nothing found
+- 300 random histories of 16 rounds, with staggered instances, partial rollouts, take-backs, kills
+  and scaling. Folding them one instance at a time, shuffled, with old files folded again, printed
+  the same `advise` and `show` as folding them in order.
+- The same histories, begun by one of three older builds and carried on by this one. All opened.
+  Those from just before settings, and just before maximums, printed the same throughout. A build
+  from before maximums refuses today's history, as README.md says.
+- A `--state` that's empty, a file, or inside another history. Folding the history itself, a folder,
+  a gzip file, a pipe, and one file twice in a run. A private history stays private.
+- Reservations of 0, a killed row and its restart in the same second, and the largest steps and
+  `--top`.
+- Two weeks of 2,000 instances, sampled unevenly every 15 seconds: 161 million rows folded in 60 s,
+  and made a 282 MB history. `advise`, `show` and `set` each took under 2 s, and up to 1.5 GB. A
+  year of 500 instances folded in one run of 5 s.
+
 ## 2027-01-09, at 1471ce6
 
 ### Bugs, worst first
