@@ -254,6 +254,32 @@ test "a history in the fourth layout keeps its settings and its advice" with sce
   })
 }
 
+// The last layout in which a kill's quarter was saved like real use. Its samples end on day 44.
+// - db was killed at 3Gi on that day.
+// - In web, queue and mail, b always had 640Mi, and a followed advice from 4Gi to 640Mi on day 40.
+//   From day 42, web ran on b alone, queue's a was back at 4Gi, and mail followed a raise to 1Gi.
+// - job's a was seen on day 0, and then only as it was killed, an hour before b's last sample.
+const fifth_layout: [u8] = embed "golden/fifth_layout.history"
+
+fn with_fifth_layout(scene: fn()) {
+  with_tool(() => {
+    _ = run_command("fold early.csv")
+    write_file("steady-state/history", fifth_layout)
+    scene()
+  })
+}
+
+test "a history in the fifth layout keeps its peaks and its take-backs" with scenarios {
+  with_fifth_layout(() => {
+    set_options("db --max-memory 3500Mi")
+    expect lines_of(run_command("show db").stdout, ["memory", "2020-02"])
+      == ["memory 3Gi 3.75Gi 3.75Gi needs 4800Mi, over its maximum", "2020-02 3.75Gi 800m"]
+    for name in ["queue", "mail"] {
+      expect run_command("show {name}").stdout.contains("undone at 640Mi on 2020-02-11\n")
+    }
+  })
+}
+
 table Writer | arguments: Str {
   fold_early | "fold early.csv"
   fold_late  | "fold late.csv"
