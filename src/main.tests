@@ -918,6 +918,25 @@ test "a maximum never takes a size below what a killed instance needed" with sce
   })
 }
 
+test "a killed service is raised to its maximum, unless it has really used more" with scenarios {
+  with_tool(() => {
+    fold_rows(
+      rows(0, 1, "db,a,v1,2000Mi,3Gi,300m,400m,") + rows(0, 1, "cache,a,v1,3600Mi,4Gi,300m,400m,")
+    )
+    for name in ["db", "cache"] {
+      fold_rows(rows(1, 2, "{name},a,v1,3Gi,3Gi,300m,400m,true"))
+      set_options("{name} --max-memory 3500Mi")
+    }
+
+    expect lines_of(run_command("advise").stdout, ["raise", "db", "cache"]) == [
+      "raise db memory 3Gi 3456Mi 1 killed for lack of memory",
+      "cache needs 4800Mi of memory, over its maximum of 3500Mi.",
+    ]
+    expect lines_of(run_command("show db").stdout, ["memory", "2020-01"])
+      == ["memory 3Gi 3.75Gi 3.75Gi raise to 3456Mi", "2020-01 3.75Gi 304m"]
+  })
+}
+
 test "a maximum never takes a size down to one that killed the release long ago" with scenarios {
   with_tool(() => {
     fold_rows(rows(0, 1, "api,a,v1,400Mi,1Gi,200m,2,1") + rows(200, 240, idle))
