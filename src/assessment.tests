@@ -232,3 +232,44 @@ test "a stalled rollout's small instance is raised, and its large one isn't redu
 
   expect service.trials.size == 1
 }
+
+// An earlier sample of another release, in a month that's either recent or not.
+data Past { is_recent: Bool, used: Small, reserved: Small, was_killed: Bool }
+type Small = Int where 0 <= it <= 40
+type Pasts = List<Past> where it.size <= 3
+
+test "a kill gets the largest raise that the maximum allows, if all that's known to be real fits" (
+  pasts: Pasts,
+  used: Small,
+  reserved: Small,
+) {
+  var service = Service()
+  for at, past in pasts {
+    time = if past.is_recent { 150 * day + at } else { at }
+    _ = service.add(
+      sample(time, "a", "v0", (past.used, past.reserved), was_killed: past.was_killed)
+    )
+  }
+
+  _ = service.add(sample(200 * day, memory: (used, reserved), was_killed: true))
+  service.compact()
+  fine = Policy { ..policy, memory_step: 2 }
+  needed = assess(service, :memory, fine).new_size else panic("a kill calls for a raise")
+  for maximum in 1..needed {
+    service.configure(Settings { max_memory: maximum })
+    size = maximum / 2 * 2
+    fits = size > max(used, reserved)
+      and pasts.filter(past => past.is_recent).all(past => if past.was_killed {
+        size > max(past.used, past.reserved)
+      } else {
+        size >= past.used
+      })
+
+    assessed = assess(service, :memory, fine)
+    if fits {
+      expect assessed.new_size == size
+    } else {
+      expect assessed.maximum_effect == :prevented(Shortfall { needed, maximum })
+    }
+  }
+}

@@ -1552,7 +1552,7 @@ table Minimum | amount: Int {
   high        | 2049
 }
 
-// These are at a peak, within its headroom, or around a minimum or the original size.
+// These are at a peak, within its headroom or a kill's, or around a minimum or the original size.
 table Maximum | amount: Int {
   unset       | 0
   low_peak    | 99
@@ -1562,6 +1562,7 @@ table Maximum | amount: Int {
   no_step     | 703
   under       | 1900
   original    | 2048
+  quarter     | 2200
   killed      | 2700
 }
 

@@ -156,6 +156,14 @@ fn Model.peak(self, is_memory: Bool, cycle: Int) -> Int {
   peaks.filter(((date, _)) => month(date) >= first_month).map(((_, level)) => level).max() else 0
 }
 
+// Every row of the recent months fits in this much memory, and the killed ones had less.
+fn Model.fits(self, size: Int, cycle: Int) -> Bool {
+  first_month = month(@newest() / day - cycle - 62)
+  @rows
+    .filter(row => month(row.date()) >= first_month)
+    .all(row => if row.was_killed { size > row.held() } else { size >= row.memory.used })
+}
+
 // The longest time between two recent samples with no more dates missing in a row than the days
 // off.
 fn Model.observed(self, cycle: Int) -> Int {
@@ -413,8 +421,9 @@ pub fn Model.verdict(self, is_memory: Bool, run_cycle: Int, step: Int) -> Verdic
   while allowed > maximum { allowed -= step }
   lowered_by = if allowed < size { maximum } else { none }
 
-  // The rules that must always hold outrank the maximum.
-  is_harmless = allowed > 0 and allowed > failed and allowed >= peak and allowed >= minimum
+  // The rules that must always hold outrank the maximum. A raise can do without a kill's quarter.
+  fits = if is_raise and is_memory { @fits(allowed, cycle) } else { allowed >= peak }
+  is_harmless = allowed > 0 and allowed > failed and fits and allowed >= minimum
   if is_raise {
     if not is_harmless or allowed == smallest or allowed < largest {
       return Verdict { ..keep, from: smallest, needs: size }
