@@ -1,16 +1,7 @@
 # Notes
 
 ## Open questions
-- **May a maximum push a size below a peak, or down to one that failed?** It doesn't, since rules 1,
-  5 and 6 outrank it. It only takes away headroom, and otherwise the need is reported. A kill counts
-  as a peak a quarter above its size, so after a kill at 3Gi, a maximum of 3500Mi leaves no raise.
-- **May a raise that's held to the maximum shrink a larger instance?** It doesn't. Before a cycle or
-  in a freeze that would break rule 2 or 8, and allowing it at other times would let a freeze cancel
-  a raise (9). So with a tight instance at 1Gi and another at 8Gi, a maximum of 4Gi reports a need
-  for 8Gi.
-- **What if no multiple of the step lies between the minimum and the maximum?** No size keeps rules
-  4, 8 and 11, so the need is reported, even if there'd be a raise without the minimum. That's the
-  exception in rule 9. `set` can't refuse it, since the step isn't saved.
+None.
 
 ## Rules that must always hold
 1. I'm never told to use a memory size at or below one that killed the same release.
@@ -18,7 +9,8 @@
 3. No sample is counted twice, however my files overlap, and folding a file again changes no advice.
 4. Every size that I'm told to use is a whole multiple of the allowed step.
 5. A recent monthly peak still fits in the size that I'm told to use, though its day has faded, and
-   even if I fold one node at a time.
+   even if I fold one node at a time. Only a raise that's held to the maximum may do without the
+   quarter that's added to a kill.
 6. I'm not told to repeat a reduction that went badly in the last year, or that I took back, wholly
    or by a quarter.
 7. A run that fails, crashes or meets another run never leaves my history damaged or half changed.
@@ -29,6 +21,7 @@
     trace but the advice that was given meanwhile.
 11. I'm never told to use more memory than a service's maximum.
 12. A raise that the maximum prevents is never passed over in silence.
+13. A maximum never leads to a size that a recent sample doesn't fit in, or that has failed.
 
 ## Other rules
 - A business cycle is the service's own if it has one, or else the run's `--cycle`, or 31 days. It
@@ -44,6 +37,14 @@
   until its service has a newer sample.
 - A maximum applies before a reduction is tested for freeing a tenth, so it can bring about one that
   wasn't worth making. That still waits like any other.
+- A raise that's held to the maximum never shrinks a larger instance. So with a tight instance at
+  1Gi and another at 8Gi, a maximum of 4Gi reports a need for 8Gi.
+- If no multiple of the step lies between the minimum and the maximum, the need is reported, even if
+  there'd be a raise without the minimum. `set` can't refuse that, since the step isn't saved.
+- A kill's quarter still makes a size tight, so a service that was raised to its maximum after a
+  kill goes on being reported as needing more, while that month is recent.
+- In a history from before a maximum could take a kill's quarter away, the saved peaks count as real
+  use, quarter and all.
 - A need is only reported if there'd be a raise or a reduction without the maximum. Otherwise a
   service that's above its maximum, and can't be reduced to it, keeps its size with no mention.
 - A freeze that has run out stays among the service's settings until it's removed.

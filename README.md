@@ -108,9 +108,10 @@ ending. A `250m` that's cut to `250` is read as 250 cores, so only fold finished
   above any size that has failed, and at least the service's minimum. A size has failed if it killed
   a release that has been seen in the service's last day of samples, or if a reduction to it went
   badly in the last year.
-- **A maximum** may take away all of that headroom, but nothing more. It leaves no change to make if
-  the lowered size is below the peak or the minimum, or has failed. The same goes for a raise that
-  would grow no instance, or would shrink one.
+- **A maximum** may take away all of that headroom. In a raise it may take a kill's quarter too, so
+  long as the size is above all that an instance killed in the peak's months used or reserved. It
+  leaves no change to make if the lowered size is below what's left of the peak or below the minimum,
+  or has failed. The same goes for a raise that would grow no instance, or would shrink one.
 - **A raise** is advised when the peak is over 95% of the reservation, or that's a size that failed or
   is below the minimum.
 - **A reduction** has to free a tenth of what the running instances reserve. It waits until a whole
@@ -139,7 +140,8 @@ settings. The cycle is the service's own, if it has one. src/promises.stet state
 - Every size is a multiple of the step (4).
 - A memory size is at least a tenth above every sample of the recent months: those that reach into
   the last cycle and the 62 days before it. If one more step would pass the maximum, the samples
-  still fit, but there may be no room to spare (5).
+  still fit, but there may be no room to spare. It's always above all that an instance killed in
+  those months used or reserved (5, 13).
 - Every size is at least the service's minimum, and a service with a freeze is only offered a
   reduction if it has a sample from after that date (8).
 - No change is to a memory size above the service's maximum (11). A service that's above it already

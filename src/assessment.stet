@@ -3,6 +3,7 @@ part proofs/assessment
 
 import time
 import ./calendar { Day, Second, day_of, month_end, seconds_per_day }
+import ./histogram { Level }
 import ./quantities { Amount, Resource }
 import ./service { Service }
 import ./settings { CycleDays, Settings }
@@ -69,17 +70,21 @@ fn lookback_start(service: Service, policy: Policy) -> Day {
 // The rules that any advice has to keep, in the spec's terms.
 pub spec fn is_safe(service: Service, resource: Resource, to: Int, policy: Policy) -> Bool {
   step = if resource is :memory { policy.memory_step } else { policy.cpu_step }
-  headroom = if exceeds_maximum(service.settings, resource, to + step) { 0 } else { 10 }
+  days = cycle_of(service.settings, policy)
+  is_at_maximum = exceeds_maximum(service.settings, resource, to + step)
+  is_raise = service.reservations(resource).all(reserved => reserved <= to)
   to > 0
     and to >= minimum_of(service.settings, resource)
     and not exceeds_maximum(service.settings, resource, to)
     and to % step == 0
-    and (service.reservations(resource).all(reserved => reserved <= to)
+    and (is_raise
       or (not is_frozen(service.settings, service.newest)
-        and has_seen_cycle(service, cycle_of(service.settings, policy))
+        and has_seen_cycle(service, days)
         and frees_a_tenth(service.reservations(resource), to)))
     and (resource is :cpu or not kills_a_recent_release(service, to))
-    and has_room_for_peaks(service, resource, to, cycle_of(service.settings, policy), headroom)
+    and (resource is :cpu or meets_sure_needs(service, to, days))
+    and ((is_at_maximum and is_raise)
+      or has_room_for_peaks(service, resource, to, days, if is_at_maximum { 0 } else { 10 }))
     and service.trials.all(trial => not is_repeated_by(trial, resource, to))
     and not service.has_failed(resource, to, 0)
 }
@@ -153,6 +158,20 @@ spec fn has_room_for_peaks(
   }
 }
 
+spec fn meets_sure_needs(service: Service, size: Int, days: Int) -> Bool {
+  every day: Day {
+    every level: Int {
+      if is_recent_month(service, day, days) and service.usage.surely_needs(day, level) {
+        size >= level
+      }
+    }
+  }
+}
+
+spec fn is_recent_month(service: Service, day: Day, days: Int) -> Bool {
+  month_end(day) >= service.newest / 86_400 - days - 62
+}
+
 spec fn is_recent_peak(
   service: Service,
   resource: Resource,
@@ -160,8 +179,7 @@ spec fn is_recent_peak(
   level: Int,
   days: Int,
 ) -> Bool {
-  month_end(day) >= service.newest / 86_400 - days - 62
-    and service.usage.reaches(resource, day, level)
+  is_recent_month(service, day, days) and service.usage.reaches(resource, day, level)
 }
 
 spec fn is_repeated_by(trial: Trial, resource: Resource, size: Int) -> Bool {
@@ -173,6 +191,13 @@ spec fn is_repeated_by(trial: Trial, resource: Resource, size: Int) -> Bool {
 
 fn is_within_cycle(service: Service, time: Second, policy: Policy) -> Bool {
   service.newest - time < policy.cycle_seconds_for(service)
+}
+
+fn sure_peak(service: Service, resource: Resource, demand: Demand, policy: Policy) -> Level {
+  match resource {
+    :memory => service.usage.least_memory(lookback_start(service, policy))
+    :cpu => demand.peak
+  }
 }
 
 fn failed_reduction(trials: [Trial], resource: Resource) -> Amount? {
@@ -270,6 +295,7 @@ pub fn assess(service: Service, resource: Resource, policy: Policy) -> Assessmen
   facts = Facts {
     current: smallest,
     demand,
+    sure_peak: sure_peak(service, resource, demand, policy),
     too_small: if failed is some(size) { max(size, fatal_size else 0) } else { fatal_size },
     fallback: fallback(service, resource, smallest, policy),
     minimum: service.settings.minimum(resource),
@@ -329,10 +355,11 @@ fn apply_maximum(
 
   // A size that frees too little to be wanted may free enough once it's lowered.
   if (wanted else size_with_headroom(facts, step)) <= limit { return (wanted, :nothing) }
-  if size_within(limit, facts, step) is some(size) {
+  largest = reservations.max() else panic("the newest sample's instance is running")
+  is_raise = wanted is some(raised) and raised >= largest
+  if size_within(limit, facts, step, is_raise) is some(size) {
     // A raise still reduces no instance, or a freeze would have to cancel it.
-    largest = reservations.max() else panic("the newest sample's instance is running")
-    is_change = if wanted is some(raised) and raised >= largest {
+    is_change = if is_raise {
       size > facts.current and size >= largest
     } else {
       facts.may_reduce and frees_enough(reservations, size)
@@ -373,6 +400,7 @@ pub proof fn raise_stands(before: Service, after: Service, resource: Resource, p
     low = Facts {
       current: smallest,
       demand: was.demand,
+      sure_peak: sure_peak(before, resource, was.demand, policy),
       too_small: if was.failed_reduction is some(size) {
         max(size, was.fatal_size else 0)
       } else {

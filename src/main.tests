@@ -910,10 +910,19 @@ test "a maximum never takes a size below a monthly peak" with scenarios {
   })
 }
 
-test "a maximum never takes a size below what a killed instance needed" with scenarios {
+test "a maximum never takes a raise down to what a killed instance held" with scenarios {
   with_tool(() => {
     fold_rows(rows(0, 1, "api,a,v1,400Mi,3Gi,200m,2,1"))
-    expect_shortfall("4800Mi", maximum: "3500Mi")
+    expect_shortfall("4800Mi", maximum: "3135Mi")
+    expect_size("3136Mi", maximum: "3136Mi")
+    expect_size("3840Mi", maximum: "3840Mi")
+  })
+}
+
+test "a maximum never takes a reduction below what a killed instance needed" with scenarios {
+  with_tool(() => {
+    fold_rows(rows(0, 1, "api,a,v1,400Mi,3Gi,200m,2,1") + rows(1, 70, idle.replace("2Gi", "8Gi")))
+    expect_shortfall("4224Mi", maximum: "3839Mi")
     expect_size("3840Mi", maximum: "3840Mi")
   })
 }

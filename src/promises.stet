@@ -131,7 +131,7 @@ spec fn is_cycle(events: [Event], service: Str, days: Int, first: Second, last: 
 
 // Rule 5. The size is a tenth above every sample of the months that reach into the last cycle and
 // the 62 days before it, and above what a killed instance reserved. If one more step would pass the
-// maximum, they only have to fit.
+// maximum, they only have to fit, and a raise only has to be above all that a killed instance held.
 spec fn fits_memory_peaks(events: [Event], change: Change, days: Int, step: Int) -> Bool {
   is_at_maximum = exceeds_maximum(settings_after(events, change.service), :memory, change.to + step)
   change.resource is :cpu or every event in events {
@@ -140,7 +140,10 @@ spec fn fits_memory_peaks(events: [Event], change: Change, days: Int, step: Int)
         and is_recent(events, change.service, month_end(sample.time / 86_400), days) {
       change.to >= sample.memory.used
         and (is_at_maximum or change.to * 10 >= sample.memory.used * 11)
-        and (not sample.was_killed or change.to * 10 > sample.memory.reserved * 11)
+        and (not sample.was_killed
+          or (change.to > max(sample.memory.used, sample.memory.reserved)
+            and ((is_at_maximum and change.to >= change.from)
+              or change.to * 10 > sample.memory.reserved * 11)))
     }
   }
 }

@@ -28,6 +28,11 @@ pub fn Sample.reading(self, resource: Resource) -> Reading {
 // An instance can use more than it reserves, if its node has room.
 pub fn Sample.memory_held(self) -> Amount { max(@memory.used, @memory.reserved) }
 
+// The least memory that could have been enough, with nothing guessed.
+pub fn Sample.least_memory(self) -> Level {
+  if @was_killed { @memory_held() + 1 } else { @memory.used }
+}
+
 // A killed instance wasn't seen at its highest, so it's taken to have needed a quarter more than it
 // held.
 pub fn Sample.memory_needed(self) -> Level {

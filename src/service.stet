@@ -44,6 +44,11 @@ pub spec fn Service.remembers(self, before: Service) -> Bool {
         if before.usage.reaches(:memory, day, level) { @usage.reaches(:memory, day, level) }
       }
     })
+    and (every day: Day {
+      every level: Int {
+        if before.usage.surely_needs(day, level) { @usage.surely_needs(day, level) }
+      }
+    })
     and every release: Text {
       every time: Second {
         if before.accounts_for(release, time) { @accounts_for(release, time) }
@@ -67,6 +72,7 @@ pub spec fn Service.accounts_for(self, release: Str, time: Second) -> Bool {
 pub spec fn Service.knows(self, sample: Sample) -> Bool {
   @usage.bars(sample.instance, sample.time)
     and @usage.reaches(:memory, day_of(sample.time), sample.memory_needed())
+    and @usage.surely_needs(day_of(sample.time), sample.least_memory())
     and @accounts_for(sample.release, sample.time)
     and (not sample.was_killed
       or (@releases.is_fatal(sample.release, sample.memory.reserved)

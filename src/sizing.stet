@@ -20,6 +20,8 @@ pub type Step = Amount where it >= 1
 pub data Facts {
   current: Amount,
   demand: Demand,
+  // The peak without what's added to a kill, which is a guess.
+  sure_peak: Level,
   // The largest size that is known to have been too small.
   too_small: Amount? = none,
   // A size to go back to, if the current one is too small.
@@ -50,11 +52,12 @@ pub fn size_with_headroom(facts: Facts, step: Step) -> Int {
 }
 
 // Returns the largest size that the maximum allows, or none if that's too small. A maximum may take
-// away all of the headroom, but nothing more.
-pub fn size_within(maximum: Amount, facts: Facts, step: Step) -> Int? {
+// away all of the headroom, and in a raise the guess about a kill, but nothing more.
+pub fn size_within(maximum: Amount, facts: Facts, step: Step, is_raise: Bool = false) -> Int? {
   size = maximum - maximum % step
   if facts.too_small is some(failed) and size <= failed { return none }
-  if size >= max(facts.demand.peak, max(facts.minimum, 1)) { size } else { none }
+  peak = if is_raise { facts.sure_peak } else { facts.demand.peak }
+  if size >= max(peak, max(facts.minimum, 1)) { size } else { none }
 }
 
 // Returns a size to change to, or none if the current one should stay.

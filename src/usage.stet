@@ -89,6 +89,9 @@ pub type Usage {
   memory: Profile = Profile.new(),
   cpu: Profile = Profile.new(),
   closed: Roster = Roster.new(),
+  // Only its peaks are used, for what killed instances are guessed to have needed. Those of
+  // `memory` have no guesses, unless they're from an older history.
+  guessed: Profile = Profile.new(),
 }
   claim every day, _ in @open { @coverage.days.has(day) }
   // Once a sample is barred, it stays barred.
@@ -105,6 +108,14 @@ pub type Usage {
     every day: Day {
       every level: Int {
         if (old self).reaches(:memory, day, level) { @reaches(:memory, day, level) }
+      }
+    }
+  }
+
+  claim every method {
+    every day: Day {
+      every level: Int {
+        if (old self).surely_needs(day, level) { @surely_needs(day, level) }
       }
     }
   }
@@ -132,15 +143,19 @@ pub spec fn Usage.bars(self, instance: Str, time: Second) -> Bool {
 // The peak of this day's month is at least this level.
 pub spec fn Usage.reaches(self, resource: Resource, day: Day, level: Int) -> Bool {
   match resource {
-    :memory => @memory.reaches(day, level)
+    :memory => @memory.reaches(day, level) or @guessed.reaches(day, level)
     :cpu => @cpu.reaches(day, level) or (@open.get(day) is some(open) and open.reaches(level))
   }
 }
+
+// This day's month needed at least this much memory, even without the guesses about its kills.
+pub spec fn Usage.surely_needs(self, day: Day, level: Int) -> Bool { @memory.reaches(day, level) }
 
 pub fn Usage.add(edit self, sample: Sample) -> Outcome {
   claim (result == :counted) == not (old self).bars(sample.instance, sample.time)
   claim @bars(sample.instance, sample.time)
   claim @reaches(:memory, day_of(sample.time), sample.memory_needed())
+  claim @surely_needs(day_of(sample.time), sample.least_memory())
 
   // A sample can move its own day's peak, and no other's.
   claim every day: Day {
@@ -161,7 +176,8 @@ pub fn Usage.add(edit self, sample: Sample) -> Outcome {
   day = day_of(sample.time)
 
   // A peak is the same however often it's noted, so it's taken even from a row that isn't counted.
-  @memory.note_peak(day, sample.memory_needed())
+  @memory.note_peak(day, sample.least_memory())
+  if sample.was_killed { @guessed.note_peak(day, sample.memory_needed()) }
   if @is_closed_to(sample.instance, day) { return :too_late }
 
   edit open = @open.get_or_insert_by(day, () => OpenDay {})
@@ -254,7 +270,12 @@ fn Usage.profile(self, resource: Resource, last: Int) -> Profile {
 
 // Each key is the last day of a month.
 pub fn Usage.monthly_peaks(self, resource: Resource) -> Map<Day, Level> {
-  @profile(resource, Int.max_value()).peaks
+  var profile = @profile(resource, Int.max_value())
+  if resource is :memory {
+    for end, peak in @guessed.peaks { profile.note_peak(end, peak) }
+  }
+
+  profile.peaks
 }
 
 // The peak is of the month that `since` is in, and of all later ones.
@@ -266,8 +287,20 @@ pub fn Usage.demand(self, resource: Resource, since: Day) -> Demand {
   }
 
   profile = @profile(resource, Int.max_value())
-  peak = profile.peak_since(since)
+  guessed = if resource is :memory { @guessed.peak_since(since) } else { 0 }
+  peak = max(profile.peak_since(since), guessed)
 
   // Buckets round up, which could otherwise put the usual level above the peak.
   Demand { usual: min(profile.faded.percentile(usual_percentile), peak), peak }
+}
+
+// The memory peak of the same months, without the guesses about kills.
+pub fn Usage.least_memory(self, since: Day) -> Level {
+  claim every day: Day {
+    every level: Int {
+      if month_end(day) >= since and @surely_needs(day, level) { level <= result }
+    }
+  }
+
+  @memory.peak_since(since)
 }
