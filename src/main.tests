@@ -280,6 +280,18 @@ test "a history in the fifth layout keeps its peaks and its take-backs" with sce
   })
 }
 
+test "a history in the fifth layout no longer takes scaling down for a take-back" with scenarios {
+  with_fifth_layout(() => {
+    before = run_command("show web").stdout
+    expect lines_of(before, ["memory", "2020-02-09"]) == [
+      "memory 640Mi 500Mi 500Mi keep: changed less than a cycle ago",
+      "2020-02-09 web memory 4Gi 640Mi fine for 4 of 31 days",
+    ]
+    fold_rows(rows(40, 45, "web,b,v1,500Mi,640Mi,800m,1,"))
+    expect run_command("show web").stdout == before
+  })
+}
+
 table Writer | arguments: Str {
   fold_early | "fold early.csv"
   fold_late  | "fold late.csv"
@@ -552,6 +564,19 @@ test "an instance that was small already doesn't hide a take-back" with scenario
     _ = earlier_advice()
     fold_rows(beside_a_small_one(40, 42, "250m") + beside_a_small_one(42, 80, "2"))
     expect earlier_advice().contains("went badly: undone at 250m on 2020-02-11\n")
+  })
+}
+
+test "scaling down to an instance that was small already isn't a take-back" with scenarios {
+  is_scaled_up_again = each(false, true)
+  with_tool(() => {
+    fold_rows(beside_a_small_one(0, 40, "2"))
+    _ = earlier_advice()
+    fold_rows(beside_a_small_one(40, 42, "250m") + rows(42, 46, "api,b,v1,800Mi,1Gi,200m,250m,"))
+    if is_scaled_up_again { fold_rows(beside_a_small_one(44, 46, "250m")) }
+    output = run_command("advise").stdout
+    expect output.contains("No change is worth making.\n")
+    expect output.contains("250m  fine for 5 of 31 days\n")
   })
 }
 
