@@ -273,3 +273,19 @@ test "a kill gets the largest raise that the maximum allows, if all that's known
     }
   }
 }
+
+test "no take-back is under way while an instance that was small already runs alone" {
+  resource = each(Resource.all)
+  weekly = Policy { ..policy, cycle_days: 7 }
+  var service = Service()
+  for time in 0..=20 * day by hour {
+    _ = service.add(sample(time, "b", memory: (100, 200), cpu: (100, 200)))
+    size = if time <= 8 * day { 1000 } else { 200 }
+    if time <= 18 * day {
+      _ = service.add(sample(time, memory: (100, size), cpu: (100, size)))
+    }
+
+    if time == 8 * day { service.remember_advice(resource, 1000, 200) }
+    if time > 16 * day { expect assess(service, resource, weekly).hold is none }
+  }
+}

@@ -231,6 +231,9 @@ fn Advice.is_move(self, row: Row) -> Bool {
     and not @before.any(was => was.instance == row.instance and was.of(@is_memory).reserved == size)
 }
 
+// The instance had such a size before the advice, and still has it.
+fn Advice.is_bystander(self, row: Row) -> Bool { @has_new_size(row) and not @is_move(row) }
+
 fn Advice.is_followed_by(self, row: Row) -> Bool { row.time > @given and @is_move(row) }
 
 pub fn Model.remember(edit self, is_memory: Bool, from: Int, to: Int) {
@@ -303,7 +306,8 @@ fn Model.take_backs(self, advice: Advice, placed: Placed) -> (List<Int>, Int?) {
     if next_date <= time / day + 1 { continue }
     standing = none
     if not advice.is_early(time) or not advice.was_placed(placed, start, time) { continue }
-    if @rows.any(row => row.time > time + day and row.date() < next_date) {
+    away = @rows.filter(row => row.time > time + day and row.date() < next_date)
+    if away.any(row => not advice.is_bystander(row)) {
       found.push(time)
       start = time + 1
     } else {
@@ -332,6 +336,7 @@ fn Model.setback(self, advice: Advice) -> Setback? {
 
 fn Model.is_being_taken_back(self, advice: Advice) -> Bool {
   running = @last_rows_of_running()
+  if running.all(row => advice.is_bystander(row)) { return false }
   advice.placed().any(
     placed => @take_backs(advice, placed).1 is some(last)
       and last >= @newest() - day

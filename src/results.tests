@@ -18,11 +18,12 @@ type Fleet = List<Reserved> where 1 <= it.size <= 4
 
 type Cluster { resource: Resource, history: History = History.new(), today: Int = 0 }
 
-// Each instance has one of these sizes, and a sample each day.
+// Each instance has one of these sizes, and a sample each day. One with a size of 0 is stopped.
 fn Cluster.run(edit self, sizes: [Int], days: Int) {
   is_memory = @resource is :memory
   for _ in 0..days {
     for instance, size in sizes {
+      if size == 0 { continue }
       _ = @history.add(
         sample(
           @today * day + hour,
@@ -126,6 +127,71 @@ test "advice has only been fine for as long as every instance has had it" (
       :on_trial(days) => expect 1 <= unbroken_days <= 7 and 0 <= unbroken_days - days <= 1
       :went_badly(_) => expect not is_raise
       else => expect unbroken_days == 0
+    }
+  }
+}
+
+table Scaled | amount: Int {
+  stopped    | 0
+  advised    | 250
+  original   | 2000
+}
+
+// Some days on which the first instance has this size. The second had a small size before the
+// advice and keeps it, and it runs whenever the first doesn't.
+data Scaling { days: Days, first: Scaled, has_second: Bool }
+type Scalings = List<Scaling> where it.size <= 6
+
+test "an instance that was small already neither takes a reduction back nor hides that" (
+  resource: Resource,
+  is_smaller: Bool,
+  scalings: Scalings,
+) {
+  small = if is_smaller { 220 } else { 250 }
+  var cluster = Cluster { resource }, without = Cluster { resource }
+  cluster.run([2000, small], 9)
+  without.run([2000], 9)
+  expect cluster.advise()?.to == 250 and without.advise()?.to == 250
+  cluster.run([250, small], 1)
+  without.run([250], 1)
+
+  var has_gone_up = false, days_since = 0
+  for scaling in scalings {
+    first = scaling.first.amount
+    for _ in 0..scaling.days {
+      cluster.run([first, if scaling.has_second or first == 0 { small } else { 0 }], 1)
+      without.run([first], 1)
+      has_gone_up = has_gone_up or first == 2000
+      days_since += 1
+
+      status = cluster.statuses()[0]
+      if not has_gone_up {
+        expect status == if days_since >= 7 { Status.held } else { Status.on_trial(days_since) }
+      } else if status is :went_badly(_) or without.statuses()[0] is :went_badly(_) {
+        expect status == without.statuses()[0]
+      }
+    }
+  }
+}
+
+type AnyFleet = [Choice?; 3]
+type AnyFleets = List<AnyFleet> where it.size <= 12
+
+test "a size is only called undone if some instance was then seen at a larger one" (
+  resource: Resource,
+  before: [Choice; 3],
+  fleets: AnyFleets,
+) {
+  var cluster = Cluster { resource }, seen = List<(Int, Int)>()
+  cluster.run(before.map(choice => choice.amount), 9)
+  for fleet in fleets {
+    _ = cluster.advise()
+    sizes = fleet.map(choice => choice?.amount else 0)
+    seen.push((cluster.today, sizes.max() else 0))
+    cluster.run(sizes, 2)
+    for status in cluster.statuses() {
+      :went_badly(setback) = status else continue
+      expect seen.any(((date, size)) => date * day > setback.time and size > setback.size)
     }
   }
 }
