@@ -1,7 +1,10 @@
 # Notes
 
 ## Open questions
-None.
+- **Do the days on which an already small instance runs alone use up the 31 days for a take-back?**
+  They don't, since that would hide one. For take-backs they're like a gap in the samples. So if the
+  instance that was reduced stops within the 31 days, and any instance is at the old size months
+  later, the reduction goes from held to undone.
 
 ## Rules that must always hold
 1. I'm never told to use a memory size at or below one that killed the same release.
@@ -22,6 +25,7 @@ None.
 11. I'm never told to use more memory than a service's maximum.
 12. A raise that the maximum prevents is never passed over in silence.
 13. A maximum never leads to a size that a recent sample doesn't fit in, or that has failed.
+14. A reduction is only called undone if some instance was then seen at a larger size.
 
 ## Other rules
 - A business cycle is the service's own if it has one, or else the run's `--cycle`, or 31 days. It
@@ -86,6 +90,11 @@ None.
 - Advice has been fine, or has held, only since the last sample at the old size. If the old size
   comes back without being advised, it's reported as changed again, unless it went badly. Dates with
   no samples count towards the time that it has held.
+- An instance that had a reduction's size already, or a smaller one, and still has it, neither shows
+  a take-back nor hides one. Once the reduction is applied, the days on which it runs alone count as
+  fine. That isn't so for a raise, which is then reported as changed again.
+- In a history from before that rule, a take-back that only such an instance showed is dropped,
+  unless an instance has since had the old size or followed newer advice.
 - Only the hour after the first instance moved is start-up. A second instance that moves at 23:30 on
   a later date can still starve it, if that date has few other samples at the reduced size.
 - Tight samples from before advice was first followed, on an instance that had the size already,

@@ -126,7 +126,8 @@ ending. A `250m` that's cut to `250` is read as 250 cores, so only fold finished
   after the first sample that followed the advice. Kills always count.
 - **A reduced size is taken back** if, within 31 days, every instance goes to the old size or to a
   quarter above the reduced one, or more, for over a day. That holds even if it was advised. The
-  result names the largest size that was taken back.
+  result names the largest size that was taken back. An instance that had the advised size already,
+  and still has it, is left out of this, so scaling down to it takes nothing back.
 
 ## What's proved, and what's tested
 The numbers are those of the rules in NOTES.md.
@@ -191,7 +192,8 @@ settings, reading a saved history back, or printing. Those are only tested.
   repeat one. One of them covers both resources, slow rollouts and take-backs.
 - Earlier advice is only called fine for as long as every instance has had it. A take-back is
   noticed among mixed sizes, and up to a year after the advice was last given. A size that
-  every instance has left by a quarter is named, and isn't offered again.
+  every instance has left by a quarter is named, and isn't offered again. A size is only called
+  undone if some instance was then seen at a larger one, however instances stop and start (14).
 - Folding a backlog one node at a time counts the same samples as folding it together, and gives at
   least the same processor peak. That peak covers each 12-hour instance, among up to 60 idle ones.
 - Only the hour after a rollout is excused from starving a date, whatever order samples come in.

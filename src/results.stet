@@ -1,11 +1,11 @@
 // Says how earlier advice has turned out.
 import unicode
 import ./assessment { Policy, assess }
-import ./calendar { date_of, seconds_per_day }
+import ./calendar { Second, date_of, seconds_per_day }
 import ./history { History }
 import ./service { Service }
 import ./settings { CycleDays }
-import ./trial { Setback, Trial }
+import ./trial { Applied, Setback, Trial }
 
 type Status =
   | went_badly(Setback)
@@ -38,15 +38,30 @@ fn status_of(trial: Trial, service: Service, policy: Policy) -> Status {
     }
   }
 
-  is_recent = applied.last >= service.recently()
   sizes = service.reservations(trial.resource)
   moved = sizes.count(size => trial.is_move(size))
-  if is_recent and 0 < moved < sizes.size { return :partly_applied(moved, sizes.size) }
+  if applied.last >= service.recently() and 0 < moved < sizes.size {
+    return :partly_applied(moved, sizes.size)
+  }
 
   // Only the time since every instance has had the change counts.
-  lasted = applied.last - max(applied.first, trial.last_unmoved else 0)
+  last = if moved == sizes.size { last_in_place(trial, applied, service) } else { applied.last }
+  lasted = last - max(applied.first, trial.last_unmoved else 0)
   if lasted >= policy.cycle_seconds_for(service) { return :held }
+  is_recent = last >= service.recently()
   if is_recent and lasted >= 0 { :on_trial(lasted / seconds_per_day) } else { :changed_again }
+}
+
+// An instance that was ahead keeps a reduction in place when the others have stopped, but not when
+// they've gone on to newer advice.
+fn last_in_place(trial: Trial, applied: Applied, service: Service) -> Second {
+  last = max(applied.last, trial.last_ahead else 0)
+  is_replaced = service.trials.any(
+    other => other.resource == trial.resource
+      and other.applied is some(newer)
+      and applied.last < newer.first <= last
+  )
+  if is_replaced { applied.last } else { last }
 }
 
 // Advice that no sample has followed yet has no result.

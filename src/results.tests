@@ -174,26 +174,58 @@ test "an instance that was small already neither takes a reduction back nor hide
   }
 }
 
-type AnyFleet = [Choice?; 3]
+// There are few of these, so that an instance often keeps its size.
+table AnySize | amount: Int {
+  stopped     | 0
+  advised     | 250
+  eased       | 400
+  original    | 2000
+}
+
+type AnyFleet = [AnySize; 3]
 type AnyFleets = List<AnyFleet> where it.size <= 12
 
 test "a size is only called undone if some instance was then seen at a larger one" (
   resource: Resource,
-  before: [Choice; 3],
+  before: [AnySize; 2],
   fleets: AnyFleets,
 ) {
-  var cluster = Cluster { resource }, seen = List<(Int, Int)>()
-  cluster.run(before.map(choice => choice.amount), 9)
+  var cluster = Cluster { resource }, seen = List<(Int, Int)>()  // dates and sizes
+  cluster.run([2000, before[0].amount, before[1].amount], 9)
   for fleet in fleets {
     _ = cluster.advise()
-    sizes = fleet.map(choice => choice?.amount else 0)
-    seen.push((cluster.today, sizes.max() else 0))
-    cluster.run(sizes, 2)
+    sizes = fleet.map(size => size.amount)
+    for _ in 0..2 {
+      for size in sizes {
+        if size > 0 { seen.push((cluster.today, size)) }
+      }
+
+      cluster.run(sizes, 1)
+    }
+
+    left = seen.filter(was => seen.any(later => later.0 > was.0 and later.1 > was.1))
     for status in cluster.statuses() {
       :went_badly(setback) = status else continue
-      expect seen.any(((date, size)) => date * day > setback.time and size > setback.size)
+
+      // After several take-backs, the size is the largest one's and the time is the latest one's.
+      expect left.any(((_, size)) => size == setback.size)
+      expect left.any(((date, _)) => date == setback.time / day)
     }
   }
+}
+
+test "an instance that was small already doesn't bring back advice that was changed again" (
+  resource: Resource,
+) {
+  var cluster = Cluster { resource }
+  cluster.run([2000, 250], 9)
+  expect cluster.advise()?.to == 250
+  cluster.run([250, 250], 33)
+  cluster.run([2000, 250], 3)
+  expect cluster.statuses() == [Status.changed_again]
+  expect cluster.advise()?.to == 250
+  cluster.run([250, 250], 3)
+  expect cluster.statuses() == [Status.changed_again, Status.on_trial(2)]
 }
 
 // What an operator may choose after being told to go from 2000 to 250. Some are just under a

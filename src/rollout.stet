@@ -21,7 +21,7 @@ fn Reduced.is_kept_by(self, other: Amount) -> Bool {
   @is_newer or other <= @size or other * 4 < @size * 5
 }
 
-// One date's last sample at each reduced size, and its last at any other.
+// One date's last sample at each reduced size, and its last at the old size or a larger one.
 data LastSamples { reduced: Map<Reduced, Second> = Map(), unchanged: Second? = none }
 
 pub type Rollout {
@@ -78,6 +78,19 @@ pub fn Rollout.note_unchanged(edit self, time: Second) {
   if @is_settled_before(time) { return }
   edit last = @days.get_or_insert_by(day_of(time), () => LastSamples {})
   last.unchanged = max(time, last.unchanged else 0)
+}
+
+// Returns the latest time that was forgotten.
+pub fn Rollout.forget_unchanged_after(edit self, limit: Second) -> Second? {
+  var latest: Second? = none
+  for day, edit last in @days {
+    if last.unchanged is some(time) and time > limit {
+      latest = max(time, latest else 0)
+      last.unchanged = if day == day_of(limit) { limit } else { none }
+    }
+  }
+
+  latest
 }
 
 fn Rollout.is_settled_before(self, time: Second) -> Bool {

@@ -46,6 +46,8 @@ pub type Trial {
   pub readonly repeated: Second? = none,
   // The last sample that was still, or again, at a size from before the advice.
   pub readonly last_unmoved: Second? = none,
+  // The last sample of an instance that was ahead of a reduction, and had kept its size.
+  pub readonly last_ahead: Second? = none,
 }
 
 pub Trial is Bytes {
@@ -110,8 +112,12 @@ pub fn Trial.is_move(self, reserved: Amount) -> Bool {
   if @is_reduction() { reserved <= @to or reserved < @smallest } else { reserved > @from }
 }
 
+fn Trial.is_ahead(self, instance: Str, reserved: Amount) -> Bool {
+  @ahead.get(instance) == reserved
+}
+
 fn Trial.has_moved(self, instance: Str, reserved: Amount) -> Bool {
-  @is_move(reserved) and @ahead.get(instance) != reserved
+  @is_move(reserved) and not @is_ahead(instance, reserved)
 }
 
 pub fn Trial.is_followed_by(self, sample: Sample) -> Bool {
@@ -124,6 +130,7 @@ pub fn Trial.is_pending(self) -> Bool { @applied is none and @setback() is none 
 
 // Every running instance has left a reduced size, but it takes a day to call that a take-back.
 pub fn Trial.is_being_taken_back(self, running: Map<Text, Amount>, now: Second) -> Bool {
+  if running.all((instance, reserved) => @is_ahead(instance, reserved)) { return false }
   moved = running.filter_map((instance, reserved) => if @has_moved(instance, reserved) {
     reserved
   } else {
@@ -170,6 +177,8 @@ pub fn Trial.note(edit self, sample: Sample, is_new: Bool) {
     }
 
     @applied = applied
+  } else if @is_reduction() {
+    @last_ahead = max(time, @last_ahead else 0)
   }
 
   // Trouble tells against the size, even on an instance that had it already.
@@ -196,11 +205,22 @@ pub fn Trial.note_size(edit self, sample: Sample, is_new: Bool, has_newer_owner:
 
   // A repeated sample would bring a lost size back, so folding a file again would change advice.
   if @rollout.has_lost_sizes and not is_new { return }
+
+  // An instance that's ahead is no sign of a take-back, and doesn't hide one either.
+  reserved = sample.reading(@resource).reserved
   if @is_followed_by(sample) {
-    @rollout.note_reduced(sample.time, sample.reading(@resource).reserved, has_newer_owner)
-  } else {
+    @rollout.note_reduced(sample.time, reserved, has_newer_owner)
+  } else if not @is_move(reserved) {
     @rollout.note_unchanged(sample.time)
   }
+}
+
+// Older histories noted an instance that was ahead as if it had the old size. No instance really
+// had that after `last_unmoved`, unless its samples belonged to newer advice, up to
+// `last_of_newer`.
+pub fn Trial.mend_rollout(edit self, last_of_newer: Second) {
+  if @ahead.is_empty() { return }
+  @last_ahead = @rollout.forget_unchanged_after(max(last_of_newer, @last_unmoved else 0))
 }
 
 fn merge(known: Setback?, found: Setback) -> Setback {
