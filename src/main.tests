@@ -580,6 +580,31 @@ test "scaling down to an instance that was small already isn't a take-back" with
   })
 }
 
+// Two instances that use this much processor time, and reserve these amounts.
+fn pair(from_day: Int, to_day: Int, used: Str, first: Str, second: Str) -> Text {
+  rows(from_day, to_day, "api,a,v1,800Mi,1Gi,{used},{first},")
+    + rows(from_day, to_day, "api,b,v1,800Mi,1Gi,{used},{second},")
+}
+
+test "a reduction that's advised again after a raise gets the blame for starving" with scenarios {
+  with_tool(() => {
+    fold_rows(pair(0, 33, "300m", "2", "350m"))
+    for (minimum, size) in [("none", 400), ("400m", 2000), ("none", 400)] {
+      set_options("api --min-cpu {minimum}")
+      expect advised(run_command("advise").stdout, :cpu) == size
+    }
+
+    fold_rows(pair(33, 70, "300m", "400m", "400m") + pair(70, 72, "400m", "400m", "400m"))
+    expect lines_of(run_command("advise").stdout, ["raise", "2020-02-02"]) == [
+      "raise api cpu 400m 2 2 an earlier reduction went badly",
+      "2020-02-02 api cpu 2 400m went badly: starved at 400m on 2020-03-12",
+      "2020-02-02 api cpu 350m 2 not applied yet",
+    ]
+    fold_rows(pair(72, 200, "300m", "2", "2"))
+    expect advised(run_command("advise").stdout, :cpu) == 500
+  })
+}
+
 test "an instance that was large already hasn't applied a raise" with scenarios {
   with_tool(() => {
     killed = "api,b,v1,400Mi,512Mi,200m,2,true"
