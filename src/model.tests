@@ -44,6 +44,7 @@ pub type Model {
   // The rows of each instance that hasn't been forgotten.
   by_instance: Map<Text, List<Row>> = Map(),
   advice: List<Advice> = [],  // oldest first
+  turns: Int = 0,             // how many times advice has become the newest
 }
 
 pub fn Model.new() -> Model { Model {} }
@@ -65,7 +66,8 @@ pub fn Model.fold(edit self, rows: [Row]) {
 
     for is_memory in [true, false] {
       @note_size(is_memory, row)
-      for edit advice in reverse @advice {
+      for at in reverse @oldest_first(row.time) {
+        edit advice = @advice[at]
         if advice.is_memory != is_memory or row.time <= advice.given { continue }
         if not advice.has_new_size(row) { continue }
         advice.at_new_size.push(row)
@@ -92,9 +94,16 @@ pub fn Model.fold(edit self, rows: [Row]) {
   @by_instance.retain((_, own) => own.any(row => row.time >= newest - day))
 }
 
+// The positions of all advice, in the order that it had at this time.
+fn Model.oldest_first(self, time: Int) -> List<Int> {
+  List.filled_by(@advice.size, at => at).sorted_by(at => {
+    advice = @advice[at]
+    if advice.again is some((when, turn)) and when < time { turn } else { advice.turn }
+  })
+}
+
 fn Model.note_size(edit self, is_memory: Bool, row: Row) {
-  followed = List
-    .filled_by(@advice.size, at => at)
+  followed = @oldest_first(row.time)
     .filter(at => @advice[at].is_memory == is_memory and @advice[at].is_followed_by(row))
   owner = followed.last() else return
   for at in followed {
@@ -213,6 +222,9 @@ data Advice {
   at_new_size: List<Row> = [],
   counted: List<Row> = [],
   sizes: List<Placed> = [],
+  turn: Int = 0,
+  // The time and the turn at which it was last given again, after other advice.
+  again: (Int, Int)? = none,
 }
 
 // A reduced size that was in place, and whether that was for a newer reduction.
@@ -238,9 +250,11 @@ fn Advice.is_followed_by(self, row: Row) -> Bool { row.time > @given and @is_mov
 
 pub fn Model.remember(edit self, is_memory: Bool, from: Int, to: Int) {
   smallest = @reservations(is_memory).min() else panic("some instance is running")
-  new = Advice { is_memory, given: @newest(), from, to, smallest, before: @last_rows_of_running() }
-  last = @advice.last_where(advice => advice.is_memory == is_memory)
-  if to > from and last?.from == from and last?.to == to { return }
+  @turns += 1
+  before = @last_rows_of_running()
+  new = Advice { is_memory, given: @newest(), from, to, smallest, before, turn: @turns }
+  last = @oldest_first(Int.max_value()).filter(at => @advice[at].is_memory == is_memory).last()
+  if to > from and last is some(at) and (@advice[at].from, @advice[at].to) == (from, to) { return }
   waiting = @advice.find_where(
     advice => advice.is_memory == is_memory
       and advice.is_reduction() == new.is_reduction()
@@ -248,7 +262,11 @@ pub fn Model.remember(edit self, is_memory: Bool, from: Int, to: Int) {
       and @setback(advice) is none
   )
   if waiting is some(at) {
-    if Advice { ..@advice[at], given: new.given, before: new.before } == new { return }
+    if Advice { ..@advice[at], given: new.given, before, turn: new.turn, again: none } == new {
+      if last != at { @advice[at].again = (new.given, new.turn) }
+      return
+    }
+
     _ = @advice.remove(at)
   }
 
