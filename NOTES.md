@@ -114,7 +114,9 @@
   last reduced size of each date, which is all that was kept, and by rows that are counted later.
   That misses a size that was left on the date that it was applied, and can show a false take-back
   if instances had different reduced sizes.
-- Repeated advice keeps its date, unless the smallest running size has changed.
+- Repeated advice keeps its date, unless the smallest running size has changed. It counts as the
+  newest, but only for samples from after it was repeated. In a history from before that rule, it
+  has to be given once more to become the newest.
 - A reduction that wasn't advised, or only by `show` or `--dry-run`, isn't watched, though a kill
   after it counts like any other.
 - Advice is forgotten a year after it was last given, was applied, or last went badly or was taken

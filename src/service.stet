@@ -17,7 +17,7 @@ pub type Service {
   pub readonly usage: Usage = Usage.new(),
   pub readonly releases: Releases = Releases.new(),
   instances: Instances = Instances.new(),
-  pub readonly trials: List<Trial> = [],  // oldest first
+  pub readonly trials: List<Trial> = [],  // the newest advice last
   pub readonly settings: Settings = Settings {},
 }
   claim every method { @remembers(old self) }
@@ -145,12 +145,15 @@ pub fn Service.add(edit self, sample: Sample) -> Outcome {
 }
 
 // A sample belongs to the newest advice that it follows, so older advice isn't blamed for its
-// trouble. Older advice still sees its size, which may take a reduction back.
+// trouble. Older advice still sees its size, which may take a reduction back. What's newest goes by
+// the sample's time, or folding it again could hand it to advice that has been repeated since.
 fn note_in_trials(edit trials: List<Trial>, resource: Resource, sample: Sample, is_new: Bool) {
   var is_claimed = false, is_claimed_by_reduction = false
-  for edit trial in reverse trials {
-    if trial.resource != resource { continue }
-    if is_claimed {
+  for at in reverse 0..trials.size {
+    if trials[at].resource != resource { continue }
+    has_other_owner = is_claimed or trials[at].yields_to(trials[..at], sample)
+    edit trial = trials[at]
+    if has_other_owner {
       trial.note_size(sample, is_new, has_newer_owner: is_claimed_by_reduction)
     } else {
       trial.note(sample, is_new)
@@ -161,23 +164,28 @@ fn note_in_trials(edit trials: List<Trial>, resource: Resource, sample: Sample, 
 }
 
 // New advice replaces any in the same direction that hasn't been applied. Advice that's only
-// repeated keeps its date, unless the smallest size that it's judged against has changed.
+// repeated becomes the newest, but keeps its date, unless the smallest size that it's judged
+// against has changed.
 pub fn Service.remember_advice(edit self, resource: Resource, from: Amount, to: Int) {
   // A raise counts as applied once one instance has it, and is advised until they all do.
   if edit @trials.last_where(trial => trial.resource == resource) is some(last) {
     if to > from and last.from == from and last.to == to { return last.note_repeat(@newest) }
   }
 
-  new = Trial(resource, @newest, from, to, @running(resource))
+  var new = Trial(resource, @newest, from, to, @running(resource))
   pending = @trials.find_where(
     trial => trial.resource == resource
       and trial.is_pending()
       and trial.is_reduction() == (to < from)
   )
   if pending is some(at) {
+    is_newest = @trials[at + 1..].all(trial => trial.resource != resource)
     edit waiting = @trials[at]
     if (waiting.from, waiting.to, waiting.smallest) == (from, to, new.smallest) {
-      return waiting.note_repeat(@newest)
+      waiting.note_repeat(@newest)
+      if is_newest { return }
+      waiting.note_renewal(@newest)
+      new = waiting
     }
 
     _ = @trials.remove(at)

@@ -48,6 +48,8 @@ pub type Trial {
   pub readonly last_unmoved: Second? = none,
   // The last sample of an instance that was ahead of a reduction, and had kept its size.
   pub readonly last_ahead: Second? = none,
+  // Like `repeated`, but for the last time that it had to overtake other advice to be the newest.
+  renewed: Second? = none,
 }
 
 pub Trial is Bytes {
@@ -104,6 +106,24 @@ pub fn Trial.new(
 }
 
 pub fn Trial.note_repeat(edit self, time: Second) { @repeated = time }
+
+pub fn Trial.note_renewal(edit self, time: Second) { @renewed = time }
+
+// When the advice had last become the newest, as of this time.
+fn Trial.newest_since(self, time: Second) -> Second {
+  if @renewed is some(renewed) and renewed < time { renewed } else { @given }
+}
+
+// The sample is from before this advice overtook some of the `others`, and follows one of those.
+pub fn Trial.yields_to(self, others: [Trial], sample: Sample) -> Bool {
+  @renewed is some(renewed)
+    and sample.time <= renewed
+    and others.any(
+      other => other.resource == @resource
+        and other.newest_since(sample.time) >= @given
+        and other.is_followed_by(sample)
+    )
+}
 
 pub fn Trial.is_reduction(self) -> Bool { @to < @from }
 
