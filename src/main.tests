@@ -292,6 +292,16 @@ test "a history in the fifth layout no longer takes scaling down for a take-back
   })
 }
 
+test "a history in the fifth layout raises an instance that came back, with no file folded again"
+    with scenarios {
+  with_fifth_layout(() => {
+    before = run_command("show job").stdout
+    expect lines_of(before, ["memory"]) == ["memory 1Gi 1.25Gi 1.25Gi raise to 2Gi"]
+    fold_rows(rows(0, 1, "job,a,v1,500Mi,1Gi,800m,1,"))
+    expect run_command("show job").stdout == before
+  })
+}
+
 table Writer | arguments: Str {
   fold_early | "fold early.csv"
   fold_late  | "fold late.csv"
@@ -633,6 +643,23 @@ test "a raise hasn't held while an instance is still killed at the old size" wit
     _ = earlier_advice()
     fold_rows(rows(2, 40, idle.replace(",a,", ",renamed,")) + rows(2, 40, killed))
     expect earlier_advice().contains("512Mi  2Gi  in place on 1 of 2 instances\n")
+  })
+}
+
+test "an instance that comes back and is killed gets a raise, with no file folded again"
+    with scenarios {
+  with_tool(() => {
+    earlier =
+      rows(0, 1, "job,a,v1,500Mi,1Gi,300m,400m,") + rows(0, 3, "job,b,v1,500Mi,2Gi,300m,400m,")
+    fold_rows(earlier)
+    fold_rows(
+      "{new_year + 8 * day},job,a,v1,1Gi,1Gi,300m,400m,true\n"
+        + "{new_year + 8 * day + hour},job,b,v1,500Mi,2Gi,300m,400m,\n"
+    )
+    advice = run_command("advise --dry-run").stdout
+    expect lines_of(advice, ["raise"]) == ["raise job memory 1Gi 2Gi 2 killed for lack of memory"]
+    fold_rows(earlier)
+    expect run_command("advise --dry-run").stdout == advice
   })
 }
 
