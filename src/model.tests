@@ -41,8 +41,6 @@ pub type Model {
   // For each time that a date was closed, the date and the processor peak of its new rows.
   closed_peaks: List<(Int, Int)> = [],
   open: List<Row> = [],
-  // The rows of each instance that hasn't been forgotten.
-  by_instance: Map<Text, List<Row>> = Map(),
   advice: List<Advice> = [],  // oldest first
   turns: Int = 0,             // how many times advice has become the newest
 }
@@ -55,7 +53,6 @@ pub fn Model.fold(edit self, rows: [Row]) {
   var seen = Set.of(@counted.map(row => (row.time, copy row.instance)))
   for row in rows {
     @rows.push(row)
-    @by_instance.get_or_insert(row.instance, []).push(row)
     is_closed = @closed_to_all.has(row.date()) or @closed_to.has((row.date(), row.instance))
     is_new = not is_closed and not seen.has((row.time, row.instance))
     _ = seen.add((row.time, row.instance))
@@ -91,7 +88,6 @@ pub fn Model.fold(edit self, rows: [Row]) {
   }
 
   @open.retain(row => row.date() > newest / day - 14)
-  @by_instance.retain((_, own) => own.any(row => row.time >= newest - day))
 }
 
 // The positions of all advice, in the order that it had at this time.
@@ -187,13 +183,15 @@ fn Model.observed(self, cycle: Int) -> Int {
   longest
 }
 
-// An instance is running until its next sample is five minutes overdue.
+// An instance is running until its next sample is five minutes overdue, or it has been silent for a
+// day.
 fn Model.last_rows_of_running(self) -> List<Row> {
   newest = @newest()
-  @by_instance.filter_map((_, own) => {
+  known = @rows.filter(row => row.date() >= newest / day - 460)
+  known.group_by(row => copy row.instance).filter_map((_, own) => {
     last = own.min_by(row => -row.time) else panic("it has a row")
     previous = own.map(row => row.time).filter(time => time < last.time).max() else last.time
-    if newest <= 2 * last.time - previous + 300 { last } else { none }
+    if newest <= min(2 * last.time - previous + 300, last.time + day) { last } else { none }
   })
 }
 

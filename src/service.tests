@@ -90,3 +90,64 @@ test "a late sample is blamed on the advice that was the newest at its time" (re
   service.run_day(date, 400, suffers: true)
   expect service.blamed() == [is_reduction_first == (date != 3)]
 }
+
+// How long before the newest sample another one came. These are on both sides of each limit: five
+// minutes, a day, the two weeks that a date is open, and the 460 days that its instances are known.
+table Age    | seconds: Int {
+  grace      | 300
+  overdue    | 301
+  an_hour    | hour
+  one_pace   | 2 * hour - 301
+  two_hours  | 2 * hour
+  a_day      | day
+  over_a_day | day + 1
+  days       | 3 * day
+  weeks      | 20 * day
+  last_known | 460 * day
+  forgotten  | 461 * day
+}
+
+data Seen { is_second_instance: Bool, age: Age }
+type Run = List<Seen> where it.size <= 3
+type Runs = List<Run> where it.size <= 5
+
+const now = 500 * day + 12 * hour
+
+fn Seen.instance(self) -> Text {
+  if @is_second_instance { "b" } else { "a" }
+}
+
+// Each sample reserves its age, to show which one an instance's size is from.
+fn Service.fold(edit self, run: [Seen]) {
+  for seen in run {
+    _ = @add(sample(now - seen.age.seconds, seen.instance(), memory: (0, seen.age.seconds)))
+  }
+
+  @compact()
+}
+
+test "the same instances are running, however their rows are split among runs or repeated" (
+  earlier: Runs,
+  later: Runs,
+) {
+  var service = Service()
+  for run in earlier { service.fold(run) }
+  _ = service.add(sample(now, "newest", memory: (0, 0)))
+  service.compact()
+  for run in later { service.fold(run) }
+
+  var expected = Map<Text, Amount>()
+  expected["newest"] = 0
+  for instance, own in (earlier + later).flat_map(run => run).group_by(seen => seen.instance()) {
+    ages = Set.of(own.map(seen => seen.age.seconds).filter(age => age <= 460 * day)).keys().sorted()
+    silence = ages.first() else continue
+    pace = (ages.get(1) else silence) - silence
+    if silence <= min(pace + 300, day) { expected[instance] = silence }
+  }
+
+  expect service.running(:memory) == expected
+  for run in earlier + later {
+    service.fold(run)
+    expect service.running(:memory) == expected
+  }
+}
