@@ -26,6 +26,7 @@
 12. A raise that the maximum prevents is never passed over in silence.
 13. A maximum never leads to a size that a recent sample doesn't fit in, or that has failed.
 14. A reduction is only called undone if some instance was then seen at a larger size.
+15. Which instances are running doesn't depend on how my rows were split among runs.
 
 ## Other rules
 - A business cycle is the service's own if it has one, or else the run's `--cycle`, or 31 days. It
@@ -69,8 +70,8 @@
 - Samples from a history that was saved before instances had their own percentiles only count
   towards the pooled one, and not towards an instance's 12 hours.
 - An instance is running until its next sample is 5 minutes overdue, going by its last two, or until
-  it has been silent for a day, after which its pace is forgotten. Freed capacity is added up over
-  the running instances.
+  it has been silent for a day. So one that comes back after days counts as running for a day. Freed
+  capacity is added up over the running instances.
 - The 5 minutes hold across nodes too. If one node's clock or file runs further ahead, the instances
   on the others don't count as running, and if they're smaller, their kills get no raise.
 - A service's instances are given one size. One that was small already is known by its name, so if

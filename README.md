@@ -93,6 +93,10 @@ sample, and those closed by a build that didn't yet remember their instances.
 doesn't count as running, so it's left out of the totals, and its kills may get no raise. If you fold
 one node at a time, fold them all before you ask for advice.
 
+An instance's next sample is expected after the same gap as its last two had, but within a day. **A
+silent instance is forgotten after 460 days:** a sample on a date that's further than that behind the
+service's newest no longer counts as one of the two. With only one, it runs for 5 minutes.
+
 **A file that's cut inside its last cell can pass for whole,** since a last row needs no line
 ending. A `250m` that's cut to `250` is read as 250 cores, so only fold finished files.
 
@@ -156,7 +160,7 @@ settings, reading a saved history back, or printing. Those are only tested.
   instances are running, and what they reserve, is only tested.
 - A sample that has been added can't be counted again, and a skipped one changes no histogram (3).
   That a new one is counted, and just once, is only tested. That folding a file again changes no
-  advice isn't proved, and REVIEWS.md has a case where it does change.
+  advice is only tested too.
 - A processor size is at least a tenth above the processor peak of each date in the recent months,
   whether or not the date has closed (5). Working out a date's percentiles, and which instances
   lasted 12 hours, is only tested.
@@ -196,6 +200,8 @@ settings, reading a saved history back, or printing. Those are only tested.
   undone if some instance was then seen at a larger one, however instances stop and start (14).
 - Folding a backlog one node at a time counts the same samples as folding it together, and gives at
   least the same processor peak. That peak covers each 12-hour instance, among up to 60 idle ones.
+- The same instances are running however rows are split among runs, or repeated (15).
+- Trouble is blamed on the advice that was given last, and folding a file again doesn't move it.
 - Only the hour after a rollout is excused from starving a date, whatever order samples come in.
 
 Ranking is tested by examples. A checksum is checked each time that the history is read.

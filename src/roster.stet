@@ -46,6 +46,11 @@ pub fn Roster.has(self, instance: Str, day: Day) -> Bool {
   @by_instance.get(instance) is some(days) and days.has(day)
 }
 
+pub fn Roster.last_day_before(self, instance: Str, day: Day) -> Day? {
+  days = try @by_instance.get(instance)
+  try days.runs.filter(run => run.first < day).map(run => Day(min(run.last, day - 1))).max()
+}
+
 pub spec fn Roster.has_all(self, instances: [Text], day: Day) -> Bool {
   every instance in instances { @has(instance, day) }
 }

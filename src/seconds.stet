@@ -26,6 +26,10 @@ pub fn SecondSet.add(edit self, second: SecondOfDay) -> Bool {
   true
 }
 
+pub fn SecondSet.last_before(self, limit: Int) -> SecondOfDay? {
+  @rising.get(@rising.partition_point(second => second < limit) - 1)
+}
+
 // `count` seconds, each of which is `gap` after the one before. The first gap is from midnight.
 data Run { gap: SecondOfDay, count: u32 }
 pub Run is Bytes

@@ -198,7 +198,7 @@ pub fn Service.configure(edit self, settings: Settings) { @settings = settings }
 
 // Returns what each running instance reserves, by its name.
 pub fn Service.running(self, resource: Resource) -> Map<Text, Amount> {
-  @instances.running(resource, @newest)
+  @instances.running(resource, @usage, @newest)
 }
 
 pub fn Service.reservations(self, resource: Resource) -> List<Amount> {
@@ -217,7 +217,7 @@ pub fn Service.is_gone(self, now: Second) -> Bool {
 pub fn Service.compact(edit self) {
   @usage.close_old_days(day_of(@newest))
   @releases.forget_before(@recently())
-  @instances.forget_before(@recently())
+  @instances.forget_silent(@newest)
   oldest = @newest - trial_memory_seconds
   @trials.retain(trial => max(trial.last_news(), trial.repeated else 0) >= oldest)
   for edit trial in @trials { trial.compact(first_countable_day(day_of(@newest))) }

@@ -190,6 +190,21 @@ pub fn Usage.add(edit self, sample: Sample) -> Outcome {
   :counted
 }
 
+// Returns when the instance's last counted sample before this time was. A closed day has forgotten
+// its samples' times, so its start stands for them.
+pub fn Usage.previous_time(self, instance: Str, time: Second) -> Second? {
+  var found: Second? =
+    @closed.last_day_before(instance, day_of(time)).map(day => day * seconds_per_day)
+  for day, open in @open {
+    start = day * seconds_per_day
+    if open.seen.get(instance) is some(seen) and seen.last_before(time - start) is some(second) {
+      found = max(start + second, found else 0)
+    }
+  }
+
+  found
+}
+
 // Earlier days that have been closed count no more samples.
 pub fn first_countable_day(newest: Day) -> Day { max(newest - roster_days, 0) }
 
