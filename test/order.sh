@@ -42,3 +42,6 @@ expect_same() {
 }
 
 expect_same "newest first" "86399 - n"
+expect_same "each half newest first" "(n < 43200 ? 43199 : 129599) - n"
+expect_same "even seconds, and then odd ones" "n % 43200 * 2 + (n >= 43200)"
+expect_same "scattered" "n * 53401 % 86400"
