@@ -206,7 +206,7 @@ settings, reading a saved history back, or printing. Those are only tested.
 
 Ranking is tested by examples. A checksum is checked each time that the history is read.
 
-Measured: `fold` reads about two million rows a second. Two weeks of 200 services with 1,000
+Measured: `fold` reads about two million rows a second, in any order. Two weeks of 200 services with 1,000
 instances, sampled each minute, made a 10 MB history and took 180 MB of memory. With unevenly spaced
 times it was 70 MB, since the open days remember each sample's second. A closed day takes a few
 bytes, and each instance of the last 460 days takes its name and about 15 more. So 500 days of those

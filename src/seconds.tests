@@ -29,3 +29,29 @@ test "runs that repeat a second or leave the day are refused" {
   expect SecondSet.from_stand_in([Run { gap: 0, count: 2 }]) is none
   expect SecondSet.from_stand_in([Run { gap: 60, count: 1440 }]) is none
 }
+
+// Some evenly spaced seconds, which may be enough to outgrow a list.
+data Stretch { first: SecondOfDay, gap: Gap, is_long: Bool, is_backwards: Bool }
+type Gap = Int where 1 <= it <= 40
+type Stretches = List<Stretch> where it.size <= 3
+
+test "a set acts the same as a list and as bits" (stretches: Stretches, limit: SecondOfDay) {
+  var set = SecondSet(), plain = Set<SecondOfDay>()
+  for stretch in stretches {
+    for at in 0..(if stretch.is_long { max_listed } else { 1 }) {
+      offset = at * if stretch.is_backwards { -stretch.gap } else { stretch.gap }
+      second = SecondOfDay((offset + stretch.first).floor_mod(seconds_per_day))
+      expect set.add(second) == not plain.has(second)
+      plain.add(second)
+    }
+  }
+
+  rising = plain.keys().sorted()
+  for before in [-1, Int(limit), 2 * seconds_per_day] {
+    expect set.last_before(before) == rising.filter(second => second < before).max()
+  }
+
+  saved = bytes.encode(Saved { set })
+  expect saved == bytes.encode(Saved { set: SecondSet { rising } })
+  expect bytes.try_decode<Saved>(saved) == Saved { set }
+}
