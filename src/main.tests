@@ -1312,6 +1312,132 @@ test "each service of one cluster is kept within its own maximum" with scenarios
   })
 }
 
+// Returns a row for noon on each of these dates, counted from 2026-01-01.
+fn noons(from: Int, to: Int, cells: Str) -> Text {
+  List
+    .filled_by(to - from, at => "{1_767_225_600 + (from + at) * day + 12 * hour},{cells}\n")
+    .join("")
+}
+
+// The same, for an instance that uses little of its 400m.
+fn memory_noons(from: Int, to: Int, instance: Str, memory: Str, was_killed: Bool = false) -> Text {
+  noons(from, to, "{instance},v1,{memory},300m,400m,{was_killed}")
+}
+
+fn samples_before_advice() -> Text {
+  var text = noons(-78, -77, "api,b,v1,500Mi,640Mi,340m,350m,")
+    + noons(0, 33, "api,a,v1,500Mi,640Mi,300m,2,")
+    + noons(0, 33, "api,b,v1,500Mi,640Mi,300m,350m,")
+    + memory_noons(29, 30, "cache,a", "3600Mi,4Gi")
+    + memory_noons(29, 30, "db,a", "2000Mi,3Gi")
+    + memory_noons(30, 31, "job,a", "500Mi,1Gi")
+    + memory_noons(30, 31, "job,b", "500Mi,2Gi")
+    + memory_noons(32, 33, "job,b", "500Mi,2Gi")
+  for name in ["edge", "queue", "web"] {
+    text += memory_noons(0, 33, "{name},a", "500Mi,4Gi")
+      + memory_noons(0, 33, "{name},b", "500Mi,640Mi")
+  }
+
+  for name in ["cache", "db"] {
+    text += memory_noons(30, 32, "{name},a", "2000Mi,3Gi")
+      + memory_noons(32, 33, "{name},a", "3Gi,3Gi", was_killed: true)
+  }
+
+  text
+}
+
+fn samples_after_advice() -> Text {
+  var text = memory_noons(33, 39, "cache,a", "2000Mi,3Gi")
+    + memory_noons(33, 39, "db,a", "2000Mi,3456Mi")
+    + memory_noons(35, 39, "queue,a", "500Mi,4Gi")
+    + memory_noons(37, 39, "web,a", "500Mi,640Mi")
+    + memory_noons(33, 38, "job,b", "500Mi,2Gi")
+    + memory_noons(38, 39, "job,a", "1Gi,1Gi", was_killed: true)
+    + "2026-02-08T13:00:00Z,job,b,v1,500Mi,2Gi,300m,400m,\n"
+  for name in ["edge", "queue", "web"] {
+    text += memory_noons(33, 35, "{name},a", "500Mi,640Mi")
+      + memory_noons(33, 39, "{name},b", "500Mi,640Mi")
+  }
+
+  for instance in ["a", "b"] {
+    text += noons(33, 37, "api,{instance},v1,500Mi,640Mi,300m,400m,")
+      + noons(37, 39, "api,{instance},v1,500Mi,640Mi,400m,400m,")
+  }
+
+  text
+}
+
+test "kills, scaling down and repeated advice are each judged rightly in one cluster"
+    with scenarios {
+  with_tool(() => {
+    expect run_command("fold -", input: header + samples_before_advice()).stdout
+      == "Counted 276 samples.\n"
+    for name in ["db", "cache"] { set_options("{name} --max-memory 3500Mi") }
+    first = run_command("advise").stdout
+    expect first == """
+      Advice for 7 services, from samples up to 2026-02-02
+
+      CHANGE  SERVICE  RESOURCE  FROM      TO  INSTANCES  WHY
+      raise   db       memory     3Gi  3456Mi          1  killed for lack of memory
+      reduce  api      cpu          2    400m          2  usually 304m, peak 304m
+      reduce  edge     memory     4Gi   640Mi          2  usually 500Mi, peak 500Mi
+      reduce  queue    memory     4Gi   640Mi          2  usually 500Mi, peak 500Mi
+      reduce  web      memory     4Gi   640Mi          2  usually 500Mi, peak 500Mi
+
+      cache needs 4800Mi of memory, over its maximum of 3500Mi.
+      The reductions free 10.13Gi of memory and 1.55 CPU.
+      The raises take 384Mi of memory.
+      No reduction yet for 3 services, until a full 31-day cycle has been observed.
+
+      """
+
+    expect run_command("advise --cycle 366").stdout == """
+      Advice for 7 services, from samples up to 2026-02-02
+
+      CHANGE  SERVICE  RESOURCE  FROM      TO  INSTANCES  WHY
+      raise   db       memory     3Gi  3456Mi          1  killed for lack of memory
+      raise   api      cpu       350m       2          2  usually 304m, peak 344m
+
+      cache needs 4800Mi of memory, over its maximum of 3500Mi.
+      The raises take 384Mi of memory and 1.65 CPU.
+      No reduction yet for 7 services, until a full 366-day cycle has been observed.
+
+      """
+
+    expect run_command("advise").stdout == first
+    expect run_command("fold -", input: header + samples_after_advice()).stdout
+      == "Counted 61 samples.\n"
+    last = run_command("advise --top 9 --dry-run").stdout
+    expect last == """
+      Advice for 7 services, from samples up to 2026-02-08
+
+      CHANGE  SERVICE  RESOURCE   FROM   TO  INSTANCES  WHY
+      raise   job      memory      1Gi  2Gi          2  killed for lack of memory
+      raise   api      cpu        400m    2          2  an earlier reduction went badly
+      raise   queue    memory    640Mi  4Gi          2  an earlier reduction went badly
+
+      cache needs 4800Mi of memory, over its maximum of 3500Mi.
+      db needs 4800Mi of memory, over its maximum of 3500Mi.
+      The raises take 4.38Gi of memory and 3.2 CPU.
+      No reduction yet for 3 services, until a full 31-day cycle has been observed.
+
+      Earlier advice: 2 went badly, 3 on trial, 1 not applied
+
+      ADVISED     SERVICE  RESOURCE  FROM      TO  RESULT
+      2026-02-02  api      cpu          2    400m  went badly: starved at 400m on 2026-02-08
+      2026-02-02  queue    memory     4Gi   640Mi  went badly: undone at 640Mi on 2026-02-04
+      2026-02-02  db       memory     3Gi  3456Mi  fine for 5 of 31 days
+      2026-02-02  edge     memory     4Gi   640Mi  fine for 5 of 31 days
+      2026-02-02  web      memory     4Gi   640Mi  fine for 5 of 31 days
+      2026-02-02  api      cpu       350m       2  not applied yet
+
+      """
+
+    fold_rows(samples_before_advice() + samples_after_advice())
+    expect run_command("advise --top 9").stdout == last
+  })
+}
+
 table Used | amount: Int {
   low      | 96
   middle   | 256
