@@ -61,8 +61,8 @@ offered again at once. Run `advise` before you act.
 | `--freeze-until DATE` | No reduction is offered until the service has a sample from after this UTC date. Raises go on. |
 
 The value `none` removes a setting. Settings are saved in the history, apply at once to the samples
-that are in it, and last until you change them. The service has to have been folded first. A build
-from before `--max-memory` refuses a history that this one has saved.
+that are in it, and last until you change them. The service has to have been folded first. An
+earlier build refuses a history that this one has saved.
 
 If a change is called for but the maximum leaves none to make, none is listed or remembered. `show`
 gives the size that the service would get with no maximum, and so does `advise`, whatever `--top`
@@ -94,8 +94,8 @@ doesn't count as running, so it's left out of the totals, and its kills may get 
 one node at a time, fold them all before you ask for advice.
 
 An instance's next sample is expected after the same gap as its last two had, but within a day. **A
-silent instance is forgotten after 460 days:** a sample on a date that's further than that behind the
-service's newest no longer counts as one of the two. With only one, it runs for 5 minutes.
+silent instance is forgotten after 460 days:** a sample on a date that's further than that behind
+the service's newest no longer counts as one of the two. With only one, it runs for 5 minutes.
 
 **A file that's cut inside its last cell can pass for whole,** since a last row needs no line
 ending. A `250m` that's cut to `250` is read as 250 cores, so only fold finished files.
@@ -106,7 +106,9 @@ ending. A `250m` that's cut to `250` is read as 250 cores, so only fold finished
   before it. For memory that's the highest sample, and for the processor the busiest date's peak.
 - **A date's processor peak** is the highest of the 99th percentile of all instances together, and
   each instance's own 95th. Only an instance whose counted samples on that date span at least 12
-  hours has its own, so a short-lived instance's start-up doesn't set the size.
+  hours has its own, so a short-lived instance's start-up doesn't set the size. **So an hour's
+  burst on one instance among many may not count as a peak,** and a month-end job can be cut far
+  below what it uses. `set SERVICE --min-cpu` protects it.
 - **A killed instance** needed a quarter more than it used or reserved, whichever was larger.
 - **The size** is the least multiple of the step that's 25% above usual use, 10% above the peak, 25%
   above any size that has failed, and at least the service's minimum. A size has failed if it killed
@@ -114,8 +116,9 @@ ending. A `250m` that's cut to `250` is read as 250 cores, so only fold finished
   badly in the last year.
 - **A maximum** may take away all of that headroom. In a raise it may take a kill's quarter too, so
   long as the size is above all that an instance killed in the peak's months used or reserved. It
-  leaves no change to make if the lowered size is below what's left of the peak or below the minimum,
-  or has failed. The same goes for a raise that would grow no instance, or would shrink one.
+  leaves no change to make if the lowered size is below what's left of the peak or below the
+  minimum, or has failed. The same goes for a raise that would grow no instance, or would shrink
+  one.
 - **A raise** is advised when the peak is over 95% of the reservation, or that's a size that failed or
   is below the minimum.
 - **A reduction** has to free a tenth of what the running instances reserve. It waits until a whole
@@ -125,7 +128,7 @@ ending. A `250m` that's cut to `250` is read as 250 cores, so only fold finished
 - **A reduction went badly** if an instance was then killed, if a date was starved (over 5% of its
   samples at the reduced size were tight, using over 95% of its processor time), or if you took it
   back. For a cycle after that, a service that's still at that size is told to go back to the one it
-  had before.
+  had before. Advice that's given again counts as the newest, so it gets the blame.
 - **Start-up is excused:** a date isn't starved if all of its tight samples come less than an hour
   after the first sample that followed the advice. Kills always count.
 - **A reduced size is taken back** if, within 31 days, every instance goes to the old size or to a
@@ -174,7 +177,8 @@ settings, reading a saved history back, or printing. Those are only tested.
   reduction. That gap applies to the next two rules as well.
 - A maximum leaves a change alone unless its size is above the maximum. Then either a raise is still
   a raise and a reduction still a reduction, or `advise` reports the size that was needed (12).
-  `--top` never hides that report. That the largest allowed size is used is only tested.
+  `--top` never hides that report. That the largest allowed size is used, and that a killed service
+  is raised whenever that size will do, are only tested.
 - Setting or lifting a freeze, or setting or increasing a minimum, never cancels or lowers a raise,
   though it may change its place in the list (9). But if no multiple of the step is left between the
   minimum and the maximum, the need is reported instead.
@@ -204,10 +208,11 @@ settings, reading a saved history back, or printing. Those are only tested.
 - Trouble is blamed on the advice that was given last, and folding a file again doesn't move it.
 - Only the hour after a rollout is excused from starving a date, whatever order samples come in.
 
-Ranking is tested by examples. A checksum is checked each time that the history is read.
+Ranking is tested by examples, and a script times a fold with its rows in five orders. A checksum is
+checked each time that the history is read.
 
-Measured: `fold` reads about two million rows a second, in any order. Two weeks of 200 services with 1,000
-instances, sampled each minute, made a 10 MB history and took 180 MB of memory. With unevenly spaced
-times it was 70 MB, since the open days remember each sample's second. A closed day takes a few
-bytes, and each instance of the last 460 days takes its name and about 15 more. So 500 days of those
-instances, sampled twice a day, made 5 MB, or 22 MB if they all got new names every day.
+Measured: `fold` reads about two million rows a second, in any order. Two weeks of 200 services with
+1,000 instances, sampled each minute, made a 10 MB history and took 180 MB of memory. With unevenly
+spaced times it was 70 MB, since the open days remember each sample's second. A closed day takes a
+few bytes, and each instance of the last 460 days takes its name and about 15 more. So 500 days of
+those instances, sampled twice a day, made 5 MB, or 22 MB if they all got new names every day.

@@ -29,6 +29,7 @@ pub fn SecondSet.add(edit self, second: SecondOfDay) -> Bool {
   claim every other: SecondOfDay { @has(other) == (other == second or (old self).has(other)) }
   claim result or identical(self, old self)
 
+  // Asking first shows that a repeated second leaves the bits untouched.
   if edit @bits is some(bits) { return not bits.has(second) and bits.add(second) }
   at = @rising.partition_point(earlier => earlier < second)
   if @rising.get(at) == second { return false }

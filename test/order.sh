@@ -1,5 +1,5 @@
 #!/bin/sh
-# Folds one day of 20 instances, sampled each second, in different orders. Each order has to give the
+# Folds one day of 20 instances, sampled each second, in different orders. Each has to give the
 # same result as oldest first, in about the same processor time.
 set -eu
 
