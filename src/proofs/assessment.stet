@@ -12,21 +12,6 @@ proof fn same_facts(before: Service, after: Service, resource: Resource, policy:
       and now.fatal_size == was.fatal_size
       and now.failed_reduction == was.failed_reduction
   }
-
-  prove if assess(before, resource, policy) returns was
-      and assess(after, resource, policy) returns now {
-    now.demand == was.demand
-  }
-
-  prove if assess(before, resource, policy) returns was
-      and assess(after, resource, policy) returns now {
-    now.fatal_size == was.fatal_size
-  }
-
-  prove if assess(before, resource, policy) returns was
-      and assess(after, resource, policy) returns now {
-    now.failed_reduction == was.failed_reduction
-  }
 }
 
 proof fn raise_stands_within(
