@@ -149,10 +149,10 @@ settings. The cycle is the service's own, if it has one. src/promises.stet state
 - A memory size is at least a tenth above every sample of the recent months: those that reach into
   the last cycle and the 62 days before it. If one more step would pass the maximum, the samples
   still fit, but there may be no room to spare. It's always above all that an instance killed in
-  those months used or reserved (5, 13).
+  those months used or reserved (5).
 - Every size is at least the service's minimum, and a service with a freeze is only offered a
   reduction if it has a sample from after that date (8).
-- No change is to a memory size above the service's maximum (11). A service that's above it already
+- No change is to a memory size above the service's maximum (8). A service that's above it already
   may still be told to keep its size.
 
 No proof here covers reading CSV and options, merging the options of `set` into a service's
@@ -176,7 +176,7 @@ settings, reading a saved history back, or printing. Those are only tested.
   to be found and listed: a raise for a peak that's over 95% of the size but still fits, and any
   reduction. That gap applies to the next two rules as well.
 - A maximum leaves a change alone unless its size is above the maximum. Then either a raise is still
-  a raise and a reduction still a reduction, or `advise` reports the size that was needed (12).
+  a raise and a reduction still a reduction, or `advise` reports the size that was needed (9).
   `--top` never hides that report. That the largest allowed size is used, and that a killed service
   is raised whenever that size will do, are only tested.
 - Setting or lifting a freeze, or setting or increasing a minimum, never cancels or lowers a raise,
@@ -201,10 +201,10 @@ settings, reading a saved history back, or printing. Those are only tested.
 - Earlier advice is only called fine for as long as every instance has had it. A take-back is
   noticed among mixed sizes, and up to a year after the advice was last given. A size that
   every instance has left by a quarter is named, and isn't offered again. A size is only called
-  undone if some instance was then seen at a larger one, however instances stop and start (14).
+  undone if some instance was then seen at a larger one, however instances stop and start (6).
 - Folding a backlog one node at a time counts the same samples as folding it together, and gives at
   least the same processor peak. That peak covers each 12-hour instance, among up to 60 idle ones.
-- The same instances are running however rows are split among runs, or repeated (15).
+- The same instances are running however rows are split among runs, or repeated (11).
 - Trouble is blamed on the advice that was given last, and folding a file again doesn't move it.
 - Only the hour after a rollout is excused from starving a date, whatever order samples come in.
 

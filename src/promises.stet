@@ -148,8 +148,8 @@ spec fn fits_memory_peaks(events: [Event], change: Change, days: Int, step: Int)
   }
 }
 
-// Rules 8 and 11. The size is from the minimum to the maximum, and a reduction needs a sample from
-// after the freeze.
+// Rule 8. The size is from the minimum to the maximum, and a reduction needs a sample from after
+// the freeze.
 spec fn obeys_settings(events: [Event], change: Change) -> Bool {
   settings = settings_after(events, change.service)
   change.to >= minimum_of(settings, change.resource)
