@@ -3,33 +3,12 @@ import server/scenarios {
   CommandResult, check_all_or_nothing, check_concurrent, read_file_bytes, run_command, write_file,
 }
 import time
+import ./end_to_end/tool {
+  advised, earlier_advice, fold_rows, header, idle, lines_of, new_year, pair, rows, rows_every,
+  saved, set_options, with_tool,
+}
 import ./helpers { day, hour }
 import ./model { Model, Own, Row, Use, Verdict }
-
-const header =
-  "time,service,instance,release,memory_used,memory_reserved,cpu_used,cpu_reserved,oom_killed\n"
-
-// 2020-01-01, which is before the simulated clock's date.
-const new_year = 1_577_836_800
-
-// Returns a row for every six hours of these days. `cells` is all that follows the time.
-fn rows(from_day: Int, to_day: Int, cells: Str) -> Text {
-  var text = ""
-  for time in from_day * day..to_day * day by 6 * hour { text += "{new_year + time},{cells}\n" }
-  text
-}
-
-const idle = "api,a,v1,400Mi,2Gi,200m,2,"
-
-fn with_tool(scene: fn()) {
-  scenarios.run(main, autostart: false, () => {
-    write_file("early.csv", header + rows(0, 2, idle))
-    write_file("late.csv", header + rows(1, 40, idle))
-    scene()
-  })
-}
-
-fn saved() -> List<u8>? { read_file_bytes("steady-state/history") }
 
 test "overlapping files count each sample once" with scenarios {
   with_tool(() => {
@@ -116,13 +95,19 @@ test "a damaged history is refused and left alone" (position: u16, is_cut: Bool)
   })
 }
 
+fn with_history(history: [u8], scene: fn()) {
+  with_tool(() => {
+    _ = run_command("fold early.csv")
+    write_file("steady-state/history", history)
+    scene()
+  })
+}
+
 // On day 40 both reductions were applied and the instance was killed. On day 41 they were undone.
 const first_layout: [u8] = embed "golden/first_layout.history"
 
 test "a history in the first layout keeps its samples, kills and bad reductions" with scenarios {
-  with_tool(() => {
-    _ = run_command("fold early.csv")
-    write_file("steady-state/history", first_layout)
+  with_history(first_layout, () => {
     expect run_command("fold -", input: header + rows(43, 45, "api,a,v1,400Mi,2Gi,200m,1,")).stdout
       == "Counted 4 samples.\nSkipped 4 that had been counted already.\n"
 
@@ -139,16 +124,8 @@ test "a history in the first layout keeps its samples, kills and bad reductions"
 // web was like api, with two samples a day from day 40, but went up at noon on day 41.
 const second_layout: [u8] = embed "golden/second_layout.history"
 
-fn with_second_layout(scene: fn()) {
-  with_tool(() => {
-    _ = run_command("fold early.csv")
-    write_file("steady-state/history", second_layout)
-    scene()
-  })
-}
-
 test "a history in the second layout counts none of its samples again" with scenarios {
-  with_second_layout(() => {
+  with_history(second_layout, () => {
     input = header + rows(0, 45, idle)
     expect run_command("fold -", input: input).stdout
       == "Counted 0 samples.\nSkipped 56 that had been counted already.\n"
@@ -161,7 +138,7 @@ test "a history in the second layout counts none of its samples again" with scen
 }
 
 test "a date that was closed in the second layout is closed to every instance" with scenarios {
-  with_second_layout(() => {
+  with_history(second_layout, () => {
     fold_rows(rows(45, 60, idle))
     expect run_command("fold -", input: header + rows(0, 45, idle.replace(",a,", ",b,"))).stdout
       == "Counted 56 samples.\nSkipped 124 from days that were folded in and closed.\n"
@@ -169,7 +146,7 @@ test "a date that was closed in the second layout is closed to every instance" w
 }
 
 test "samples in the second layout only count towards the pooled peak" with scenarios {
-  with_second_layout(() => {
+  with_history(second_layout, () => {
     var input = "{new_year + 44 * day + 23 * hour},api,a,v1,896Mi,1Gi,1024m,1900m,\n"
     for minute in 0..100 {
       input += "{new_year + 44 * day + minute * 60},api,b,v1,896Mi,1Gi,180m,1900m,\n"
@@ -181,22 +158,26 @@ test "samples in the second layout only count towards the pooled peak" with scen
 }
 
 test "a history in the second layout shows a size that was left by a quarter" with scenarios {
-  with_second_layout(() => {
+  with_history(second_layout, () => {
     expect run_command("show api").stdout.contains("went badly: undone at 250m on 2020-02-11\n")
   })
 }
 
 test "a start-up in the second layout no longer counts as starved" with scenarios {
-  with_second_layout(() => {
+  with_history(second_layout, () => {
     expect run_command("show jvm").stdout.contains("250m  fine for 3 of 31 days\n")
   })
 }
 
 test "folding a file again changes no advice in the second layout" with scenarios {
-  with_second_layout(() => {
+  with_history(second_layout, () => {
     before = run_command("show web").stdout
     expect before.contains("went badly: undone at 250m")
-    fold_rows(half_days(80, 83, "web", "180m,250m") + half_days(83, 90, "web", "180m,1900m"))
+    cut_until = 41 * day + 12 * hour
+    fold_rows(
+      rows_every(12 * hour, 40 * day, cut_until, "web,a,v1,896Mi,1Gi,180m,250m,")
+        + rows_every(12 * hour, cut_until, 45 * day, "web,a,v1,896Mi,1Gi,180m,1900m,")
+    )
     expect run_command("show web").stdout == before
   })
 }
@@ -205,16 +186,8 @@ test "folding a file again changes no advice in the second layout" with scenario
 // both resources. Only its processor was cut, on day 40, and it went up to 1900m on day 42.
 const third_layout: [u8] = embed "golden/third_layout.history"
 
-fn with_third_layout(scene: fn()) {
-  with_tool(() => {
-    _ = run_command("fold early.csv")
-    write_file("steady-state/history", third_layout)
-    scene()
-  })
-}
-
 test "a history in the third layout gives the advice that it gave then" with scenarios {
-  with_third_layout(() => {
+  with_history(third_layout, () => {
     expect run_command("show api").stdout == """
       api: 1 instance, from samples up to 2020-02-14
 
@@ -239,9 +212,7 @@ test "a history in the third layout gives the advice that it gave then" with sce
 const fourth_layout: [u8] = embed "golden/fourth_layout.history"
 
 test "a history in the fourth layout keeps its settings and its advice" with scenarios {
-  with_tool(() => {
-    _ = run_command("fold early.csv")
-    write_file("steady-state/history", fourth_layout)
+  with_history(fourth_layout, () => {
     fold_rows(rows(10, 11, idle))
     expect run_command("settings").stdout
       == "api: min-memory 1Gi, min-cpu 500m, cycle 7, days-off 2, freeze-until 2020-01-05\n"
@@ -261,16 +232,8 @@ test "a history in the fourth layout keeps its settings and its advice" with sce
 // - job's a was seen on day 0, and then only as it was killed, an hour before b's last sample.
 const fifth_layout: [u8] = embed "golden/fifth_layout.history"
 
-fn with_fifth_layout(scene: fn()) {
-  with_tool(() => {
-    _ = run_command("fold early.csv")
-    write_file("steady-state/history", fifth_layout)
-    scene()
-  })
-}
-
 test "a history in the fifth layout keeps its peaks and its take-backs" with scenarios {
-  with_fifth_layout(() => {
+  with_history(fifth_layout, () => {
     set_options("db --max-memory 3500Mi")
     expect lines_of(run_command("show db").stdout, ["memory", "2020-02"])
       == ["memory 3Gi 3.75Gi 3.75Gi needs 4800Mi, over its maximum", "2020-02 3.75Gi 800m"]
@@ -281,7 +244,7 @@ test "a history in the fifth layout keeps its peaks and its take-backs" with sce
 }
 
 test "a history in the fifth layout no longer takes scaling down for a take-back" with scenarios {
-  with_fifth_layout(() => {
+  with_history(fifth_layout, () => {
     before = run_command("show web").stdout
     expect lines_of(before, ["memory", "2020-02-09"]) == [
       "memory 640Mi 500Mi 500Mi keep: changed less than a cycle ago",
@@ -294,7 +257,7 @@ test "a history in the fifth layout no longer takes scaling down for a take-back
 
 test "a history in the fifth layout raises an instance that came back, with no file folded again"
     with scenarios {
-  with_fifth_layout(() => {
+  with_history(fifth_layout, () => {
     before = run_command("show job").stdout
     expect lines_of(before, ["memory"]) == ["memory 1Gi 1.25Gi 1.25Gi raise to 2Gi"]
     fold_rows(rows(0, 1, "job,a,v1,500Mi,1Gi,800m,1,"))
@@ -408,15 +371,6 @@ test "advice needs a history, and options that make sense" with scenarios {
   })
 }
 
-fn fold_rows(text: Str) {
-  expect run_command("fold -", input: header + text).exit_code == 0
-}
-
-// Returns the part of the advice that's about earlier advice.
-fn earlier_advice(options: Str = "") -> Text {
-  copy run_command("advise {options}").stdout.cut_text("Earlier advice: ").1 else ""
-}
-
 test "advice is followed from being given to going badly" with scenarios {
   with_tool(() => {
     fold_rows(rows(0, 40, idle))
@@ -483,12 +437,15 @@ fn rollout_day(service: Str, cut: Int, busy: Int) -> Text {
     text += "{new_year + day + minute * 60},{service},a,v1,896Mi,1Gi,{cpu},\n"
   }
 
-  text + half_days(4, 11, service, "180m,250m")
+  text + rows_every(12 * hour, 48 * hour, 132 * hour, "{service},a,v1,896Mi,1Gi,180m,250m,")
 }
 
 test "start-up doesn't starve a date, but being busy an hour later does" with scenarios {
   with_tool(() => {
-    fold_rows(half_days(0, 3, "jvm", "180m,2") + half_days(0, 3, "search", "180m,2"))
+    for name in ["jvm", "search"] {
+      fold_rows(rows_every(12 * hour, 0, 36 * hour, "{name},a,v1,896Mi,1Gi,180m,2,"))
+    }
+
     _ = earlier_advice("--cycle 1")
     fold_rows(
       rollout_day("jvm", 23 * 60 + 30, 23 * 60 + 30) + rollout_day("search", 22 * 60, 23 * 60)
@@ -518,16 +475,6 @@ test "a reduction that's adjusted is told apart from one that's taken back" with
   })
 }
 
-// Returns a row for every twelve hours of these half days.
-fn half_days(from: Int, to: Int, service: Str, cpu: Str) -> Text {
-  var text = ""
-  for at in from..to {
-    text += "{new_year + at * 12 * hour},{service},a,v1,896Mi,1Gi,{cpu},\n"
-  }
-
-  text
-}
-
 test "going back up by a quarter is a take-back, and by less isn't" with scenarios {
   with_tool(() => {
     services = [
@@ -536,10 +483,16 @@ test "going back up by a quarter is a take-back, and by less isn't" with scenari
       ("mail", "180m", "250m", "300m"),
     ]
 
-    for (name, used, _, _) in services { fold_rows(half_days(0, 3, name, "{used},2")) }
+    for (name, used, _, _) in services {
+      fold_rows(rows_every(12 * hour, 0, 36 * hour, "{name},a,v1,896Mi,1Gi,{used},2,"))
+    }
+
     _ = earlier_advice("--cycle 1")
     for (name, used, cut, raised) in services {
-      fold_rows(half_days(3, 5, name, "{used},{cut}") + half_days(5, 11, name, "{used},{raised}"))
+      fold_rows(
+        rows_every(12 * hour, 36 * hour, 60 * hour, "{name},a,v1,896Mi,1Gi,{used},{cut},")
+          + rows_every(12 * hour, 60 * hour, 132 * hour, "{name},a,v1,896Mi,1Gi,{used},{raised},")
+      )
     }
 
     expect lines_of(run_command("advise --cycle 1").stdout, ["reduce", "2020-01-02"]) == [
@@ -552,17 +505,11 @@ test "going back up by a quarter is a take-back, and by less isn't" with scenari
   })
 }
 
-// Two instances. One reserves this much processor time, and the other already has the advised size.
-fn beside_a_small_one(from_day: Int, to_day: Int, cpu: Str) -> Text {
-  rows(from_day, to_day, "api,a,v1,800Mi,1Gi,200m,{cpu},")
-    + rows(from_day, to_day, "api,b,v1,800Mi,1Gi,200m,250m,")
-}
-
 test "an instance that was small already hasn't applied a reduction" with scenarios {
   with_tool(() => {
-    fold_rows(beside_a_small_one(0, 40, "2"))
+    fold_rows(pair(0, 40, "2", "250m"))
     _ = earlier_advice()
-    fold_rows(beside_a_small_one(40, 42, "2"))
+    fold_rows(pair(40, 42, "2", "250m"))
     output = run_command("advise").stdout
     expect advised(output, :cpu) == 250 and output.contains("250m  not applied yet\n")
   })
@@ -570,9 +517,9 @@ test "an instance that was small already hasn't applied a reduction" with scenar
 
 test "an instance that was small already doesn't hide a take-back" with scenarios {
   with_tool(() => {
-    fold_rows(beside_a_small_one(0, 40, "2"))
+    fold_rows(pair(0, 40, "2", "250m"))
     _ = earlier_advice()
-    fold_rows(beside_a_small_one(40, 42, "250m") + beside_a_small_one(42, 80, "2"))
+    fold_rows(pair(40, 42, "250m", "250m") + pair(42, 80, "2", "250m"))
     expect earlier_advice().contains("went badly: undone at 250m on 2020-02-11\n")
   })
 }
@@ -580,37 +527,33 @@ test "an instance that was small already doesn't hide a take-back" with scenario
 test "scaling down to an instance that was small already isn't a take-back" with scenarios {
   is_scaled_up_again = each(false, true)
   with_tool(() => {
-    fold_rows(beside_a_small_one(0, 40, "2"))
+    fold_rows(pair(0, 40, "2", "250m"))
     _ = earlier_advice()
-    fold_rows(beside_a_small_one(40, 42, "250m") + rows(42, 46, "api,b,v1,800Mi,1Gi,200m,250m,"))
-    if is_scaled_up_again { fold_rows(beside_a_small_one(44, 46, "250m")) }
+    fold_rows(pair(40, 42, "250m", "250m") + rows(42, 46, "api,b,v1,800Mi,1Gi,200m,250m,"))
+    if is_scaled_up_again { fold_rows(pair(44, 46, "250m", "250m")) }
     output = run_command("advise").stdout
     expect output.contains("No change is worth making.\n")
     expect output.contains("250m  fine for 5 of 31 days\n")
   })
 }
 
-// Two instances that use this much processor time, and reserve these amounts.
-fn pair(from_day: Int, to_day: Int, used: Str, first: Str, second: Str) -> Text {
-  rows(from_day, to_day, "api,a,v1,800Mi,1Gi,{used},{first},")
-    + rows(from_day, to_day, "api,b,v1,800Mi,1Gi,{used},{second},")
-}
-
 test "a reduction that's advised again after a raise gets the blame for starving" with scenarios {
   with_tool(() => {
-    fold_rows(pair(0, 33, "300m", "2", "350m"))
+    fold_rows(pair(0, 33, "2", "350m", used: "300m"))
     for (minimum, size) in [("none", 400), ("400m", 2000), ("none", 400)] {
       set_options("api --min-cpu {minimum}")
       expect advised(run_command("advise").stdout, :cpu) == size
     }
 
-    fold_rows(pair(33, 70, "300m", "400m", "400m") + pair(70, 72, "400m", "400m", "400m"))
+    fold_rows(
+      pair(33, 70, "400m", "400m", used: "300m") + pair(70, 72, "400m", "400m", used: "400m")
+    )
     expect lines_of(run_command("advise").stdout, ["raise", "2020-02-02"]) == [
       "raise api cpu 400m 2 2 an earlier reduction went badly",
       "2020-02-02 api cpu 2 400m went badly: starved at 400m on 2020-03-12",
       "2020-02-02 api cpu 350m 2 not applied yet",
     ]
-    fold_rows(pair(72, 200, "300m", "2", "2"))
+    fold_rows(pair(72, 200, "2", "2", used: "300m"))
     expect advised(run_command("advise").stdout, :cpu) == 500
   })
 }
@@ -716,8 +659,6 @@ test "show explains one service" with scenarios {
   })
 }
 
-fn set_options(arguments: Str) { expect run_command("set {arguments}").exit_code == 0 }
-
 test "set changes the settings that it's given, and keeps the others" with scenarios {
   with_tool(() => {
     fold_rows(rows(0, 1, idle.replace("api", "web")) + rows(0, 1, idle))
@@ -813,7 +754,7 @@ const no_options = "--min-memory none --min-cpu none --max-memory none --cycle n
   + "--days-off none --freeze-until none"
 
 test "settings that are removed leave no trace, whatever was folded meanwhile" with scenarios {
-  with_third_layout(() => {
+  with_history(third_layout, () => {
     later = rows(50, 500, idle)
     fold_rows(later)
     untouched = saved()
@@ -865,7 +806,7 @@ test "a minimum shapes sizes, and a raise that only it calls for comes last" wit
 
 test "one instance below the minimum turns a reduction into a raise" with scenarios {
   with_tool(() => {
-    fold_rows(beside_a_small_one(0, 40, "2"))
+    fold_rows(pair(0, 40, "2", "250m"))
     set_options("api --min-cpu 300m")
     expect lines_of(run_command("advise").stdout, ["raise", "reduce"])
       == ["raise api cpu 250m 2 2 below its minimum"]
@@ -873,7 +814,7 @@ test "one instance below the minimum turns a reduction into a raise" with scenar
 }
 
 test "a minimum withdraws advice that's below it, and its own advice is watched" with scenarios {
-  with_third_layout(() => {
+  with_history(third_layout, () => {
     set_options("api --min-memory 1Gi")
     expect earlier_advice().contains("2Gi  512Mi  not applied, and no longer advised\n")
     fold_rows(rows(45, 48, "api,a,v1,400Mi,1Gi,200m,1900m,"))
@@ -912,7 +853,7 @@ test "a maximum lowers raises and reductions, which are ranked and added up at t
 }
 
 test "a maximum withdraws advice that's above it, and the smaller size is watched" with scenarios {
-  with_third_layout(() => {
+  with_history(third_layout, () => {
     set_options("api --max-memory 500Mi")
     expect earlier_advice().contains("2Gi  512Mi  not applied, and no longer advised\n")
     fold_rows(rows(45, 48, "api,a,v1,400Mi,448Mi,200m,1900m,"))
@@ -1102,7 +1043,7 @@ test "a service's own cycle acts just as the run's does, and replaces it" with s
 }
 
 test "a setback leads the results for its own service's cycle" with scenarios {
-  with_third_layout(() => {
+  with_history(third_layout, () => {
     fold_rows(rows(0, 45, "web,a,v1,800Mi,1Gi,200m,2,"))
     _ = earlier_advice()
     fold_rows(rows(45, 47, "web,a,v1,800Mi,1Gi,200m,250m,"))
@@ -1127,7 +1068,7 @@ test "days off let a service that's off at weekends be reduced, after a whole cy
 }
 
 test "a service is left out when it's over a week and its days off behind" with scenarios {
-  with_third_layout(() => {
+  with_history(third_layout, () => {
     set_options("api --days-off 3")
     fold_rows(rows(54, 55, idle.replace("api", "web")))
     output = run_command("advise").stdout
@@ -1140,7 +1081,7 @@ test "a service is left out when it's over a week and its days off behind" with 
 }
 
 test "a freeze withdraws reductions, until a sample from after its date" with scenarios {
-  with_third_layout(() => {
+  with_history(third_layout, () => {
     set_options("api --freeze-until 2020-02-14")
     fold_rows("{new_year + 45 * day - 1},api,a,v1,400Mi,2Gi,200m,1900m,\n")
     expect lines_of(run_command("show api").stdout, ["memory", "cpu"]) == [
@@ -1180,6 +1121,9 @@ test "frozen services are raised, and are counted apart from the others" with sc
       """
   })
 }
+
+// Noon on Thursday 2026-01-01.
+const first_noon = 1_767_268_800 - new_year
 
 // The ticket's samples are at noon, from Thursday 2026-01-01 to 2026-02-06.
 fn ticket_samples() -> Text {
@@ -1314,9 +1258,7 @@ test "each service of one cluster is kept within its own maximum" with scenarios
 
 // Returns a row for noon on each of these dates, counted from 2026-01-01.
 fn noons(from: Int, to: Int, cells: Str) -> Text {
-  List
-    .filled_by(to - from, at => "{1_767_225_600 + (from + at) * day + 12 * hour},{cells}\n")
-    .join("")
+  rows_every(day, first_noon + from * day, first_noon + to * day, cells)
 }
 
 // The same, for an instance that uses little of its 400m.
@@ -1500,13 +1442,6 @@ fn as_csv(row: Row, service: Str = "api") -> Text {
     + "{row.cpu.used}m,{row.cpu.reserved}m,{row.was_killed}\n"
 }
 
-// Returns the TO column of the resource's row.
-fn advised(output: Str, resource: Resource) -> Int? {
-  line = try output.lines().first_where(line => line.words().get(2) == resource.name)
-  resource.parse(line.words().get(4) else panic("a row has a TO column"))
-    else panic("TO is an amount")
-}
-
 test "overlapping and unordered files give the model's counts and advice" (
   runs: Runs,
   cycle: Length,
@@ -1625,13 +1560,6 @@ fn Stint.rows(self, first_day: Int, days: Int, advised: Map<(Text, Resource), In
   }
 
   found
-}
-
-// Returns the lines that begin with one of these words, with single spaces between their columns.
-fn lines_of(output: Str, first_words: [Str]) -> List<Text> {
-  output.lines()
-    .filter(line => first_words.any(word => line.starts_with("{word} ")))
-    .map(line => line.words().list().join(" "))
 }
 
 fn Verdict.shown(self, resource: Resource) -> Text {
