@@ -5,7 +5,7 @@ import server/scenarios {
 import ./helpers { day, hour }
 import ./end_to_end/tool {
   advised, earlier_advice, fold_rows, header, idle, lines_of, new_year, pair, rows, rows_every,
-  saved, set_options, with_tool,
+  saved, set_options, with_advised_api, with_tool,
 }
 
 test "overlapping files count each sample once" with scenarios {
@@ -202,6 +202,17 @@ test "a history in the third layout gives the advice that it gave then" with sce
       2020-02-09  api      memory     2Gi  512Mi  not applied yet
 
       """
+  })
+}
+
+test "a history in the third layout takes settings, as one that's folded today does"
+    with scenarios {
+  with_advised_api(() => {
+    set_options("api --min-memory 1Gi --days-off 3")
+    folded_today = saved()
+    write_file("steady-state/history", third_layout)
+    set_options("api --min-memory 1Gi --days-off 3")
+    expect saved() == folded_today
   })
 }
 
@@ -752,12 +763,13 @@ const no_options = "--min-memory none --min-cpu none --max-memory none --cycle n
   + "--days-off none --freeze-until none"
 
 test "settings that are removed leave no trace, whatever was folded meanwhile" with scenarios {
-  with_history(third_layout, () => {
+  with_advised_api(() => {
+    start = saved() else panic("fold saves the history")
     later = rows(50, 500, idle)
     fold_rows(later)
     untouched = saved()
 
-    write_file("steady-state/history", third_layout)
+    write_file("steady-state/history", start)
     set_options("api {all_options}")
     fold_rows(later)
     set_options("api {no_options}")
@@ -812,7 +824,7 @@ test "one instance below the minimum turns a reduction into a raise" with scenar
 }
 
 test "a minimum withdraws advice that's below it, and its own advice is watched" with scenarios {
-  with_history(third_layout, () => {
+  with_advised_api(() => {
     set_options("api --min-memory 1Gi")
     expect earlier_advice().contains("2Gi  512Mi  not applied, and no longer advised\n")
     fold_rows(rows(45, 48, "api,a,v1,400Mi,1Gi,200m,1900m,"))
@@ -851,7 +863,7 @@ test "a maximum lowers raises and reductions, which are ranked and added up at t
 }
 
 test "a maximum withdraws advice that's above it, and the smaller size is watched" with scenarios {
-  with_history(third_layout, () => {
+  with_advised_api(() => {
     set_options("api --max-memory 500Mi")
     expect earlier_advice().contains("2Gi  512Mi  not applied, and no longer advised\n")
     fold_rows(rows(45, 48, "api,a,v1,400Mi,448Mi,200m,1900m,"))
@@ -1041,7 +1053,7 @@ test "a service's own cycle acts just as the run's does, and replaces it" with s
 }
 
 test "a setback leads the results for its own service's cycle" with scenarios {
-  with_history(third_layout, () => {
+  with_advised_api(() => {
     fold_rows(rows(0, 45, "web,a,v1,800Mi,1Gi,200m,2,"))
     _ = earlier_advice()
     fold_rows(rows(45, 47, "web,a,v1,800Mi,1Gi,200m,250m,"))
@@ -1066,7 +1078,7 @@ test "days off let a service that's off at weekends be reduced, after a whole cy
 }
 
 test "a service is left out when it's over a week and its days off behind" with scenarios {
-  with_history(third_layout, () => {
+  with_advised_api(() => {
     set_options("api --days-off 3")
     fold_rows(rows(54, 55, idle.replace("api", "web")))
     output = run_command("advise").stdout
@@ -1079,7 +1091,7 @@ test "a service is left out when it's over a week and its days off behind" with 
 }
 
 test "a freeze withdraws reductions, until a sample from after its date" with scenarios {
-  with_history(third_layout, () => {
+  with_advised_api(() => {
     set_options("api --freeze-until 2020-02-14")
     fold_rows("{new_year + 45 * day - 1},api,a,v1,400Mi,2Gi,200m,1900m,\n")
     expect lines_of(run_command("show api").stdout, ["memory", "cpu"]) == [

@@ -65,3 +65,16 @@ pub fn advised(output: Str, resource: Resource) -> Int? {
   resource.parse(line.words().get(4) else panic("a row has a TO column"))
     else panic("TO is an amount")
 }
+
+// api has two pieces of earlier advice, and samples up to day 44. Its reduction from 2Gi to 512Mi
+// hasn't been applied, and the one from 2 cores to 250m was taken back.
+pub fn with_advised_api(scene: fn()) {
+  with_tool(() => {
+    fold_rows(rows(0, 40, idle))
+    _ = earlier_advice()
+    fold_rows(
+      rows(40, 42, "api,a,v1,400Mi,2Gi,200m,250m,") + rows(42, 45, "api,a,v1,400Mi,2Gi,200m,1900m,")
+    )
+    scene()
+  })
+}
