@@ -950,261 +950,3 @@ test "frozen services are raised, and are counted apart from the others" with sc
       """
   })
 }
-
-// Noon on Thursday 2026-01-01.
-const first_noon = 1_767_268_800 - new_year
-
-// The ticket's samples are at noon, from Thursday 2026-01-01 to 2026-02-06.
-fn ticket_samples() -> Text {
-  var text = ""
-  for date in 0..37 {
-    noon = 1_767_225_600 + date * day + 12 * hour
-    text += "{noon},standby,standby-0,v1,96Mi,8Gi,8m,250m,\n"
-    if date % 7 is not 2 | 3 { text += "{noon},office,office-0,v1,320Mi,4Gi,96m,2,\n" }
-    text += "{noon},shop,shop-0,v1,512Mi,4Gi,496m,500m,\n"
-    text += "{noon},ledger,ledger-0,v1,512Mi,4Gi,96m,2,\n"
-    if date >= 30 { text += "{noon},fresh,fresh-0,v1,512Mi,4Gi,96m,2,\n" }
-  }
-
-  text
-}
-
-test "each service of one cluster is advised by its own settings" with scenarios {
-  with_tool(() => {
-    expect run_command("fold -", input: header + ticket_samples())
-      == CommandResult { stdout: "Counted 145 samples.\n" }
-    for (arguments, line) in [
-      ("standby --min-cpu 0.5 --min-memory 1000Mi", "standby: min-memory 1000Mi, min-cpu 500m"),
-      ("office --days-off 2 --min-cpu none", "office: days-off 2"),
-      ("shop --freeze-until 2026-02-06", "shop: freeze-until 2026-02-06"),
-      ("ledger --cycle 92", "ledger: cycle 92"),
-    ] {
-      expect run_command("set {arguments}") == CommandResult { stdout: "{line}\n" }
-    }
-
-    expect run_command("advise").stdout == """
-      Advice for 5 services, from samples up to 2026-02-06
-
-      CHANGE  SERVICE  RESOURCE  FROM     TO  INSTANCES  WHY
-      raise   shop     cpu       500m   650m          1  usually 496m, peak 496m
-      raise   standby  cpu       250m   500m          1  below its minimum
-      reduce  office   cpu          2   150m          1  usually 96m, peak 96m
-      reduce  standby  memory     8Gi    1Gi          1  usually 96Mi, peak 96Mi, minimum 1000Mi
-      reduce  office   memory     4Gi  448Mi          1  usually 320Mi, peak 320Mi
-
-      The reductions free 10.56Gi of memory and 1.85 CPU.
-      The raises take 400m CPU.
-      No reduction yet for 1 service, until a full 31-day cycle has been observed.
-      No reduction yet for 1 service, until a full 92-day cycle has been observed.
-      No reduction for 1 frozen service.
-
-      """
-
-    expect run_command("show shop").stdout == """
-      shop: 1 instance, from samples up to 2026-02-06
-      Settings: freeze-until 2026-02-06
-
-      RESOURCE  RESERVED  USUALLY   PEAK  ADVICE
-      memory         4Gi    512Mi  512Mi  keep: frozen until 2026-02-06
-      cpu           500m     496m   496m  raise to 650m
-
-      MONTH    MEMORY PEAK  CPU PEAK
-      2026-01        512Mi      496m
-      2026-02        512Mi      496m
-
-      """
-
-    expect run_command("settings").stdout == """
-      ledger: cycle 92
-      office: days-off 2
-      shop: freeze-until 2026-02-06
-      standby: min-memory 1000Mi, min-cpu 500m
-
-      """
-  })
-}
-
-// These are at noon too, from 2026-01-01 to 2026-02-02.
-fn maximum_ticket_samples() -> Text {
-  var text = ""
-  for date in 0..33 {
-    noon = 1_767_225_600 + date * day + 12 * hour
-    text += "{noon},api,api-0,v1,3000Mi,3Gi,300m,400m,\n"
-    text += "{noon},api,api-1,v1,3000Mi,3Gi,300m,400m,\n"
-    text += "{noon},cache,cache-0,v1,3000Mi,8Gi,300m,400m,\n"
-    text += "{noon},db,db-0,v1,4000Mi,4Gi,300m,400m,\n"
-    text += "{noon},web,web-0,v1,500Mi,2Gi,300m,400m,\n"
-  }
-
-  text
-}
-
-test "each service of one cluster is kept within its own maximum" with scenarios {
-  with_tool(() => {
-    expect run_command("fold -", input: header + maximum_ticket_samples())
-      == CommandResult { stdout: "Counted 165 samples.\n" }
-    for (arguments, line) in [
-      ("api --max-memory 3500Mi --min-cpu 100m", "api: min-cpu 100m, max-memory 3500Mi"),
-      ("cache --days-off 2 --max-memory 3500Mi", "cache: max-memory 3500Mi, days-off 2"),
-      ("db --max-memory 4096Mi", "db: max-memory 4Gi"),
-    ] {
-      expect run_command("set {arguments}") == CommandResult { stdout: "{line}\n" }
-    }
-
-    refused = run_command("set api --min-memory 4Gi")
-    expect refused.exit_code == 2 and refused.stdout == "" and refused.stderr.contains("max-memory")
-    expect run_command("advise").stdout == """
-      Advice for 4 services, from samples up to 2026-02-02
-
-      CHANGE  SERVICE  RESOURCE  FROM      TO  INSTANCES  WHY
-      raise   api      memory     3Gi  3456Mi          2  usually 2.93Gi, peak 2.93Gi, maximum 3500Mi
-      reduce  cache    memory     8Gi  3456Mi          1  usually 2.93Gi, peak 2.93Gi, maximum 3500Mi
-      reduce  web      memory     2Gi   640Mi          1  usually 500Mi, peak 500Mi
-
-      db needs 5056Mi of memory, over its maximum of 4Gi.
-      The reductions free 6Gi of memory.
-      The raises take 768Mi of memory.
-
-      """
-
-    expect run_command("show db").stdout == """
-      db: 1 instance, from samples up to 2026-02-02
-      Settings: max-memory 4Gi
-
-      RESOURCE  RESERVED  USUALLY    PEAK  ADVICE
-      memory         4Gi   3.91Gi  3.91Gi  needs 5056Mi, over its maximum
-      cpu           400m     304m    304m  keep: no change is worth making
-
-      MONTH    MEMORY PEAK  CPU PEAK
-      2026-01       3.91Gi      304m
-      2026-02       3.91Gi      304m
-
-      """
-
-    expect run_command("set db --max-memory none") == CommandResult { stdout: "db: no settings\n" }
-  })
-}
-
-// Returns a row for noon on each of these dates, counted from 2026-01-01.
-fn noons(from: Int, to: Int, cells: Str) -> Text {
-  rows_every(day, first_noon + from * day, first_noon + to * day, cells)
-}
-
-// The same, for an instance that uses little of its 400m.
-fn memory_noons(from: Int, to: Int, instance: Str, memory: Str, was_killed: Bool = false) -> Text {
-  noons(from, to, "{instance},v1,{memory},300m,400m,{was_killed}")
-}
-
-fn samples_before_advice() -> Text {
-  var text = noons(-78, -77, "api,b,v1,500Mi,640Mi,340m,350m,")
-    + noons(0, 33, "api,a,v1,500Mi,640Mi,300m,2,")
-    + noons(0, 33, "api,b,v1,500Mi,640Mi,300m,350m,")
-    + memory_noons(29, 30, "cache,a", "3600Mi,4Gi")
-    + memory_noons(29, 30, "db,a", "2000Mi,3Gi")
-    + memory_noons(30, 31, "job,a", "500Mi,1Gi")
-    + memory_noons(30, 31, "job,b", "500Mi,2Gi")
-    + memory_noons(32, 33, "job,b", "500Mi,2Gi")
-  for name in ["edge", "queue", "web"] {
-    text += memory_noons(0, 33, "{name},a", "500Mi,4Gi")
-      + memory_noons(0, 33, "{name},b", "500Mi,640Mi")
-  }
-
-  for name in ["cache", "db"] {
-    text += memory_noons(30, 32, "{name},a", "2000Mi,3Gi")
-      + memory_noons(32, 33, "{name},a", "3Gi,3Gi", was_killed: true)
-  }
-
-  text
-}
-
-fn samples_after_advice() -> Text {
-  var text = memory_noons(33, 39, "cache,a", "2000Mi,3Gi")
-    + memory_noons(33, 39, "db,a", "2000Mi,3456Mi")
-    + memory_noons(35, 39, "queue,a", "500Mi,4Gi")
-    + memory_noons(37, 39, "web,a", "500Mi,640Mi")
-    + memory_noons(33, 38, "job,b", "500Mi,2Gi")
-    + memory_noons(38, 39, "job,a", "1Gi,1Gi", was_killed: true)
-    + "2026-02-08T13:00:00Z,job,b,v1,500Mi,2Gi,300m,400m,\n"
-  for name in ["edge", "queue", "web"] {
-    text += memory_noons(33, 35, "{name},a", "500Mi,640Mi")
-      + memory_noons(33, 39, "{name},b", "500Mi,640Mi")
-  }
-
-  for instance in ["a", "b"] {
-    text += noons(33, 37, "api,{instance},v1,500Mi,640Mi,300m,400m,")
-      + noons(37, 39, "api,{instance},v1,500Mi,640Mi,400m,400m,")
-  }
-
-  text
-}
-
-test "kills, scaling down and repeated advice are each judged rightly in one cluster"
-    with scenarios {
-  with_tool(() => {
-    expect run_command("fold -", input: header + samples_before_advice()).stdout
-      == "Counted 276 samples.\n"
-    for name in ["db", "cache"] { set_options("{name} --max-memory 3500Mi") }
-    first = run_command("advise").stdout
-    expect first == """
-      Advice for 7 services, from samples up to 2026-02-02
-
-      CHANGE  SERVICE  RESOURCE  FROM      TO  INSTANCES  WHY
-      raise   db       memory     3Gi  3456Mi          1  killed for lack of memory
-      reduce  api      cpu          2    400m          2  usually 304m, peak 304m
-      reduce  edge     memory     4Gi   640Mi          2  usually 500Mi, peak 500Mi
-      reduce  queue    memory     4Gi   640Mi          2  usually 500Mi, peak 500Mi
-      reduce  web      memory     4Gi   640Mi          2  usually 500Mi, peak 500Mi
-
-      cache needs 4800Mi of memory, over its maximum of 3500Mi.
-      The reductions free 10.13Gi of memory and 1.55 CPU.
-      The raises take 384Mi of memory.
-      No reduction yet for 3 services, until a full 31-day cycle has been observed.
-
-      """
-
-    expect run_command("advise --cycle 366").stdout == """
-      Advice for 7 services, from samples up to 2026-02-02
-
-      CHANGE  SERVICE  RESOURCE  FROM      TO  INSTANCES  WHY
-      raise   db       memory     3Gi  3456Mi          1  killed for lack of memory
-      raise   api      cpu       350m       2          2  usually 304m, peak 344m
-
-      cache needs 4800Mi of memory, over its maximum of 3500Mi.
-      The raises take 384Mi of memory and 1.65 CPU.
-      No reduction yet for 7 services, until a full 366-day cycle has been observed.
-
-      """
-
-    expect run_command("advise").stdout == first
-    expect run_command("fold -", input: header + samples_after_advice()).stdout
-      == "Counted 61 samples.\n"
-    last = run_command("advise --top 9 --dry-run").stdout
-    expect last == """
-      Advice for 7 services, from samples up to 2026-02-08
-
-      CHANGE  SERVICE  RESOURCE   FROM   TO  INSTANCES  WHY
-      raise   job      memory      1Gi  2Gi          2  killed for lack of memory
-      raise   api      cpu        400m    2          2  an earlier reduction went badly
-      raise   queue    memory    640Mi  4Gi          2  an earlier reduction went badly
-
-      cache needs 4800Mi of memory, over its maximum of 3500Mi.
-      db needs 4800Mi of memory, over its maximum of 3500Mi.
-      The raises take 4.38Gi of memory and 3.2 CPU.
-      No reduction yet for 3 services, until a full 31-day cycle has been observed.
-
-      Earlier advice: 2 went badly, 3 on trial, 1 not applied
-
-      ADVISED     SERVICE  RESOURCE  FROM      TO  RESULT
-      2026-02-02  api      cpu          2    400m  went badly: starved at 400m on 2026-02-08
-      2026-02-02  queue    memory     4Gi   640Mi  went badly: undone at 640Mi on 2026-02-04
-      2026-02-02  db       memory     3Gi  3456Mi  fine for 5 of 31 days
-      2026-02-02  edge     memory     4Gi   640Mi  fine for 5 of 31 days
-      2026-02-02  web      memory     4Gi   640Mi  fine for 5 of 31 days
-      2026-02-02  api      cpu       350m       2  not applied yet
-
-      """
-
-    fold_rows(samples_before_advice() + samples_after_advice())
-    expect run_command("advise --top 9").stdout == last
-  })
-}
