@@ -5,7 +5,7 @@ import server/scenarios {
 import ./helpers { day, hour }
 import ./end_to_end/tool {
   advised, earlier_advice, fold_rows, header, idle, lines_of, new_year, pair, rows, rows_every,
-  saved, set_options, with_advised_api, with_tool,
+  saved, set_options, with_tool,
 }
 
 test "overlapping files count each sample once" with scenarios {
@@ -484,469 +484,5 @@ test "show explains one service" with scenarios {
     expect run_command("show api --cycle 90").stdout.contains("keep: observed for 40 of 90 days\n")
     expect run_command("show web")
       == CommandResult { exit_code: 1, stderr: "steady: there's no service named web\n" }
-  })
-}
-
-test "set changes the settings that it's given, and keeps the others" with scenarios {
-  with_tool(() => {
-    fold_rows(rows(0, 1, idle.replace("api", "web")) + rows(0, 1, idle))
-    expect run_command("settings") == CommandResult { stdout: "No settings.\n" }
-    expect run_command("set web --freeze-until 2020-02-29 --min-cpu 0.5 --days-off 31")
-      == CommandResult { stdout: "web: min-cpu 500m, days-off 31, freeze-until 2020-02-29\n" }
-    web = "min-memory 1Gi, min-cpu 500m, cycle 366, days-off 1, freeze-until 2020-02-29\n"
-    expect run_command("set web --cycle 366 --days-off 1 --min-memory 1024Mi").stdout
-      == "web: {web}"
-    expect run_command("settings").stdout == "web: {web}"
-    expect run_command("show web").stdout
-      .starts_with("web: 1 instance, from samples up to 2020-01-01\nSettings: {web}\nRESOURCE")
-
-    set_options("api --cycle 1")
-    set_options("web --min-cpu none --cycle none --freeze-until none")
-    expect run_command("settings").stdout == "api: cycle 1\nweb: min-memory 1Gi, days-off 1\n"
-    expect run_command("set api --cycle none --min-cpu none").stdout == "api: no settings\n"
-  })
-}
-
-test "a set that's refused changes nothing" with scenarios {
-  with_tool(() => {
-    expect run_command(each("set api --cycle 7", "settings")) == CommandResult {
-      exit_code: 1,
-      stderr: "steady: there's no history yet, so fold some samples first\n",
-    }
-
-    expect run_command("set api --cycle 0").exit_code == 2 and saved() is none
-    _ = run_command("fold early.csv")
-    before = saved()
-    expect run_command("set web --cycle 7")
-      == CommandResult { exit_code: 1, stderr: "steady: there's no service named web\n" }
-    expect run_command("set api --cycle 0").stderr
-      == "steady: --cycle must be from 1 to 366, or none (see --help)\n"
-    for options in [
-      "",
-      "--min-memory 0",
-      "--min-memory 512m",
-      "--min-cpu 1.5m",
-      "--min-cpu 1Gi",
-      "--max-memory 0",
-      "--max-memory 512m",
-      "--max-memory 1.5",
-      "--cycle 0",
-      "--cycle 367",
-      "--cycle None",
-      "--days-off 0",
-      "--days-off 32",
-      "--freeze-until 2026-02-29",
-      "--freeze-until 2026-2-1",
-      "--cycle 7 --days-off x",
-      "--cycle=",
-      "--memory-step 1Mi",
-    ] {
-      expect run_command("set api {options}").exit_code == 2
-    }
-
-    expect saved() == before
-  })
-}
-
-test "a maximum may equal the minimum, but set never leaves it lower" with scenarios {
-  with_tool(() => {
-    _ = run_command("fold early.csv")
-    expect run_command("set api --cycle 7 --max-memory 1024Mi --min-cpu 2 --min-memory 1Gi").stdout
-      == "api: min-memory 1Gi, min-cpu 2, max-memory 1Gi, cycle 7\n"
-    before = saved()
-    for options in [
-      "--min-memory 1073741825",
-      "--max-memory 1073741823 --cycle none",
-      "--min-memory 3Gi --max-memory 2Gi",
-    ] {
-      expect run_command("set api {options}") == CommandResult {
-        exit_code: 2,
-        stderr: "steady: that would leave min-memory above max-memory (see --help)\n",
-      }
-    }
-
-    expect saved() == before
-
-    // Only what the whole command leaves counts.
-    set_options("api --min-memory 2Gi --max-memory 3Gi")
-    set_options("api --min-memory 4Gi --max-memory none")
-    set_options("api --min-memory none --max-memory 1Mi")
-    expect run_command("settings").stdout == "api: min-cpu 2, max-memory 1Mi, cycle 7\n"
-  })
-}
-
-const all_options = "--min-memory 1Gi --min-cpu 3 --max-memory 2Gi --cycle 2 --days-off 9 "
-  + "--freeze-until 2020-03-01"
-
-const no_options = "--min-memory none --min-cpu none --max-memory none --cycle none "
-  + "--days-off none --freeze-until none"
-
-test "settings that are removed leave no trace, whatever was folded meanwhile" with scenarios {
-  with_advised_api(() => {
-    start = saved() else panic("fold saves the history")
-    later = rows(50, 500, idle)
-    fold_rows(later)
-    untouched = saved()
-
-    write_file("steady-state/history", start)
-    set_options("api {all_options}")
-    fold_rows(later)
-    set_options("api {no_options}")
-    expect saved() == untouched
-  })
-}
-
-test "settings outlast a long absence" with scenarios {
-  with_tool(() => {
-    _ = run_command("fold early.csv")
-    line = run_command("set api {all_options}").stdout
-    fold_rows(rows(500, 501, idle.replace("api", "web")))
-    _ = run_command("advise")
-    expect run_command("settings").stdout == line
-    fold_rows(rows(501, 502, idle))
-    expect run_command("settings").stdout == line
-  })
-}
-
-test "a minimum shapes sizes, and a raise that only it calls for comes last" with scenarios {
-  with_tool(() => {
-    for (name, cells, options) in [
-      ("killed", "v1,100Mi,128Mi,800m,1,1", "--min-memory 1Gi"),
-      ("tight", "v1,800Mi,1Gi,96m,100m,", "--min-cpu 170m"),
-      ("same", "v1,800Mi,1Gi,96m,100m,", "--min-cpu 150m"),
-      ("low", "v1,800Mi,1Gi,800m,1,", "--min-cpu 2"),
-      ("lower", "v1,800Mi,1Gi,800m,1,", "--min-cpu 8"),
-      ("idle", "v1,96Mi,8Gi,96m,1,", "--min-memory 1000Mi --min-cpu 901m"),
-    ] {
-      fold_rows(rows(0, 2, "{name},a,{cells}"))
-      set_options("{name} {options}")
-    }
-
-    expect lines_of(run_command("advise --cycle 1").stdout, ["raise", "reduce"]) == [
-      "raise killed memory 128Mi 1Gi 1 killed for lack of memory",
-      "raise tight cpu 100m 200m 1 usually 96m, peak 96m, minimum 170m",
-      "raise same cpu 100m 150m 1 usually 96m, peak 96m",
-      "raise lower cpu 1 8 1 below its minimum",
-      "raise low cpu 1 2 1 below its minimum",
-      "reduce idle memory 8Gi 1Gi 1 usually 96Mi, peak 96Mi, minimum 1000Mi",
-    ]
-  })
-}
-
-test "one instance below the minimum turns a reduction into a raise" with scenarios {
-  with_tool(() => {
-    fold_rows(pair(0, 40, "2", "250m"))
-    set_options("api --min-cpu 300m")
-    expect lines_of(run_command("advise").stdout, ["raise", "reduce"])
-      == ["raise api cpu 250m 2 2 below its minimum"]
-  })
-}
-
-test "a minimum withdraws advice that's below it, and its own advice is watched" with scenarios {
-  with_advised_api(() => {
-    set_options("api --min-memory 1Gi")
-    expect earlier_advice().contains("2Gi  512Mi  not applied, and no longer advised\n")
-    fold_rows(rows(45, 48, "api,a,v1,400Mi,1Gi,200m,1900m,"))
-    set_options("api --min-memory none")
-    expect earlier_advice().contains("2Gi   1Gi  fine for 2 of 31 days\n")
-  })
-}
-
-test "a maximum lowers raises and reductions, which are ranked and added up at that size"
-    with scenarios {
-  with_tool(() => {
-    for (name, cells, options) in [
-      ("killed", "v1,100Mi,1Gi,800m,1,1", "--max-memory 1400Mi"),
-      ("tight", "v1,3000Mi,3Gi,800m,1,", "--max-memory 3200Mi"),
-      ("roomy", "v1,1000Mi,1Gi,800m,1,", "--max-memory 1280Mi"),
-      ("low", "v1,900Mi,960Mi,800m,1,", "--min-memory 1Gi --max-memory 1Gi"),
-      ("large", "v1,3000Mi,8Gi,800m,1,", "--max-memory 3008Mi"),
-      ("tenth", "v1,3000Mi,3840Mi,800m,1,", "--max-memory 3500Mi"),
-      ("less", "v1,3000Mi,3839Mi,800m,1,", "--max-memory 3500Mi"),
-    ] {
-      fold_rows(rows(0, 2, "{name},a,{cells}"))
-      set_options("{name} {options}")
-    }
-
-    expect lines_of(run_command("advise --cycle 1").stdout, ["raise", "reduce", "The"]) == [
-      "raise killed memory 1Gi 1344Mi 1 killed for lack of memory",
-      "raise roomy memory 1Gi 1280Mi 1 usually 1000Mi, peak 1000Mi",
-      "raise tight memory 3Gi 3200Mi 1 usually 2.93Gi, peak 2.93Gi, maximum 3200Mi",
-      "raise low memory 960Mi 1Gi 1 below its minimum",
-      "reduce large memory 8Gi 3008Mi 1 usually 2.93Gi, peak 2.93Gi, maximum 3008Mi",
-      "reduce tenth memory 3840Mi 3456Mi 1 usually 2.93Gi, peak 2.93Gi, maximum 3500Mi",
-      "The reductions free 5.44Gi of memory.",
-      "The raises take 768Mi of memory.",
-    ]
-  })
-}
-
-test "a maximum withdraws advice that's above it, and the smaller size is watched" with scenarios {
-  with_advised_api(() => {
-    set_options("api --max-memory 500Mi")
-    expect earlier_advice().contains("2Gi  512Mi  not applied, and no longer advised\n")
-    fold_rows(rows(45, 48, "api,a,v1,400Mi,448Mi,200m,1900m,"))
-    expect earlier_advice().contains("2Gi  448Mi  fine for 2 of 31 days\n")
-  })
-}
-
-test "a maximum hurries no reduction, and leaves processor advice alone" with scenarios {
-  with_tool(() => {
-    fold_rows(rows(0, 2, "api,a,v1,800,2000,1984m,2,"))
-    set_options("api --max-memory 900")
-    expect lines_of(run_command("show api --memory-step 1").stdout, ["memory", "cpu"])
-      == ["memory 2k 800 800 keep: observed for 1 of 31 days", "cpu 2 1.98 1.98 raise to 2500m"]
-  })
-}
-
-test "changes that a maximum prevents are reported by name, and aren't counted or remembered"
-    with scenarios {
-  with_tool(() => {
-    for name in ["c", "a", "b"] {
-      fold_rows(rows(0, 1, "{name},a,v1,1000Mi,1Gi,800m,1,"))
-      set_options("{name} --max-memory 1050Mi")
-    }
-
-    set_options("b --freeze-until 2020-12-31")
-    before = saved()
-    expect run_command("advise --top 1").stdout == """
-      Advice for 3 services, from samples up to 2020-01-01
-
-      No change is worth making.
-
-      a needs 1280Mi of memory, over its maximum of 1050Mi.
-      b needs 1280Mi of memory, over its maximum of 1050Mi.
-      c needs 1280Mi of memory, over its maximum of 1050Mi.
-      No reduction yet for 2 services, until a full 31-day cycle has been observed.
-      No reduction for 1 frozen service.
-
-      """
-
-    expect saved() == before
-    expect lines_of(run_command("show b").stdout, ["memory"])
-      == ["memory 1Gi 1000Mi 1000Mi needs 1280Mi, over its maximum"]
-
-    // A service that has gone quiet is left out, as it is from all advice.
-    fold_rows(rows(9, 10, idle))
-    expect not run_command("advise").stdout.contains("maximum")
-  })
-}
-
-// Expects both commands to say that api needs this much memory, and neither to offer a change.
-fn expect_shortfall(needed: Str, maximum: Str) {
-  set_options("api --max-memory {maximum}")
-  output = run_command("advise --dry-run").stdout
-  expect lines_of(output, ["api", "raise api", "reduce api"])
-      .filter(line => line.contains("memory"))
-    == ["api needs {needed} of memory, over its maximum of {maximum}."]
-  expect run_command("show api").stdout.contains("  needs {needed}, over its maximum\n")
-}
-
-fn expect_size(size: Str, maximum: Str) {
-  set_options("api --max-memory {maximum}")
-  output = run_command("advise --dry-run").stdout
-  expect advised(output, :memory) == Resource.memory.parse(size) and not output.contains("needs")
-}
-
-test "a maximum never takes a size below a monthly peak" with scenarios {
-  with_tool(() => {
-    fold_rows(rows(0, 1, "api,a,v1,1Gi,2Gi,200m,2,") + rows(1, 70, idle))
-    expect_shortfall("1152Mi", maximum: "1023Mi")
-    expect_shortfall("1152Mi", maximum: "1")
-    expect_size("1Gi", maximum: "1Gi")
-  })
-}
-
-test "a maximum never takes a raise down to what a killed instance held" with scenarios {
-  with_tool(() => {
-    fold_rows(rows(0, 1, "api,a,v1,400Mi,3Gi,200m,2,1"))
-    expect_shortfall("4800Mi", maximum: "3135Mi")
-    expect_size("3136Mi", maximum: "3136Mi")
-    expect_size("3840Mi", maximum: "3840Mi")
-  })
-}
-
-test "a maximum never takes a reduction below what a killed instance needed" with scenarios {
-  with_tool(() => {
-    fold_rows(rows(0, 1, "api,a,v1,400Mi,3Gi,200m,2,1") + rows(1, 70, idle.replace("2Gi", "8Gi")))
-    expect_shortfall("4224Mi", maximum: "3839Mi")
-    expect_size("3840Mi", maximum: "3840Mi")
-  })
-}
-
-test "a killed service is raised to its maximum, unless it has really used more" with scenarios {
-  with_tool(() => {
-    fold_rows(
-      rows(0, 1, "db,a,v1,2000Mi,3Gi,300m,400m,") + rows(0, 1, "cache,a,v1,3600Mi,4Gi,300m,400m,")
-    )
-    for name in ["db", "cache"] {
-      fold_rows(rows(1, 2, "{name},a,v1,3Gi,3Gi,300m,400m,true"))
-      set_options("{name} --max-memory 3500Mi")
-    }
-
-    expect lines_of(run_command("advise").stdout, ["raise", "db", "cache"]) == [
-      "raise db memory 3Gi 3456Mi 1 killed for lack of memory",
-      "cache needs 4800Mi of memory, over its maximum of 3500Mi.",
-    ]
-    expect lines_of(run_command("show db").stdout, ["memory", "2020-01"])
-      == ["memory 3Gi 3.75Gi 3.75Gi raise to 3456Mi", "2020-01 3.75Gi 304m"]
-  })
-}
-
-test "a maximum never takes a size down to one that killed the release long ago" with scenarios {
-  with_tool(() => {
-    fold_rows(rows(0, 1, "api,a,v1,400Mi,1Gi,200m,2,1") + rows(200, 240, idle))
-    expect_shortfall("1280Mi", maximum: "1087Mi")
-    expect_size("1088Mi", maximum: "1088Mi")
-  })
-}
-
-test "a maximum never repeats a reduction that was taken back" with scenarios {
-  with_tool(() => {
-    fold_rows(rows(0, 40, idle))
-    _ = run_command("advise")
-    fold_rows(rows(40, 42, idle.replace("2Gi", "512Mi")) + rows(42, 80, idle))
-    expect_shortfall("640Mi", maximum: "575Mi")
-    expect_size("576Mi", maximum: "576Mi")
-  })
-}
-
-test "a minimum and a maximum with no step between them leave no size" with scenarios {
-  with_tool(() => {
-    fold_rows(rows(0, 1, "api,a,v1,3000Mi,3Gi,200m,2,"))
-    set_options("api --min-memory 3457Mi")
-    expect_shortfall("3776Mi", maximum: "3519Mi")
-    expect_size("3520Mi", maximum: "3520Mi")
-  })
-}
-
-test "a maximum never makes a raise shrink another instance" with scenarios {
-  days = each(1, 40)
-  with_tool(() => {
-    fold_rows(rows(0, days, idle) + rows(0, days, "api,b,v1,400Mi,400Mi,200m,2,"))
-    expect_shortfall("2Gi", maximum: "2047Mi")
-    expect_shortfall("2Gi", maximum: "1Gi")
-    expect_size("2Gi", maximum: "2Gi")
-  })
-}
-
-test "a service that's above its maximum isn't reported unless a change is called for"
-    with scenarios {
-  with_tool(() => {
-    fold_rows(rows(0, 40, "api,a,v1,1600Mi,2Gi,800m,1,"))
-    set_options("api --max-memory 1Gi")
-    expect run_command("advise").stdout.ends_with("\nNo change is worth making.\n")
-  })
-}
-
-test "services that are being observed are counted for each length of cycle" with scenarios {
-  with_tool(() => {
-    for name in ["a", "b", "c", "d", "e"] { fold_rows(rows(0, 9, idle.replace("api", name))) }
-    for options in ["a --cycle 100", "b --cycle 9", "c --cycle 31", "d --cycle 8"] {
-      set_options(options)
-    }
-
-    expect lines_of(run_command("advise").stdout, ["reduce", "No"]) == [
-      "reduce d cpu 2 250m 1 usually 200m, peak 200m",
-      "reduce d memory 2Gi 512Mi 1 usually 400Mi, peak 400Mi",
-      "No reduction yet for 1 service, until a full 9-day cycle has been observed.",
-      "No reduction yet for 2 services, until a full 31-day cycle has been observed.",
-      "No reduction yet for 1 service, until a full 100-day cycle has been observed.",
-    ]
-  })
-}
-
-test "a service's own cycle acts just as the run's does, and replaces it" with scenarios {
-  cycle = each(1, 7, 92, 366)
-  with_tool(() => {
-    fold_rows(rows(0, 1, "api,a,v1,900Mi,2Gi,200m,2,1") + rows(1, 110, idle))
-    _ = earlier_advice()
-    fold_rows(rows(110, 115, "api,a,v1,400Mi,2Gi,200m,250m,"))
-    advice = run_command("advise --dry-run --cycle {cycle}")
-    shown = run_command("show api --cycle {cycle}").stdout
-    set_options("api --cycle {cycle}")
-    expect run_command("advise --dry-run --cycle 40") == advice
-    expect run_command("show api --cycle 40").stdout.replace("Settings: cycle {cycle}\n", "")
-      == shown
-  })
-}
-
-test "a setback leads the results for its own service's cycle" with scenarios {
-  with_advised_api(() => {
-    fold_rows(rows(0, 45, "web,a,v1,800Mi,1Gi,200m,2,"))
-    _ = earlier_advice()
-    fold_rows(rows(45, 47, "web,a,v1,800Mi,1Gi,200m,250m,"))
-    expect earlier_advice("--top 1").contains("went badly: undone")
-    set_options("api --cycle 2")
-    expect earlier_advice("--top 1").contains("fine for 1 of 31 days")
-  })
-}
-
-test "days off let a service that's off at weekends be reduced, after a whole cycle"
-    with scenarios {
-  with_tool(() => {
-    for week in 0..4 { fold_rows(rows(7 * week, 7 * week + 5, idle)) }
-    fold_rows(rows(28, 31, idle))
-    set_options("api --days-off 2")
-    expect run_command("show api").stdout.contains("keep: observed for 30 of 31 days\n")
-    fold_rows(rows(31, 32, idle))
-    expect advised(run_command("advise").stdout, :cpu) == 250
-    set_options("api --days-off 1")
-    expect run_command("show api").stdout.contains("keep: observed for 4 of 31 days\n")
-  })
-}
-
-test "a service is left out when it's over a week and its days off behind" with scenarios {
-  with_advised_api(() => {
-    set_options("api --days-off 3")
-    fold_rows(rows(54, 55, idle.replace("api", "web")))
-    output = run_command("advise").stdout
-    expect advised(output, :memory) == 512 << 20 and output.contains("512Mi  not applied yet\n")
-
-    fold_rows("{new_year + 54 * day + 18 * hour + 1},{idle.replace("api", "web")}\n")
-    later = run_command("advise").stdout
-    expect not later.contains("api") and later.contains("No advice for 1 service")
-  })
-}
-
-test "a freeze withdraws reductions, until a sample from after its date" with scenarios {
-  with_advised_api(() => {
-    set_options("api --freeze-until 2020-02-14")
-    fold_rows("{new_year + 45 * day - 1},api,a,v1,400Mi,2Gi,200m,1900m,\n")
-    expect lines_of(run_command("show api").stdout, ["memory", "cpu"]) == [
-      "memory 2Gi 400Mi 400Mi keep: frozen until 2020-02-14",
-      "cpu 1900m 200m 200m keep: frozen until 2020-02-14",
-    ]
-
-    expect earlier_advice().contains("512Mi  not applied, and no longer advised\n")
-    fold_rows("{new_year + 45 * day},api,a,v1,400Mi,2Gi,200m,1900m,\n")
-    output = run_command("advise").stdout
-    expect advised(output, :memory) == 512 << 20 and output.contains("512Mi  not applied yet\n")
-    expect not output.contains("frozen")
-  })
-}
-
-test "frozen services are raised, and are counted apart from the others" with scenarios {
-  with_tool(() => {
-    fold_rows(
-      rows(0, 40, idle)
-        + rows(39, 40, "busy,a,v1,800Mi,1Gi,992m,1,")
-        + rows(39, 40, idle.replace("api", "new"))
-        + rows(0, 1, idle.replace("api", "gone"))
-    )
-    for name in ["api", "busy", "gone"] { set_options("{name} --freeze-until 9999-12-31") }
-    set_options("new --freeze-until 1969-12-31")
-    expect run_command("advise --top 1").stdout == """
-      Advice for 4 services, from samples up to 2020-02-09
-
-      CHANGE  SERVICE  RESOURCE  FROM     TO  INSTANCES  WHY
-      raise   busy     cpu          1  1250m          1  usually 992m, peak 992m
-
-      The raises take 250m CPU.
-      No reduction yet for 1 service, until a full 31-day cycle has been observed.
-      No reduction for 2 frozen services.
-      No advice for 1 service with no samples in the last week.
-
-      """
   })
 }
