@@ -1,5 +1,5 @@
 // Each test takes a cluster of several services through some commands, and checks all the output.
-import server/scenarios { CommandResult, run_command }
+import server/scenarios { CommandResult, run_command, write_file }
 import ../helpers { day }
 import ./tool { fold_rows, header, new_year, rows_every, set_options, with_tool }
 
@@ -262,5 +262,132 @@ test "kills, scaling down and repeated advice are each judged rightly in one clu
 
     fold_rows(troubled_cluster_before_advice() + troubled_cluster_after_advice())
     expect run_command("advise --top 9").stdout == last
+  })
+}
+
+// Four services have too much memory and web has too little, but old stops after two days. The file
+// has CR LF line endings, its columns in another order, and one that isn't used.
+fn exported_cluster() -> Text {
+  var text = "service,instance,node,time,oom_killed,cpu_reserved,cpu_used,memory_reserved,"
+    + "memory_used,release\r\n"
+  for date in 0..33 {
+    for (instance, memory) in [
+      ("api,a", "4Gi,500Mi"),
+      ("api,b", "4Gi,500Mi"),
+      ("mail,a", "2Gi,400Mi"),
+      ("old,a", "4Gi,500Mi"),
+      ("search,a", "3Gi,1000Mi"),
+      ("web,a", "512Mi,500Mi"),
+    ] {
+      if instance == "old,a" and date >= 2 { continue }
+      text += "{instance},n1,{new_year + first_noon + date * day},false,0.4,0.3,{memory},v1\r\n"
+    }
+  }
+
+  text
+}
+
+// One of api's instances is reduced, mail grows, search is reduced and killed, and web's raise is
+// dropped.
+fn exported_cluster_after_advice() -> Text {
+  memory_noons(33, 39, "api,a", "500Mi,640Mi")
+    + memory_noons(33, 39, "api,b", "500Mi,4Gi")
+    + memory_noons(33, 39, "mail,a", "800Mi,2Gi")
+    + memory_noons(33, 37, "search,a", "1000Mi,1280Mi")
+    + memory_noons(37, 38, "search,a", "1280Mi,1280Mi", was_killed: true)
+    + memory_noons(38, 39, "search,a", "1000Mi,1280Mi")
+    + memory_noons(33, 35, "web,a", "500Mi,640Mi")
+    + memory_noons(35, 39, "web,a", "500Mi,512Mi")
+}
+
+test "advice in one cluster goes badly, is partly applied, is changed again and is withdrawn"
+    with scenarios {
+  with_tool(() => {
+    expect run_command("fold -", input: exported_cluster())
+      == CommandResult { stdout: "Counted 167 samples.\n" }
+    expect run_command("advise --dry-run --top 1 --memory-step 100M").stdout == """
+      Advice for 5 services, from samples up to 2026-02-02
+
+      CHANGE  SERVICE  RESOURCE   FROM    TO  INSTANCES  WHY
+      raise   web      memory    512Mi  700M          1  usually 500Mi, peak 500Mi
+      reduce  api      memory      4Gi  700M          2  usually 500Mi, peak 500Mi
+
+      The reductions free 6.7Gi of memory.
+      The raises take 156Mi of memory.
+      Not shown: 0 raises and 2 reductions. Use --top to see more.
+      No advice for 1 service with no samples in the last week.
+
+      """
+
+    expect run_command("advise").stdout == """
+      Advice for 5 services, from samples up to 2026-02-02
+
+      CHANGE  SERVICE  RESOURCE   FROM      TO  INSTANCES  WHY
+      raise   web      memory    512Mi   640Mi          1  usually 500Mi, peak 500Mi
+      reduce  api      memory      4Gi   640Mi          2  usually 500Mi, peak 500Mi
+      reduce  search   memory      3Gi  1280Mi          1  usually 1000Mi, peak 1000Mi
+      reduce  mail     memory      2Gi   512Mi          1  usually 400Mi, peak 400Mi
+
+      The reductions free 10Gi of memory.
+      The raises take 128Mi of memory.
+      No advice for 1 service with no samples in the last week.
+
+      """
+
+    write_file("b.csv", header + exported_cluster_after_advice())
+    write_file(
+      "bad.csv",
+      header
+        + memory_noons(39, 40, "api,a", "500Mi,640Mi")
+        + memory_noons(39, 40, "api,b", "500MB,4Gi"),
+    )
+    refused = run_command("fold b.csv bad.csv")
+    expect refused.exit_code == 1
+      and refused.stdout == ""
+      and refused.stderr.contains("memory_used")
+    expect run_command("fold b.csv") == CommandResult { stdout: "Counted 30 samples.\n" }
+    expect run_command("advise").stdout == """
+      Advice for 5 services, from samples up to 2026-02-08
+
+      CHANGE  SERVICE  RESOURCE    FROM     TO  INSTANCES  WHY
+      raise   search   memory    1280Mi    3Gi          1  killed for lack of memory
+      raise   web      memory     512Mi  640Mi          1  usually 500Mi, peak 500Mi
+      reduce  mail     memory       2Gi    1Gi          1  usually 800Mi, peak 800Mi
+
+      The reductions free 1Gi of memory.
+      The raises take 1.88Gi of memory.
+      No advice for 1 service with no samples in the last week.
+
+      Earlier advice: 1 went badly, 1 on trial, 1 changed again, 1 not applied
+
+      ADVISED     SERVICE  RESOURCE   FROM      TO  RESULT
+      2026-02-02  search   memory      3Gi  1280Mi  went badly: killed at 1280Mi on 2026-02-07
+      2026-02-02  api      memory      4Gi   640Mi  in place on 1 of 2 instances
+      2026-02-02  web      memory    512Mi   640Mi  applied, and then changed again
+      2026-02-02  mail     memory      2Gi   512Mi  not applied, and no longer advised
+
+      """
+
+    expect run_command("show search").stdout == """
+      search: 1 instance, from samples up to 2026-02-08
+
+      RESOURCE  RESERVED  USUALLY    PEAK  ADVICE
+      memory      1280Mi   1.56Gi  1.56Gi  raise to 3Gi
+      cpu           400m     304m    304m  keep: no change is worth making
+
+      MONTH    MEMORY PEAK  CPU PEAK
+      2026-01       1000Mi      304m
+      2026-02       1.56Gi      304m
+
+      RELEASE  KILLED AT
+      v1          1280Mi
+
+      ADVISED     SERVICE  RESOURCE  FROM      TO  RESULT
+      2026-02-02  search   memory     3Gi  1280Mi  went badly: killed at 1280Mi on 2026-02-07
+
+      """
+
+    expect run_command("show nobody")
+      == CommandResult { exit_code: 1, stderr: "steady: there's no service named nobody\n" }
   })
 }
