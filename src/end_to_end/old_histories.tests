@@ -186,3 +186,34 @@ test "a history in the fifth layout raises an instance that came back, with no f
     expect run_command("show job").stdout == before
   })
 }
+
+// Its samples end on day 44.
+// - db was killed at 3Gi on that day, and has a maximum of 3500Mi.
+// - web's b always had 640Mi. a followed advice from 4Gi to 640Mi on day 40, and stopped on day 42.
+// - api's a has 2 cores and b has 350m. On day 39 it was told to reduce to 400m, and then to raise
+//   to 2 cores. On day 44 it was told to reduce again.
+const sixth_layout: [u8] = embed "../golden/sixth_layout.history"
+
+test "a history in the sixth layout keeps a kill's quarter apart from real use" with scenarios {
+  with_history(sixth_layout, () => {
+    expect lines_of(run_command("show db").stdout, ["memory", "2020-02"])
+      == ["memory 3Gi 3.75Gi 3.75Gi raise to 3456Mi", "2020-02 3.75Gi 800m"]
+  })
+}
+
+test "a history in the sixth layout knows which instance was small already" with scenarios {
+  with_history(sixth_layout, () => {
+    expect lines_of(run_command("show web").stdout, ["2020-02-09"])
+      == ["2020-02-09 web memory 4Gi 640Mi fine for 4 of 31 days"]
+  })
+}
+
+test "a history in the sixth layout knows which advice was the newest, and when" with scenarios {
+  (date, blamed) = each((43, "350m 2"), (45, "2 400m"))
+  with_history(sixth_layout, () => {
+    fold_rows(rows(date, date + 1, "api,c,v1,800Mi,1Gi,400m,400m,"))
+    results = lines_of(run_command("show api").stdout, ["2020-02-09"])
+    expect results.filter(line => line.contains("starved")) is [line]
+      and line.starts_with("2020-02-09 api cpu {blamed} went badly")
+  })
+}
