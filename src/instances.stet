@@ -11,6 +11,7 @@ const grace_seconds = 5 * 60
 // The time of an instance's last sample, and what it reserved then.
 data Instance { last: Second, memory: Amount, cpu: Amount }
 
+// Up to the fifth layout, the time of the sample before the last was saved too.
 pub Instance is Bytes { removed = ["previous"] }
 
 pub type Instances { by_name: Map<Text, Instance> = Map() }

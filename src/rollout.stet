@@ -2,6 +2,8 @@
 //
 // Each date is judged by itself, so samples may come in any order, and nothing that happens on a
 // later date hides a take-back.
+part old_layouts/rollout
+
 import bytes { Bytes }
 import ./calendar { Day, Second, day_of, seconds_per_day }
 import ./quantities { Amount }
@@ -29,35 +31,8 @@ pub type Rollout {
   // By the end of this date every size had lasted or been taken back, so later ones aren't kept.
   settled: Day? = none,
   days: Map<Day, LastSamples> = Map(),
-  // It's from an older history, which didn't keep every size that it saw.
-  pub readonly has_lost_sizes: Bool = false,
+  has_lost_sizes: Bool = false,  // Only old_layouts/rollout.stet uses this.
 }
-
-pub Rollout is Bytes {
-  version = 2
-
-  fn upgrade(take old: RolloutV1) -> Rollout {
-    RolloutV1 { first_reduced, days, .. } = take old
-    var rollout = Rollout { first_reduced, has_lost_sizes: first_reduced is not none }
-    for _, last in days {
-      if last.reduced is some(seen) { rollout.note_reduced(seen.time, seen.size) }
-      if last.unchanged is some(time) { rollout.note_unchanged(time) }
-    }
-
-    rollout
-  }
-}
-
-// Older histories have one reduced size for each date, and were settled by any that came late.
-data RolloutV1 {
-  first_reduced: Second? = none,
-  settled: Second? = none,
-  days: Map<Day, LastSamplesV1> = Map(),
-}
-
-data LastSamplesV1 { reduced: Sighting? = none, unchanged: Second? = none }
-
-pub RolloutV1 is Bytes
 
 pub fn Rollout.new() -> Rollout { Rollout {} }
 
@@ -78,19 +53,6 @@ pub fn Rollout.note_unchanged(edit self, time: Second) {
   if @is_settled_before(time) { return }
   edit last = @days.get_or_insert_by(day_of(time), () => LastSamples {})
   last.unchanged = max(time, last.unchanged else 0)
-}
-
-// Returns the latest time that was forgotten.
-pub fn Rollout.forget_unchanged_after(edit self, limit: Second) -> Second? {
-  var latest: Second? = none
-  for day, edit last in @days {
-    if last.unchanged is some(time) and time > limit {
-      latest = max(time, latest else 0)
-      last.unchanged = if day == day_of(limit) { limit } else { none }
-    }
-  }
-
-  latest
 }
 
 fn Rollout.is_settled_before(self, time: Second) -> Bool {

@@ -1,4 +1,6 @@
 // All that's remembered about one service.
+part old_layouts/service
+
 import bytes { Bytes }
 import ./calendar { Day, Second, day_of, seconds_per_day }
 import ./instances { Instances }
@@ -23,42 +25,6 @@ pub type Service {
   claim every method { @remembers(old self) }
   // A bad reduction is remembered for a year. Only another sample can show that it wasn't bad.
   claim every method except [add] { @keeps_failures_of(old self) }
-
-pub Service is Bytes {
-  version = 2
-
-  fn upgrade(take old: ServiceV1) -> Service {
-    ServiceV1 { newest, usage, releases, instances, trials, settings } = take old
-    Service { newest, usage, releases, instances, trials: mended(trials), settings }
-  }
-}
-
-// Older histories took scaling down for a take-back.
-data ServiceV1 {
-  newest: Second = 0,
-  usage: Usage = Usage.new(),
-  releases: Releases = Releases.new(),
-  instances: Instances = Instances.new(),
-  trials: List<Trial> = [],
-  settings: Settings = Settings {},
-}
-
-pub ServiceV1 is Bytes
-
-fn mended(take trials: List<Trial>) -> List<Trial> {
-  claim never panics
-
-  for resource in Resource.all {
-    var last_of_newer: Second = 0
-    for edit trial in reverse trials {
-      if trial.resource != resource { continue }
-      trial.mend_rollout(last_of_newer)
-      last_of_newer = max(last_of_newer, trial.applied?.last else 0)
-    }
-  }
-
-  trials
-}
 
 pub fn Service.new() -> Service { Service {} }
 

@@ -1,4 +1,6 @@
 // Follows one piece of advice through the samples that come after it.
+part old_layouts/trial
+
 import bytes { Bytes }
 import ./calendar { Day, Second, day_of, seconds_per_day }
 import ./quantities { Amount, Resource }
@@ -25,7 +27,7 @@ data Strain {
   samples: Size = 0,
   tight: Size = 0,
   setback: Setback? = none,
-  first_tight: Second = 0,  // It stays 0 for a day that was tight in an older history.
+  first_tight: Second = 0,  // It stays 0 for a day that was tight in the second layout or before.
 }
 
 pub type Trial {
@@ -51,42 +53,6 @@ pub type Trial {
   // Like `repeated`, but for the last time that it had to overtake other advice to be the newest.
   renewed: Second? = none,
 }
-
-pub Trial is Bytes {
-  version = 2
-
-  fn upgrade(take old: TrialV1) -> Trial {
-    TrialV1 { resource, given, from, to, smallest, applied, last_unchanged, kill, strain } =
-      take old
-    var rollout = Rollout()
-    if to < from and applied is some(known) {
-      rollout.note_reduced(known.first, known.size)
-      rollout.note_reduced(known.last, known.size)
-      if last_unchanged is some(time) and time > known.last {
-        // No reduced size was seen in between, so a take-back dates from a day after the last one.
-        rollout.note_unchanged(min(time, known.last + seconds_per_day + 1))
-        rollout.note_unchanged(time)
-      }
-    }
-
-    Trial { resource, given, from, to, smallest, applied, rollout, kill, strain }
-  }
-}
-
-// Older histories have one last sample at an unchanged size, and not one for each date.
-data TrialV1 {
-  resource: Resource,
-  given: Second,
-  from: Amount,
-  to: Int,
-  smallest: Amount,
-  applied: Applied? = none,
-  last_unchanged: Second? = none,
-  kill: Setback? = none,
-  strain: Map<Day, Strain> = Map(),
-}
-
-pub TrialV1 is Bytes
 
 // `running` is what each running instance reserves, by its name.
 pub fn Trial.new(
@@ -222,9 +188,7 @@ pub fn Trial.note(edit self, sample: Sample, is_new: Bool) {
 // `has_newer_owner` is true for a sample that belongs to a newer reduction.
 pub fn Trial.note_size(edit self, sample: Sample, is_new: Bool, has_newer_owner: Bool) {
   if not @is_reduction() or sample.time <= @given { return }
-
-  // A repeated sample would bring a lost size back, so folding a file again would change advice.
-  if @rollout.has_lost_sizes and not is_new { return }
+  if not is_new and @rollout.ignores_repeated_samples() { return }
 
   // An instance that's ahead is no sign of a take-back, and doesn't hide one either.
   reserved = sample.reading(@resource).reserved
@@ -233,14 +197,6 @@ pub fn Trial.note_size(edit self, sample: Sample, is_new: Bool, has_newer_owner:
   } else if not @is_move(reserved) {
     @rollout.note_unchanged(sample.time)
   }
-}
-
-// Older histories noted an instance that was ahead as if it had the old size. No instance really
-// had that after `last_unmoved`, unless its samples belonged to newer advice, up to
-// `last_of_newer`.
-pub fn Trial.mend_rollout(edit self, last_of_newer: Second) {
-  if @ahead.is_empty() { return }
-  @last_ahead = @rollout.forget_unchanged_after(max(last_of_newer, @last_unmoved else 0))
 }
 
 fn merge(known: Setback?, found: Setback) -> Setback {

@@ -42,8 +42,8 @@ data OpenDay {
   seen: Map<Text, SecondSet> = Map(),  // by instance
   memory: Histogram = Histogram.new(),
   cpu: Histogram = Histogram.new(),
-  // By instance. It lacks the samples that older histories had, so it can't take its span from
-  // `seen`.
+  // By instance. It lacks the samples from the second layout and before, so it can't take its
+  // span from `seen`.
   own: Map<Text, OwnUse> = Map(),
 }
 
@@ -90,7 +90,7 @@ pub type Usage {
   cpu: Profile = Profile.new(),
   closed: Roster = Roster.new(),
   // Only its peaks are used, for what killed instances are guessed to have needed. Those of
-  // `memory` have no guesses, unless they're from an older history.
+  // `memory` have no guesses, unless they're from the fifth layout or before.
   guessed: Profile = Profile.new(),
 }
   claim every day, _ in @open { @coverage.days.has(day) }
@@ -126,7 +126,8 @@ pub fn Usage.new() -> Usage { Usage {} }
 
 fn second_of_day(time: Second) -> SecondOfDay { SecondOfDay(time % seconds_per_day) }
 
-// A closed day whose instances aren't known may have had any of them.
+// A closed day whose instances aren't known may have had any of them. It's either too old for the
+// roster, or was closed in the second layout or before.
 fn Usage.is_closed_to(self, instance: Str, day: Day) -> Bool {
   if not @coverage.days.has(day) { return false }
   if @closed.covers(day) { @closed.has(instance, day) } else { not @open.has(day) }

@@ -1,4 +1,5 @@
 // Histories that earlier builds saved still open, and give the right advice.
+// ../old_layouts/README.md says how the layouts differ.
 import server/scenarios { run_command, write_file }
 import ../helpers { day, hour }
 import ./tool {
@@ -93,8 +94,8 @@ test "folding a file again changes no advice in the second layout" with scenario
   })
 }
 
-// The last layout without settings. api was idle on days 0 to 44, and was told on day 39 to reduce
-// both resources. Only its processor was cut, on day 40, and it went up to 1900m on day 42.
+// api was idle on days 0 to 44, and was told on day 39 to reduce both resources. Only its processor
+// was cut, on day 40, and it went up to 1900m on day 42.
 const third_layout: [u8] = embed "../golden/third_layout.history"
 
 test "a history in the third layout gives the advice that it gave then" with scenarios {
@@ -129,8 +130,8 @@ test "a history in the third layout takes settings, as one that's folded today d
   })
 }
 
-// The last layout without maximums. api and web were idle on days 0 to 9. Then api was given every
-// setting, and was told to reduce both resources.
+// api and web were idle on days 0 to 9. Then api was given every setting but a maximum, and was
+// told to reduce both resources.
 const fourth_layout: [u8] = embed "../golden/fourth_layout.history"
 
 test "a history in the fourth layout keeps its settings and its advice" with scenarios {
@@ -147,7 +148,7 @@ test "a history in the fourth layout keeps its settings and its advice" with sce
   })
 }
 
-// The last layout in which a kill's quarter was saved like real use. Its samples end on day 44.
+// Its samples end on day 44.
 // - db was killed at 3Gi on that day.
 // - In web, queue and mail, b always had 640Mi, and a followed advice from 4Gi to 640Mi on day 40.
 //   From day 42, web ran on b alone, queue's a was back at 4Gi, and mail followed a raise to 1Gi.
