@@ -39,7 +39,7 @@ fn status_of(trial: Trial, service: Service, policy: Policy) -> Status {
   }
 
   sizes = service.reservations(trial.resource)
-  moved = sizes.count(size => trial.is_move(size))
+  moved = sizes.count(size => trial.is_new_size(size))
   if applied.last >= service.recently() and 0 < moved < sizes.size {
     return :partly_applied(moved, sizes.size)
   }

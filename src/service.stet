@@ -2,6 +2,7 @@
 part old_layouts/service
 
 import bytes { Bytes }
+import ./attribution
 import ./calendar { Day, Second, day_of, seconds_per_day }
 import ./instances { Instances }
 import ./quantities { Amount, Resource }
@@ -103,30 +104,8 @@ pub fn Service.add(edit self, sample: Sample) -> Outcome {
   @releases.note(sample)
   @instances.note(sample)
   outcome = @usage.add(sample)
-  for resource in Resource.all {
-    note_in_trials(edit @trials, resource, sample, outcome is :counted)
-  }
-
+  attribution.note_sample(edit @trials, sample, is_new: outcome is :counted)
   outcome
-}
-
-// A sample belongs to the newest advice that it follows, so older advice isn't blamed for its
-// trouble. Older advice still sees its size, which may take a reduction back. What's newest goes by
-// the sample's time, or folding it again could hand it to advice that has been repeated since.
-fn note_in_trials(edit trials: List<Trial>, resource: Resource, sample: Sample, is_new: Bool) {
-  var is_claimed = false, is_claimed_by_reduction = false
-  for at in reverse 0..trials.size {
-    if trials[at].resource != resource { continue }
-    has_other_owner = is_claimed or trials[at].yields_to(trials[..at], sample)
-    edit trial = trials[at]
-    if has_other_owner {
-      trial.note_size(sample, is_new, has_newer_owner: is_claimed_by_reduction)
-    } else {
-      trial.note(sample, is_new)
-      is_claimed = trial.is_followed_by(sample)
-      is_claimed_by_reduction = is_claimed and trial.is_reduction()
-    }
-  }
 }
 
 // New advice replaces any in the same direction that hasn't been applied. Advice that's only

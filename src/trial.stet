@@ -30,6 +30,18 @@ data Strain {
   first_tight: Second = 0,  // It stays 0 for a day that was tight in the second layout or before.
 }
 
+// What an instance has done about the advice.
+pub type Response =
+  | unmoved  // It isn't at the new size.
+  | ahead    // It had the new size before the advice, and still has just what it had.
+  | moved    // It has gone to the new size, so it follows the advice.
+
+// How much of a sample counts for this advice. attribution.stet decides that.
+pub type Share =
+  | whole                    // Its size and its trouble both count.
+  | size_only                // Other advice owns it, but its size may still take a reduction back.
+  | size_of_newer_reduction  // The same, but going back up from this size only undoes that one.
+
 pub type Trial {
   pub readonly resource: Resource,
   // The time of the service's newest sample when the advice was given.
@@ -42,7 +54,7 @@ pub type Trial {
   rollout: Rollout = Rollout.new(),
   kill: Setback? = none,
   strain: Map<Day, Strain> = Map(),
-  // The instances whose sizes would pass for a move, but were in place when the advice was given.
+  // The instances that had the new size already, and what each reserved.
   ahead: Map<Text, Amount> = Map(),
   // Like `given`, but for the last time that the advice was repeated.
   pub readonly repeated: Second? = none,
@@ -65,7 +77,7 @@ pub fn Trial.new(
   smallest = running.values().min() else panic("the newest sample's instance is running")
   var trial = Trial { resource, given, from, to, smallest }
   for instance, reserved in running {
-    if trial.is_move(reserved) { trial.ahead[instance] = reserved }
+    if trial.is_new_size(reserved) { trial.ahead[instance] = reserved }
   }
 
   trial
@@ -75,39 +87,32 @@ pub fn Trial.note_repeat(edit self, time: Second) { @repeated = time }
 
 pub fn Trial.note_renewal(edit self, time: Second) { @renewed = time }
 
-// When the advice had last become the newest, as of this time.
-fn Trial.newest_since(self, time: Second) -> Second {
-  if @renewed is some(renewed) and renewed < time { renewed } else { @given }
+// The advice had yet to overtake other advice at this time.
+pub fn Trial.overtook_after(self, time: Second) -> Bool {
+  @renewed is some(overtook) and time <= overtook
 }
 
-// The sample is from before this advice overtook some of the `others`, and follows one of those.
-pub fn Trial.yields_to(self, others: [Trial], sample: Sample) -> Bool {
-  @renewed is some(renewed)
-    and sample.time <= renewed
-    and others.any(
-      other => other.resource == @resource
-        and other.newest_since(sample.time) >= @given
-        and other.is_followed_by(sample)
-    )
+// When the advice had last become the newest, as of this time.
+pub fn Trial.newest_since(self, time: Second) -> Second {
+  if @renewed is some(overtook) and overtook < time { overtook } else { @given }
 }
 
 pub fn Trial.is_reduction(self) -> Bool { @to < @from }
 
-// Operators round and hedge, so any move in the advised direction counts as following the advice.
-pub fn Trial.is_move(self, reserved: Amount) -> Bool {
+// Operators round and hedge, so any step in the advised direction counts as the new size.
+pub fn Trial.is_new_size(self, reserved: Amount) -> Bool {
   if @is_reduction() { reserved <= @to or reserved < @smallest } else { reserved > @from }
 }
 
-fn Trial.is_ahead(self, instance: Str, reserved: Amount) -> Bool {
-  @ahead.get(instance) == reserved
+fn Trial.response(self, instance: Str, reserved: Amount) -> Response {
+  if not @is_new_size(reserved) { return :unmoved }
+  if @ahead.get(instance) == reserved { :ahead } else { :moved }
 }
 
-fn Trial.has_moved(self, instance: Str, reserved: Amount) -> Bool {
-  @is_move(reserved) and not @is_ahead(instance, reserved)
-}
-
-pub fn Trial.is_followed_by(self, sample: Sample) -> Bool {
-  sample.time > @given and @has_moved(sample.instance, sample.reading(@resource).reserved)
+// Returns none for a sample that isn't from after the advice.
+pub fn Trial.response_in(self, sample: Sample) -> Response? {
+  if sample.time <= @given { return none }
+  @response(sample.instance, sample.reading(@resource).reserved)
 }
 
 // Advice can go badly without counting as applied: on an instance that was ahead of it, or by a
@@ -116,11 +121,9 @@ pub fn Trial.is_pending(self) -> Bool { @applied is none and @setback() is none 
 
 // Every running instance has left a reduced size, but it takes a day to call that a take-back.
 pub fn Trial.is_being_taken_back(self, running: Map<Text, Amount>, now: Second) -> Bool {
-  if running.all((instance, reserved) => @is_ahead(instance, reserved)) { return false }
-  moved = running.filter_map((instance, reserved) => if @has_moved(instance, reserved) {
-    reserved
-  } else {
-    none
+  if running.all((instance, reserved) => @response(instance, reserved) is :ahead) { return false }
+  moved = running.filter_map((instance, reserved) => {
+    if @response(instance, reserved) is :moved { reserved } else { none }
   })
 
   @rollout.is_being_left(now - seconds_per_day, moved.min())
@@ -138,36 +141,54 @@ spec fn covers(setback: Setback?, size: Int, time: Int) -> Bool {
 }
 
 // Samples may come in any order. `is_new` is false for one that may have been noted before.
-pub fn Trial.note(edit self, sample: Sample, is_new: Bool) {
-  claim if @resource is :memory
+pub fn Trial.note(edit self, sample: Sample, is_new: Bool, share: Share = :whole) {
+  claim if share is :whole
+      and @resource is :memory
       and sample.was_killed
       and sample.time > @given
-      and @is_move(sample.memory.reserved) {
+      and @is_new_size(sample.memory.reserved) {
     @has_failed(sample.memory.reserved, sample.time)
   }
 
-  @note_size(sample, is_new, has_newer_owner: false)
-  time = sample.time
-  reading = sample.reading(@resource)
-  if time <= @given { return }
-  if not @is_move(reading.reserved) {
-    @last_unmoved = max(time, @last_unmoved else 0)
-    return
-  }
-
-  if @is_followed_by(sample) {
-    var applied = @applied else Applied { first: time, last: time, size: reading.reserved }
-    applied.first = min(applied.first, time)
-    if time > applied.last {
-      applied = Applied { ..applied, last: time, size: reading.reserved }
-    }
-
-    @applied = applied
-  } else if @is_reduction() {
-    @last_ahead = max(time, @last_ahead else 0)
-  }
+  response = @response_in(sample) else return
+  @note_size(sample, is_new, response, share)
+  if share is not :whole { return }
+  @note_progress(sample, response)
 
   // Trouble tells against the size, even on an instance that had it already.
+  if response is not :unmoved { @note_trouble(sample, is_new) }
+}
+
+// Keeps what's needed to tell whether a reduction is taken back.
+fn Trial.note_size(edit self, sample: Sample, is_new: Bool, response: Response, share: Share) {
+  if not @is_reduction() or (not is_new and @rollout.ignores_repeated_samples()) { return }
+  reserved = sample.reading(@resource).reserved
+  match response {
+    :unmoved => @rollout.note_unchanged(sample.time)
+    :ahead => {}  // That's no sign of a take-back, and doesn't hide one either.
+    :moved => @rollout.note_reduced(sample.time, reserved, share is :size_of_newer_reduction)
+  }
+}
+
+// Keeps what's needed to tell how long the advice has been in place.
+fn Trial.note_progress(edit self, sample: Sample, response: Response) {
+  time = sample.time
+  match response {
+    :unmoved => @last_unmoved = max(time, @last_unmoved else 0)
+    :ahead => if @is_reduction() { @last_ahead = max(time, @last_ahead else 0) }
+    :moved => {
+      size = sample.reading(@resource).reserved
+      var applied = @applied else Applied { first: time, last: time, size }
+      applied.first = min(applied.first, time)
+      if time > applied.last { applied = Applied { ..applied, last: time, size } }
+      @applied = applied
+    }
+  }
+}
+
+fn Trial.note_trouble(edit self, sample: Sample, is_new: Bool) {
+  time = sample.time
+  reading = sample.reading(@resource)
   match @resource {
     :memory => if sample.was_killed {
       @kill = merge(@kill, Setback { trouble: :killed, time, size: reading.reserved })
@@ -182,20 +203,6 @@ pub fn Trial.note(edit self, sample: Sample, is_new: Bool) {
           merge(strain.setback, Setback { trouble: :starved, time, size: reading.reserved })
       }
     }
-  }
-}
-
-// `has_newer_owner` is true for a sample that belongs to a newer reduction.
-pub fn Trial.note_size(edit self, sample: Sample, is_new: Bool, has_newer_owner: Bool) {
-  if not @is_reduction() or sample.time <= @given { return }
-  if not is_new and @rollout.ignores_repeated_samples() { return }
-
-  // An instance that's ahead is no sign of a take-back, and doesn't hide one either.
-  reserved = sample.reading(@resource).reserved
-  if @is_followed_by(sample) {
-    @rollout.note_reduced(sample.time, reserved, has_newer_owner)
-  } else if not @is_move(reserved) {
-    @rollout.note_unchanged(sample.time)
   }
 }
 
