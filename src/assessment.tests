@@ -190,10 +190,10 @@ test "advice that's waiting keeps its date if it's repeated, and is replaced if 
     service.remember_advice(:memory, 1000, size)
   }
 
-  expect service.trials.map(trial => (trial.given, trial.to)) == [(0, 500)]
+  expect service.trials.map(trial => (trial.first_given, trial.to)) == [(0, 500)]
   service.remember_advice(:memory, 1000, 600)
   service.remember_advice(:memory, 1000, 2000)
-  expect service.trials.map(trial => (trial.given, trial.to)) == [(day, 600), (day, 2000)]
+  expect service.trials.map(trial => (trial.first_given, trial.to)) == [(day, 600), (day, 2000)]
 }
 
 test "advice that's repeated once the sizes have evened out is judged against the new ones" {

@@ -49,7 +49,7 @@ fn is_before_overtaking(trials: [Trial], at: Size, sample: Sample) -> Bool {
   trial.overtook_after(sample.time)
     and trials[..at].any(
       other => other.resource == trial.resource
-        and other.newest_since(sample.time) >= trial.given
+        and other.newest_since(sample.time) >= trial.first_given
         and other.response_in(sample) == :moved
     )
 }

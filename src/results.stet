@@ -67,7 +67,7 @@ fn last_in_place(trial: Trial, applied: Applied, service: Service) -> Second {
 // Advice that no sample has followed yet has no result.
 pub fn of_service(name: Str, service: Service, policy: Policy) -> List<Result> {
   cycle_days = policy.cycle_days_for(service)
-  service.trials.filter(trial => trial.given < service.newest).map(trial => Result {
+  service.trials.filter(trial => trial.first_given < service.newest).map(trial => Result {
     service: name,
     trial,
     status: status_of(trial, service, policy),
@@ -124,7 +124,7 @@ pub fn as_table(results: [Result]) -> Text {
   for result in results {
     trial = result.trial
     rows.push([
-      "{date_of(trial.given)}",
+      "{date_of(trial.first_given)}",
       result.service,
       trial.resource.name,
       trial.resource.exact(trial.from),

@@ -108,35 +108,48 @@ pub fn Service.add(edit self, sample: Sample) -> Outcome {
   outcome
 }
 
-// New advice replaces any in the same direction that hasn't been applied. Advice that's only
-// repeated becomes the newest, but keeps its date, unless the smallest size that it's judged
-// against has changed.
-pub fn Service.remember_advice(edit self, resource: Resource, from: Amount, to: Int) {
+// How advice that's being given stands to the trial at some position.
+type Succession =
+  | repeats_newest(at: Size)
+  | repeats_older(at: Size)  // Other advice for the resource has been given since.
+  | replaces(at: Size)
+  | unrelated
+
+// Advice replaces any in the same direction that hasn't been applied. It only repeats that if it's
+// the same change, and is judged against the same smallest size.
+fn succession(trials: [Trial], new: Trial) -> Succession {
+  newest = trials.find_last_where(trial => trial.resource == new.resource) else return :unrelated
+
   // A raise counts as applied once one instance has it, and is advised until they all do.
-  if edit @trials.last_where(trial => trial.resource == resource) is some(last) {
-    if to > from and last.from == from and last.to == to { return last.note_repeat(@newest) }
-  }
+  if new.to > new.from and trials[newest].is_same_change_as(new) { return :repeats_newest(newest) }
 
-  var new = Trial(resource, @newest, from, to, @running(resource))
-  pending = @trials.find_where(
-    trial => trial.resource == resource
+  at = trials.find_where(
+    trial => trial.resource == new.resource
       and trial.is_pending()
-      and trial.is_reduction() == (to < from)
-  )
-  if pending is some(at) {
-    is_newest = @trials[at + 1..].all(trial => trial.resource != resource)
-    edit waiting = @trials[at]
-    if (waiting.from, waiting.to, waiting.smallest) == (from, to, new.smallest) {
-      waiting.note_repeat(@newest)
-      if is_newest { return }
-      waiting.note_renewal(@newest)
-      new = waiting
+      and trial.is_reduction() == new.is_reduction()
+  ) else return :unrelated
+  is_repeat = trials[at].is_same_change_as(new) and trials[at].smallest == new.smallest
+  if not is_repeat { return :replaces(at) }
+  if at == newest { :repeats_newest(at) } else { :repeats_older(at) }
+}
+
+// Whatever was given last is the newest, but advice that's repeated keeps its date.
+pub fn Service.remember_advice(edit self, resource: Resource, from: Amount, to: Int) {
+  new = Trial(resource, @newest, from, to, @running(resource))
+  match succession(@trials, new) {
+    :repeats_newest(at) => @trials[at].note_repeat(@newest)
+    :repeats_older(at) => {
+      var repeated = @trials.remove(at)
+      repeated.note_repeat(@newest)
+      repeated.note_overtaking(@newest)
+      @trials.push(repeated)
     }
-
-    _ = @trials.remove(at)
+    :replaces(at) => {
+      _ = @trials.remove(at)
+      @trials.push(new)
+    }
+    :unrelated => @trials.push(new)
   }
-
-  @trials.push(new)
 }
 
 pub fn Service.configure(edit self, settings: Settings) { @settings = settings }
@@ -164,6 +177,6 @@ pub fn Service.compact(edit self) {
   @releases.forget_before(@recently())
   @instances.forget_silent(@newest)
   oldest = @newest - trial_memory_seconds
-  @trials.retain(trial => max(trial.last_news(), trial.repeated else 0) >= oldest)
+  @trials.retain(trial => max(trial.last_news(), trial.last_repeated else 0) >= oldest)
   for edit trial in @trials { trial.compact(first_countable_day(day_of(@newest))) }
 }

@@ -51,7 +51,7 @@ test "trouble is blamed on the advice that was given last, which keeps its first
   service.run_day(today + 1, 400, suffers: true)
   expect service.blamed() == [advice[advice.size - 1].is_reduction]
   for trial in service.trials {
-    expect trial.given / day == first_dates[trial.is_reduction()]
+    expect trial.first_given / day == first_dates[trial.is_reduction()]
   }
 }
 

@@ -44,8 +44,9 @@ pub type Share =
 
 pub type Trial {
   pub readonly resource: Resource,
-  // The time of the service's newest sample when the advice was given.
-  pub readonly given: Second,
+  // The advice's date. Only later samples count for it. This and the other two times that it was
+  // given are those of the service's newest sample then.
+  pub readonly first_given: Second,
   pub readonly from: Amount,
   pub readonly to: Int,
   // The smallest size that was in place then. An instance that stays at it has changed nothing.
@@ -56,26 +57,26 @@ pub type Trial {
   strain: Map<Day, Strain> = Map(),
   // The instances that had the new size already, and what each reserved.
   ahead: Map<Text, Amount> = Map(),
-  // Like `given`, but for the last time that the advice was repeated.
-  pub readonly repeated: Second? = none,
+  // Repeating the advice keeps it from being forgotten.
+  pub readonly last_repeated: Second? = none,
   // The last sample that was still, or again, at a size from before the advice.
   pub readonly last_unmoved: Second? = none,
   // The last sample of an instance that was ahead of a reduction, and had kept its size.
   pub readonly last_ahead: Second? = none,
-  // Like `repeated`, but for the last time that it had to overtake other advice to be the newest.
-  renewed: Second? = none,
+  // The last repeat that came after other advice, and so made this the newest again.
+  last_overtook: Second? = none,
 }
 
 // `running` is what each running instance reserves, by its name.
 pub fn Trial.new(
   resource: Resource,
-  given: Second,
+  first_given: Second,
   from: Amount,
   to: Int,
   running: Map<Text, Amount>,
 ) -> Trial {
   smallest = running.values().min() else panic("the newest sample's instance is running")
-  var trial = Trial { resource, given, from, to, smallest }
+  var trial = Trial { resource, first_given, from, to, smallest }
   for instance, reserved in running {
     if trial.is_new_size(reserved) { trial.ahead[instance] = reserved }
   }
@@ -83,18 +84,22 @@ pub fn Trial.new(
   trial
 }
 
-pub fn Trial.note_repeat(edit self, time: Second) { @repeated = time }
+pub fn Trial.is_same_change_as(self, other: Trial) -> Bool {
+  @from == other.from and @to == other.to
+}
 
-pub fn Trial.note_renewal(edit self, time: Second) { @renewed = time }
+pub fn Trial.note_repeat(edit self, time: Second) { @last_repeated = time }
+
+pub fn Trial.note_overtaking(edit self, time: Second) { @last_overtook = time }
 
 // The advice had yet to overtake other advice at this time.
 pub fn Trial.overtook_after(self, time: Second) -> Bool {
-  @renewed is some(overtook) and time <= overtook
+  @last_overtook is some(overtook) and time <= overtook
 }
 
 // When the advice had last become the newest, as of this time.
 pub fn Trial.newest_since(self, time: Second) -> Second {
-  if @renewed is some(overtook) and overtook < time { overtook } else { @given }
+  if @last_overtook is some(overtook) and overtook < time { overtook } else { @first_given }
 }
 
 pub fn Trial.is_reduction(self) -> Bool { @to < @from }
@@ -111,7 +116,7 @@ fn Trial.response(self, instance: Str, reserved: Amount) -> Response {
 
 // Returns none for a sample that isn't from after the advice.
 pub fn Trial.response_in(self, sample: Sample) -> Response? {
-  if sample.time <= @given { return none }
+  if sample.time <= @first_given { return none }
   @response(sample.instance, sample.reading(@resource).reserved)
 }
 
@@ -145,7 +150,7 @@ pub fn Trial.note(edit self, sample: Sample, is_new: Bool, share: Share = :whole
   claim if share is :whole
       and @resource is :memory
       and sample.was_killed
-      and sample.time > @given
+      and sample.time > @first_given
       and @is_new_size(sample.memory.reserved) {
     @has_failed(sample.memory.reserved, sample.time)
   }
@@ -244,7 +249,7 @@ pub fn Trial.last_news(self) -> Second {
     }
   }
 
-  setback = @setback() else return @applied?.first else @given
+  setback = @setback() else return @applied?.first else @first_given
   max(setback.time, @rollout.take_backs().map(last => last.time).max() else 0)
 }
 

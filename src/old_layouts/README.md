@@ -12,7 +12,7 @@ A history is in one of these layouts. Each also has the differences that are lis
 | Third | A service has no settings. | The default of `Service.settings` |
 | Fourth | Settings have no maximum. | The default of `Settings.max_memory` |
 | Fifth | Scaling down is saved as a take-back. | `ServiceV1`, `drop_false_take_backs` and `forget_unchanged_after` |
-| | A kill's quarter is saved like real use, and repeated advice didn't become the newest. | The defaults of `Usage.guessed` and `Trial.renewed` |
+| | A kill's quarter is saved like real use, and repeated advice didn't become the newest. | The defaults of `Usage.guessed` and `Trial.last_overtook` |
 | | An instance has the time of its last sample but one. | The `Bytes` line of `Instance`, which skips it |
 | Sixth | It's today's. | |
 

@@ -3,6 +3,7 @@ part of trial
 
 pub Trial is Bytes {
   version = 2
+  first_given as "given", last_repeated as "repeated", last_overtook as "renewed"
 
   fn upgrade(take old: TrialV1) -> Trial {
     TrialV1 { resource, given, from, to, smallest, applied, last_unchanged, kill, strain } =
@@ -18,7 +19,7 @@ pub Trial is Bytes {
       }
     }
 
-    Trial { resource, given, from, to, smallest, applied, rollout, kill, strain }
+    Trial { resource, first_given: given, from, to, smallest, applied, rollout, kill, strain }
   }
 }
 
