@@ -3,7 +3,6 @@ part proofs/assessment
 
 import time
 import ./calendar { Day, Second, day_of, month_end, seconds_per_day }
-import ./histogram { Level }
 import ./quantities { Amount, Resource }
 import ./service { Service }
 import ./settings { CycleDays, Settings }
@@ -82,7 +81,7 @@ pub spec fn is_safe(service: Service, resource: Resource, to: Int, policy: Polic
         and has_seen_cycle(service, days)
         and frees_a_tenth(service.reservations(resource), to)))
     and (resource is :cpu or not kills_a_recent_release(service, to))
-    and (resource is :cpu or meets_sure_needs(service, to, days))
+    and (resource is :cpu or fits_sure_peaks(service, to, days))
     and ((is_at_maximum and is_raise)
       or has_room_for_peaks(service, resource, to, days, if is_at_maximum { 0 } else { 10 }))
     and service.trials.all(trial => not is_repeated_by(trial, resource, to))
@@ -158,10 +157,10 @@ spec fn has_room_for_peaks(
   }
 }
 
-spec fn meets_sure_needs(service: Service, size: Int, days: Int) -> Bool {
+spec fn fits_sure_peaks(service: Service, size: Int, days: Int) -> Bool {
   every day: Day {
     every level: Int {
-      if is_recent_month(service, day, days) and service.usage.surely_needs(day, level) {
+      if is_recent_month(service, day, days) and service.usage.sure_peak_reaches(day, level) {
         size >= level
       }
     }
@@ -191,13 +190,6 @@ spec fn is_repeated_by(trial: Trial, resource: Resource, size: Int) -> Bool {
 
 fn is_within_cycle(service: Service, time: Second, policy: Policy) -> Bool {
   service.newest - time < policy.cycle_seconds_for(service)
-}
-
-fn sure_peak(service: Service, resource: Resource, demand: Demand, policy: Policy) -> Level {
-  match resource {
-    :memory => service.usage.least_memory(lookback_start(service, policy))
-    :cpu => demand.peak
-  }
 }
 
 fn failed_reduction(trials: [Trial], resource: Resource) -> Amount? {
@@ -295,7 +287,6 @@ pub fn assess(service: Service, resource: Resource, policy: Policy) -> Assessmen
   facts = Facts {
     current: smallest,
     demand,
-    sure_peak: sure_peak(service, resource, demand, policy),
     too_small: if failed is some(size) { max(size, fatal_size else 0) } else { fatal_size },
     fallback: fallback(service, resource, smallest, policy),
     minimum: service.settings.minimum(resource),
@@ -400,7 +391,6 @@ pub proof fn raise_stands(before: Service, after: Service, resource: Resource, p
     low = Facts {
       current: smallest,
       demand: was.demand,
-      sure_peak: sure_peak(before, resource, was.demand, policy),
       too_small: if was.failed_reduction is some(size) {
         max(size, was.fatal_size else 0)
       } else {

@@ -68,7 +68,7 @@ test "a monthly peak outlasts its faded day" {
   var service = Service()
   _ = service.add(sample(30 * day, memory: (600, 1000), cpu: (400, 1000)))
   service.idle(30 * day, 123 * day)
-  expect assess(service, :memory, policy).demand == Demand { usual: 100, peak: 600 }
+  expect assess(service, :memory, policy).demand == Demand { usual: 100, peak: 600, sure_peak: 600 }
   expect assess(service, :memory, policy).new_size == 660
   expect assess(service, :cpu, policy).new_size == 450
   service.idle(123 * day, 124 * day)

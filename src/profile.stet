@@ -1,7 +1,8 @@
 // What a service has used of one resource: a histogram that fades, and monthly peaks that don't.
 import bytes { Bytes }
-import ./calendar { Day, month_end }
+import ./calendar { Day }
 import ./histogram { Histogram, Level }
+import ./peaks { Peaks }
 
 const half_life_days = 7.0
 
@@ -9,8 +10,7 @@ pub type Profile {
   pub readonly faded: Histogram = Histogram.new(),
   // The day whose samples have a weight of 1 in `faded`.
   newest_day: Day = 0,
-  // Each key is the last day of a month.
-  pub readonly peaks: Map<Day, Level> = Map(),
+  pub readonly peaks: Peaks = Map(),
 }
   // No peak ever falls.
   claim every method { @keeps_peaks_of(old self) }
@@ -19,9 +19,8 @@ pub Profile is Bytes
 
 pub fn Profile.new() -> Profile { Profile {} }
 
-// The peak of this day's month is at least this level.
 pub spec fn Profile.reaches(self, day: Day, level: Int) -> Bool {
-  @peaks.get(month_end(day)) is some(peak) and level <= peak
+  peaks.reaches(@peaks, day, level)
 }
 
 pub spec fn Profile.keeps_peaks_of(self, before: Profile) -> Bool {
@@ -44,8 +43,7 @@ pub fn Profile.fold(edit self, day: Day, samples: Histogram) {
 pub fn Profile.note_peak(edit self, day: Day, level: Level) {
   claim @reaches(day, level)
 
-  edit peak = @peaks.get_or_insert(month_end(day), 0)
-  peak = max(peak, level)
+  peaks.note(edit @peaks, day, level)
 }
 
 // Returns the highest peak of the month that `day` is in, and of all later ones.

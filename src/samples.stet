@@ -28,8 +28,8 @@ pub fn Sample.reading(self, resource: Resource) -> Reading {
 // An instance can use more than it reserves, if its node has room.
 pub fn Sample.memory_held(self) -> Amount { max(@memory.used, @memory.reserved) }
 
-// The least memory that could have been enough, with nothing guessed.
-pub fn Sample.least_memory(self) -> Level {
+// The least memory that could have been enough. Unlike `memory_needed`, it has no kill's quarter.
+pub fn Sample.sure_peak(self) -> Level {
   if @was_killed { @memory_held() + 1 } else { @memory.used }
 }
 

@@ -47,7 +47,7 @@ pub spec fn Service.remembers(self, before: Service) -> Bool {
     })
     and (every day: Day {
       every level: Int {
-        if before.usage.surely_needs(day, level) { @usage.surely_needs(day, level) }
+        if before.usage.sure_peak_reaches(day, level) { @usage.sure_peak_reaches(day, level) }
       }
     })
     and every release: Text {
@@ -73,7 +73,7 @@ pub spec fn Service.accounts_for(self, release: Str, time: Second) -> Bool {
 pub spec fn Service.knows(self, sample: Sample) -> Bool {
   @usage.bars(sample.instance, sample.time)
     and @usage.reaches(:memory, day_of(sample.time), sample.memory_needed())
-    and @usage.surely_needs(day_of(sample.time), sample.least_memory())
+    and @usage.sure_peak_reaches(day_of(sample.time), sample.sure_peak())
     and @accounts_for(sample.release, sample.time)
     and (not sample.was_killed
       or (@releases.is_fatal(sample.release, sample.memory.reserved)

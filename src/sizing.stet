@@ -20,8 +20,6 @@ pub type Step = Amount where it >= 1
 pub data Facts {
   current: Amount,
   demand: Demand,
-  // The peak without what's added to a kill, which is a guess.
-  sure_peak: Level,
   // The largest size that is known to have been too small.
   too_small: Amount? = none,
   // A size to go back to, if the current one is too small.
@@ -45,7 +43,7 @@ pub fn frees_enough(reservations: [Amount], size: Int) -> Bool {
 }
 
 pub fn size_with_headroom(facts: Facts, step: Step) -> Int {
-  Demand { usual, peak } = facts.demand
+  Demand { usual, peak, sure_peak: _ } = facts.demand
   least = max(with_headroom(facts.too_small else 0, failure_headroom), max(facts.minimum, 1))
   needed = max(with_headroom(usual, usual_headroom), with_headroom(peak, peak_headroom))
   max(needed, least).round_up(step)
@@ -56,7 +54,7 @@ pub fn size_with_headroom(facts: Facts, step: Step) -> Int {
 pub fn size_within(maximum: Amount, facts: Facts, step: Step, is_raise: Bool = false) -> Int? {
   size = maximum - maximum % step
   if facts.too_small is some(failed) and size <= failed { return none }
-  peak = if is_raise { facts.sure_peak } else { facts.demand.peak }
+  peak = if is_raise { facts.demand.sure_peak } else { facts.demand.peak }
   if size >= max(peak, max(facts.minimum, 1)) { size } else { none }
 }
 

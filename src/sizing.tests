@@ -1,5 +1,5 @@
 fn facts(current: Amount, usual: Level, peak: Level) -> Facts {
-  Facts { current, demand: Demand { usual, peak }, sure_peak: peak, may_reduce: true }
+  Facts { current, demand: Demand { usual, peak, sure_peak: peak }, may_reduce: true }
 }
 
 test "a size has room for the usual level and for the peak, and is the least step that does" {

@@ -8,6 +8,7 @@ import bytes { Bytes }
 import ./calendar { Day, Second, day_of, month_end, seconds_per_day }
 import ./coverage { Coverage }
 import ./histogram { Counts, Histogram, Level }
+import ./peaks { Peaks }
 import ./profile { Profile }
 import ./quantities { Resource }
 import ./roster { Roster }
@@ -33,7 +34,12 @@ const own_span_seconds = 12 * 3600
 
 pub type Outcome = counted | repeated | too_late
 
-pub data Demand { usual: Level, peak: Level }
+pub data Demand {
+  usual: Level,
+  peak: Level,
+  // The peak without the quarter that's added to a kill, which is a guess.
+  sure_peak: Level,
+}
 
 // One instance's processor samples on one day.
 data OwnUse { first: Second, last: Second, cpu: Counts = Counts.new() }
@@ -83,15 +89,20 @@ fn OpenDay.cpu_peak(self) -> Level {
   peak
 }
 
+// What killed instances are guessed to have needed. A Usage's `memory` has only the sure peaks,
+// except for those that were saved in the fifth layout or before.
+data Guesses { peaks: Peaks = Map() }
+
+// The sixth layout saved this as a Profile, whose histogram was always empty.
+pub Guesses is Bytes { removed = ["faded", "newest_day"] }
+
 pub type Usage {
   pub readonly coverage: Coverage = Coverage.new(),
   open: Map<Day, OpenDay> = Map(),
   memory: Profile = Profile.new(),
   cpu: Profile = Profile.new(),
   closed: Roster = Roster.new(),
-  // Only its peaks are used, for what killed instances are guessed to have needed. Those of
-  // `memory` have no guesses, unless they're from the fifth layout or before.
-  guessed: Profile = Profile.new(),
+  guessed: Guesses = Guesses {},
 }
   claim every day, _ in @open { @coverage.days.has(day) }
   // Once a sample is barred, it stays barred.
@@ -115,7 +126,7 @@ pub type Usage {
   claim every method {
     every day: Day {
       every level: Int {
-        if (old self).surely_needs(day, level) { @surely_needs(day, level) }
+        if (old self).sure_peak_reaches(day, level) { @sure_peak_reaches(day, level) }
       }
     }
   }
@@ -144,19 +155,21 @@ pub spec fn Usage.bars(self, instance: Str, time: Second) -> Bool {
 // The peak of this day's month is at least this level.
 pub spec fn Usage.reaches(self, resource: Resource, day: Day, level: Int) -> Bool {
   match resource {
-    :memory => @memory.reaches(day, level) or @guessed.reaches(day, level)
+    :memory => @memory.reaches(day, level) or peaks.reaches(@guessed.peaks, day, level)
     :cpu => @cpu.reaches(day, level) or (@open.get(day) is some(open) and open.reaches(level))
   }
 }
 
-// This day's month needed at least this much memory, even without the guesses about its kills.
-pub spec fn Usage.surely_needs(self, day: Day, level: Int) -> Bool { @memory.reaches(day, level) }
+// The memory peak of this day's month is at least this level, even without a kill's quarter.
+pub spec fn Usage.sure_peak_reaches(self, day: Day, level: Int) -> Bool {
+  @memory.reaches(day, level)
+}
 
 pub fn Usage.add(edit self, sample: Sample) -> Outcome {
   claim (result == :counted) == not (old self).bars(sample.instance, sample.time)
   claim @bars(sample.instance, sample.time)
   claim @reaches(:memory, day_of(sample.time), sample.memory_needed())
-  claim @surely_needs(day_of(sample.time), sample.least_memory())
+  claim @sure_peak_reaches(day_of(sample.time), sample.sure_peak())
 
   // A sample can move its own day's peak, and no other's.
   claim every day: Day {
@@ -177,8 +190,8 @@ pub fn Usage.add(edit self, sample: Sample) -> Outcome {
   day = day_of(sample.time)
 
   // A peak is the same however often it's noted, so it's taken even from a row that isn't counted.
-  @memory.note_peak(day, sample.least_memory())
-  if sample.was_killed { @guessed.note_peak(day, sample.memory_needed()) }
+  @memory.note_peak(day, sample.sure_peak())
+  if sample.was_killed { peaks.note(edit @guessed.peaks, day, sample.memory_needed()) }
   if @is_closed_to(sample.instance, day) { return :too_late }
 
   edit open = @open.get_or_insert_by(day, () => OpenDay {})
@@ -284,17 +297,19 @@ fn Usage.profile(self, resource: Resource, last: Int) -> Profile {
   profile
 }
 
-// Each key is the last day of a month.
-pub fn Usage.monthly_peaks(self, resource: Resource) -> Map<Day, Level> {
+// Returns the profile with every open day folded in, and the guesses about kills too.
+fn Usage.whole_profile(self, resource: Resource) -> Profile {
   var profile = @profile(resource, Int.max_value())
   if resource is :memory {
     for end, peak in @guessed.peaks { profile.note_peak(end, peak) }
   }
 
-  profile.peaks
+  profile
 }
 
-// The peak is of the month that `since` is in, and of all later ones.
+pub fn Usage.monthly_peaks(self, resource: Resource) -> Peaks { @whole_profile(resource).peaks }
+
+// The peaks are of the month that `since` is in, and of all later ones.
 pub fn Usage.demand(self, resource: Resource, since: Day) -> Demand {
   claim every day: Day {
     every level: Int {
@@ -302,21 +317,18 @@ pub fn Usage.demand(self, resource: Resource, since: Day) -> Demand {
     }
   }
 
-  profile = @profile(resource, Int.max_value())
-  guessed = if resource is :memory { @guessed.peak_since(since) } else { 0 }
-  peak = max(profile.peak_since(since), guessed)
-
-  // Buckets round up, which could otherwise put the usual level above the peak.
-  Demand { usual: min(profile.faded.percentile(usual_percentile), peak), peak }
-}
-
-// The memory peak of the same months, without the guesses about kills.
-pub fn Usage.least_memory(self, since: Day) -> Level {
   claim every day: Day {
     every level: Int {
-      if month_end(day) >= since and @surely_needs(day, level) { level <= result }
+      if resource is :memory and month_end(day) >= since and @sure_peak_reaches(day, level) {
+        level <= result.sure_peak
+      }
     }
   }
 
-  @memory.peak_since(since)
+  profile = @whole_profile(resource)
+  peak = profile.peak_since(since)
+  sure_peak = if resource is :memory { @memory.peak_since(since) } else { peak }
+
+  // Buckets round up, which could otherwise put the usual level above the peak.
+  Demand { usual: min(profile.faded.percentile(usual_percentile), peak), peak, sure_peak }
 }

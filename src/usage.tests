@@ -7,7 +7,7 @@ test "a sample is known by its instance and its second" {
   expect usage.add(sample(60, instance: "b")) == :counted
   expect usage.add(sample(59)) == :counted
   expect usage.add(sample(60 + day)) == :counted
-  expect usage.demand(:cpu, 0) == Demand { usual: 100, peak: 100 }
+  expect usage.demand(:cpu, 0) == Demand { usual: 100, peak: 100, sure_peak: 100 }
 }
 
 test "a day closes after two weeks, but one that had no samples can still be filled in" {
@@ -29,7 +29,7 @@ test "a closed day counts a new instance for one run, and keeps the higher proce
   expect usage.add(sample(1, "a")) == :too_late
   usage.close_old_days(20)
   expect usage.add(sample(1, each("a", "b"))) == :too_late
-  expect usage.demand(:cpu, 0) == Demand { usual: first, peak: 800 }
+  expect usage.demand(:cpu, 0) == Demand { usual: first, peak: 800, sure_peak: 800 }
 }
 
 test "a day that's over 460 days old is closed to every instance" {
@@ -46,7 +46,7 @@ test "a row that's too late still raises the memory peak" {
   _ = usage.add(sample(0))
   usage.close_old_days(20)
   expect usage.add(sample(hour, memory: (900, 1000))) == :too_late
-  expect usage.demand(:memory, 0) == Demand { usual: 100, peak: 900 }
+  expect usage.demand(:memory, 0) == Demand { usual: 100, peak: 900, sure_peak: 900 }
 }
 
 test "one burst is a memory peak, but a processor peak has to last" {
@@ -57,14 +57,14 @@ test "one burst is a memory peak, but a processor peak has to last" {
   }
 
   usage.close_old_days(each(0, 20))
-  expect usage.demand(:memory, 0) == Demand { usual: 100, peak: 960 }
-  expect usage.demand(:cpu, 0) == Demand { usual: 100, peak: 480 }
+  expect usage.demand(:memory, 0) == Demand { usual: 100, peak: 960, sure_peak: 960 }
+  expect usage.demand(:cpu, 0) == Demand { usual: 100, peak: 480, sure_peak: 480 }
 }
 
 test "a killed instance needed a quarter more than it held" {
   var usage = Usage()
   _ = usage.add(sample(0, memory: each((100, 800), (800, 100)), was_killed: true))
-  expect usage.demand(:memory, 0) == Demand { usual: 1000, peak: 1000 }
+  expect usage.demand(:memory, 0) == Demand { usual: 1000, peak: 1000, sure_peak: 801 }
 }
 
 type Few = Int where 0 <= it <= 2

@@ -14,7 +14,8 @@ A history is in one of these layouts. Each also has the differences that are lis
 | Fifth | Scaling down is saved as a take-back. | `ServiceV1`, `drop_false_take_backs` and `forget_unchanged_after` |
 | | A kill's quarter is saved like real use, and repeated advice didn't become the newest. | The defaults of `Usage.guessed` and `Trial.last_overtook` |
 | | An instance has the time of its last sample but one. | The `Bytes` line of `Instance`, which skips it |
-| Sixth | It's today's. | |
+| Sixth | The guesses about kills have an empty histogram beside them. | The `Bytes` line of `Guesses`, which skips it |
+| Seventh | It's today's. | |
 
-src/golden/ has a history in each layout, and src/end_to_end/old_histories.tests opens them.
+src/golden/ has a history in each old layout, and src/end_to_end/old_histories.tests opens them.
 NOTES.md says what a user can notice about one.
