@@ -1,8 +1,9 @@
 // A backlog that's folded one node at a time is checked against the same files folded together.
-import ./assessment { Policy, assess }
+import ./assessment { assess }
 import ./helpers { day, hour, sample }
 import ./history { History }
 import ./plan { make_plan }
+import ./policies { Policy }
 
 // The longest cycle looks furthest back.
 const policy = Policy { cycle_days: 366, memory_step: 10, cpu_step: 10 }

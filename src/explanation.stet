@@ -1,7 +1,8 @@
 // Shows what's known about one service, and why it gets the advice that it does.
 import unicode
-import ./assessment { Assessment, Policy, assess }
+import ./assessment { Assessment, assess }
 import ./calendar { date_of }
+import ./policies { Policy }
 import ./quantities { Resource }
 import ./results
 import ./service { Service }

@@ -3,10 +3,10 @@ import error
 import io
 import system
 import time
-import ./assessment { Policy }
 import ./explanation { explain }
 import ./history { History }
 import ./plan { make_plan }
+import ./policies { Policy }
 import ./quantities { Resource }
 import ./report
 import ./samples { BadLine, Parser }

@@ -3,10 +3,10 @@
 import server/scenarios {
   CommandResult, check_all_or_nothing, check_concurrent, read_file_bytes, run_command, write_file,
 }
-import ./helpers { day, hour }
 import ./end_to_end/tool {
   earlier_advice, fold_rows, header, idle, lines_of, new_year, rows, saved, with_tool,
 }
+import ./helpers { day, hour }
 
 test "overlapping files count each sample once" with scenarios {
   with_tool(() => {

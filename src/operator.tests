@@ -1,9 +1,9 @@
 // An operator who takes all advice, for a service whose true needs the program can't see. The rules
 // are checked against what happened to the operator, and not against what the program saved.
-import ./assessment { Policy }
 import ./helpers { day, hour, sample }
 import ./history { History }
 import ./plan { make_plan }
+import ./policies { Policy }
 import ./sizing { Step }
 
 type Need = Int where 1 <= it <= 4000

@@ -1,10 +1,9 @@
 // Picks the few changes that matter most, across all services.
-import ./assessment {
-  Assessment, MaximumEffect, MinimumEffect, Policy, Shortfall, assess, exceeds_maximum, is_safe,
-  needs_raise,
-}
+import ./assessment { Assessment, MaximumEffect, MinimumEffect, Shortfall, assess }
 import ./history { History }
+import ./policies { Policy }
 import ./quantities { Amount, Resource }
+import ./safety { exceeds_maximum, is_safe, needs_raise }
 import ./service { Service }
 import ./settings { CycleDays }
 import ./usage { Demand }

@@ -4,11 +4,12 @@
 // events, and the claims hold for every such list.
 part proofs/promises
 
-import ./assessment { Policy, cycle_of, exceeds_maximum, minimum_of }
 import ./calendar { Day, Second, month_end }
 import ./history { History }
 import ./plan { Change, is_safe_change, make_plan }
+import ./policies { Policy }
 import ./quantities { Amount, Resource }
+import ./safety { cycle_of, exceeds_maximum, minimum_of }
 import ./samples { Sample }
 import ./settings { Settings }
 

@@ -1,9 +1,9 @@
 // Words a plan, and the settings, for people.
 import unicode
-import ./assessment { Policy }
 import ./calendar { date_of }
 import ./history { History }
 import ./plan { Change, Plan }
+import ./policies { Policy }
 import ./quantities { Resource }
 import ./results
 import ./settings { Settings }

@@ -1,8 +1,9 @@
 // Says how earlier advice has turned out.
 import unicode
-import ./assessment { Policy, assess }
+import ./assessment { assess }
 import ./calendar { Second, date_of, seconds_per_day }
 import ./history { History }
+import ./policies { Policy }
 import ./service { Service }
 import ./settings { CycleDays }
 import ./trial { Applied, Setback, Trial }

@@ -1,9 +1,9 @@
 // An operator who hedges, rolls changes out slowly, takes them back and makes some of their own.
 // They keep their own list of what went badly, and are never told to do any of it again.
-import ./assessment { Policy }
 import ./helpers { day, hour, sample }
 import ./history { History }
 import ./plan { Change, make_plan }
+import ./policies { Policy }
 import ./quantities { Resource }
 
 table Need | amount: Int {
