@@ -3,7 +3,7 @@ part proofs/assessment
 
 import ./holds { Hold, find_hold }
 import ./policies { Policy }
-import ./quantities { Amount, Resource }
+import ./quantities { Amount, PositiveAmount, Resource }
 import ./safety { exceeds_maximum, is_repeated_by, is_safe, minimum_of, needs_raise }
 import ./service { Service }
 import ./settings { Settings }
@@ -139,7 +139,7 @@ fn choose(facts: Facts, reservations: [Amount], step: Step) -> (Amount, Int?) {
 
 // Returns the size to change to, if any. `wanted` is the one that `choose` gave.
 fn apply_maximum(
-  maximum: Step?,
+  maximum: PositiveAmount?,
   wanted: Int?,
   facts: Facts,
   reservations: [Amount],

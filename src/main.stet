@@ -12,7 +12,6 @@ import ./report
 import ./samples { BadLine, Parser }
 import ./service { Service }
 import ./settings { CycleDays, DaysOff, Setting }
-import ./sizing { Step }
 import ./store
 import ./usage { Outcome }
 
@@ -64,14 +63,12 @@ Sizing is cli.Cli {
 fn Sizing.policy(self) -> Policy {
   Policy {
     cycle_days: @cycle,
-    memory_step: parse_step(:memory, @memory_step)
+    memory_step: Resource.memory.parse_positive(@memory_step)
       else fail cli.invalid("steady", "--memory-step must be whole bytes above 0, such as 64Mi"),
-    cpu_step: parse_step(:cpu, @cpu_step)
+    cpu_step: Resource.cpu.parse_positive(@cpu_step)
       else fail cli.invalid("steady", "--cpu-step must be whole millicores above 0, such as 50m"),
   }
 }
-
-fn parse_step(resource: Resource, text: Str) -> Step? { Step.of(try resource.parse_whole(text)) }
 
 data Choices {
   min_memory: Text?,    // advise at least this much memory
@@ -95,17 +92,17 @@ fn Choices.changes(self) -> List<Setting> {
   var changes = List<Setting>()
   if @min_memory is some(text) {
     rule: LogLine = "--min-memory must be whole bytes above 0, such as 1Gi"
-    changes.push(:min_memory(or_removal(text, parse_step(:memory, text), rule)))
+    changes.push(:min_memory(or_removal(text, Resource.memory.parse_positive(text), rule)))
   }
 
   if @min_cpu is some(text) {
     rule: LogLine = "--min-cpu must be whole millicores above 0, such as 500m"
-    changes.push(:min_cpu(or_removal(text, parse_step(:cpu, text), rule)))
+    changes.push(:min_cpu(or_removal(text, Resource.cpu.parse_positive(text), rule)))
   }
 
   if @max_memory is some(text) {
     rule: LogLine = "--max-memory must be whole bytes above 0, such as 4Gi"
-    changes.push(:max_memory(or_removal(text, parse_step(:memory, text), rule)))
+    changes.push(:max_memory(or_removal(text, Resource.memory.parse_positive(text), rule)))
   }
 
   if @cycle is some(text) {

@@ -2,6 +2,7 @@
 
 // Bytes, or thousandths of a core. The limit is a pebibyte, which leaves room for arithmetic.
 pub type Amount = Int where 0 <= it <= 1 << 50
+pub type PositiveAmount = Amount where it >= 1
 
 pub table Resource | after_amount: Str {
   memory           | "of memory"
@@ -53,6 +54,11 @@ pub fn Resource.parse(self, text: Str) -> Amount? { @parse_rounding(text, :up) }
 pub fn Resource.parse_whole(self, text: Str) -> Amount? {
   amount = try @parse(text)
   if @parse_rounding(text, :down) == amount { amount } else { none }
+}
+
+// Like `parse_whole`, but refuses 0 too.
+pub fn Resource.parse_positive(self, text: Str) -> PositiveAmount? {
+  PositiveAmount.of(try @parse_whole(text))
 }
 
 fn Resource.parse_rounding(self, text: Str, rounding: Round) -> Amount? {

@@ -2,28 +2,27 @@
 // a setting applies at once and can be removed without a trace.
 import bytes { Bytes }
 import time
-import ./quantities { Amount, Resource }
-import ./sizing { Step }
+import ./quantities { Amount, PositiveAmount, Resource }
 
 pub type CycleDays = Int where 1 <= it <= 366
 pub type DaysOff = Int where 1 <= it <= 31
 
 pub data Settings {
-  min_memory: Step? = none,
-  min_cpu: Step? = none,
+  min_memory: PositiveAmount? = none,
+  min_cpu: PositiveAmount? = none,
   cycle_days: CycleDays? = none,
   days_off: DaysOff? = none,
   freeze_until: time.Date? = none,
-  max_memory: Step? = none,
+  max_memory: PositiveAmount? = none,
 }
 
 pub Settings is Bytes
 
 // A new value for one setting, or none to remove it.
 pub type Setting =
-  | min_memory(Step?)
-  | min_cpu(Step?)
-  | max_memory(Step?)
+  | min_memory(PositiveAmount?)
+  | min_cpu(PositiveAmount?)
+  | max_memory(PositiveAmount?)
   | cycle_days(CycleDays?)
   | days_off(DaysOff?)
   | freeze_until(time.Date?)
@@ -51,7 +50,7 @@ pub fn Settings.minimum(self, resource: Resource) -> Amount {
   }
 }
 
-pub fn Settings.maximum(self, resource: Resource) -> Step? {
+pub fn Settings.maximum(self, resource: Resource) -> PositiveAmount? {
   match resource {
     :memory => @max_memory
     :cpu => none

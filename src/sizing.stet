@@ -1,6 +1,6 @@
 // The rule that chooses a size, from facts that other modules gather.
 import ./histogram { Level }
-import ./quantities { Amount }
+import ./quantities { Amount, PositiveAmount }
 import ./usage { Demand }
 
 // Headroom, in percent.
@@ -15,7 +15,8 @@ const tight_percent = 95
 // A reduction has to free this percentage of the reservation to be worth a restart.
 const worthwhile_percent = 10
 
-pub type Step = Amount where it >= 1
+// Every size that's advised is a multiple of this.
+pub type Step = PositiveAmount
 
 pub data Facts {
   current: Amount,

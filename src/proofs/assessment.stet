@@ -92,7 +92,7 @@ proof fn same_facts(before: Service, after: Service, resource: Resource, policy:
 }
 
 proof fn raise_stands_within(
-  maximum: Step?,
+  maximum: PositiveAmount?,
   low: Facts,
   high: Facts,
   reservations: [Amount],
