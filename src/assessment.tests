@@ -1,4 +1,5 @@
 import ./helpers { day, hour, sample }
+import ./sizing { Shortfall }
 
 const policy = Policy { cycle_days: 31, memory_step: 10, cpu_step: 50 }
 

@@ -1,11 +1,12 @@
 // Picks the few changes that matter most, across all services.
-import ./assessment { Assessment, MaximumEffect, MinimumEffect, Shortfall, assess }
+import ./assessment { Assessment, assess }
 import ./history { History }
 import ./policies { Policy }
 import ./quantities { Amount, Resource }
 import ./safety { exceeds_maximum, is_safe, needs_raise }
 import ./service { Service }
 import ./settings { CycleDays }
+import ./sizing { MaximumEffect, MinimumEffect, Shortfall }
 import ./usage { Demand }
 
 // For ranking, a core is worth about four gibibytes, as on a general-purpose node.

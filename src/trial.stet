@@ -3,6 +3,7 @@ part old_layouts/trial
 
 import bytes { Bytes }
 import ./calendar { Day, Second, day_of, seconds_per_day }
+import ./fleet { Fleet }
 import ./quantities { Amount, Resource }
 import ./rollout { Rollout }
 import ./samples { Sample }
@@ -75,7 +76,7 @@ pub fn Trial.new(
   to: Int,
   running: Map<Text, Amount>,
 ) -> Trial {
-  smallest = running.values().min() else panic("the newest sample's instance is running")
+  smallest = Fleet(running.values()).smallest
   var trial = Trial { resource, first_given, from, to, smallest }
   for instance, reserved in running {
     if trial.is_new_size(reserved) { trial.ahead[instance] = reserved }

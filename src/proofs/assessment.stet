@@ -1,4 +1,4 @@
-// Rule 9 of NOTES.md: no setting hides a raise. The lemmas come after the two claims.
+// Rule 9 of NOTES.md: no setting hides a raise.
 part of assessment
 
 // Setting or lifting a freeze, or setting a higher minimum, never cancels or lowers a raise, unless
@@ -25,28 +25,23 @@ pub proof fn raise_stands(before: Service, after: Service, resource: Resource, p
   same_facts(before, after, resource, policy)
   if assess(before, resource, policy) returns was and assess(after, resource, policy) returns now {
     // These are the facts that the two calls gather.
-    smallest = was.reservations.min() else return
+    if was.reservations.is_empty() { return }
+    fleet = Fleet(was.reservations)
     low = Facts {
-      current: smallest,
       demand: was.demand,
       too_small: if was.failed_reduction is some(size) {
         max(size, was.fatal_size else 0)
       } else {
         was.fatal_size
       },
-      fallback: fallback(before, resource, smallest, policy),
+      fallback: fallback(before, resource, fleet.smallest, policy),
       minimum: before.settings.minimum(resource),
+      maximum: before.settings.maximum(resource),
       may_reduce: was.hold is none,
     }
 
     high = Facts { ..low, minimum: after.settings.minimum(resource), may_reduce: now.hold is none }
-    raise_stands_within(
-      after.settings.maximum(resource),
-      low,
-      high,
-      was.reservations,
-      policy.step(resource),
-    )
+    sizing.raise_stands_within(low, high, fleet, policy.step(resource))
   }
 }
 
@@ -89,40 +84,4 @@ proof fn same_facts(before: Service, after: Service, resource: Resource, policy:
       and now.fatal_size == was.fatal_size
       and now.failed_reduction == was.failed_reduction
   }
-}
-
-proof fn raise_stands_within(
-  maximum: PositiveAmount?,
-  low: Facts,
-  high: Facts,
-  reservations: [Amount],
-  step: Step,
-) {
-  require reservations.min() == low.current
-  require high == Facts { ..low, minimum: high.minimum, may_reduce: high.may_reduce }
-  require high.minimum >= low.minimum
-
-  claim if choose(low, reservations, step) returns was
-      and choose(high, reservations, step) returns now
-      and apply_maximum(maximum, was.1, low, reservations, step) returns was_allowed
-      and apply_maximum(maximum, now.1, high, reservations, step) returns now_allowed {
-    if was_allowed.0 is some(raised) and raised > was.0 {
-      now.0 == was.0
-        and if maximum is some(limit) and high.minimum.round_up(step) > limit {
-          now_allowed.1 is :prevented(_)
-        } else {
-          now_allowed.0 is some(size) and size >= raised
-        }
-    }
-  }
-
-  if maximum is some(limit) {
-    if choose(low, reservations, step) returns was and was.1 is some(raised) {
-      largest_multiple(limit, raised, step)
-    }
-  }
-}
-
-proof fn largest_multiple(limit: Amount, size: Int, step: Step) {
-  claim if size % step == 0 and size <= limit { size <= limit - limit % step }
 }
