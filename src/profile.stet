@@ -46,6 +46,15 @@ pub fn Profile.note_peak(edit self, day: Day, level: Level) {
   peaks.note(edit @peaks, day, level)
 }
 
+pub fn Profile.note_peaks(edit self, others: Peaks) {
+  claim every end, level in others { @peaks.get(end) is some(peak) and level <= peak }
+
+  for end, level in others {
+    edit peak = @peaks.get_or_insert(end, 0)
+    peak = max(peak, level)
+  }
+}
+
 // Returns the highest peak of the month that `day` is in, and of all later ones.
 pub fn Profile.peak_since(self, day: Int) -> Level {
   claim every end, peak in @peaks {

@@ -122,6 +122,8 @@ fn frees_enough(reservations: [Amount], size: Int) -> Bool {
     reservations.is_empty() or reservations.any(reserved => reserved > size)
   }
 
+  claim result == (reservations.sum(reserved => reserved - size) * 10 >= reservations.sum())
+
   freed = reservations.sum(reserved => i128(reserved) - size)
   freed * 100 >= reservations.sum(reserved => i128(reserved)) * worthwhile_percent
 }

@@ -299,11 +299,14 @@ fn Usage.profile(self, resource: Resource, last: Int) -> Profile {
 
 // Returns the profile with every open day folded in, and the guesses about kills too.
 fn Usage.whole_profile(self, resource: Resource) -> Profile {
-  var profile = @profile(resource, Int.max_value())
-  if resource is :memory {
-    for end, peak in @guessed.peaks { profile.note_peak(end, peak) }
+  claim every day: Day {
+    every level: Int {
+      if @reaches(resource, day, level) { result.reaches(day, level) }
+    }
   }
 
+  var profile = @profile(resource, Int.max_value())
+  if resource is :memory { profile.note_peaks(@guessed.peaks) }
   profile
 }
 
