@@ -34,12 +34,10 @@
   is kept.
 - A reservation is also the limit. An instance that's killed while using more than it reserved is
   taken to have been killed at what it used.
-- Runs take turns, with no time limit, so a `fold` that's waiting for its input holds up `advise`.
 
 ### Sizes and the list of changes
 - A cycle has been observed when samples span that many times 24 hours, with no more dates missing
-  in a row than the service's days off. One sample is enough for a date, and a new release doesn't
-  restart it. So with 31 days off, two samples can make a cycle.
+  in a row than the service's days off. A new release doesn't restart it.
 - A service's instances are given one size, so sizes that differ for good need their own service
   names. If running instances differ, the smallest decides a raise, which goes at least as high as
   the largest, and a reduction is from the largest. So with instances at 128Mi and 8Gi, a minimum of
@@ -54,8 +52,6 @@
 - A raise for a minimum has the usual headroom too, so it can go well above the minimum.
 - A maximum applies before a reduction is tested for freeing a tenth, so it can bring about one that
   wasn't worth making.
-- A need is only reported if there'd be a raise or a reduction without the maximum. Otherwise a
-  service that's above its maximum, and can't be reduced to it, keeps its size with no mention.
 - A kill's quarter still makes a size tight, so a service that was raised to its maximum after a
   kill goes on being reported as needing more, while that month is recent.
 - `set` can't refuse a minimum and a maximum with no multiple of the step between them, since the
@@ -69,8 +65,7 @@
   the smallest running size has changed. It becomes the newest, but only for later samples.
 - A reduction is applied once an instance moves to the advised size or below the smallest that was
   running, and a raise once one moves above its old size. An instance that keeps its name and its
-  size hasn't moved. So one that was small already and is renamed passes for one that was reduced,
-  and can hide a take-back.
+  size hasn't moved.
 - A kill or a starved date is blamed on the newest advice that its instance followed, and on newer
   advice whose size it had already.
 - Start-up is only the hour after the first instance moved. It doesn't cover earlier samples of an

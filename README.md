@@ -1,18 +1,25 @@
 # steady
 
-Advises how much memory and processor time to reserve for each service in a cluster. Give it each
-day's usage samples, and it keeps small fading histograms and monthly peaks. It prints a few
-worthwhile changes, the capacity that they free, and how its earlier advice turned out.
+steady tells the operator of a cluster how much memory and processor time to reserve for each
+service. Most reservations are guesses, which either waste capacity or get a service killed.
+
+Each day you give steady the usage samples that you've collected, and it folds them into a small
+saved history, in which older days fade but monthly peaks are kept. It then prints a few worthwhile
+changes, the capacity that they free, and how its earlier advice turned out. It changes nothing in
+the cluster. Read [Limits](#limits) before you act on its advice.
 
 ## Try it
+Run these commands from the top of this repository. They build the program, fold five weeks of
+samples from three services, and ask for advice. Then they do the same for five more days.
+
     stet build -o tmp/steady
+    rm -rf tmp/demo
     tmp/steady --state tmp/demo fold demo/first.csv
     tmp/steady --state tmp/demo advise
     tmp/steady --state tmp/demo fold demo/second.csv
     tmp/steady --state tmp/demo advise
-    tmp/steady --state tmp/demo show billing
 
-Between the two files the operator applied two reductions. The second `advise` prints:
+Between the two files the operator applied two reductions. The second `advise` prints this:
 
     Advice for 3 services, from samples up to 2026-02-09
 
@@ -33,6 +40,8 @@ Between the two files the operator applied two reductions. The second `advise` p
     2026-02-04  api      cpu          2    500m  not applied yet
     2026-02-04  billing  memory     4Gi  3392Mi  not applied, and no longer advised
 
+To see the figures behind one service's advice, run `tmp/steady --state tmp/demo show billing`.
+
 ## Commands
 | Command | What it does |
 |-|-|
@@ -42,14 +51,16 @@ Between the two files the operator applied two reductions. The second `advise` p
 | `set SERVICE OPTION...` | Saves some of one service's settings, keeps its others, and prints them all. |
 | `settings` | Prints the settings of each service that has any. |
 
-The history is in the folder `--state` (`steady-state`). Use one for each cluster. `advise` and
-`show` take `--cycle` (31 days), `--memory-step` (64Mi) and `--cpu-step` (50m), which aren't saved.
-The exit code is 1 for a failure and 2 for a wrong command line.
+The history is kept in the folder that `--state` names, which is `steady-state` by default. Use one
+for each cluster. `advise` and `show` take the length of your business cycle as `--cycle` (31 days),
+and the steps that sizes come in as `--memory-step` (64Mi) and `--cpu-step` (50m). Those options
+aren't saved. The exit code is 1 for a failure and 2 for a wrong command line.
 
-**Advice from `show` or `--dry-run` isn't watched.** If you apply it and take it back, it can be
-offered again at once. Run `advise` before you act.
+`advise` leaves out a service whose samples are over a week behind the newest of any service.
 
 ## A service's own settings
+This gives api a memory minimum, and lets it be off at weekends:
+
     tmp/steady --state tmp/demo set api --min-memory 1Gi --days-off 2
 
 | Option of `set` | What it does |
@@ -61,8 +72,7 @@ offered again at once. Run `advise` before you act.
 | `--freeze-until DATE` | No reduction is offered until the service has a sample from after this UTC date. Raises go on. |
 
 The value `none` removes a setting. Settings are saved in the history, apply at once to the samples
-that are in it, and last until you change them. The service has to have been folded first. An
-earlier build refuses a history that this one has saved.
+that are in it, and last until you change them. The service has to have been folded first.
 
 If a change is called for but the maximum leaves none to make, none is listed or remembered. `show`
 gives the size that the service would get with no maximum, and so does `advise`, whatever `--top`
@@ -89,16 +99,11 @@ node at a time. Its processor peak becomes the higher of what it was and that of
 themselves. Two kinds of closed date skip every row: those over 460 days behind the service's newest
 sample, and those closed by a build that didn't yet remember their instances.
 
-**One run's files should end at the same time.** An instance whose next sample is 5 minutes overdue
-doesn't count as running, so it's left out of the totals, and its kills may get no raise. If you fold
-one node at a time, fold them all before you ask for advice.
-
-An instance's next sample is expected after the same gap as its last two had, but within a day. **A
-silent instance is forgotten after 460 days:** a sample on a date that's further than that behind
-the service's newest no longer counts as one of the two. With only one, it runs for 5 minutes.
-
-**A file that's cut inside its last cell can pass for whole,** since a last row needs no line
-ending. A `250m` that's cut to `250` is read as 250 cores, so only fold finished files.
+Sizes and totals go by the instances that are running. An instance's next sample is expected after
+the same gap as its last two had, and it's running until that's 5 minutes overdue, or until it has
+been silent for a day. So one that comes back after days counts as running for a day. A sample on a
+date that's over 460 days behind the service's newest no longer counts as one of the two, and with
+only one, an instance runs for 5 minutes.
 
 ## How a size is chosen
 - **Usual use** is the 95th percentile of all samples, in which a day counts half as much each week.
@@ -106,9 +111,7 @@ ending. A `250m` that's cut to `250` is read as 250 cores, so only fold finished
   before it. For memory that's the highest sample, and for the processor the busiest date's peak.
 - **A date's processor peak** is the highest of the 99th percentile of all instances together, and
   each instance's own 95th. Only an instance whose counted samples on that date span at least 12
-  hours has its own, so a short-lived instance's start-up doesn't set the size. **So an hour's
-  burst on one instance among many may not count as a peak,** and a month-end job can be cut far
-  below what it uses. `set SERVICE --min-cpu` protects it.
+  hours has its own, so a short-lived instance's start-up doesn't set the size.
 - **A killed instance** needed a quarter more than it used or reserved, whichever was larger.
 - **The size** is the least multiple of the step that's 25% above usual use, 10% above the peak, 25%
   above any size that has failed, and at least the service's minimum. A size has failed if it killed
@@ -125,6 +128,8 @@ ending. A `250m` that's cut to `250` is read as 250 cores, so only fold finished
   cycle has been observed with no date missing, apart from days off, and for a cycle after advice
   was applied or went badly. For memory it also waits for a cycle after any kill. It waits, too,
   while an earlier one is being taken back, or the service is frozen.
+
+## How earlier advice is judged
 - **A reduction went badly** if an instance was then killed, if a date was starved (over 5% of its
   samples at the reduced size were tight, using over 95% of its processor time), or if you took it
   back. For a cycle after that, a service that's still at that size is told to go back to the one it
@@ -133,8 +138,65 @@ ending. A `250m` that's cut to `250` is read as 250 cores, so only fold finished
   after the first sample that followed the advice. Kills always count.
 - **A reduced size is taken back** if, within 31 days, every instance goes to the old size or to a
   quarter above the reduced one, or more, for over a day. That holds even if it was advised. The
-  result names the largest size that was taken back. An instance that had the advised size already,
-  and still has it, is left out of this, so scaling down to it takes nothing back.
+  result names the largest size that was taken back. An instance that already had the advised size
+  or a smaller one, and still has it, neither shows a take-back nor hides one. So scaling down to it
+  takes nothing back.
+
+## Limits
+Each of these follows from the rules above, and can hurt you.
+
+**You can be told to use too little.**
+- An hour's burst on one instance among many may not count as a processor peak, and nor may an
+  instance that lives less than 12 hours. So a month-end job can be cut far below what it uses.
+  Protect it with `set SERVICE --min-cpu`.
+- A peak only counts for a cycle and 62 days more, so a yearly peak needs `--cycle 366`.
+- One sample is enough for a date, so with 31 days off, two samples can make a cycle.
+- A maximum can cut a healthy service to almost no headroom.
+- A kill only bars a size while its release has samples in the last day, or while it's a recent
+  peak. If you roll back to an old release, it can meet a size that killed it.
+
+**A reduction that hurt can be offered again.**
+- Advice from `show` or `--dry-run` isn't watched, so if you apply it and take it back, it can be
+  offered again at once. Run `advise` before you act.
+- If instances differ in size, and you apply a reduction after a newer raise was advised, the raise
+  can get the blame for any trouble, and the reduced size can be offered again. Run `advise` first,
+  and only apply the reduction if it's still listed.
+- The 31 days for a take-back start when the first instance is reduced. So a canary that runs for
+  longer than that hides a take-back by the rest.
+- An instance is known by its name. One that was small already and is renamed passes for one that
+  was reduced, and can hide a take-back.
+
+**A raise can be missed.**
+- An instance whose next sample is 5 minutes overdue is left out of the totals, and its kills may
+  get no raise. That happens if another node's file or clock is further ahead. So the files of one
+  run should end at the same time, and if you fold one node at a time, fold them all before you ask
+  for advice.
+- One row that's dated over a week after the others, though not ahead of the clock, makes `advise`
+  leave out every other service until they catch up. No command removes the row.
+- A raise never shrinks an instance. So if a rollout has stalled and the largest instance is above
+  what the maximum allows, the smaller ones only get a report of what's needed, even after a kill.
+- A service that's above its maximum, and can't be reduced to it, keeps its size with no mention,
+  unless there would be a change without the maximum.
+
+**A good reduction can be judged wrongly.**
+- A date is judged by the samples that it has so far. One tight sample can starve a date that has
+  only begun, and the service is told to go back until more of that date is folded.
+- One sample from a smaller one-off instance counts as applying a reduction, and then as taking it
+  back, which bars that size and all below it for a year.
+- A kill is blamed on a reduction for as long as the advice is remembered, even months later and in
+  a new release. The service is then told to go all the way back to its old size.
+- Just after a rollout that renames instances, the old ones count as running too, until they're
+  overdue. So a finished rollout can show as "in place on 3 of 6 instances".
+
+**Folding can lose data, or wait for ever.**
+- A last row needs no line ending, so a file that's cut inside its last cell can pass for whole. A
+  `250m` that's cut to `250` is read as 250 cores. Folding the whole file afterwards doesn't put
+  that right, so only fold finished files.
+- Late rows for a date that's closed to their instance are skipped, and their processor peak is
+  lost. `fold` says how many it skipped.
+- Runs take turns, with no time limit, so a `fold` that's waiting for its input holds up `advise`.
+  If `advise` is piped into `fold -` on the same history, both can hang.
+- An earlier build may refuse a history that this one has saved, so keep a copy before you upgrade.
 
 ## What's proved, and what's tested
 The numbers are those of the rules in NOTES.md.
