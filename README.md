@@ -198,83 +198,92 @@ Each of these follows from the rules above, and can hurt you.
   If `advise` is piped into `fold -` on the same history, both can hang.
 - An earlier build may refuse a history that this one has saved, so keep a copy before you upgrade.
 
-## What's proved, and what's tested
-The numbers are those of the rules in NOTES.md.
+## What's proved
+The compiler proves these rules for every input. In them, the cycle is the service's own if it has
+one, and the recent months are those that reach into the last cycle and the 62 days before it.
 
-**Proved about every change that's advised,** whatever the samples, their order, the options and the
-settings. The cycle is the service's own, if it has one. src/promises.stet states these.
-- A memory size is above all that a killed instance used or reserved, if its release has a sample in
-  the service's last day (1).
+The first five are about the samples and settings themselves, in whatever order they came.
+src/promises.stet states them.
+- An advised memory size is above all that a killed instance used or reserved, if its release has a
+  sample in the service's last day.
 - A reduction is only offered if the service's samples span a cycle, with no more dates missing in a
-  row than its days off (2).
-- Every size is a multiple of the step (4).
-- A memory size is at least a tenth above every sample of the recent months: those that reach into
-  the last cycle and the 62 days before it. If one more step would pass the maximum, the samples
-  still fit, but there may be no room to spare. It's always above all that an instance killed in
-  those months used or reserved (5).
-- Every size is at least the service's minimum, and a service with a freeze is only offered a
-  reduction if it has a sample from after that date (8).
-- No change is to a memory size above the service's maximum (8). A service that's above it already
-  may still be told to keep its size.
+  row than its days off.
+- Every advised size is a multiple of the step.
+- An advised memory size is at least a tenth above every sample of the recent months. If one more
+  step would pass the maximum, the samples still fit, but there may be no room to spare. It's always
+  above all that an instance killed in those months used or reserved.
+- No change is to a size below the service's minimum or above its maximum. A service with a freeze
+  is only offered a reduction if it has a sample from after that date.
 
-No proof here covers reading CSV and options, merging the options of `set` into a service's
-settings, reading a saved history back, or printing. Those are only tested.
-
-**Proved about any history,** each with the part that's only tested:
-- No running instance is told to shrink before a cycle has been observed (2). Telling which
-  instances are running, and what they reserve, is only tested.
-- A sample that has been added can't be counted again, and a skipped one changes no histogram (3).
-  That a new one is counted, and just once, is only tested. That folding a file again changes no
-  advice is only tested too.
-- A processor size is at least a tenth above the processor peak of each date in the recent months,
-  whether or not the date has closed (5). Working out a date's percentiles, and which instances
-  lasted 12 hours, is only tested.
-- No change is at or below a remembered reduction that went badly, and neither closing days nor new
-  advice forgets one within a year (6). Remembering advice, noticing that it went badly, and that
-  more samples don't hide that, are only tested.
+The rest take the history's word for which instances are running, what each date's processor peak
+was, and which reductions went badly.
+- No running instance is told to shrink before a cycle has been observed.
+- An advised processor size is at least a tenth above the processor peak of each date in the recent
+  months, whether or not the date has closed.
+- No change is to a size at or below a remembered reduction that went badly. Neither closing days
+  nor new advice forgets one within a year.
 - A running size that has failed, or that's below a recent peak or the minimum, gets a raise if its
   service has been seen in the last week plus its days off. That's only left off the list if `--top`
-  other raises are on it, or if it's reported as over the maximum. The other changes are only tested
-  to be found and listed: a raise for a peak that's over 95% of the size but still fits, and any
-  reduction. That gap applies to the next two rules as well.
-- A maximum leaves a change alone unless its size is above the maximum. Then either a raise is still
-  a raise and a reduction still a reduction, or `advise` reports the size that was needed (9).
-  `--top` never hides that report. That the largest allowed size is used, and that a killed service
-  is raised whenever that size will do, are only tested.
-- Setting or lifting a freeze, or setting or increasing a minimum, never cancels or lowers a raise,
-  though it may change its place in the list (9). But if no multiple of the step is left between the
-  minimum and the maximum, the need is reported instead.
-- `fold` and `advise` save the settings that they read. That removing a setting leaves no trace, and
-  that a service with none is sized as it was before there were settings, are only tested (10).
+  other raises are on it, or if it's reported as over the maximum.
+- A maximum leaves the size that's chosen for a service alone, unless it's above the maximum. Then
+  either a raise is still a raise and a reduction still a reduction, or the size that was needed is
+  reported, whatever `--top` is.
+- Setting or lifting a freeze, or setting or increasing a minimum, never cancels or lowers the raise
+  that's chosen for a service. But if no multiple of the step is left between the minimum and the
+  maximum, the need is reported instead.
 - What a change frees is the sum over the running instances, and for a reduction that's at least a
-  tenth of what they reserve. The printed totals are only tested.
+  tenth of what they reserve.
+- A sample that has been added can't be counted again, and a skipped one changes no histogram.
 - A run saves at most once, and only after it has taken the lock and then read the history. What it
   saves has every kill and memory peak that the history had, and lets none of its samples be counted
-  again. A bad file or a dry run saves nothing (7). That every row reaches the history, that the
-  lock is held until the save, and that crashes, power cuts and simultaneous runs leave the history
-  whole, are only tested.
+  again. `fold` and `advise` save the settings that they read. A bad file or a dry run saves
+  nothing.
 
-**Tested with drawn cases:**
-- A slow model that keeps every sample gives the same counts, usual use, peaks, holds, changes,
-  totals and needs over a maximum. Its instances have their own paces, and apply, hedge and take
-  back advice. Its services' settings come and go.
-- Two simulated operators keep their own lists of kills and bad reductions, and are never told to
-  repeat one. One of them covers both resources, slow rollouts and take-backs.
-- Earlier advice is only called fine for as long as every instance has had it. A take-back is
-  noticed among mixed sizes, and up to a year after the advice was last given. A size that
-  every instance has left by a quarter is named, and isn't offered again. A size is only called
-  undone if some instance was then seen at a larger one, however instances stop and start (6).
-- Folding a backlog one node at a time counts the same samples as folding it together, and gives at
-  least the same processor peak. That peak covers each 12-hour instance, among up to 60 idle ones.
-- The same instances are running however rows are split among runs, or repeated (11).
-- Trouble is blamed on the advice that was given last, and folding a file again doesn't move it.
-- Only the hour after a rollout is excused from starving a date, whatever order samples come in.
+## What's only tested
+No proof covers these jobs.
+- **Input and output** are tested by examples. That covers reading CSV and options, merging the
+  options of `set` into a service's settings, reading a saved history back, and all printing,
+  including the totals.
+- **Counting** is tested with drawn files. Every row reaches the history, a new sample is counted
+  just once, and folding a file again changes no advice. Folding a backlog one node at a time counts
+  the same samples as folding it together, and gives at least the same processor peak.
+- **Which instances are running,** and what they reserve, is tested with rows that are split among
+  runs in drawn ways, and repeated.
+- **A date's percentiles,** and which instances lasted 12 hours, are tested with drawn instances
+  among up to 60 idle ones.
+- **Choosing and listing changes** is compared with a slow model that keeps every sample, as
+  instances apply, hedge and take back advice, and as settings come and go. Only tests show that a
+  reduction is ever offered, that a size which fits but is over 95% full gets a raise, and that
+  those changes reach the list. The same goes for using the largest size that a maximum allows, for
+  raising a killed service whenever that size will do, and for sizing a service with no settings by
+  the run's options alone. The order of the list is tested by examples, and so is removing a setting
+  without a trace.
+- **Following advice** is tested with simulated operators, who keep their own lists of kills and bad
+  reductions and are never told to repeat one. That covers remembering advice, noticing that it went
+  badly, and not losing that to later samples. Drawn cases also check which advice gets the blame,
+  how long it has been fine, what counts as start-up, and that a size is called undone when it was
+  taken back and not otherwise.
+- **Keeping the history whole** is tested with simulated crashes, power cuts and simultaneous runs,
+  which also try whether the lock is held until the save. A checksum is checked each time that the
+  history is read.
 
-Ranking is tested by examples, and a script times a fold with its rows in five orders. A checksum is
-checked each time that the history is read.
-
-Measured: `fold` reads about two million rows a second, in any order. Two weeks of 200 services with
+## Speed and size
+`fold` was measured at about two million rows a second, in any order. Two weeks of 200 services with
 1,000 instances, sampled each minute, made a 10 MB history and took 180 MB of memory. With unevenly
 spaced times it was 70 MB, since the open days remember each sample's second. A closed day takes a
 few bytes, and each instance of the last 460 days takes its name and about 15 more. So 500 days of
 those instances, sampled twice a day, made 5 MB, or 22 MB if they all got new names every day.
+
+## Working on it
+`stet prove` checks the proofs, and `stet test --scripts` runs the tests. NOTES.md has the rules
+that must always hold, and the finer ones that this page leaves out.
+
+| To change | Start in |
+|-|-|
+| The commands and their options | src/main.stet and src/command_line.stet |
+| What's remembered about a service | src/service.stet and src/usage.stet |
+| How a size is chosen | src/assessment.stet, src/holds.stet and src/sizing.stet |
+| How advice is followed | src/attribution.stet, src/trial.stet and src/rollout.stet |
+| What's claimed about advice | src/promises.stet, src/safety.stet and src/proofs/ |
+| How old histories are read | src/old_layouts/ |
+| The tests of whole commands | src/main.tests and src/end_to_end/ |
