@@ -30,6 +30,8 @@
   millicores, a row over 1 MiB, and a name that's empty or has control characters or outer spaces.
 - Amounts are rounded up to a byte or a millicore. A step that would need rounding is refused.
   Memory that ends in `m` is thousandths of a byte, and is refused below 1Mi as a slip for `Mi`.
+- A size is printed exactly, in the largest binary unit that divides it if there is one. So a
+  maximum of `2G` is printed as `1953125Ki`.
 - If two rows disagree about one sample, the first is counted, but a kill or a memory peak in either
   is kept.
 - A reservation is also the limit. An instance that's killed while using more than it reserved is
