@@ -122,8 +122,8 @@ only one, an instance runs for 5 minutes.
   leaves no change to make if the lowered size is below what's left of the peak or below the
   minimum, or has failed. The same goes for a raise that would grow no instance, or would shrink
   one.
-- **A raise** is advised when the peak is over 95% of the reservation, or that's a size that failed or
-  is below the minimum.
+- **A raise** is advised when the peak is over 95% of the reservation, or that's a size that failed
+  or is below the minimum.
 - **A reduction** has to free a tenth of what the running instances reserve. It waits until a whole
   cycle has been observed with no date missing, apart from days off, and for a cycle after advice
   was applied or went badly. For memory it also waits for a cycle after any kill. It waits, too,
@@ -143,7 +143,7 @@ only one, an instance runs for 5 minutes.
   takes nothing back.
 
 ## Limits
-Each of these follows from the rules above, and can hurt you.
+These are the known ways in which the program can let you down.
 
 **You can be told to use too little.**
 - An hour's burst on one instance among many may not count as a processor peak, and nor may an
@@ -152,8 +152,8 @@ Each of these follows from the rules above, and can hurt you.
 - A peak only counts for a cycle and 62 days more, so a yearly peak needs `--cycle 366`.
 - One sample is enough for a date, so with 31 days off, two samples can make a cycle.
 - A maximum can cut a healthy service to almost no headroom.
-- A kill only bars a size while its release has samples in the last day, or while it's a recent
-  peak. If you roll back to an old release, it can meet a size that killed it.
+- An old kill stops counting once its release has had no samples for a day. So if you roll back to
+  that release, it can meet a size that killed it.
 
 **A reduction that hurt can be offered again.**
 - Advice from `show` or `--dry-run` isn't watched, so if you apply it and take it back, it can be

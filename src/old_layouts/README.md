@@ -1,6 +1,7 @@
 # Old layouts of the saved history
 This folder's code opens histories that earlier builds saved. You can skip it unless you're changing
-a saved type. Each file is a part of the module with the same name, and has that type's `Bytes` line.
+a saved type. Each file is a part of the module with the same name, and has that type's `Bytes`
+line.
 
 A history is in one of these layouts. Each also has the differences that are listed below its own.
 
